@@ -1,0 +1,76 @@
+// Decides who gets which piece. `wanted` has the grams that each customer ordered, `weights` has
+// the grams of each piece, and an assignment has the position of a piece for each customer.
+
+// Everybody gets a piece, and no piece is handed out twice.
+pub spec fn is_assignment(picks: [Int], customers: Int, pieces: Int) -> Bool {
+  picks.size == customers and every i in 0..picks.size {
+    0 <= picks[i] < pieces and every earlier in 0..i { picks[earlier] != picks[i] }
+  }
+}
+
+// The grams by which the customers are over or short, all added up.
+pub spec fn total_error(wanted: [Int], weights: [Int], picks: [Int]) -> Int {
+  if picks.is_empty() { return 0 }
+  last = picks.size - 1
+  miss = (weights.get(picks[last]) else 0) - (wanted.get(last) else 0)
+  total_error(wanted, weights, picks[..last]) + miss.abs()
+}
+
+pub data Assignment { picks: List<Int>, error: Int }
+
+pub fn best_assignment(wanted: [Int], weights: [Int]) -> Assignment {
+  require wanted.size <= weights.size
+  claim is_assignment(result.picks, wanted.size, weights.size)
+  claim result.error == total_error(wanted, weights, result.picks)
+  claim every other: List<Int> {
+    if is_assignment(other, wanted.size, weights.size) {
+      result.error <= total_error(wanted, weights, other)
+    }
+  }
+
+  best_ending(wanted, weights, Assignment { picks: [], error: 0 })
+}
+
+// Tries every way to serve the customers that `begun` hasn't served. A loaf has only a handful of
+// customers and pieces, so that's quick.
+fn best_ending(wanted: [Int], weights: [Int], begun: Assignment) -> Assignment {
+  proved require begun.picks.size <= wanted.size <= weights.size
+  proved require is_assignment(begun.picks, begun.picks.size, weights.size)
+  proved require begun.error == total_error(wanted, weights, begun.picks)
+  claim is_assignment(result.picks, wanted.size, weights.size)
+  claim result.error == total_error(wanted, weights, result.picks)
+  claim every other: List<Int> {
+    if is_assignment(other, wanted.size, weights.size)
+        and other[..begun.picks.size] == begun.picks {
+      result.error <= total_error(wanted, weights, other)
+    }
+  }
+
+  customer = begun.picks.size
+  if customer == wanted.size { return begun }
+
+  var best: Assignment? = none
+  for piece, weight in weights {
+    invariant if best is some(found) {
+      is_assignment(found.picks, wanted.size, weights.size)
+        and found.error == total_error(wanted, weights, found.picks)
+    }
+
+    invariant every other: List<Int> {
+      if is_assignment(other, wanted.size, weights.size)
+          and other[..customer] == begun.picks
+          and other[customer] < piece {
+        best is some(found) and found.error <= total_error(wanted, weights, other)
+      }
+    }
+
+    if begun.picks.has(piece) { continue }
+    error = begun.error + (weight - wanted[customer]).abs()
+    picks = copy begun.picks + [piece]
+    tried = best_ending(wanted, weights, Assignment { picks, error })
+    if best is some(found) and found.error <= tried.error { continue }
+    best = tried
+  }
+
+  best else panic("there are enough pieces, so one is free")
+}
