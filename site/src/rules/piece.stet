@@ -1,0 +1,67 @@
+// A piece of bread is one connected shape, which may have holes. A whole loaf is a piece too.
+import ./geometry { Bounds, Point, bounds_of, point }
+
+// `is_crust` describes the edge that begins here, which is otherwise one that a knife made.
+pub data Corner { at: Point, is_crust: Bool = true }
+
+// A closed edge of the bread. It runs clockwise round the outside, and the other way round a hole.
+pub data Rim { corners: List<Corner> }
+
+pub data Piece { outside: Rim, holes: List<Rim> = [] }
+
+// Where the edge that begins at this corner ends.
+pub fn Rim.after(self, index: Int) -> Point { @corners[(index + 1) % @corners.size].at }
+
+// The area is negative for a hole.
+pub fn Rim.area(self) -> F64 {
+  var twice = 0.0
+  for index, corner in @corners { twice += corner.at.cross(@after(index)) }
+  twice / 2.0
+}
+
+fn Rim.surrounds(self, spot: Point) -> Bool {
+  var is_inside = false
+  for index, corner in @corners {
+    (from, to) = (corner.at, @after(index))
+    if (from.y > spot.y) == (to.y > spot.y) { continue }
+    crossing = from.toward(to, (spot.y - from.y) / (to.y - from.y))
+    if crossing.x > spot.x { is_inside = not is_inside }
+  }
+
+  is_inside
+}
+
+// Makes a piece of each outside rim, with the holes that lie in it.
+pub fn pieces_from(rims: [Rim]) -> List<Piece> {
+  holes = rims.filter(rim => rim.area() < 0.0)
+  rims.filter(rim => rim.area() > 0.0).map(outside => {
+    Piece { outside, holes: holes.filter(hole => outside.surrounds(hole.corners[0].at)) }
+  })
+}
+
+pub fn Piece.rims(self) -> List<Rim> { [@outside] + @holes }
+
+pub fn Piece.area(self) -> F64 {
+  var area = @outside.area()
+  for hole in @holes { area += hole.area() }
+  area
+}
+
+pub fn Piece.has_bread_at(self, spot: Point) -> Bool {
+  @outside.surrounds(spot) and not @holes.any(hole => hole.surrounds(spot))
+}
+
+pub fn Piece.bounds(self) -> Bounds { bounds_of(@outside.corners.map(corner => corner.at)) }
+
+// The point on which the piece would balance.
+pub fn Piece.center(self) -> Point {
+  var moment = point(0.0, 0.0)
+  for rim in @rims() {
+    for index, corner in rim.corners {
+      next = rim.after(index)
+      moment = moment.plus(corner.at.plus(next).times(corner.at.cross(next)))
+    }
+  }
+
+  moment.times(1.0 / (6.0 * @area()))
+}

@@ -1,0 +1,30 @@
+// Square-cornered loaves for tests, whose areas are easy to work out by hand.
+import ./geometry { point }
+import ./piece { Corner, Piece, Rim }
+
+pub fn rim(corners: [(Int, Int)]) -> Rim {
+  Rim { corners: corners.map(((x, y)) => Corner { at: point(F64(x), F64(y)) }) }
+}
+
+pub fn box(left: Int, top: Int, right: Int, bottom: Int) -> Rim {
+  rim([(left, top), (right, top), (right, bottom), (left, bottom)])
+}
+
+pub fn hole(left: Int, top: Int, right: Int, bottom: Int) -> Rim {
+  Rim { corners: box(left, top, right, bottom).corners.reversed() }
+}
+
+// It's 600 by 100.
+pub fn tin_loaf() -> Piece { Piece { outside: box(100, 100, 700, 200) } }
+
+// It's 300 square, with a hole of 100 square in the middle.
+pub fn square_ring() -> Piece {
+  Piece { outside: box(100, 100, 400, 400), holes: [hole(200, 200, 300, 300)] }
+}
+
+// It's 300 square, less a notch from the top that's 100 wide and 200 deep.
+pub fn horseshoe() -> Piece {
+  left_arm = [(100, 400), (100, 100), (200, 100), (200, 300)]
+  right_arm = [(300, 300), (300, 100), (400, 100), (400, 400)]
+  Piece { outside: rim(left_arm[..] + right_arm) }
+}
