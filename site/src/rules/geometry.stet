@@ -47,6 +47,11 @@ pub fn Line.shifted(self, distance: F64) -> Line {
 
 pub data Segment { from: Point, to: Point }
 
+pub fn Segment.nearest_to(self, spot: Point) -> Point {
+  line = line_through(@from, @to) else return @from
+  line.at(line.along(spot).clamp(0.0, @from.distance(@to)))
+}
+
 pub data Bounds { low: Point, high: Point }
 
 pub fn bounds_of(points: [Point]) -> Bounds {

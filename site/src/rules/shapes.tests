@@ -1,5 +1,6 @@
 // Square-cornered loaves for tests, whose areas are easy to work out by hand.
 import ./geometry { point }
+import ./knife { Stroke }
 import ./piece { Corner, Piece, Rim }
 
 pub fn rim(corners: [(Int, Int)]) -> Rim {
@@ -28,3 +29,9 @@ pub fn horseshoe() -> Piece {
   right_arm = [(300, 300), (300, 100), (400, 100), (400, 400)]
   Piece { outside: rim(left_arm[..] + right_arm) }
 }
+
+pub fn stroke(x1: i16, y1: i16, x2: i16, y2: i16) -> Stroke { Stroke { x1, y1, x2, y2 } }
+
+// Strokes from one side of the board to the other.
+pub fn down_at(x: i16) -> Stroke { stroke(x, 0, x, 480) }
+pub fn across_at(y: i16) -> Stroke { stroke(0, y, 1000, y) }
