@@ -1,0 +1,21 @@
+expect read_code("  Rye 42 ") == "rye-42"
+expect read_code("") is none and read_code("rye?") is none and read_code("a".repeat(33)) is none
+
+test "a code always gives the same basket, and another code gives another" {
+  basket = fill_basket("rye-42")
+  expect basket.size == basket_size and basket == fill_basket("rye-42")
+  for index, job in fill_basket("rye-43") { expect job.loaf.whole != basket[index].loaf.whole }
+}
+
+test "a loaf's customers are different people, whose orders have words" (bread: Bread, seed: u64) {
+  job = job_for(bread, seed)
+  expect Set.of(job.orders.map(order => order.customer)).size == job.orders.size
+  expect job.orders.all(order => not order.share().has('/'))
+}
+
+test "shares are said in their lowest terms" {
+  loaf = Loaf { ..job_for(:club, 1).loaf, grams: 601 }
+  job = job_of(loaf, [1, 2, 3], [:ada, :bruno, :cleo])
+  expect job.orders.map(order => order.share()) == ["a sixth", "a third", "half"]
+  expect job.wanted() == [100, 200, 301]
+}
