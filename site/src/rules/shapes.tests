@@ -1,7 +1,12 @@
 // Square-cornered loaves for tests, whose areas are easy to work out by hand.
+import random { Rng }
+import ./basket { Job, Regular, job_of }
+import ./board { Board, replay }
 import ./geometry { point }
 import ./knife { Stroke }
+import ./loaf { Loaf }
 import ./piece { Corner, Piece, Rim }
+import ./recipes { Dough }
 
 pub fn rim(corners: [(Int, Int)]) -> Rim {
   Rim { corners: corners.map(((x, y)) => Corner { at: point(F64(x), F64(y)) }) }
@@ -35,3 +40,23 @@ pub fn stroke(x1: i16, y1: i16, x2: i16, y2: i16) -> Stroke { Stroke { x1, y1, x
 // Strokes from one side of the board to the other.
 pub fn down_at(x: i16) -> Stroke { stroke(x, 0, x, 480) }
 pub fn across_at(y: i16) -> Stroke { stroke(0, y, 1000, y) }
+
+pub fn job_with(whole: Piece, grams: Int, shares: [Int]) -> Job {
+  job_of(Loaf { bread: :club, dough: Dough { rolls: [] }, whole, grams }, shares, Regular.all)
+}
+
+pub fn cut_up(job: Job, strokes: [Stroke]) -> Board {
+  replay(job, strokes) else panic("a stroke was refused")
+}
+
+// Slashes at the loaf until there's a piece for everyone.
+pub fn cut_at_random(job: Job, edit rng: Rng) -> Board {
+  var board = Board(job)
+  while not board.is_ready() {
+    // On so coarse a grid, strokes often repeat a line or meet at a point.
+    ends = [11, 7, 11, 7].map(count => i16(rng.below(count)))
+    _ = board.cut(stroke(ends[0] * 100, ends[1] * 80, ends[2] * 100, ends[3] * 80))
+  }
+
+  board
+}

@@ -1,0 +1,66 @@
+import random
+import ./basket { job_for }
+import ./geometry { Point, Segment, point }
+import ./recipes { Bread }
+import ./shapes { cut_at_random, down_at, job_with, tin_loaf }
+
+test "the knife is put down once there's a piece for everyone" {
+  job = job_with(tin_loaf(), 600, [1, 1, 1])
+  expect replay(job, [down_at(300)])?.is_ready() == false
+  expect replay(job, [down_at(300), down_at(500)])?.is_ready() == true
+  expect replay(job, [down_at(300), down_at(500), down_at(600)]) is none
+  expect replay(job, [down_at(50)]) is none
+}
+
+test "however a loaf is cut, each crumb of it is in just one piece" (bread: Bread, seed: u64) {
+  var rng = random.new(seed)
+  whole = job_for(bread, seed).loaf.whole
+  pieces = cut_at_random(job_with(whole, 800, [1; 8]), edit rng).pieces
+
+  var area = 0.0
+  for piece in pieces { area += piece.area() }
+  expect (area - whole.area()).abs() < 0.001
+
+  for _ in 0..300 {
+    spot = point(1000.0 * rng.float(), 480.0 * rng.float())
+    holders = pieces.count(piece => piece.has_bread_at(spot))
+    expect holders == if whole.has_bread_at(spot) { 1 } else { 0 }
+  }
+}
+
+fn do_cross(a: Segment, b: Segment) -> Bool { straddles(a, b) and straddles(b, a) }
+
+fn straddles(a: Segment, b: Segment) -> Bool {
+  along = b.to.minus(b.from)
+  along.cross(a.from.minus(b.from)) * along.cross(a.to.minus(b.from)) <= 0.0
+}
+
+fn holder(pieces: [Piece], spot: Point) -> Int? {
+  pieces.find_where(piece => piece.has_bread_at(spot))
+}
+
+test "two spots with no crust or cut between them are in the same piece" (bread: Bread, seed: u64) {
+  var rng = random.new(seed)
+  whole = job_for(bread, seed).loaf.whole
+  board = cut_at_random(job_with(whole, 800, [1; 8]), edit rng)
+  var walls = board.steps.flat_map(step => step.cut.segments())
+  for rim in whole.rims() {
+    for at, corner in rim.corners { walls.push(Segment { from: corner.at, to: rim.after(at) }) }
+  }
+
+  for _ in 0..300 {
+    from = point(1000.0 * rng.float(), 480.0 * rng.float())
+    to = from.plus(point(rng.normal(), rng.normal()).times(40.0))
+    if walls.any(wall => do_cross(wall, Segment { from, to })) { continue }
+    expect holder(board.pieces, from) == holder(board.pieces, to)
+  }
+}
+
+// This is Euler's formula. It would fail if two parts that don't touch were taken for one piece.
+test "each stretch that's cut either adds a piece or opens a hole" (bread: Bread, seed: u64) {
+  var rng = random.new(seed)
+  whole = job_for(bread, seed).loaf.whole
+  board = cut_at_random(job_with(whole, 800, [1; 8]), edit rng)
+  opened = whole.holes.size - board.pieces.sum(piece => piece.holes.size)
+  expect board.steps.sum(step => step.cut.chords.size) == board.pieces.size - 1 + opened
+}

@@ -1,0 +1,23 @@
+import ./shapes { across_at, cut_up, down_at, horseshoe, job_with, square_ring }
+
+test "a hole adds nothing to a piece's weight" {
+  job = job_with(square_ring(), 800, [2, 1])
+  weighing = weigh(job, cut_up(job, [down_at(220)]).pieces)
+  expect job.wanted() == [533, 267]
+  expect (weighing.served(0), weighing.served(1), weighing.error) == (460, 340, 146)
+}
+
+test "a piece that nobody gets is weighed all the same" {
+  job = job_with(horseshoe(), 700, [1, 1])
+  weighing = weigh(job, cut_up(job, [across_at(280)]).pieces)
+  expect weighing.weights.sorted() == [180, 180, 340] and weighing.error == 170 + 10
+  expect weighing.offcuts().map(piece => weighing.weights[piece]) == [180]
+}
+
+expect [0, 30, 31, 80, 81, 160, 161].map(error => stars(error, 1000)) == [3, 3, 2, 2, 1, 1, 0]
+
+expect [91, 92, 96, 97].map(served => mood(100, served))
+  == [:cheated, :content, :content, :delighted]
+
+expect [103, 104, 108, 109].map(served => mood(100, served))
+  == [:delighted, :content, :content, :lucky]
