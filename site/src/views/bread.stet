@@ -1,0 +1,88 @@
+// Draws loaves, and pieces of them.
+import math { tau }
+import random
+import ./paths
+import ../rules/dough { Lump, Roll }
+import ../rules/geometry { Segment, heading, point }
+import ../rules/loaf { Loaf }
+import ../rules/piece { Piece }
+import ../rules/recipes { Bread }
+
+// A roll looks round because it's painted this many times, each smaller and paler than the last.
+const coats = 16
+
+// `is_folded` paints each roll over the one before. Otherwise they melt together.
+type Finish { is_folded: Bool, sprinkles: Int, sprinkle_length: F64 }
+
+table finish_of(bread: Bread) -> Finish {
+  :braid     => Finish { is_folded: true, sprinkles: 520, sprinkle_length: 0.4 }
+  :club      => Finish { is_folded: false, sprinkles: 700, sprinkle_length: 0.6 }
+  :ring      => Finish { is_folded: true, sprinkles: 380, sprinkle_length: 4.0 }
+  :crescent  => Finish { is_folded: true, sprinkles: 130, sprinkle_length: 7.0 }
+  :wheat_ear => Finish { is_folded: true, sprinkles: 400, sprinkle_length: 0.6 }
+  :pretzel   => Finish { is_folded: false, sprinkles: 110, sprinkle_length: 1.5 }
+  :country   => Finish { is_folded: false, sprinkles: 1500, sprinkle_length: 0.8 }
+}
+
+// The whole loaf's crust. Draw it once in an <svg>, and each Slice there shows a part of it.
+pub view Crust(loaf: Loaf) {
+  <defs>
+    <g id="crust" class="crust bread-{loaf.bread.name}">
+      <path class="coat" style.--rise="0" d={paths.outline(loaf.whole)}/>
+      if finish_of(loaf.bread).is_folded {
+        for index, roll in loaf.dough.rolls key index { <Coats rolls={[roll]}/> }
+      } else {
+        <Coats rolls={loaf.dough.rolls}/>
+      }
+      for index, slash in loaf.dough.slashes key index {
+        <path class="slash" d={paths.leaf(slash, 0.24)}/>
+        <path class="slash-floor" d={paths.leaf(slash, 0.13)}/>
+      }
+      <path class="sprinkles" d={paths.lines(sprinkles(loaf))}/>
+    </g>
+  </defs>
+}
+
+view Coats(rolls: [Roll]) {
+  for coat in 0..coats {
+    rise = F64(coat) / F64(coats)
+    <path
+      class="coat"
+      style.--rise="{rise}"
+      d={rolls.map(roll => paths.rope(raised(roll, rise))).join("")}
+    />
+  }
+}
+
+// The part of a roll that catches this much light, which comes from the top left.
+fn raised(roll: Roll, rise: F64) -> List<Lump> {
+  inset = 0.2 * rise + 0.8 * rise * rise
+  roll.lumps.map(lump => {
+    toward_light = point(-0.16, -0.3).times(lump.radius * inset)
+    Lump { at: lump.at.plus(toward_light), radius: lump.radius * (1.0 - inset) }
+  })
+}
+
+// Seeds, salt or flour, thickest along the top of each roll.
+fn sprinkles(loaf: Loaf) -> List<Segment> {
+  finish = finish_of(loaf.bread)
+  lumps = loaf.dough.rolls.flat_map(roll => roll.lumps)
+  sizes = lumps.map(lump => lump.radius * lump.radius)
+  var rng = random.new(loaf.grams)
+  List.filled_by(finish.sprinkles, _ => {
+    lump = lumps[rng.weighted(sizes) else panic("a loaf has dough")]
+    from = lump.at.plus(point(rng.normal(), rng.normal()).times(0.42 * lump.radius))
+    Segment { from, to: from.plus(heading(tau * rng.float()).times(finish.sprinkle_length)) }
+  })
+}
+
+// `number` has to differ for each Slice on the page.
+pub view Slice(piece: Piece, number: Int) {
+  live outline = paths.outline(piece)
+
+  <clipPath id="slice-{number}"><path d={@outline}/></clipPath>
+  <path class="shadow" d={@outline}/>
+  <g clip-path="url(#slice-{number})">
+    <use href="#crust"/>
+  </g>
+}
