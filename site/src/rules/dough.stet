@@ -15,6 +15,10 @@ const smallest_hole = 150.0
 
 pub data Lump { at: Point, radius: F64 }
 
+pub fn Lump.toward(self, other: Lump, fraction: F64) -> Lump {
+  Lump { at: @at.toward(other.at, fraction), radius: @radius + (other.radius - @radius) * fraction }
+}
+
 // A rope of dough through some lumps. A single lump is a bun.
 pub data Roll { lumps: List<Lump> }
 
@@ -33,7 +37,7 @@ fn Roll.depth_at(self, spot: Point) -> F64 {
     (from, to) = (@lumps[index - 1], @lumps[index])
     nearest = Segment { from: from.at, to: to.at }.nearest_to(spot)
     fraction = from.at.distance(nearest) / from.at.distance(to.at)
-    depth = max(depth, from.radius + (to.radius - from.radius) * fraction - nearest.distance(spot))
+    depth = max(depth, from.toward(to, fraction).radius - nearest.distance(spot))
   }
 
   depth

@@ -73,12 +73,12 @@ fn club(edit rng: Rng) -> Dough {
 }
 
 fn ring(edit rng: Rng) -> Dough {
-  count = rng.between(9, 12)
+  count = rng.between(11, 14)
   (width, fat_side) = (between(edit rng, 175.0, 250.0), between(edit rng, 0.0, tau))
   var rolls = List<Roll>()
   for index in 0..count {
     (from, to) = (tau * F64(index) / F64(count), tau * (F64(index) + 0.8) / F64(count))
-    radius = between(edit rng, 46.0, 56.0) + 17.0 * (from - fat_side).cos()
+    radius = between(edit rng, 53.0, 62.0) + 17.0 * (from - fat_side).cos()
     outer = lump(point((width + 12.0) * from.cos(), 162.0 * from.sin()), radius)
     inner = lump(point((width - 12.0) * to.cos(), 138.0 * to.sin()), radius * 0.85)
     rolls.push(Roll { lumps: [outer, inner] })
@@ -102,12 +102,12 @@ fn crescent(edit rng: Rng) -> Dough {
 }
 
 fn wheat_ear(edit rng: Rng) -> Dough {
-  count = rng.between(6, 8)
+  count = rng.between(7, 9)
   step = 680.0 / F64(count)
   stalk = Roll { lumps: [lump(point(-70.0, 0.0), 27.0), lump(point(680.0 - step, 0.0), 22.0)] }
   var rolls: List<Roll> = [stalk], side = 1.0
   for index in reverse 0..count {
-    radius = between(edit rng, 54.0, 66.0) - 26.0 * F64(index) / F64(count)
+    radius = between(edit rng, 62.0, 74.0) - 28.0 * F64(index) / F64(count)
     base = point(step * F64(index), side * radius * 0.4)
     reach = heading(side * between(edit rng, 0.55, 0.85)).times(radius * 2.7)
     belly = lump(base.plus(reach.times(0.4)), radius * 0.8)
@@ -123,16 +123,23 @@ const pretzel_half = [
   (0.0, 150.0, 52.0), (70.0, 143.0, 50.0), (135.0, 118.0, 45.0), (190.0, 76.0, 39.0),
   (226.0, 20.0, 33.0), (236.0, -40.0, 29.0), (220.0, -98.0, 26.0), (182.0, -138.0, 25.0),
   (130.0, -152.0, 24.0), (78.0, -136.0, 23.0), (36.0, -100.0, 22.0), (0.0, -54.0, 22.0),
-  (-70.0, 36.0, 20.0), (-128.0, 104.0, 20.0), (-168.0, 160.0, 25.0),
+  (-70.0, 36.0, 20.0), (-128.0, 104.0, 20.0), (-186.0, 182.0, 26.0),
 ]
 
 fn pretzel(edit rng: Rng) -> Dough {
   left = pretzel_side(-between(edit rng, 0.85, 1.05), between(edit rng, 1.1, 1.45))
   right = pretzel_side(between(edit rng, 1.05, 1.35), between(edit rng, 0.85, 1.0))
+  Dough { rolls: [Roll { lumps: rounded(left[1..].reversed() + right) }] }
+}
 
-  // The arms are rolls of their own, so that they're seen to cross.
-  body = Roll { lumps: left[1..10].reversed() + right[..10] }
-  Dough { rolls: [body, Roll { lumps: left[9..] }, Roll { lumps: right[9..] }] }
+// Cuts each corner of a rope, so that it curves.
+fn rounded(lumps: [Lump]) -> List<Lump> {
+  var curve = List<Lump>()
+  for index in 1..lumps.size {
+    for fraction in [0.25, 0.75] { curve.push(lumps[index - 1].toward(lumps[index], fraction)) }
+  }
+
+  curve
 }
 
 fn pretzel_side(stretch: F64, plumpness: F64) -> List<Lump> {
@@ -149,7 +156,7 @@ fn country(edit rng: Rng) -> Dough {
     outward = heading(tau * (F64(index) + between(edit rng, 0.0, 0.7)) / 9.0)
     progress = (0.5 + outward.x).clamp(0.0, 1.0)
     girth = big_end.radius + (small_end.radius - big_end.radius) * progress
-    radius = between(edit rng, 45.0, 95.0)
+    radius = girth * between(edit rng, 0.6, 0.85)
     reach = outward.times(girth - radius + between(edit rng, 12.0, 48.0))
     rolls.push(Roll {
       lumps: [lump(big_end.at.toward(small_end.at, progress).plus(reach), radius)],

@@ -15,12 +15,12 @@ const coats = 16
 type Finish { is_folded: Bool, sprinkles: Int, sprinkle_length: F64 }
 
 table finish_of(bread: Bread) -> Finish {
-  :braid     => Finish { is_folded: true, sprinkles: 520, sprinkle_length: 0.4 }
+  :braid     => Finish { is_folded: true, sprinkles: 900, sprinkle_length: 0.4 }
   :club      => Finish { is_folded: false, sprinkles: 700, sprinkle_length: 0.6 }
-  :ring      => Finish { is_folded: true, sprinkles: 380, sprinkle_length: 4.0 }
-  :crescent  => Finish { is_folded: true, sprinkles: 130, sprinkle_length: 7.0 }
-  :wheat_ear => Finish { is_folded: true, sprinkles: 400, sprinkle_length: 0.6 }
-  :pretzel   => Finish { is_folded: false, sprinkles: 110, sprinkle_length: 1.5 }
+  :ring      => Finish { is_folded: true, sprinkles: 620, sprinkle_length: 4.0 }
+  :crescent  => Finish { is_folded: true, sprinkles: 300, sprinkle_length: 7.0 }
+  :wheat_ear => Finish { is_folded: true, sprinkles: 1000, sprinkle_length: 0.6 }
+  :pretzel   => Finish { is_folded: false, sprinkles: 230, sprinkle_length: 1.5 }
   :country   => Finish { is_folded: false, sprinkles: 1500, sprinkle_length: 0.8 }
 }
 
@@ -63,15 +63,13 @@ fn raised(roll: Roll, rise: F64) -> List<Lump> {
   })
 }
 
-// Seeds, salt or flour, thickest along the top of each roll.
+// Seeds, salt or flour. Those that miss the loaf are clipped away.
 fn sprinkles(loaf: Loaf) -> List<Segment> {
   finish = finish_of(loaf.bread)
-  lumps = loaf.dough.rolls.flat_map(roll => roll.lumps)
-  sizes = lumps.map(lump => lump.radius * lump.radius)
+  bounds = loaf.whole.bounds()
   var rng = random.new(loaf.grams)
   List.filled_by(finish.sprinkles, _ => {
-    lump = lumps[rng.weighted(sizes) else panic("a loaf has dough")]
-    from = lump.at.plus(point(rng.normal(), rng.normal()).times(0.42 * lump.radius))
+    from = bounds.low.plus(point(bounds.width() * rng.float(), bounds.height() * rng.float()))
     Segment { from, to: from.plus(heading(tau * rng.float()).times(finish.sprinkle_length)) }
   })
 }
