@@ -1,18 +1,18 @@
 import ./rules/basket { fill_basket }
-import ./views/bread { Crust, Slice }
+import ./views/turn { Turn }
 
 live jobs = fill_basket("rye")
 var position = 0
 
 view Page() {
-  loaf = @jobs[@position].loaf
-
-  <main class="flow">
-    <h1>{loaf.bread.title}</h1>
-    <svg viewBox="0 0 1000 480" role="img" aria-label="The loaf">
-      <Crust loaf={loaf}/>
-      <Slice piece={loaf.whole} number={0}/>
-    </svg>
-    <button on.click={@position = (@position + 1) % @jobs.size}>"Next loaf"</button>
-  </main>
+  <div class="shop">
+    <header><h1>"Fair Shares of Bread"</h1></header>
+    <main>
+      <Turn
+        key={@position}
+        job={@jobs[@position]}
+        on.next={@position = (@position + 1) % @jobs.size}
+      />
+    </main>
+  </div>
 }

@@ -1,5 +1,5 @@
 // A piece of bread is one connected shape, which may have holes. A whole loaf is a piece too.
-import ./geometry { Bounds, Point, bounds_of, point }
+import ./geometry { Bounds, Point, Segment, bounds_of, point }
 
 // `is_crust` describes the edge that begins here, which is otherwise one that a knife made.
 pub data Corner { at: Point, is_crust: Bool = true }
@@ -49,6 +49,20 @@ pub fn Piece.area(self) -> F64 {
 
 pub fn Piece.has_bread_at(self, spot: Point) -> Bool {
   @outside.surrounds(spot) and not @holes.any(hole => hole.surrounds(spot))
+}
+
+// The edges that are crust, or else those that were cut.
+pub fn Piece.edges(self, of_crust: Bool) -> List<Segment> {
+  var edges = List<Segment>()
+  for rim in @rims() {
+    for index, corner in rim.corners {
+      if corner.is_crust == of_crust {
+        edges.push(Segment { from: corner.at, to: rim.after(index) })
+      }
+    }
+  }
+
+  edges
 }
 
 pub fn Piece.bounds(self) -> Bounds { bounds_of(@outside.corners.map(corner => corner.at)) }

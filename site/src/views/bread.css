@@ -15,3 +15,5 @@
 .bread-ring .sprinkles { stroke: #fdeec8; stroke-width: 3.2; stroke-opacity: 0.95; }
 .bread-crescent .sprinkles { stroke-opacity: 0.3; }
 .bread-pretzel .sprinkles { stroke-width: 4.5; stroke-opacity: 0.95; stroke-linecap: square; }
+.crumb { stroke: #fff3d4; stroke-width: 11; }
+.cut { stroke: #47291a; stroke-width: 2.5; }

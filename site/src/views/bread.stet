@@ -77,10 +77,13 @@ fn sprinkles(loaf: Loaf) -> List<Segment> {
 // `number` has to differ for each Slice on the page.
 pub view Slice(piece: Piece, number: Int) {
   live outline = paths.outline(piece)
+  live cut_edges = paths.lines(piece.edges(of_crust: false))
 
   <clipPath id="slice-{number}"><path d={@outline}/></clipPath>
   <path class="shadow" d={@outline}/>
   <g clip-path="url(#slice-{number})">
     <use href="#crust"/>
+    <path class="crumb" d={@cut_edges}/>
   </g>
+  <path class="cut" d={@cut_edges}/>
 }

@@ -1,0 +1,47 @@
+import test_tabs { css, open_tab }
+import ./player { advice, point_to, slice, slice_down }
+
+with test_tabs
+
+const untouched = "Drag across the loaf to cut it into 2 pieces."
+const ready = "There’s a piece for everyone. Happy with them?"
+
+test "a drag shows where it will cut, cuts there when it ends, and can be undone" {
+  tab = open_tab("/?basket=rye")
+  point_to(tab, 400, 10)
+  tab.pointer_down()
+  point_to(tab, 400, 470)
+  expect tab.attribute(css(".preview"), "d")?.starts_with("M400.0,") == true
+  expect advice(tab) == untouched and tab.is_disabled("Undo")
+
+  tab.pointer_up()
+  expect advice(tab) == ready and tab.count(css(".shadow")) == 2 and tab.count(css(".knife")) == 0
+  tab.click("Undo")
+  expect advice(tab) == untouched and tab.count(css(".shadow")) == 1
+}
+
+test "a click or a miss cuts nothing, and the page says so" {
+  tab = open_tab("/?basket=rye")
+  slice(tab, 500, 240, 500, 240)
+  slice_down(tab, 20)
+  expect advice(tab) == "That cut nothing. Drag the knife right across the bread."
+  expect tab.is_disabled("Undo")
+}
+
+test "there's no cutting once everyone has a piece" {
+  tab = open_tab("/?basket=rye")
+  slice_down(tab, 400)
+  slice_down(tab, 600)
+  expect advice(tab) == "Everyone has a piece already. Weigh them, or undo a cut."
+  expect tab.count(css(".shadow")) == 2
+}
+
+test "Escape drops a stroke that's half drawn" {
+  tab = open_tab("/?basket=rye")
+  point_to(tab, 400, 10)
+  tab.pointer_down()
+  point_to(tab, 400, 470)
+  tab.press("escape")
+  tab.pointer_up()
+  expect advice(tab) == untouched
+}

@@ -1,0 +1,95 @@
+// The picture of the shop, in which the player draws the knife.
+import ./paths
+import ../rules/board { Board }
+import ../rules/geometry { Segment, board_height, board_width }
+import ../rules/knife { Stroke, plan_cut }
+
+// The picture has the board's coordinates, and reaches above it to take in the counter.
+const top = -300
+const bottom = board_height + 14
+
+// A stroke that's being drawn, and the pointer that's drawing it.
+type Drag { pointer: Int, stroke: Stroke }
+
+fn spot_of(event: PointerEvent) -> (i16, i16) {
+  scale = F64(board_width) / event.width
+  (whole_units(event.x * scale), whole_units(event.y * scale + F64(top)))
+}
+
+fn whole_units(position: F64) -> i16 { i16(position.round().to_int_clamped(-9999, 9999)) }
+
+pub view Bench(board: Board, label: Str, on.stroke: Stroke, children: view()) {
+  var drag: Drag? = none
+
+  fn press(event: PointerEvent) {
+    if event.button != 0 or @drag is not none { return }
+    (x, y) = spot_of(event)
+    @drag = Drag { pointer: event.id, stroke: Stroke { x1: x, y1: y, x2: x, y2: y } }
+  }
+
+  fn move(event: PointerEvent) {
+    if edit @drag is some(drag) and drag.pointer == event.id {
+      (drag.stroke.x2, drag.stroke.y2) = spot_of(event)
+    }
+  }
+
+  fn release(event: PointerEvent) {
+    move(event)
+    if @drag is some(drag) and drag.pointer == event.id {
+      @drag = none
+      on.stroke(drag.stroke)
+    }
+  }
+
+  <svg
+    id="bench"
+    class.can-cut={not board.is_ready()}
+    viewBox="0 {top} {board_width} {bottom - top}"
+    role="application"
+    aria-label={label}
+    tabindex="0"
+    on.pointerdown={press(event)}
+    on.pointermove={move(event)}
+    on.pointerup={release(event)}
+    on.pointercancel={@drag = none}
+    on.blur={@drag = none}
+    on.keydown.escape={@drag = none}
+  >
+    <Backdrop/>
+    children()
+    if @drag is some(drag) and not board.is_ready() { <Blade board={board} stroke={drag.stroke}/> }
+  </svg>
+}
+
+view Backdrop() {
+  <pattern id="tiles" width="100" height="100" patternUnits="userSpaceOnUse">
+    <path class="grout" d="M0,1H100M0,51H100M25,1V51M75,51V101"/>
+  </pattern>
+  <rect class="wall" y={top} width={board_width} height="230"/>
+  <rect fill="url(#tiles)" y={top} width={board_width} height="230"/>
+  <rect class="counter" y="-80" width={board_width} height={bottom + 80}/>
+  <rect class="board-edge" x="12" y="14" width="976" height="468" rx="30"/>
+  <rect class="board" x="12" y="6" width="976" height="466" rx="30"/>
+  for line in 1..12 {
+    <path
+      class="grain"
+      d="M30,{line * 40}q{150 + line * 37 % 160},{line * 13 % 23 - 11} 470,0t470,0"
+    />
+  }
+}
+
+// The stroke so far, and the stretches of bread that it would cut if it ended now.
+view Blade(board: Board, stroke: Stroke) {
+  along = stroke.to().minus(stroke.from())
+  degrees = along.y.atan2(along.x).to_degrees()
+
+  <path class="stroke" d={paths.lines([Segment { from: stroke.from(), to: stroke.to() }])}/>
+  if plan_cut(board.pieces, stroke) is some(cut) {
+    <path class="preview-edge" d={paths.lines(cut.segments())}/>
+    <path class="preview" d={paths.lines(cut.segments())}/>
+  }
+  <g class="knife" transform="translate({stroke.x2} {stroke.y2}) rotate({degrees})">
+    <path fill="#e6ebee" stroke="#6d7880" d="M0,0H96V-22H52Q18,-20 0,0Z"/>
+    <rect fill="#47291a" x="94" y="-23" width="62" height="15" rx="6"/>
+  </g>
+}
