@@ -5,7 +5,8 @@
 :root {
   --font-heading: "Iowan Old Style", "Palatino Linotype", Palatino, Georgia, serif;
   --radius: 10px;
+  --background: light-dark(#f8efdf, #1c1713);
   --paper: light-dark(#fffdf7, #2b231d);
 }
 
-body { background: light-dark(#f8efdf, #1c1713); }
+h2 { font-family: var(--font-heading); }

@@ -1,5 +1,6 @@
 // What a player does, for the page tests.
-import test_tabs { BrowserTab, css }
+import test_tabs { BrowserTab, css, wait }
+import ./rules/basket { fill_basket }
 
 // Moves the mouse to a spot on the board.
 pub fn point_to(tab: BrowserTab, x: Int, y: Int) { tab.point_at(css("#bench"), F64(x), F64(y)) }
@@ -12,5 +13,24 @@ pub fn slice(tab: BrowserTab, x1: Int, y1: Int, x2: Int, y2: Int) {
 }
 
 pub fn slice_down(tab: BrowserTab, x: Int) { slice(tab, x, 10, x, 470) }
+
+pub fn weigh(tab: BrowserTab) {
+  tab.click("Weigh the pieces")
+  wait(8s)
+}
+
+// The exact weight to the left of x in a loaf of the basket "rye". It adds up the strips under the
+// loaf's edges, and so doesn't depend on the code that cuts and weighs.
+pub fn grams_left_of(position: Int, x: F64) -> F64 {
+  loaf = fill_basket("rye")[position].loaf
+  var left = 0.0, all = 0.0
+  for edge in loaf.whole.edges(of_crust: true) {
+    height = (edge.from.y + edge.to.y) / 2.0
+    left += height * (min(edge.from.x, x) - min(edge.to.x, x))
+    all += height * (edge.from.x - edge.to.x)
+  }
+
+  F64(loaf.grams) * left / all
+}
 
 pub fn advice(tab: BrowserTab) -> Text { tab.texts(css(".advice")).join("") }

@@ -72,19 +72,19 @@ pub fn job_of(loaf: Loaf, shares: [Int], customers: [Regular]) -> Job {
   Job { loaf, orders }
 }
 
-// The share in words, such as "a third" or "two fifths".
+// The share in words, such as "A third" or "Two fifths".
 pub fn Order.share(self) -> Text {
   common = @parts.gcd(@of)
   match (@parts / common, @of / common) {
-    (1, 2) => "half"
-    (1, 3) => "a third"
-    (2, 3) => "two thirds"
-    (1, 4) => "a quarter"
-    (3, 4) => "three quarters"
-    (1, 5) => "a fifth"
-    (2, 5) => "two fifths"
-    (3, 5) => "three fifths"
-    (1, 6) => "a sixth"
+    (1, 2) => "Half"
+    (1, 3) => "A third"
+    (2, 3) => "Two thirds"
+    (1, 4) => "A quarter"
+    (3, 4) => "Three quarters"
+    (1, 5) => "A fifth"
+    (2, 5) => "Two fifths"
+    (3, 5) => "Three fifths"
+    (1, 6) => "A sixth"
     (parts, of) => "{parts}/{of}"
   }
 }

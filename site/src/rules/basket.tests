@@ -16,6 +16,6 @@ test "a loaf's customers are different people, whose orders have words" (bread: 
 test "shares are said in their lowest terms" {
   loaf = Loaf { ..job_for(:club, 1).loaf, grams: 601 }
   job = job_of(loaf, [1, 2, 3], [:ada, :bruno, :cleo])
-  expect job.orders.map(order => order.share()) == ["a sixth", "a third", "half"]
+  expect job.orders.map(order => order.share()) == ["A sixth", "A third", "Half"]
   expect job.wanted() == [100, 200, 301]
 }

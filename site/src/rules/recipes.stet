@@ -4,14 +4,14 @@ import random { Rng }
 import ./dough { Lump, Roll }
 import ./geometry { Point, Segment, heading, point }
 
-pub table Bread | noun: Str      | title: Str           | usual_grams: Int {
-  braid         | "braid"        | "Poppy-seed braid"   | 800
-  club          | "club loaf"    | "Lopsided club"      | 650
-  ring          | "ring"         | "Sesame ring"        | 550
-  crescent      | "crescent"     | "Butter crescent"    | 400
-  wheat_ear     | "wheat ear"    | "Wheat ear"          | 450
-  pretzel       | "pretzel"      | "Salted pretzel"     | 350
-  country       | "country loaf" | "Lumpy country loaf" | 1100
+pub table Bread | title: Str           | usual_grams: Int {
+  braid         | "Poppy-seed braid"   | 800
+  club          | "Lopsided club"      | 650
+  ring          | "Sesame ring"        | 550
+  crescent      | "Butter crescent"    | 400
+  wheat_ear     | "Wheat ear"          | 450
+  pretzel       | "Salted pretzel"     | 350
+  country       | "Lumpy country loaf" | 1100
 }
 
 // The slashes are only for show. They take no weight away.

@@ -1,4 +1,5 @@
 svg { display: block; width: 100%; user-select: none; -webkit-user-select: none; outline-offset: -3px; }
+svg:focus:not(:focus-visible) { outline: none; }
 .can-cut { cursor: crosshair; touch-action: none; }
 
 .wall { fill: var(--wall); }

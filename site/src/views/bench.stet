@@ -80,15 +80,12 @@ view Backdrop() {
 
 // The stroke so far, and the stretches of bread that it would cut if it ended now.
 view Blade(board: Board, stroke: Stroke) {
-  along = stroke.to().minus(stroke.from())
-  degrees = along.y.atan2(along.x).to_degrees()
-
   <path class="stroke" d={paths.lines([Segment { from: stroke.from(), to: stroke.to() }])}/>
   if plan_cut(board.pieces, stroke) is some(cut) {
     <path class="preview-edge" d={paths.lines(cut.segments())}/>
     <path class="preview" d={paths.lines(cut.segments())}/>
   }
-  <g class="knife" transform="translate({stroke.x2} {stroke.y2}) rotate({degrees})">
+  <g class="knife" transform="translate({stroke.x2} {stroke.y2}) rotate(-25)">
     <path fill="#e6ebee" stroke="#6d7880" d="M0,0H96V-22H52Q18,-20 0,0Z"/>
     <rect fill="#47291a" x="94" y="-23" width="62" height="15" rx="6"/>
   </g>

@@ -1,15 +1,29 @@
 // One loaf, from the first cut to the weighing.
 import icons { Icon }
 import ./bench { Bench }
-import ./bread { Crust, Slice }
+import ./bread { Crust }
+import ./counter { Bubbles, Counter, Pieces, empty_stations, stations_at }
+import ./verdict { Verdict }
 import ../rules/basket { Job }
 import ../rules/board { Board, replay }
 import ../rules/knife { Stroke, plan_cut }
+import ../rules/weighing { weigh }
+
+// How long a piece takes to reach its scale, as in counter.css.
+const slide_time = 600ms
 
 pub view Turn(job: Job, on.next) {
   var strokes: List<Stroke> = []
   var was_refused = false
+  var is_served = false
+  var beat = 0
   live board = replay(job, @strokes) else panic("only strokes that cut are kept")
+  live weighing = if @is_served { some(weigh(job, @board.pieces)) } else { none }
+  live is_settled = @beat > @board.pieces.size
+  live stations = match @weighing {
+    some(weighing) => stations_at(@beat, job, weighing)
+    none => empty_stations(job, @board.pieces.size)
+  }
 
   fn cut(stroke: Stroke) {
     @was_refused = @board.is_ready() or plan_cut(@board.pieces, stroke) is none
@@ -21,26 +35,47 @@ pub view Turn(job: Job, on.next) {
     @was_refused = false
   }
 
+  task carry_pieces {
+    run while @is_served
+
+    while not @is_settled {
+      @beat += 1
+      await sleep(slide_time)
+    }
+  }
+
   <div class="turn">
     <div class="scene">
+      <Bubbles stations={@stations}/>
       <Bench board={@board} label="Cutting board" on.stroke={cut(value)}>
         <Crust loaf={job.loaf}/>
-        for number, piece in @board.pieces key number { <Slice piece={piece} number={number}/> }
+        <Counter stations={@stations}/>
+        <Pieces pieces={@board.pieces} stations={@stations}/>
       </Bench>
     </div>
     <section class="ticket">
       <hgroup>
-        <h2>{job.loaf.bread.title}</h2><p>"{job.loaf.grams} g, for {job.orders.size} customers"</p>
+        <h2>{job.loaf.bread.title}</h2>
+        <p>"{job.loaf.grams} g, for {job.orders.size} customers"</p>
       </hgroup>
-      <p role="status" class="advice" class.warning={@was_refused}>
-        {advice(@board, @was_refused)}
-      </p>
-      <div class="row">
-        <button disabled={@strokes.is_empty()} on.click={undo()}>
-          <Icon name={icons.undo_2}/>"Undo"
-        </button>
+      if @weighing is some(weighing) and @is_settled {
+        <Verdict job={job} weighing={weighing}/>
         <button class="primary" on.click={on.next()}>"Next loaf"</button>
-      </div>
+      } else if @is_served {
+        <p class="advice">"Onto the scales…"</p>
+      } else {
+        <p role="status" class="advice" class.warning={@was_refused}>
+          {advice(@board, @was_refused)}
+        </p>
+        <div class="row">
+          <button disabled={@strokes.is_empty()} on.click={undo()}>
+            <Icon name={icons.undo_2}/>"Undo"
+          </button>
+          <button class="primary" disabled={not @board.is_ready()} on.click={@is_served = true}>
+            <Icon name={icons.scale}/>"Weigh the pieces"
+          </button>
+        </div>
+      }
     </section>
   </div>
 }

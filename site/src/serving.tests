@@ -1,0 +1,49 @@
+import test_tabs { css, open_tab, wait }
+import ./player { advice, grams_left_of, slice, slice_down, weigh }
+
+with test_tabs
+
+test "the pieces are weighed one at a time, and the receipt agrees with the scales" {
+  tab = open_tab("/?basket=rye")
+  expect tab.is_visible("879 g, for 2 customers") and tab.is_disabled("Weigh the pieces")
+  expect tab.texts(css(".bubble small")) == ["Cleo wants 440 g", "Bruno wants 439 g"]
+  expect tab.texts(css(".bubble strong")) == ["Half, please", "Half, please"]
+
+  left = grams_left_of(0, 500.0).round().to_int_clamped()
+  (right, miss) = (879 - left, left - 440)
+  slice_down(tab, 500)
+  expect tab.texts(css(".readout")) == ["0 g", "0 g"]
+  tab.click("Weigh the pieces")
+  wait(700ms)
+  expect tab.texts(css(".readout")) == ["{left} g", "0 g"] and tab.count(css(".receipt")) == 0
+
+  wait(1s)
+  expect tab.texts(css(".readout")) == ["{left} g", "{right} g"]
+  expect tab.texts(css(".bubble strong")) == ["{miss} g extra!", "{miss} g short!"]
+  expect tab.texts(css(".score strong")) == ["{2 * miss} g off"]
+  expect tab.texts(css(".receipt li"))
+    == ["Cleo {miss} g over {left} g", "Bruno {miss} g short {right} g", "Whole loaf 879 g"]
+}
+
+test "each piece comes to rest on the scale that shows its weight" {
+  tab = open_tab("/?basket=rye")
+  tab.set_reduced_motion(true)
+  slice_down(tab, 250)
+  weigh(tab)
+  left = grams_left_of(0, 250.0).round().to_int_clamped()
+  pieces = tab.bounding_boxes(css(".piece .shadow")).sorted_by(box => box.width)
+  for index, grams in [left, 879 - left] {
+    scale = tab.texts(css(".readout")).find("{grams} g") else panic("no scale shows it")
+    expect pieces[index].overlaps(tab.bounding_boxes(css(".pan"))[scale])
+  }
+}
+
+test "knobs that one cut takes off are separate pieces, and each gets a scale" {
+  tab = open_tab("/?basket=rye")
+  slice(tab, 60, 140, 520, 140)
+  expect advice(tab) == "That makes 4 pieces. Each customer gets one, so 2 will be left over."
+  weigh(tab)
+  weights = tab.texts(css(".readout")).filter_map(text => text.replace(" g", "").to_int())
+  expect weights.size == 4 and weights.sum() == 879
+  expect tab.texts(css(".receipt li"))[2..4] == weights[2..].map(grams => "Left over {grams} g")
+}

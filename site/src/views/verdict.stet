@@ -1,0 +1,36 @@
+// What the page says about a loaf that has been weighed.
+import ../rules/basket { Job }
+import ../rules/weighing { Weighing, stars }
+
+pub view Stars(count: Int) {
+  <span class="stars" role="img" aria-label="{count} of 3 stars">
+    {"★".repeat(count)}<span class="unearned">{"★".repeat(3 - count)}</span>
+  </span>
+}
+
+pub view Verdict(job: Job, weighing: Weighing) {
+  <p class="score" role="status">
+    <strong>"{weighing.error} g off"</strong>
+    <Stars count={stars(weighing.error, job.loaf.grams)}/>
+  </p>
+  <ul class="receipt" aria-label="Weights">
+    for index, order in job.orders key index {
+      grams = weighing.served(index)
+      <Line label={order.customer.called} note={over_or_short(grams - order.grams)} grams={grams}/>
+    }
+    for piece in weighing.offcuts() { <Line label="Left over" grams={weighing.weights[piece]}/> }
+    <Line label="Whole loaf" grams={weighing.weights.sum()}/>
+  </ul>
+}
+
+view Line(label: Str, grams: Int, note: Str = "") {
+  <li>
+    "{label} "
+    if not note.is_empty() { <small>"{note} "</small> }
+    <b>"{grams} g"</b>
+  </li>
+}
+
+fn over_or_short(grams: Int) -> Text {
+  if grams == 0 { "exact" } else if grams > 0 { "{grams} g over" } else { "{-grams} g short" }
+}
