@@ -1,0 +1,78 @@
+// Cuts a loaf over again, with each of the player's cuts slid to where it would have been fair.
+import ./basket { Job }
+import ./board { Board, Step }
+import ./knife { Cut }
+import ./piece { Piece }
+import ./slide { Attempt, Search }
+import ./weighing { Weighing, weigh }
+
+// What became of one of the player's cuts. One that only opened a hole stays where it is, and one
+// that only made an offcut is left out.
+pub type Correction = slid(Attempt) | opening | wasted | hopeless
+
+// There's a correction for each cut. The weighing is of the pieces that they leave together, if
+// there are enough of those.
+pub data Recut { corrections: List<Correction>, pieces: List<Piece>, weighing: Weighing? }
+
+pub fn recut(job: Job, board: Board, weighing: Weighing) -> Recut {
+  targets = targets_at_each_step(job, board, weighing)
+  grams_per_area = F64(job.loaf.grams) / job.loaf.whole.area()
+  var pieces: List<Piece> = [job.loaf.whole], corrections = List<Correction>()
+  for index, step in board.steps {
+    search = Search {
+      pieces: copy pieces,
+      cut: step.cut,
+      targets: targets[index + 1],
+      grams_per_area,
+    }
+
+    (correction, cut) =
+      correct(step, search, parts_customers: search.targets.size > targets[index].size)
+    if cut is some(made) { pieces = made.apply(pieces) }
+    corrections.push(correction)
+  }
+
+  has_enough = pieces.size >= job.orders.size
+  Recut { corrections, weighing: if has_enough { weigh(job, pieces) } else { none }, pieces }
+}
+
+// The correction for a step, and the cut to make in its place.
+fn correct(step: Step, search: Search, parts_customers: Bool) -> (Correction, Cut?) {
+  if parts_customers {
+    attempt = search.nearest_fair() else return (:hopeless, none)
+    return (:slid(attempt), attempt.cut)
+  }
+
+  if adds_pieces(step.cut, step.before) { return (:wasted, none) }
+  same = search.attempt(0.0, roams: false) else return (:opening, none)
+  (:opening, if adds_pieces(same.cut, search.pieces) { none } else { same.cut })
+}
+
+fn adds_pieces(cut: Cut, pieces: [Piece]) -> Bool { cut.apply(pieces).size > pieces.size }
+
+// What the pieces should have weighed at the start and after each cut, from heavy to light. Each is
+// owed the orders of all the customers who ended up with a part of it.
+fn targets_at_each_step(job: Job, board: Board, weighing: Weighing) -> List<List<Int>> {
+  var owed = List.filled(board.pieces.size, 0)
+  for customer, piece in weighing.picks { owed[piece] = job.orders[customer].grams }
+
+  var history = List<List<Int>>()
+  for step in reverse board.steps {
+    earlier = owed_before(step, owed)
+    history.push(replace(edit owed, earlier))
+  }
+
+  history.push(owed)
+  history.reversed().map(all => all.filter(grams => grams > 0).sorted_by(grams => -grams))
+}
+
+fn owed_before(step: Step, owed_after: [Int]) -> List<Int> {
+  var owed = List<Int>(), first = 0
+  for index, piece in step.before {
+    parts = step.cut.parts_of(piece, index).size
+    owed.push(owed_after[first..first + parts].sum())
+    first += parts
+  }
+
+  owed
+}

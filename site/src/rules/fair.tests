@@ -1,0 +1,89 @@
+import random
+import ./basket { job_for }
+import ./knife { Stroke }
+import ./recipes { Bread }
+import ./shapes {
+  across_at, cut_at_random, cut_up, down_at, horseshoe, job_with, rim, square_ring, stroke,
+  tin_loaf,
+}
+
+fn recut_of(job: Job, strokes: [Stroke]) -> Recut {
+  board = cut_up(job, strokes)
+  recut(job, board, weigh(job, board.pieces))
+}
+
+// Where each corrected cut begins.
+fn starts(fair: Recut) -> List<Text> {
+  fair.corrections.map(correction => match correction {
+    :slid(attempt) => {
+      start = attempt.cut.segments()[0].from
+      "{start.x.to_fixed(0)},{start.y.to_fixed(0)}"
+    }
+    :opening => "opening"
+    :wasted => "wasted"
+    :hopeless => "hopeless"
+  })
+}
+
+test "of the two places that give a third, the nearer is shown" {
+  job = job_with(tin_loaf(), 600, [1, 2])
+  expect starts(recut_of(job, [down_at(398)])) == ["300,100"]
+  expect starts(recut_of(job, [down_at(402)])) == ["500,100"]
+  expect starts(recut_of(job, [down_at(101)])) == ["300,100"]
+}
+
+test "a slanted cut keeps its slant" {
+  fair = recut_of(job_with(tin_loaf(), 600, [1, 1]), [stroke(100, 50, 300, 250)])
+  expect starts(fair) == ["350,100"] and fair.weighing?.error == 0
+}
+
+test "later cuts allow for the earlier ones having moved" {
+  job = job_with(tin_loaf(), 600, [1, 1, 1])
+  expect starts(recut_of(job, [down_at(250), down_at(560)])) == ["300,100", "500,100"]
+  expect starts(recut_of(job, [down_at(250), stroke(260, 130, 900, 130)])) == ["300,100", "300,150"]
+}
+
+test "a cut that only opens a ring stays, and the next is slid" {
+  // A third is 26,667. There are 18,000 above the hole, so it needs 87 more down the side.
+  job = job_with(square_ring(), 900, [1, 2])
+  fair = recut_of(job, [stroke(220, 0, 220, 250), stroke(250, 220, 450, 220)])
+  expect starts(fair) == ["opening", "300,287"] and fair.weighing?.error == 0
+}
+
+test "a cut that only made an offcut is left out" {
+  job = job_with(horseshoe(), 700, [1, 1, 5])
+  fair = recut_of(job, [stroke(90, 380, 120, 410), across_at(180)])
+  expect starts(fair) == ["wasted", "100,200"] and fair.weighing?.error == 0
+}
+
+test "where no parallel cut is fair, the fairest is shown as such" {
+  // The two halves of this L balance at y = 200 and y = 250, so no level cut halves both. The
+  // right half is the wider, and so loses more by a miss.
+  boot = Piece {
+    outside: rim([(100, 100), (200, 100), (200, 200), (400, 200), (400, 300), (100, 300)]),
+  }
+
+  fair = recut_of(job_with(boot, 400, [1, 1, 1, 1]), [down_at(220), across_at(240)])
+  expect fair.corrections[1] is :slid(attempt) and not attempt.is_fair()
+  expect starts(fair)[1] == "100,250" and fair.weighing?.error == 100
+}
+
+test "corrected cuts are parallel, and if all are called fair, nobody is a gram off" (
+  bread: Bread,
+  seed: u64,
+) {
+  set_time_limit(120s)
+  var rng = random.new(seed)
+  job = job_for(bread, seed)
+  board = cut_at_random(job, edit rng)
+  fair = recut(job, board, weigh(job, board.pieces))
+
+  var is_all_fair = not fair.corrections.has(:hopeless)
+  for index, correction in fair.corrections {
+    :slid(attempt) = correction else continue
+    expect attempt.cut.line.direction == board.steps[index].cut.line.direction
+    is_all_fair = is_all_fair and attempt.is_fair()
+  }
+
+  if is_all_fair { expect fair.weighing?.error == 0 }
+}

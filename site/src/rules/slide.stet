@@ -1,0 +1,103 @@
+// Slides one cut sideways, to find where it would have been fair.
+import ./knife { Cut, cut_across }
+import ./piece { Piece }
+
+// The cut is first tried at this spacing, and then more finely near each promising place.
+const stride = 4.0
+
+// A cut is fair if it misses by less than this many grams, which the scales can't show.
+const tolerance = 0.25
+
+// `cut` should leave `pieces` in parts that weigh `targets`, which are sorted from heavy to light.
+pub data Search { pieces: List<Piece>, cut: Cut, targets: List<Int>, grams_per_area: F64 }
+
+// A cut that has been moved aside by `shift`, and the grams by which it misses.
+pub data Attempt { cut: Cut, shift: F64, misfit: F64 }
+
+pub fn Attempt.is_fair(self) -> Bool { @misfit < tolerance }
+
+// The nearest fair cut that's parallel to the player's, or else the fairest. It's none if no
+// parallel cut makes enough pieces.
+pub fn Search.nearest_fair(self) -> Attempt? {
+  var found = List<Attempt>()
+
+  // Most cuts are nearly right, so look close by first. Only at the last does the search try other
+  // stretches of the line, such as the far side of a ring.
+  for (strides, roams) in [(10, false), (40, false), (260, false), (260, true)] {
+    found.append(@local_bests(strides, roams))
+    fair = found.filter(attempt => attempt.is_fair())
+    if not fair.is_empty() { return fair.min_by(attempt => attempt.shift.abs()) }
+  }
+
+  found.min_by(attempt => attempt.misfit)
+}
+
+// The places within some strides of the cut at which it's fairer than it is to either side.
+fn Search.local_bests(self, strides: Int, roams: Bool) -> List<Attempt> {
+  tried = List.filled_by(2 * strides + 1, index => @attempt(F64(index - strides) * stride, roams))
+  var bests = List<Attempt>()
+  for index, outcome in tried {
+    attempt = outcome else continue
+    neighbors = tried[max(index - 1, 0)..min(index + 2, tried.size)]
+    if neighbors.any(other => other is some(rival) and rival.misfit < attempt.misfit) { continue }
+    bests.push(@refined(attempt, roams))
+  }
+
+  bests
+}
+
+fn Search.refined(self, rough: Attempt, roams: Bool) -> Attempt {
+  var best = copy rough, nudge = stride / 2.0
+  while nudge > 0.001 {
+    for shift in [best.shift - nudge, best.shift + nudge] {
+      if @attempt(shift, roams) is some(tried) and tried.misfit < best.misfit { best = tried }
+    }
+
+    nudge /= 2.0
+  }
+
+  best
+}
+
+// The fairest stroke along the shifted line.
+pub fn Search.attempt(self, shift: F64, roams: Bool) -> Attempt? {
+  var strokes = strokes_along(cut_across(@pieces, @cut.line.shifted(shift)))
+  if not roams and strokes.any(cut => @is_abreast(cut)) { strokes.retain(cut => @is_abreast(cut)) }
+  attempts = strokes.filter_map(cut => some(Attempt { cut, shift, misfit: try @misfit(cut) }))
+  attempts.min_by(attempt => attempt.misfit)
+}
+
+// One stroke can cut any run of neighboring chords.
+fn strokes_along(across: Cut) -> List<Cut> {
+  var cuts = List<Cut>()
+  for first in 0..across.chords.size {
+    for last in first..across.chords.size {
+      cuts.push(Cut { line: across.line, chords: across.chords[first..last + 1] })
+    }
+  }
+
+  cuts
+}
+
+// Whether some of a parallel cut lies side by side with the player's.
+fn Search.is_abreast(self, other: Cut) -> Bool {
+  other.chords.any(
+    chord => @cut.chords.any(own => chord.overlap(own.entry.along, own.exit.along) > 0.0)
+  )
+}
+
+// The total error, as the scales would find it. A little is added for the worst miss, so that of
+// several places with the same total, the most even one is best.
+fn Search.misfit(self, cut: Cut) -> F64? {
+  weights =
+    cut.apply(@pieces).map(piece => piece.area() * @grams_per_area).sorted_by(grams => -grams)
+  if weights.size < @targets.size { return none }
+
+  var total = 0.0, worst = 0.0
+  for index, target in @targets {
+    miss = (weights[index] - F64(target)).abs()
+    (total, worst) = (total + miss, max(worst, miss))
+  }
+
+  total + 0.01 * worst
+}
