@@ -3,9 +3,11 @@ import icons { Icon }
 import ./bench { Bench }
 import ./bread { Crust }
 import ./counter { Bubbles, Counter, Pieces, empty_stations, stations_at }
+import ./hindsight { Corrections, FairCuts, Imprint }
 import ./verdict { Verdict }
 import ../rules/basket { Job }
 import ../rules/board { Board, replay }
+import ../rules/fair { recut }
 import ../rules/knife { Stroke, plan_cut }
 import ../rules/weighing { weigh }
 
@@ -19,6 +21,7 @@ pub view Turn(job: Job, on.next) {
   var beat = 0
   live board = replay(job, @strokes) else panic("only strokes that cut are kept")
   live weighing = if @is_served { some(weigh(job, @board.pieces)) } else { none }
+  live fair = @weighing.map(weighed => recut(job, @board, weighed))
   live is_settled = @beat > @board.pieces.size
   live stations = match @weighing {
     some(weighing) => stations_at(@beat, job, weighing)
@@ -50,6 +53,10 @@ pub view Turn(job: Job, on.next) {
       <Bench board={@board} label="Cutting board" on.stroke={cut(value)}>
         <Crust loaf={job.loaf}/>
         <Counter stations={@stations}/>
+        if @fair is some(fair) {
+          <Imprint whole={job.loaf.whole} board={@board}/>
+          if @is_settled { <FairCuts board={@board} fair={fair}/> }
+        }
         <Pieces pieces={@board.pieces} stations={@stations}/>
       </Bench>
     </div>
@@ -58,8 +65,9 @@ pub view Turn(job: Job, on.next) {
         <h2>{job.loaf.bread.title}</h2>
         <p>"{job.loaf.grams} g, for {job.orders.size} customers"</p>
       </hgroup>
-      if @weighing is some(weighing) and @is_settled {
+      if @weighing is some(weighing) and @fair is some(fair) and @is_settled {
         <Verdict job={job} weighing={weighing}/>
+        <Corrections fair={fair}/>
         <button class="primary" on.click={on.next()}>"Next loaf"</button>
       } else if @is_served {
         <p class="advice">"Onto the scales…"</p>

@@ -1,0 +1,78 @@
+// Shows where the cuts should have gone, on the board and in words.
+import ./paths
+import ../rules/board { Board }
+import ../rules/fair { Correction, Recut }
+import ../rules/geometry { millimeters_per_unit }
+import ../rules/knife { Cut }
+import ../rules/piece { Piece }
+import ../rules/slide { Attempt }
+
+// The pale print that the loaf leaves on the board, with the player's cuts.
+pub view Imprint(whole: Piece, board: Board) {
+  <clipPath id="imprint"><path d={paths.outline(whole)}/></clipPath>
+  <g class="imprint" clip-path="url(#imprint)"><use href="#crust"/></g>
+  for index, step in board.steps key index {
+    <path class="own-cut" d={paths.lines(step.cut.segments())}/>
+  }
+}
+
+pub view FairCuts(board: Board, fair: Recut) {
+  for index, correction in fair.corrections key index {
+    :slid(attempt) = correction else continue
+    <path class="halo" d={paths.lines(attempt.cut.segments())}/>
+    <path
+      class="fair-cut"
+      class.inexact={not attempt.is_fair()}
+      d={paths.lines(attempt.cut.segments())}
+    />
+  }
+  if board.steps.size > 1 {
+    for index, step in board.steps key index { <CutNumber cut={step.cut} number={index + 1}/> }
+  }
+}
+
+view CutNumber(cut: Cut, number: Int) {
+  segment = cut.segments().first() else return
+  place = segment.from.toward(segment.to, 0.15)
+
+  <circle class="tag" cx={place.x} cy={place.y} r="16"/>
+  <text class="tag-number" x={place.x} y={place.y + 8.0}>{number}</text>
+}
+
+pub view Corrections(fair: Recut) {
+  <div class="hindsight">
+    <p class="legend">
+      <span class="own">"Your cut"</span>
+      <span class="fair">"Nearest fair parallel cut"</span>
+    </p>
+    <ol class="corrections" class.single={fair.corrections.size == 1}>
+      for index, correction in fair.corrections key index { <li>{describe(correction)}</li> }
+    </ol>
+  </div>
+}
+
+fn describe(correction: Correction) -> Text {
+  match correction {
+    :slid(attempt) if attempt.is_fair() => "The fair cut was {whereabouts(attempt)}."
+    :slid(attempt) =>
+      "No cut at this angle was fair. The fairest, in red, was {whereabouts(attempt)}."
+    :opening => "This cut only opened the loaf."
+    :wasted => "This cut only made a leftover."
+    :hopeless => "No cut at this angle was fair."
+  }
+}
+
+fn whereabouts(attempt: Attempt) -> Text {
+  millimeters = attempt.shift.abs() * millimeters_per_unit
+  if millimeters < 0.5 { return "within a hair of yours" }
+
+  move = attempt.cut.line.origin.minus(attempt.cut.line.shifted(-attempt.shift).origin)
+  direction = match (move.x.abs() >= move.y.abs(), move.x > 0.0, move.y > 0.0) {
+    (true, true, _) => "to the right"
+    (true, false, _) => "to the left"
+    (false, _, true) => "lower"
+    (false, _, false) => "higher"
+  }
+
+  "{millimeters.to_fixed(0)} mm {direction}"
+}
