@@ -44,7 +44,7 @@ test "two spots with no crust or cut between them are in the same piece" (bread:
   whole = job_for(bread, seed).loaf.whole
   board = cut_at_random(job_with(whole, 800, [1; 8]), edit rng)
   var walls = board.steps.flat_map(step => step.cut.segments())
-  for rim in whole.rims() {
+  for rim in whole.rims {
     for at, corner in rim.corners { walls.push(Segment { from: corner.at, to: rim.after(at) }) }
   }
 
@@ -61,6 +61,6 @@ test "each stretch that's cut either adds a piece or opens a hole" (bread: Bread
   var rng = random.new(seed)
   whole = job_for(bread, seed).loaf.whole
   board = cut_at_random(job_with(whole, 800, [1; 8]), edit rng)
-  opened = whole.holes.size - board.pieces.sum(piece => piece.holes.size)
+  opened = whole.holes().size - board.pieces.sum(piece => piece.holes().size)
   expect board.steps.sum(step => step.cut.chords.size) == board.pieces.size - 1 + opened
 }

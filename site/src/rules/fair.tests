@@ -60,7 +60,7 @@ test "where no parallel cut is fair, the fairest is shown as such" {
   // The two halves of this L balance at y = 200 and y = 250, so no level cut halves both. The
   // right half is the wider, and so loses more by a miss.
   boot = Piece {
-    outside: rim([(100, 100), (200, 100), (200, 200), (400, 200), (400, 300), (100, 300)]),
+    rims: [rim([(100, 100), (200, 100), (200, 200), (400, 200), (400, 300), (100, 300)])],
   }
 
   fair = recut_of(job_with(boot, 400, [1, 1, 1, 1]), [down_at(220), across_at(240)])

@@ -54,9 +54,7 @@ pub fn cut_across(pieces: [Piece], wanted: Line) -> Cut {
 // doesn't.
 fn clear_of_corners(pieces: [Piece], wanted: Line) -> Line {
   var line = wanted
-  while pieces.any(
-    piece => touches(piece.outside, line) or piece.holes.any(hole => touches(hole, line))
-  ) {
+  while pieces.any(piece => piece.rims.any(rim => touches(rim, line))) {
     line = line.shifted(0.000_001)
   }
 
@@ -69,7 +67,7 @@ fn touches(rim: Rim, line: Line) -> Bool {
 
 fn chords_of(piece: Piece, index: Int, line: Line) -> List<Chord> {
   var entries = List<Crossing>(), exits = List<Crossing>(), first_edge = 0
-  for rim in piece.rims() {
+  for rim in piece.rims {
     for at, corner in rim.corners {
       (before, after) = (line.aside(corner.at), line.aside(rim.after(at)))
       if (before > 0.0) == (after > 0.0) { continue }
@@ -93,7 +91,7 @@ fn chords_of(piece: Piece, index: Int, line: Line) -> List<Chord> {
 // A chord that follows an earlier cut would only shave off a sliver with no width.
 fn runs_along_an_edge(piece: Piece, line: Line, chord: Chord) -> Bool {
   middle = line.at((chord.entry.along + chord.exit.along) / 2.0)
-  for rim in piece.rims() {
+  for rim in piece.rims {
     for at, corner in rim.corners {
       edge = Segment { from: corner.at, to: rim.after(at) }
       if edge.nearest_to(middle).distance(middle) < 0.001 { return true }
@@ -130,7 +128,7 @@ type Link { corner: Corner, next: Int }
 
 fn links_of(piece: Piece) -> List<Link> {
   var links = List<Link>()
-  for rim in piece.rims() {
+  for rim in piece.rims {
     first = links.size
     for at, corner in rim.corners {
       links.push(Link { corner, next: first + (at + 1) % rim.corners.size })

@@ -9,7 +9,7 @@ test "a loaf has all of its dough and the right holes, and lies clear of the boa
   bounds = loaf.whole.bounds()
   expect bounds.low.x > 30.0 and bounds.high.x < 970.0
   expect bounds.low.y > 30.0 and bounds.high.y < 450.0
-  expect loaf.whole.holes.size == match bread {
+  expect loaf.whole.holes().size == match bread {
     :ring => 1
     :pretzel => 3
     else => 0

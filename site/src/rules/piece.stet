@@ -7,7 +7,8 @@ pub data Corner { at: Point, is_crust: Bool = true }
 // A closed edge of the bread. It runs clockwise round the outside, and the other way round a hole.
 pub data Rim { corners: List<Corner> }
 
-pub data Piece { outside: Rim, holes: List<Rim> = [] }
+// The first rim is the outside, and the rest are holes.
+pub data Piece { rims: List<Rim> }
 
 // Where the edge that begins at this corner ends.
 pub fn Rim.after(self, index: Int) -> Point { @corners[(index + 1) % @corners.size].at }
@@ -35,26 +36,26 @@ fn Rim.surrounds(self, spot: Point) -> Bool {
 pub fn pieces_from(rims: [Rim]) -> List<Piece> {
   holes = rims.filter(rim => rim.area() < 0.0)
   rims.filter(rim => rim.area() > 0.0).map(outside => {
-    Piece { outside, holes: holes.filter(hole => outside.surrounds(hole.corners[0].at)) }
+    Piece { rims: [outside] + holes.filter(hole => outside.surrounds(hole.corners[0].at)) }
   })
 }
 
-pub fn Piece.rims(self) -> List<Rim> { [@outside] + @holes }
+pub fn Piece.holes(self) -> [Rim] { @rims[1..] }
 
 pub fn Piece.area(self) -> F64 {
-  var area = @outside.area()
-  for hole in @holes { area += hole.area() }
+  var area = 0.0
+  for rim in @rims { area += rim.area() }
   area
 }
 
 pub fn Piece.has_bread_at(self, spot: Point) -> Bool {
-  @outside.surrounds(spot) and not @holes.any(hole => hole.surrounds(spot))
+  @rims[0].surrounds(spot) and not @holes().any(hole => hole.surrounds(spot))
 }
 
 // The edges that are crust, or else those that were cut.
 pub fn Piece.edges(self, of_crust: Bool) -> List<Segment> {
   var edges = List<Segment>()
-  for rim in @rims() {
+  for rim in @rims {
     for index, corner in rim.corners {
       if corner.is_crust == of_crust {
         edges.push(Segment { from: corner.at, to: rim.after(index) })
@@ -65,12 +66,12 @@ pub fn Piece.edges(self, of_crust: Bool) -> List<Segment> {
   edges
 }
 
-pub fn Piece.bounds(self) -> Bounds { bounds_of(@outside.corners.map(corner => corner.at)) }
+pub fn Piece.bounds(self) -> Bounds { bounds_of(@rims[0].corners.map(corner => corner.at)) }
 
 // The point on which the piece would balance.
 pub fn Piece.center(self) -> Point {
   var moment = point(0.0, 0.0)
-  for rim in @rims() {
+  for rim in @rims {
     for index, corner in rim.corners {
       next = rim.after(index)
       moment = moment.plus(corner.at.plus(next).times(corner.at.cross(next)))

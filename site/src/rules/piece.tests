@@ -11,7 +11,7 @@ test "a hole has no bread in it" {
 }
 
 test "a piece balances away from its hole" {
-  piece = Piece { outside: box(0, 0, 40, 30), holes: [hole(10, 5, 20, 25)] }
+  piece = Piece { rims: [box(0, 0, 40, 30), hole(10, 5, 20, 25)] }
   expect piece.center().distance(point(21.0, 15.0)) < 0.000_001
 }
 

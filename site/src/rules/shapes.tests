@@ -21,18 +21,18 @@ pub fn hole(left: Int, top: Int, right: Int, bottom: Int) -> Rim {
 }
 
 // It's 600 by 100.
-pub fn tin_loaf() -> Piece { Piece { outside: box(100, 100, 700, 200) } }
+pub fn tin_loaf() -> Piece { Piece { rims: [box(100, 100, 700, 200)] } }
 
 // It's 300 square, with a hole of 100 square in the middle.
 pub fn square_ring() -> Piece {
-  Piece { outside: box(100, 100, 400, 400), holes: [hole(200, 200, 300, 300)] }
+  Piece { rims: [box(100, 100, 400, 400), hole(200, 200, 300, 300)] }
 }
 
 // It's 300 square, less a notch from the top that's 100 wide and 200 deep.
 pub fn horseshoe() -> Piece {
   left_arm = [(100, 400), (100, 100), (200, 100), (200, 300)]
   right_arm = [(300, 300), (300, 100), (400, 100), (400, 400)]
-  Piece { outside: rim(left_arm[..] + right_arm) }
+  Piece { rims: [rim(left_arm[..] + right_arm)] }
 }
 
 pub fn stroke(x1: i16, y1: i16, x2: i16, y2: i16) -> Stroke { Stroke { x1, y1, x2, y2 } }

@@ -8,7 +8,7 @@ fn pair(spot: Point) -> Text { "{spot.x.to_fixed(1)},{spot.y.to_fixed(1)}" }
 fn polygon(corners: [Point]) -> Text { "M{corners.map(pair).join("L")}Z" }
 
 pub fn outline(piece: Piece) -> Text {
-  piece.rims().map(rim => polygon(rim.corners.map(corner => corner.at))).join("")
+  piece.rims.map(rim => polygon(rim.corners.map(corner => corner.at))).join("")
 }
 
 pub fn lines(segments: [Segment]) -> Text {
