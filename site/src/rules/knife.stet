@@ -111,7 +111,7 @@ pub fn Cut.apply(self, pieces: [Piece]) -> List<Piece> {
 // Reroutes the piece's rims along both sides of each chord, and sees what closed rims that leaves.
 pub fn Cut.parts_of(self, piece: Piece, index: Int) -> List<Piece> {
   chords = @chords.filter(chord => chord.piece == index)
-  if chords.is_empty() { return [piece] }
+  if chords.is_empty() { return [copy piece] }
 
   var links = links_of(piece)
   for chord in chords {

@@ -33,11 +33,18 @@ fn Rim.surrounds(self, spot: Point) -> Bool {
 }
 
 // Makes a piece of each outside rim, with the holes that lie in it.
-pub fn pieces_from(rims: [Rim]) -> List<Piece> {
-  holes = rims.filter(rim => rim.area() < 0.0)
-  rims.filter(rim => rim.area() > 0.0).map(outside => {
-    Piece { rims: [outside] + holes.filter(hole => outside.surrounds(hole.corners[0].at)) }
-  })
+pub fn pieces_from(take rims: List<Rim>) -> List<Piece> {
+  var pieces = List<Piece>(), holes = List<Rim>()
+  for rim in take rims {
+    if rim.area() > 0.0 { pieces.push(Piece { rims: [rim] }) } else { holes.push(rim) }
+  }
+
+  for hole in take holes {
+    owner = pieces.find_where(piece => piece.rims[0].surrounds(hole.corners[0].at)) else continue
+    pieces[owner].rims.push(hole)
+  }
+
+  pieces
 }
 
 pub fn Piece.holes(self) -> [Rim] { @rims[1..] }
