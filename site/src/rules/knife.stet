@@ -1,9 +1,11 @@
 // Cuts pieces along straight lines.
+import json { Json }
 import ./geometry { Line, Point, Segment, line_through, point }
 import ./piece { Corner, Piece, Rim, pieces_from }
 
 // The player's drag across the board. It's in whole units, so that it can be replayed exactly.
 pub data Stroke { x1: i16, y1: i16, x2: i16, y2: i16 }
+pub Stroke is Json
 
 pub fn Stroke.from(self) -> Point { point(F64(@x1), F64(@y1)) }
 pub fn Stroke.to(self) -> Point { point(F64(@x2), F64(@y2)) }

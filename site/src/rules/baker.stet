@@ -1,0 +1,35 @@
+// A player, and the loaves that they've served.
+import json { Json }
+import ./basket { BasketCode, Job }
+import ./eye { Lean }
+import ./knife { Stroke }
+import ./outcome { errors_of }
+
+pub type Name = Text where 1 <= it.char_count() <= 20
+
+// The lean follows from the strokes, but is kept so that old baskets needn't be baked again.
+pub data Serving { strokes: List<Stroke>, lean: Lean? }
+pub Serving is Json
+
+pub data Baker { name: Name, baskets: Map<Text, List<Serving>> = Map() }
+pub Baker is Json
+
+// The strokes on each loaf of a basket that has been served.
+pub fn Baker.loaves(self, code: BasketCode) -> List<List<Stroke>> {
+  servings = @baskets.get(code) else return []
+  servings.map(serving => serving.strokes)
+}
+
+pub fn Baker.leans(self) -> List<Lean> {
+  @baskets.values().flat_map(servings => servings.filter_map(serving => serving.lean))
+}
+
+// A baker has one go at each loaf, in order, so this does nothing unless `position` is the next.
+pub fn Baker.serve(edit self, code: BasketCode, jobs: [Job], position: Int, serving: Serving) {
+  if position != errors_of(jobs, @loaves(code)).size { return }
+  edit servings = @baskets.get_or_insert(code, [])
+
+  // Anything from here on is damaged, since it didn't fit its loaf.
+  servings.truncate(position)
+  servings.push(serving)
+}
