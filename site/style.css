@@ -10,3 +10,14 @@
 }
 
 h2 { font-family: var(--font-heading); }
+
+.paper {
+  display: grid;
+  gap: 0.7rem;
+  padding: 1rem 1.25rem;
+  background: var(--paper);
+  border-radius: 16px;
+  box-shadow: 0 2px 10px #3a1d081c;
+}
+
+.paper h2 { font-size: 1.5rem; }

@@ -1,18 +1,28 @@
-import ./rules/basket { fill_basket }
-import ./views/turn { Turn }
-
-live jobs = fill_basket("rye")
-var position = 0
+import ./shop
+import ./views/shelf { Shelf }
+import ./views/turn { Cutting, Served }
 
 view Page() {
   <div class="shop">
-    <header><h1>"Fair Shares of Bread"</h1></header>
-    <main>
-      <Turn
-        key={@position}
-        job={@jobs[@position]}
-        on.next={@position = (@position + 1) % @jobs.size}
-      />
-    </main>
+    <header>
+      <h1>"Fair Shares of Bread"</h1>
+      <Shelf/>
+    </header>
+    <main><Loaf key={(shop.code, shop.position)} position={shop.position}/></main>
   </div>
+}
+
+view Loaf(position: Int) {
+  if position < shop.errors.size {
+    <Served
+      job={shop.jobs[position]}
+      strokes={shop.served[position]}
+      next_label={if shop.errors.size < shop.jobs.size { "Next loaf" } else { "See the results" }}
+      on.next={shop.go_on()}
+    />
+  } else if shop.jobs.get(position) is some(job) {
+    <Cutting job={job} on.serve={shop.serve(value)}/>
+  } else {
+    <h2>"Sold out, and {shop.errors.sum()} g off in all"</h2>
+  }
 }

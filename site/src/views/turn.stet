@@ -1,32 +1,22 @@
-// One loaf, from the first cut to the weighing.
+// One loaf, while it's being cut and once it has been served.
 import icons { Icon }
 import ./bench { Bench }
 import ./bread { Crust }
-import ./counter { Bubbles, Counter, Pieces, empty_stations, stations_at }
+import ./counter { Bubbles, Counter, Pieces, Station, empty_stations, stations_at }
 import ./hindsight { Corrections, FairCuts, Imprint }
 import ./verdict { Verdict }
 import ../rules/basket { Job }
 import ../rules/board { Board, replay }
-import ../rules/fair { recut }
 import ../rules/knife { Stroke, plan_cut }
-import ../rules/weighing { weigh }
+import ../rules/outcome { outcome_of }
 
 // How long a piece takes to reach its scale, as in counter.css.
 const slide_time = 600ms
 
-pub view Turn(job: Job, on.next) {
+pub view Cutting(job: Job, on.serve: List<Stroke>) {
   var strokes: List<Stroke> = []
   var was_refused = false
-  var is_served = false
-  var beat = 0
   live board = replay(job, @strokes) else panic("only strokes that cut are kept")
-  live weighing = if @is_served { some(weigh(job, @board.pieces)) } else { none }
-  live fair = @weighing.map(weighed => recut(job, @board, weighed))
-  live is_settled = @beat > @board.pieces.size
-  live stations = match @weighing {
-    some(weighing) => stations_at(@beat, job, weighing)
-    none => empty_stations(job, @board.pieces.size)
-  }
 
   fn cut(stroke: Stroke) {
     @was_refused = @board.is_ready() or plan_cut(@board.pieces, stroke) is none
@@ -38,54 +28,75 @@ pub view Turn(job: Job, on.next) {
     @was_refused = false
   }
 
-  task carry_pieces {
-    run while @is_served
+  <Scene
+    job={job}
+    board={@board}
+    stations={empty_stations(job, @board.pieces.size)}
+    on.stroke={cut(value)}
+  />
+  <Ticket job={job}>
+    <p role="status" class="advice" class.warning={@was_refused}>{advice(@board, @was_refused)}</p>
+    <div class="row">
+      <button disabled={@strokes.is_empty()} on.click={undo()}>
+        <Icon name={icons.undo_2}/>"Undo"
+      </button>
+      <button class="primary" disabled={not @board.is_ready()} on.click={on.serve(@strokes)}>
+        <Icon name={icons.scale}/>"Weigh the pieces"
+      </button>
+    </div>
+  </Ticket>
+}
 
+pub view Served(job: Job, strokes: [Stroke], next_label: Str, on.next) {
+  var beat = 0
+  live outcome = outcome_of(job, strokes) else panic("only finished loaves are served")
+  live is_settled = @beat > @outcome.board.pieces.size
+
+  task carry_pieces {
+    // The pieces have to be drawn on the board before they can slide off it.
+    for _ in 0..2 { _ = await Window.next_frame() }
     while not @is_settled {
       @beat += 1
       await sleep(slide_time)
     }
   }
 
-  <div class="turn">
-    <div class="scene">
-      <Bubbles stations={@stations}/>
-      <Bench board={@board} label="Cutting board" on.stroke={cut(value)}>
-        <Crust loaf={job.loaf}/>
-        <Counter stations={@stations}/>
-        if @fair is some(fair) {
-          <Imprint whole={job.loaf.whole} board={@board}/>
-          if @is_settled { <FairCuts board={@board} fair={fair}/> }
-        }
-        <Pieces pieces={@board.pieces} stations={@stations}/>
-      </Bench>
-    </div>
-    <section class="ticket">
-      <hgroup>
-        <h2>{job.loaf.bread.title}</h2>
-        <p>"{job.loaf.grams} g, for {job.orders.size} customers"</p>
-      </hgroup>
-      if @weighing is some(weighing) and @fair is some(fair) and @is_settled {
-        <Verdict job={job} weighing={weighing}/>
-        <Corrections fair={fair}/>
-        <button class="primary" on.click={on.next()}>"Next loaf"</button>
-      } else if @is_served {
-        <p class="advice">"Onto the scales…"</p>
-      } else {
-        <p role="status" class="advice" class.warning={@was_refused}>
-          {advice(@board, @was_refused)}
-        </p>
-        <div class="row">
-          <button disabled={@strokes.is_empty()} on.click={undo()}>
-            <Icon name={icons.undo_2}/>"Undo"
-          </button>
-          <button class="primary" disabled={not @board.is_ready()} on.click={@is_served = true}>
-            <Icon name={icons.scale}/>"Weigh the pieces"
-          </button>
-        </div>
-      }
-    </section>
+  <Scene job={job} board={@outcome.board} stations={stations_at(@beat, job, @outcome.weighing)}>
+    <Imprint whole={job.loaf.whole} board={@outcome.board}/>
+    if @is_settled { <FairCuts board={@outcome.board} fair={@outcome.fair}/> }
+  </Scene>
+  <Ticket job={job}>
+    if @is_settled {
+      <Verdict job={job} weighing={@outcome.weighing}/>
+      <Corrections fair={@outcome.fair}/>
+      <button class="primary" on.click={on.next()}>{next_label}</button>
+    } else {
+      <p class="advice">"Onto the scales…"</p>
+    }
+  </Ticket>
+}
+
+// The children are drawn on the board, under the pieces.
+view Scene(job: Job, board: Board, stations: [Station], on.stroke: Stroke, children: view()) {
+  <div class="scene">
+    <Bubbles stations={stations}/>
+    <Bench board={board} label="Cutting board" on.stroke={on.stroke(value)}>
+      <Crust loaf={job.loaf}/>
+      <Counter stations={stations}/>
+      children()
+      <Pieces pieces={board.pieces} stations={stations}/>
+    </Bench>
   </div>
+}
+
+view Ticket(job: Job, children: view()) {
+  <section class="ticket paper">
+    <hgroup>
+      <h2>{job.loaf.bread.title}</h2>
+      <p>"{job.loaf.grams} g, for {job.orders.size} customers"</p>
+    </hgroup>
+    children()
+  </section>
 }
 
 fn advice(board: Board, was_refused: Bool) -> Text {

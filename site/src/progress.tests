@@ -1,0 +1,44 @@
+import test_tabs { css, open_tab, wait }
+import ./player { slice_down, weigh }
+
+with test_tabs
+
+test "a served loaf outlasts a reload, and can be looked at but not cut again" {
+  tab = open_tab("/?basket=rye")
+  expect tab.is_disabled("Lopsided club")
+  slice_down(tab, 500)
+  weigh(tab)
+  receipt = tab.texts(css(".receipt li"))
+
+  tab.reload()
+  expect tab.texts(css(".ticket h2")) == ["Lopsided club"]
+  tab.click("Poppy-seed braid")
+  wait(8s)
+  slice_down(tab, 440)
+  expect tab.texts(css(".receipt li")) == receipt and not tab.is_visible("Undo")
+}
+
+test "a reload while the pieces are sliding doesn't win another go" {
+  tab = open_tab("/?basket=rye")
+  slice_down(tab, 200)
+  tab.double_click("Weigh the pieces")
+  tab.reload()
+  expect tab.texts(css(".ticket h2")) == ["Lopsided club"]
+}
+
+test "if two tabs are cutting the same loaf, the first to weigh it counts" {
+  (first, second) = (open_tab("/?basket=rye"), open_tab("/?basket=rye"))
+  slice_down(first, 500)
+  slice_down(second, 440)
+  weigh(first)
+  expect second.texts(css(".ticket h2")) == ["Lopsided club"] and second.is_disabled("Undo")
+}
+
+test "with no code or a bad one, everyone gets today's basket, which changes overnight" {
+  tab = open_tab("/")
+  braid = tab.attribute(css(".shadow"), "d")
+  expect open_tab("/?basket=%3F%3F", browser: "phone").attribute(css(".shadow"), "d") == braid
+  wait(24h)
+  tab.reload()
+  expect tab.attribute(css(".shadow"), "d") != braid
+}
