@@ -1,4 +1,5 @@
 import ./shop
+import ./views/gauge { Gauge }
 import ./views/shelf { Shelf }
 import ./views/turn { Cutting, Served }
 
@@ -8,7 +9,10 @@ view Page() {
       <h1>"Fair Shares of Bread"</h1>
       <Shelf/>
     </header>
-    <main><Loaf key={(shop.code, shop.position)} position={shop.position}/></main>
+    <main>
+      <Loaf key={(shop.code, shop.position)} position={shop.position}/>
+      <Gauge leans={shop.baker.leans()}/>
+    </main>
   </div>
 }
 

@@ -1,5 +1,6 @@
 import test_tabs { css, open_tab }
-import ./player { advice, grams_left_of, slice, slice_down, weigh }
+import ./player { advice, grams_left_of, save, slice, slice_down, weigh }
+import ./rules/baker { Serving }
 
 with test_tabs
 
@@ -47,4 +48,34 @@ test "a ring can be opened, and then cut into thirds from its hole" {
   weigh(tab)
   expect tab.texts(css(".corrections li"))[0] == "This cut only opened the loaf."
   expect tab.count(css(".fair-cut")) == 2 and tab.count(css(".inexact")) == 0
+}
+
+test "cutting the braid's tail short counts as overvaluing thin ends, and long as middles" {
+  tab = open_tab("/?basket=rye")
+  x = each(500, 380)
+  slice_down(tab, x)
+  weigh(tab)
+
+  // This braid's tail is on the right.
+  light = (100.0 * (grams_left_of(0, F64(x)) - 439.5) / 439.5).round().to_int_clamped()
+  expect tab.attribute(css(".reading"), "cx") == "{150 - 4 * light}"
+  expect tab.is_visible(
+    if x == 500 {
+      "You overvalued the thin end: it came out {light}% light."
+    } else {
+      "You overvalued the round middle: the thin end came out {-light}% heavy."
+    }
+  )
+  expect tab.is_visible("To find out, cut 2 more loaves into shares of different shapes.")
+}
+
+test "the habit is told from the loaves of earlier baskets" {
+  tab = open_tab("/?basket=rye")
+  (leans, words) = each(
+    ([12, -3, 7], "Long thin ends. Over 3 loaves, your thin shares were typically 7% light."),
+    ([-5, 3, -9], "Round middles. Over 3 loaves, your thin shares were typically 5% heavy."),
+    ([-5, 1, 9], "Neither. Over 3 loaves, you judged thin ends and round middles alike."),
+  )
+  save(tab, "oat", leans.map(lean => Serving { strokes: [], lean }))
+  expect tab.texts(css(".habit")) == [words] and tab.count(css(".reading")) == 3
 }

@@ -1,5 +1,7 @@
 // What a player does, for the page tests.
+import json
 import test_tabs { BrowserTab, css, wait }
+import ./rules/baker { Baker, Serving }
 import ./rules/basket { fill_basket }
 
 // Moves the mouse to a spot on the board.
@@ -34,3 +36,10 @@ pub fn grams_left_of(position: Int, x: F64) -> F64 {
 }
 
 pub fn advice(tab: BrowserTab) -> Text { tab.texts(css(".advice")).join("") }
+
+// Has the page remember that these loaves of a basket were served.
+pub fn save(tab: BrowserTab, code: Str, servings: [Serving]) {
+  var baker = Baker { name: "Baker" }
+  baker.baskets[code] = servings
+  tab.store(:local, "baker", json.encode(baker))
+}

@@ -1,56 +1,82 @@
 // Tells whether a player's eye overvalues long thin ends or round middles. A part that's overvalued
 // looks like more than it is, so the share that has it comes out light.
+import math
 import ./basket { Job }
 import ./fair { Recut }
+import ./geometry { board_height, board_width, point }
 import ./piece { Piece }
 import ./weighing { Weighing }
 
-// Thin bread has more crust for its weight. Shares count as different in shape if the thin ones
-// have this many times as much as the round ones.
-const least_contrast = 1.15
+// Shares count as different in shape if the round ones are this many times as plump as the thin.
+const least_contrast = 1.08
+
+// Plumpness is sampled on a grid with this spacing.
+const spacing = 10
 
 // The percentage by which a loaf's thin shares came out light. It's negative if they were heavy.
 pub type Lean = Int where -100 <= it <= 100
 
-// Some shares added up: the shape that they'd have if fair, and what they should and did weigh.
-type Shares { crust: F64 = 0.0, area: F64 = 0.0, ordered: Int = 0, served: Int = 0 }
+// The shape that a share would have if it were fair, and what it should and did weigh.
+type Share { plumpness: F64, ordered: Int, served: Int }
 
-fn crust_of(piece: Piece) -> F64 {
-  var length = 0.0
-  for edge in piece.edges(of_crust: true) { length += edge.from.distance(edge.to) }
-  length
+// How far a piece's bread is from the loaf's crust, on average. Its cut edges don't count.
+fn plumpness_of(piece: Piece, whole: Piece) -> F64? {
+  var total = 0.0, samples = 0
+  for y in 0..board_height by spacing {
+    for x in 0..board_width by spacing {
+      spot = point(F64(x), F64(y))
+      if not piece.has_bread_at(spot) { continue }
+      total += whole.distance_to_edge(spot)
+      samples += 1
+    }
+  }
+
+  if samples == 0 { none } else { total / F64(samples) }
 }
 
-// It's none if the loaf says nothing: its shares are alike in shape, much of it was left over, or
-// the pieces are too far from the fair ones to pair them up.
-//
-// Shapes are judged on the fair pieces. A piece that's cut too small is crustier for that reason
-// alone, so judging the player's own would find that everyone overvalues thin ends.
-pub fn lean_of(job: Job, pieces: [Piece], weighing: Weighing, fair: Recut) -> Lean? {
-  left_over = weighing.offcuts().sum(piece => weighing.weights[piece])
-  if left_over * 100 > job.loaf.grams { return none }
+fn mean_plumpness(shares: [Share]) -> F64 {
+  weighted = math.sum_of(shares, share => share.plumpness * F64(share.ordered))
+  weighted / F64(shares.sum(share => share.ordered))
+}
 
-  usual_crust = crust_of(job.loaf.whole) / job.loaf.whole.area()
-  var thin = Shares {}, round = Shares {}, paired = List<Int>()
+// Pairs each fair piece with the nearest one that was served. It's none if two have the same.
+//
+// Shapes are judged on the fair pieces. A piece that's cut too small is thinner for that reason
+// alone, so judging the player's own would find that everyone overvalues thin ends.
+fn shares_of(job: Job, pieces: [Piece], weighing: Weighing, fair: Recut) -> List<Share>? {
+  var shares = List<Share>(), paired = List<Int>()
   for customer, pick in (try fair.weighing).picks {
     ideal = fair.pieces[pick]
     actual = try weighing.picks.min_by(piece => pieces[piece].center().distance(ideal.center()))
     if paired.has(actual) { return none }
     paired.push(actual)
 
-    edit group = if crust_of(ideal) > usual_crust * ideal.area() { thin } else { round }
-    group.crust += crust_of(ideal)
-    group.area += ideal.area()
-    group.ordered += job.orders[customer].grams
-    group.served += weighing.weights[actual]
+    (ordered, served) = (job.orders[customer].grams, weighing.weights[actual])
+    shares.push(Share { plumpness: try plumpness_of(ideal, job.loaf.whole), ordered, served })
   }
 
-  if thin.crust * round.area <= least_contrast * round.crust * thin.area { return none }
-  percent = 100.0 * F64(thin.ordered - thin.served) / F64(thin.ordered)
-  percent.round().to_int_clamped(-100, 100)
+  shares
 }
 
+// It's none if the loaf says nothing: much of it was left over, the pieces are too far from the
+// fair ones, or its shares are alike in shape.
+pub fn lean_of(job: Job, pieces: [Piece], weighing: Weighing, fair: Recut) -> Lean? {
+  left_over = weighing.offcuts().sum(piece => weighing.weights[piece])
+  if left_over * 100 > job.loaf.grams { return none }
+
+  shares = try shares_of(job, pieces, weighing, fair)
+  thin = shares.filter(share => share.plumpness < mean_plumpness(shares))
+  round = shares.filter(share => share.plumpness >= mean_plumpness(shares))
+  if thin.is_empty() or round.is_empty() { return none }
+  if mean_plumpness(round) < least_contrast * mean_plumpness(thin) { return none }
+
+  (ordered, served) = (thin.sum(share => share.ordered), thin.sum(share => share.served))
+  (100.0 * F64(ordered - served) / F64(ordered)).round().to_int_clamped(-100, 100)
+}
+
+// A habit takes this many loaves to tell, and a typical lean of at least this much.
 pub const leans_needed = 3
+pub const least_lean = 2
 
 // The two cases that lean have the percentage by which the thin shares are off.
 pub type Habit = too_soon | even | thin_ends(Int) | round_middles(Int)
@@ -64,5 +90,6 @@ pub fn typical(leans: [Lean]) -> Int? {
 
 pub fn habit_of(leans: [Lean]) -> Habit {
   lean = typical(leans) else return :too_soon
-  if lean >= 2 { :thin_ends(lean) } else if lean <= -2 { :round_middles(-lean) } else { :even }
+  if lean.abs() < least_lean { return :even }
+  if lean > 0 { :thin_ends(lean) } else { :round_middles(-lean) }
 }

@@ -92,15 +92,7 @@ fn chords_of(piece: Piece, index: Int, line: Line) -> List<Chord> {
 
 // A chord that follows an earlier cut would only shave off a sliver with no width.
 fn runs_along_an_edge(piece: Piece, line: Line, chord: Chord) -> Bool {
-  middle = line.at((chord.entry.along + chord.exit.along) / 2.0)
-  for rim in piece.rims {
-    for at, corner in rim.corners {
-      edge = Segment { from: corner.at, to: rim.after(at) }
-      if edge.nearest_to(middle).distance(middle) < 0.001 { return true }
-    }
-  }
-
-  false
+  piece.distance_to_edge(line.at((chord.entry.along + chord.exit.along) / 2.0)) < 0.001
 }
 
 // All the pieces that there are after the cut, which has to have been planned for these.

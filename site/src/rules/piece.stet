@@ -59,6 +59,18 @@ pub fn Piece.has_bread_at(self, spot: Point) -> Bool {
   @rims[0].surrounds(spot) and not @holes().any(hole => hole.surrounds(spot))
 }
 
+pub fn Piece.distance_to_edge(self, spot: Point) -> F64 {
+  var nearest = F64.infinity()
+  for rim in @rims {
+    for index, corner in rim.corners {
+      edge = Segment { from: corner.at, to: rim.after(index) }
+      nearest = min(nearest, edge.nearest_to(spot).distance(spot))
+    }
+  }
+
+  nearest
+}
+
 // The edges that are crust, or else those that were cut.
 pub fn Piece.edges(self, of_crust: Bool) -> List<Segment> {
   var edges = List<Segment>()

@@ -3,6 +3,7 @@ import icons { Icon }
 import ./bench { Bench }
 import ./bread { Crust }
 import ./counter { Bubbles, Counter, Pieces, Station, empty_stations, stations_at }
+import ./gauge { describe_lean }
 import ./hindsight { Corrections, FairCuts, Imprint }
 import ./verdict { Verdict }
 import ../rules/basket { Job }
@@ -69,6 +70,7 @@ pub view Served(job: Job, strokes: [Stroke], next_label: Str, on.next) {
     if @is_settled {
       <Verdict job={job} weighing={@outcome.weighing}/>
       <Corrections fair={@outcome.fair}/>
+      if @outcome.lean is some(lean) { <p class="lean muted">{describe_lean(lean)}</p> }
       <button class="primary" on.click={on.next()}>{next_label}</button>
     } else {
       <p class="advice">"Onto the scales…"</p>
