@@ -38,10 +38,10 @@ fn swell(progress: F64, skew: F64) -> F64 { (pi * progress.pow(skew)).sin() }
 
 fn braid(edit rng: Rng) -> Dough {
   count = rng.between(11, 14)
-  skew = between(edit rng, 0.5, 0.8)
+  skew = between(edit rng, 0.3, 0.5)
   var rolls = List<Roll>(), x = 0.0, side = 1.0
   for index in 0..count {
-    radius = between(edit rng, 22.0, 27.0) + 40.0 * swell((F64(index) + 0.4) / F64(count), skew)
+    radius = between(edit rng, 22.0, 27.0) + 46.0 * swell((F64(index) + 0.4) / F64(count), skew)
     outer = lump(point(x, side * radius * 0.95), radius)
     inner = lump(point(x + radius * 1.6, -side * radius * 0.1), radius * 0.72)
     rolls.push(Roll { lumps: [outer, inner] })
