@@ -1,5 +1,6 @@
 import ./shop
 import ./views/gauge { Gauge }
+import ./views/results { Results }
 import ./views/shelf { Shelf }
 import ./views/turn { Cutting, Served }
 
@@ -27,6 +28,6 @@ view Loaf(position: Int) {
   } else if shop.jobs.get(position) is some(job) {
     <Cutting job={job} on.serve={shop.serve(value)}/>
   } else {
-    <h2>"Sold out, and {shop.errors.sum()} g off in all"</h2>
+    <Results/>
   }
 }

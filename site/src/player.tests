@@ -43,3 +43,22 @@ pub fn save(tab: BrowserTab, code: Str, servings: [Serving]) {
   baker.baskets[code] = servings
   tab.store(:local, "baker", json.encode(baker))
 }
+
+// Cuts every loaf from the left until it has enough pieces, and returns the errors that were shown.
+pub fn play_basket(tab: BrowserTab, first_cut: Int) -> List<Int> {
+  var errors = List<Int>()
+  for position in 0..7 {
+    var x = first_cut
+    while tab.is_disabled("Weigh the pieces") {
+      slice_down(tab, x)
+      x += 90
+    }
+
+    weigh(tab)
+    shown = tab.texts(css(".score strong"))[0].replace(" g off", "")
+    errors.push(shown.to_int() else panic("the score isn't a number"))
+    tab.click(if position < 6 { "Next loaf" } else { "See the results" })
+  }
+
+  errors
+}

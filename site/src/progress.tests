@@ -1,5 +1,5 @@
 import test_tabs { css, open_tab, wait }
-import ./player { slice_down, weigh }
+import ./player { play_basket, slice_down, weigh }
 
 with test_tabs
 
@@ -41,4 +41,18 @@ test "with no code or a bad one, everyone gets today's basket, which changes ove
   wait(24h)
   tab.reload()
   expect tab.attribute(css(".shadow"), "d") != braid
+}
+
+test "the results add up the whole basket" {
+  set_time_limit(120s)
+  tab = open_tab("/?basket=rye")
+  errors = play_basket(tab, 400)
+  expect tab.texts(css(".results h2")) == ["Sold out, and {errors.sum()} g off in all"]
+  expect tab.texts(css(".tray b")) == errors.map(error => "{error} g off")
+  earned = 21 - tab.texts(css(".unearned")).join("").char_count()
+  expect tab.texts(css(".results hgroup p"))[0].starts_with("{earned} of 21 stars.")
+
+  tab.click(css(".tray small", text: "Sesame ring"))
+  wait(8s)
+  expect tab.texts(css(".score strong")) == ["{errors[2]} g off"]
 }
