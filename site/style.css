@@ -20,4 +20,8 @@ h2 { font-family: var(--font-heading); }
   box-shadow: 0 2px 10px #3a1d081c;
 }
 
+.paper > p { margin: 0; }
 .paper h2 { font-size: 1.5rem; }
+
+dialog .row { display: flex; }
+dialog .row input { flex: 1; width: 8rem; }

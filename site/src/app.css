@@ -14,11 +14,13 @@ header {
   margin-bottom: 0.75rem;
 }
 
+dialog header { margin: 0; }
+.tools { display: flex; }
 h1 { font-size: clamp(1.3rem, 4vw, 1.9rem); color: var(--primary-text); }
 
 main {
   display: grid;
-  grid-template: "scene ." auto "scene ." 1fr / minmax(0, 1fr) 21rem;
+  grid-template: "scene ." auto "scene ." auto "scene ." 1fr / minmax(0, 1fr) 21rem;
   gap: 0.75rem 1.25rem;
   align-items: start;
 }

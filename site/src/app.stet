@@ -1,20 +1,53 @@
+import icons { Icon }
+import widgets/dialog
 import ./shop
+import ./views/friends { Friends }
 import ./views/gauge { Gauge }
 import ./views/results { Results }
+import ./views/scoreboard { Scoreboard }
 import ./views/shelf { Shelf }
 import ./views/turn { Cutting, Served }
+
+table Panel | title: Str {
+  friends   | "Play with friends"
+}
+
+var panel: Panel? = none
 
 view Page() {
   <div class="shop">
     <header>
       <h1>"Fair Shares of Bread"</h1>
       <Shelf/>
+      <div class="tools">
+        <button class="ghost" on.click={@panel = :friends}>
+          <Icon name={icons.users}/>"Friends"
+        </button>
+      </div>
     </header>
     <main>
-      <Loaf key={(shop.code, shop.position)} position={shop.position}/>
+      <Loaf key={(shop.code, shop.book.current, shop.position)} position={shop.position}/>
+      <Scoreboard/>
       <Gauge leans={shop.baker.leans()}/>
     </main>
+    if @panel is some(panel) { <PanelDialog panel={panel}/> }
   </div>
+}
+
+view PanelDialog(panel: Panel) {
+  <dialog.Dialog aria-label={panel.title} on.close={@panel = none}>
+    <div class="stack">
+      <header>
+        <h2>{panel.title}</h2>
+        <button class="ghost icon" aria-label="Close" on.click={@panel = none}>
+          <Icon name={icons.x}/>
+        </button>
+      </header>
+      match panel {
+        :friends => <Friends on.done={@panel = none}/>
+      }
+    </div>
+  </dialog.Dialog>
 }
 
 view Loaf(position: Int) {

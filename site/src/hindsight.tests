@@ -74,7 +74,7 @@ test "the habit is told from the loaves of earlier baskets" {
   (leans, words) = each(
     ([12, -3, 7], "Long thin ends. Over 3 loaves, your thin shares were typically 7% light."),
     ([-5, 3, -9], "Round middles. Over 3 loaves, your thin shares were typically 5% heavy."),
-    ([-5, 1, 9], "Neither. Over 3 loaves, you judged thin ends and round middles alike."),
+    ([-5, 1, 9], "Neither. Over 3 loaves, your misses leaned to neither side."),
   )
   save(tab, "oat", leans.map(lean => Serving { strokes: [], lean }))
   expect tab.texts(css(".habit")) == [words] and tab.count(css(".reading")) == 3

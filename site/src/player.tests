@@ -3,6 +3,7 @@ import json
 import test_tabs { BrowserTab, css, wait }
 import ./rules/baker { Baker, Serving }
 import ./rules/basket { fill_basket }
+import ./rules/book { Book }
 
 // Moves the mouse to a spot on the board.
 pub fn point_to(tab: BrowserTab, x: Int, y: Int) { tab.point_at(css("#bench"), F64(x), F64(y)) }
@@ -41,7 +42,7 @@ pub fn advice(tab: BrowserTab) -> Text { tab.texts(css(".advice")).join("") }
 pub fn save(tab: BrowserTab, code: Str, servings: [Serving]) {
   var baker = Baker { name: "Baker" }
   baker.baskets[code] = servings
-  tab.store(:local, "baker", json.encode(baker))
+  tab.store(:local, "book", json.encode(Book { bakers: [baker] }))
 }
 
 // Cuts every loaf from the left until it has enough pieces, and returns the errors that were shown.

@@ -2,8 +2,9 @@
 import locale
 import router
 import storage
-import ./rules/baker { Baker, Serving }
+import ./rules/baker { Name, Serving }
 import ./rules/basket { BasketCode, fill_basket, read_code }
+import ./rules/book { Book }
 import ./rules/knife { Stroke }
 import ./rules/outcome { errors_of, outcome_of }
 
@@ -13,20 +14,22 @@ pub var todays_code: BasketCode = code_of_today()
 pub live code: BasketCode = read_code(router.query("basket") else "") else @todays_code
 pub live jobs = fill_basket(@code)
 
-live saved = storage.slot("baker", Baker { name: "Baker" })
+live saved = storage.slot("book", Book {})
 
-pub live baker = @saved.value
+pub live book = @saved.value
+pub live baker = @book.bakers[@book.current]
 pub live served = @baker.loaves(@code)
 pub live errors = errors_of(@jobs, @served)
 
-// A loaf that the player has chosen to look at. The choice lapses in another basket.
-type Bookmark { code: BasketCode, position: Int }
+// A loaf that a baker has chosen to look at. The choice lapses with another basket or baker.
+type Bookmark { code: BasketCode, baker: Int, position: Int }
 
 var bookmark: Bookmark? = none
 
 // The position of the loaf on the board. The one after the last loaf stands for the results.
 pub live position = match @bookmark {
-  some(chosen) if chosen.code == @code => min(chosen.position, @errors.size)
+  some(chosen) if (chosen.code, chosen.baker) == (@code, @book.current) =>
+    min(chosen.position, @errors.size)
   else => @errors.size
 }
 
@@ -35,14 +38,24 @@ fn code_of_today() -> BasketCode {
   read_code("{today}") else "today"
 }
 
-pub fn look_at(position: Int) { @bookmark = Bookmark { code: @code, position } }
+pub fn look_at(position: Int) {
+  @bookmark = Bookmark { code: @code, baker: @book.current, position }
+}
 
 // Goes on to the first loaf that hasn't been served.
 pub fn go_on() { @bookmark = none }
 
 pub fn serve(strokes: [Stroke]) {
-  (basket, loaves, place) = (@code, @jobs, @position)
+  (basket, loaves, place, who) = (@code, @jobs, @position, @book.current)
   outcome = outcome_of(loaves[place], strokes) else return
+  serving = Serving { strokes, lean: outcome.lean }
   look_at(place)
-  @saved.change(it => it.serve(basket, loaves, place, Serving { strokes, lean: outcome.lean }))
+
+  // Another tab may just have passed the knife.
+  @saved.change(it => if it.current == who { it.bakers[who].serve(basket, loaves, place, serving) })
 }
+
+// Returns false if another baker here has that name.
+pub fn rename(name: Name) -> Bool { @saved.change(it => it.rename(name)) }
+
+pub fn pass_knife(name: Name) { @saved.change(it => it.pass_knife(name)) }

@@ -32,7 +32,7 @@ fn describe_habit(leans: [Lean]) -> Text {
       more = (leans_needed - leans.size).with_noun("more loaf", "more loaves")
       "To find out, cut {more} into shares of different shapes."
     }
-    :even => "Neither. {loaves}, you judged thin ends and round middles alike."
+    :even => "Neither. {loaves}, your misses leaned to neither side."
     :thin_ends(percent) =>
       "Long thin ends. {loaves}, your thin shares were typically {percent}% light."
     :round_middles(percent) =>

@@ -1,0 +1,48 @@
+import test_tabs { BrowserTab, css, open_tab }
+import ./player { grams_left_of, slice_down, weigh }
+
+with test_tabs
+
+fn scoreboard(tab: BrowserTab) -> List<Text> { tab.texts(css(".scoreboard td")) }
+
+fn pass_knife(tab: BrowserTab, name: Str) {
+  tab.click("Friends")
+  tab.type("Next baker’s name", name)
+  tab.click("Pass the knife")
+}
+
+test "two bakers take turns on the same loaves, each with their own score and eye" {
+  tab = open_tab("/?basket=rye")
+  slice_down(tab, 500)
+  weigh(tab)
+  error = 2 * (grams_left_of(0, 500.0).round().to_int_clamped() - 440)
+  expect scoreboard(tab).is_empty() and tab.count(css(".reading")) == 1
+
+  pass_knife(tab, " Kim ")
+  expect tab.is_visible("879 g, for 2 customers") and tab.count(css(".reading")) == 0
+  expect scoreboard(tab)[..3] == ["Baker", "{error} g", "{error} g so far"]
+  expect scoreboard(tab)[3..] == ["Kim (you)", "–", "0 g so far"]
+
+  // A cut that hasn't been weighed doesn't pass with the knife.
+  slice_down(tab, 400)
+  pass_knife(tab, "Lee")
+  expect tab.is_disabled("Undo")
+  tab.click("Friends")
+  tab.click("Back to Baker")
+  expect scoreboard(tab).is_empty() and tab.count(css(".reading")) == 1
+}
+
+test "a name can't be blank or another baker's" {
+  tab = open_tab("/?basket=rye")
+  pass_knife(tab, "Kim")
+  tab.click("Friends")
+  expect tab.is_disabled("Pass the knife")
+  (name, problem) =
+    each((" ", "A name has from 1 to 20 letters."), ("baker", "Another baker here has that name."))
+  tab.type("Your name", name)
+  tab.press("enter")
+  expect tab.is_visible(problem)
+  tab.click("Close")
+  tab.click("Friends")
+  expect tab.value("Your name") == "Kim"
+}
