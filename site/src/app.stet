@@ -1,5 +1,6 @@
 import icons { Icon }
 import widgets/dialog
+import widgets/toasts
 import ./shop
 import ./views/friends { Friends }
 import ./views/gauge { Gauge }
@@ -31,6 +32,7 @@ view Page() {
       <Gauge leans={shop.baker.leans()}/>
     </main>
     if @panel is some(panel) { <PanelDialog panel={panel}/> }
+    <toasts.ToastList/>
   </div>
 }
 
@@ -55,12 +57,16 @@ view Loaf(position: Int) {
     <Served
       job={shop.jobs[position]}
       strokes={shop.served[position]}
-      next_label={if shop.errors.size < shop.jobs.size { "Next loaf" } else { "See the results" }}
+      next_label={if shop.is_finished { "See the results" } else { "Next loaf" }}
       on.next={shop.go_on()}
     />
   } else if shop.jobs.get(position) is some(job) {
     <Cutting job={job} on.serve={shop.serve(value)}/>
   } else {
-    <Results/>
+    <Results>
+      <div class="row">
+        <button class="primary" on.click={@panel = :friends}>"Challenge a friend"</button>
+      </div>
+    </Results>
   }
 }

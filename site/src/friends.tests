@@ -1,5 +1,5 @@
-import test_tabs { BrowserTab, css, open_tab }
-import ./player { grams_left_of, slice_down, weigh }
+import test_tabs { BrowserTab, css, open_tab, wait }
+import ./player { grams_left_of, play_basket, slice_down, weigh }
 
 with test_tabs
 
@@ -45,4 +45,42 @@ test "a name can't be blank or another baker's" {
   tab.click("Close")
   tab.click("Friends")
   expect tab.value("Your name") == "Kim"
+}
+
+fn copy_link(tab: BrowserTab) -> Text {
+  tab.click("Copy link")
+  link = tab.copied() else panic("nothing was copied")
+  expect link.starts_with("http") and tab.is_visible("Copied.")
+  "/?{link.cut('?').1 else ""}"
+}
+
+test "a link takes a finished basket to a friend, who sees the same scores" {
+  set_time_limit(120s)
+  tab = open_tab("/?basket=rye")
+  errors = play_basket(tab, 400)
+  tab.click("Challenge a friend")
+  tab.type("Your name", "Zoë & Co")
+
+  friend = open_tab(copy_link(tab), browser: "phone")
+  friend.reload()
+  expect scoreboard(friend)[..3] == ["1. Zoë & Co", "{errors[0]} g", "{errors.sum()} g"]
+  expect scoreboard(friend)[3..] == ["Baker (you)", "–", "0 g so far"]
+  slice_down(friend, 400)
+  weigh(friend)
+  expect scoreboard(friend)[4] == "{errors[0]} g"
+}
+
+test "a link to today's basket has the same loaves tomorrow" {
+  tab = open_tab("/")
+  tab.click("Friends")
+  link = copy_link(tab)
+  wait(24h)
+  friend = open_tab(link, browser: "phone")
+  expect friend.attribute(css(".shadow"), "d") == tab.attribute(css(".shadow"), "d")
+}
+
+test "a link that was cut short still opens its basket, and says what's missing" {
+  tab = open_tab("/?basket=rye&from=Kim&cuts=AAEBkAAK")
+  expect tab.is_visible("That link is damaged, so your friend’s score is missing.")
+  expect tab.is_visible("879 g, for 2 customers") and scoreboard(tab).is_empty()
 }

@@ -7,6 +7,7 @@ import ./rules/basket { BasketCode, fill_basket, read_code }
 import ./rules/book { Book }
 import ./rules/knife { Stroke }
 import ./rules/outcome { errors_of, outcome_of }
+import ./rules/rival { Rival }
 
 // Today's basket has the date for its code, so everyone gets the same one.
 pub var todays_code: BasketCode = code_of_today()
@@ -20,6 +21,7 @@ pub live book = @saved.value
 pub live baker = @book.bakers[@book.current]
 pub live served = @baker.loaves(@code)
 pub live errors = errors_of(@jobs, @served)
+pub live is_finished = @errors.size == @jobs.size
 
 // A loaf that a baker has chosen to look at. The choice lapses with another basket or baker.
 type Bookmark { code: BasketCode, baker: Int, position: Int }
@@ -57,5 +59,7 @@ pub fn serve(strokes: [Stroke]) {
 
 // Returns false if another baker here has that name.
 pub fn rename(name: Name) -> Bool { @saved.change(it => it.rename(name)) }
+
+pub fn welcome(rival: Rival) { @saved.change(it => it.welcome(rival)) }
 
 pub fn pass_knife(name: Name) { @saved.change(it => it.pass_knife(name)) }

@@ -1,9 +1,12 @@
 // The ways to compete on a basket.
+import icons { Icon }
+import ../links { link_to_basket }
 import ../rules/book { read_name }
 import ../shop
 
 pub view Friends(on.done) {
   <OwnName key={shop.book.current}/>
+  <Invitation/>
   <PassTheKnife on.done={on.done()}/>
 }
 
@@ -23,6 +26,32 @@ view OwnName() {
     <input maxlength="20" aria-label="Your name" value={edit @typed} on.change={rename()}/>
     if not @problem.is_empty() { <small class="danger" role="alert">{@problem}</small> }
   </label>
+}
+
+view Invitation() {
+  live link = link_to_basket()
+  var notice = ""
+
+  action copy_link() {
+    skip if running
+
+    was_copied = await Clipboard.write(@link)
+    @notice = if was_copied { "Copied." } else { "This browser wouldn’t copy it. Copy it by hand." }
+  }
+
+  <h3>"Send this basket"</h3>
+  <p class="muted">
+    if shop.is_finished {
+      "Whoever opens this link gets the same loaves, and your {shop.errors.sum()} g to beat."
+    } else {
+      "Whoever opens this link gets the same loaves. Finish them first, and it has your score too."
+    }
+  </p>
+  <div class="row">
+    <input readonly aria-label="Link" value={@link}/>
+    <button class="primary" on.click={copy_link()}><Icon name={icons.link}/>"Copy link"</button>
+  </div>
+  <small role="status">{@notice}</small>
 }
 
 view PassTheKnife(on.done) {
