@@ -2,6 +2,7 @@ import icons { Icon }
 import widgets/dialog
 import widgets/toasts
 import ./shop
+import ./views/baskets { Baskets, open_fresh_basket }
 import ./views/friends { Friends }
 import ./views/gauge { Gauge }
 import ./views/results { Results }
@@ -11,6 +12,7 @@ import ./views/turn { Cutting, Served }
 
 table Panel | title: Str {
   friends   | "Play with friends"
+  baskets   | "Choose a basket"
 }
 
 var panel: Panel? = none
@@ -21,6 +23,9 @@ view Page() {
       <h1>"Fair Shares of Bread"</h1>
       <Shelf/>
       <div class="tools">
+        <button class="ghost" on.click={@panel = :baskets}>
+          <Icon name={icons.shopping_basket}/>"Baskets"
+        </button>
         <button class="ghost" on.click={@panel = :friends}>
           <Icon name={icons.users}/>"Friends"
         </button>
@@ -46,6 +51,7 @@ view PanelDialog(panel: Panel) {
         </button>
       </header>
       match panel {
+        :baskets => <Baskets on.done={@panel = none}/>
         :friends => <Friends on.done={@panel = none}/>
       }
     </div>
@@ -66,6 +72,7 @@ view Loaf(position: Int) {
     <Results>
       <div class="row">
         <button class="primary" on.click={@panel = :friends}>"Challenge a friend"</button>
+        <button on.click={open_fresh_basket()}>"Bake another basket"</button>
       </div>
     </Results>
   }

@@ -56,3 +56,21 @@ test "the results add up the whole basket" {
   wait(8s)
   expect tab.texts(css(".score strong")) == ["{errors[2]} g off"]
 }
+
+test "baskets are opened by code or at random, and Back returns to the last" {
+  tab = open_tab("/")
+  tab.click("Baskets")
+  expect tab.is_disabled("Today’s basket") and tab.is_disabled("Open")
+  tab.type("Basket code", "rye!")
+  expect tab.is_visible("A code has only the letters a to z, digits and dashes.")
+  tab.type("Basket code", " Rye")
+  tab.click("Open")
+  expect tab.address() == "/?basket=rye" and tab.is_visible("879 g, for 2 customers")
+
+  braid = tab.attribute(css(".shadow"), "d")
+  tab.click("Baskets")
+  tab.click("Bake a fresh basket")
+  expect tab.attribute(css(".shadow"), "d") != braid
+  tab.back()
+  expect tab.attribute(css(".shadow"), "d") == braid
+}
