@@ -64,10 +64,19 @@ view Loaf(position: Int) {
       job={shop.jobs[position]}
       strokes={shop.served[position]}
       next_label={if shop.is_finished { "See the results" } else { "Next loaf" }}
-      on.next={shop.go_on()}
+      on.next={
+        shop.go_on()
+        Window.focus("bench")
+      }
     />
   } else if shop.jobs.get(position) is some(job) {
-    <Cutting job={job} on.serve={shop.serve(value)}/>
+    <Cutting
+      job={job}
+      on.serve={
+        shop.serve(value)
+        Window.focus("bench")
+      }
+    />
   } else {
     <Results>
       <div class="row">

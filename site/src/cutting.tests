@@ -45,3 +45,29 @@ test "Escape drops a stroke that's half drawn" {
   tab.pointer_up()
   expect advice(tab) == untouched
 }
+
+test "a loaf can be cut with the keyboard alone" {
+  tab = open_tab("/?basket=rye")
+  tab.focus(css("#bench"))
+  for key in ["left", "left", "shift+right", "enter"] { tab.press(key) }
+  for _ in 0..18 { tab.press("down") }
+  expect tab.attribute(css(".preview"), "d")?.starts_with("M462.0,") == true
+  tab.press("enter")
+  expect advice(tab) == ready
+  tab.press_in("Weigh the pieces", "enter")
+  expect tab.is_focused(css("#bench"))
+}
+
+test "on a phone, the page fits, and a second finger doesn't disturb a cut" {
+  tab = open_tab("/?basket=rye")
+  tab.resize(360, 740)
+  tab.finger_down(css("#bench"), 400.0, 20.0)
+  tab.finger_move(css("#bench"), 400.0, 460.0)
+  planned = tab.attribute(css(".preview"), "d")
+  tab.finger_down(css("#bench"), 800.0, 20.0, finger: 2)
+  tab.finger_move(css("#bench"), 800.0, 300.0, finger: 2)
+  tab.finger_up(finger: 2)
+  expect advice(tab) == untouched and tab.attribute(css(".preview"), "d") == planned
+  tab.finger_up()
+  expect advice(tab) == ready and not tab.overflows_horizontally(css("html"))
+}

@@ -82,7 +82,7 @@ pub view Served(job: Job, strokes: [Stroke], next_label: Str, on.next) {
 view Scene(job: Job, board: Board, stations: [Station], on.stroke: Stroke, children: view()) {
   <div class="scene">
     <Bubbles stations={stations}/>
-    <Bench board={board} label="Cutting board" on.stroke={on.stroke(value)}>
+    <Bench board={board} on.stroke={on.stroke(value)}>
       <Crust loaf={job.loaf}/>
       <Counter stations={stations}/>
       children()
