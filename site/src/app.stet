@@ -1,18 +1,23 @@
 import icons { Icon }
+import site
 import widgets/dialog
 import widgets/toasts
 import ./shop
 import ./views/baskets { Baskets, open_fresh_basket }
 import ./views/friends { Friends }
 import ./views/gauge { Gauge }
+import ./views/help { Help }
 import ./views/results { Results }
 import ./views/scoreboard { Scoreboard }
 import ./views/shelf { Shelf }
 import ./views/turn { Cutting, Served }
 
+const config = site.Config { base: "./" }
+
 table Panel | title: Str {
   friends   | "Play with friends"
   baskets   | "Choose a basket"
+  help      | "How to play"
 }
 
 var panel: Panel? = none
@@ -28,6 +33,9 @@ view Page() {
         </button>
         <button class="ghost" on.click={@panel = :friends}>
           <Icon name={icons.users}/>"Friends"
+        </button>
+        <button class="ghost icon" aria-label="Help" on.click={@panel = :help}>
+          <Icon name={icons.circle_question_mark}/>
         </button>
       </div>
     </header>
@@ -52,6 +60,7 @@ view PanelDialog(panel: Panel) {
       </header>
       match panel {
         :baskets => <Baskets on.done={@panel = none}/>
+        :help => <Help/>
         :friends => <Friends on.done={@panel = none}/>
       }
     </div>

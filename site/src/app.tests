@@ -1,0 +1,34 @@
+import test_tabs { css, open_tab }
+import ./player { slice_down, weigh }
+
+with test_tabs
+
+test "reading the help keeps a cut that hasn't been weighed" {
+  tab = open_tab("/?basket=rye")
+  slice_down(tab, 400)
+  tab.click("Help")
+  expect tab.has_text(css("dialog"), "Holes weigh nothing")
+  tab.press("escape")
+  expect tab.count(css("dialog")) == 0 and not tab.is_disabled("Weigh the pieces")
+}
+
+test "the game goes on if the browser can't save" {
+  tab = open_tab("/?basket=rye")
+  tab.set_storage_full(true)
+  for _ in 0..2 {
+    slice_down(tab, 400)
+    weigh(tab)
+    tab.click("Next loaf")
+  }
+
+  expect tab.texts(css(".ticket h2")) == ["Sesame ring"]
+}
+
+test "saved text that makes no sense starts a new game" {
+  tab = open_tab("/?basket=rye")
+  tab.store(:local, "book", each("crumbs", `{"bakers":[],"current":3}`))
+  tab.reload()
+  expect tab.is_visible("879 g, for 2 customers")
+}
+
+test "nothing that's clicked or typed breaks the page" { open_tab("/").run_random_steps(60) }

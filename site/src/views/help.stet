@@ -1,0 +1,23 @@
+// The rules, as a player needs them.
+
+pub view Help() {
+  <p>
+    <b>"Cut. "</b>
+    "Drag across the loaf. The knife goes right through each stretch of bread that your line "
+    "covers at least half of, so you can cut one piece at a time, or start in a ring’s hole."
+  </p>
+  <p>
+    <b>"Weigh. "</b>
+    "Weight goes by the area that you see. Holes weigh nothing, and parts that don’t touch are "
+    "separate pieces. You can undo a cut, but each loaf is weighed only once."
+  </p>
+  <p>
+    <b>"Score. "</b>
+    "Each customer gets one piece, in whichever way is best for you. Every gram over or short "
+    "counts, and the lowest total for the basket wins."
+  </p>
+  <p class="muted">
+    "With a keyboard, tab to the board. The arrow keys move the knife, finely with Shift. "
+    "Enter begins and ends a cut, and Escape drops it."
+  </p>
+}
