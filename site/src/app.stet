@@ -2,6 +2,8 @@ import icons { Icon }
 import site
 import widgets/dialog
 import widgets/toasts
+import ./rules/knife { Stroke }
+import ./rules/outcome { Outcome }
 import ./shop
 import ./views/baskets { Baskets, open_fresh_basket }
 import ./views/friends { Friends }
@@ -68,24 +70,25 @@ view PanelDialog(panel: Panel) {
 }
 
 view Loaf(position: Int) {
-  if position < shop.errors.size {
-    <Served
-      job={shop.jobs[position]}
-      strokes={shop.served[position]}
-      next_label={if shop.is_finished { "See the results" } else { "Next loaf" }}
-      on.next={
-        shop.go_on()
-        Window.focus("bench")
-      }
-    />
+  // Finding the fair cuts takes a moment, so the outcome that serving worked out is kept.
+  var just_served: Outcome? = none
+  live outcome = if @just_served is none { shop.outcome_at(position) } else { @just_served }
+
+  fn serve(strokes: [Stroke]) {
+    @just_served = shop.serve(strokes)
+    Window.focus("bench")
+  }
+
+  fn go_on() {
+    shop.go_on()
+    Window.focus(if shop.is_finished { "results" } else { "bench" })
+  }
+
+  if @outcome is some(outcome) {
+    next_label = if shop.is_finished { "See the results" } else { "Next loaf" }
+    <Served job={shop.jobs[position]} outcome={outcome} next_label={next_label} on.next={go_on()}/>
   } else if shop.jobs.get(position) is some(job) {
-    <Cutting
-      job={job}
-      on.serve={
-        shop.serve(value)
-        Window.focus("bench")
-      }
-    />
+    <Cutting job={job} on.serve={serve(value)}/>
   } else {
     <Results>
       <div class="row">

@@ -6,7 +6,7 @@ import ./rules/baker { Name, Serving }
 import ./rules/basket { BasketCode, fill_basket, read_code }
 import ./rules/book { Book }
 import ./rules/knife { Stroke }
-import ./rules/outcome { errors_of, outcome_of }
+import ./rules/outcome { Outcome, errors_of, outcome_of }
 import ./rules/rival { Rival }
 
 // Today's basket has the date for its code, so everyone gets the same one.
@@ -47,14 +47,21 @@ pub fn look_at(position: Int) {
 // Goes on to the first loaf that hasn't been served.
 pub fn go_on() { @bookmark = none }
 
-pub fn serve(strokes: [Stroke]) {
+// It's none unless that loaf has been served.
+pub fn outcome_at(position: Int) -> Outcome? {
+  if position < @errors.size { outcome_of(@jobs[position], @served[position]) } else { none }
+}
+
+// Serves the loaf that's on the board. It returns none if another tab got there first.
+pub fn serve(strokes: [Stroke]) -> Outcome? {
   (basket, loaves, place, who) = (@code, @jobs, @position, @book.current)
-  outcome = outcome_of(loaves[place], strokes) else return
+  outcome = try outcome_of(loaves[place], strokes)
   serving = Serving { strokes, lean: outcome.lean }
   look_at(place)
 
   // Another tab may just have passed the knife.
   @saved.change(it => if it.current == who { it.bakers[who].serve(basket, loaves, place, serving) })
+  if @served.get(place) == strokes { outcome } else { none }
 }
 
 // Returns false if another baker here has that name.

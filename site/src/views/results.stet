@@ -19,7 +19,7 @@ pub view Results(children: view()) {
   live earned =
     List.filled_by(shop.errors.size, i => stars(shop.errors[i], shop.jobs[i].loaf.grams)).sum()
 
-  <section class="results paper">
+  <section id="results" class="results paper" tabindex="-1">
     <hgroup>
       <h2>"Sold out, and {shop.errors.sum()} g off in all"</h2>
       <p>"{@earned} of {3 * shop.jobs.size} stars. {praise(@earned)}"</p>

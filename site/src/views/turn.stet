@@ -9,7 +9,7 @@ import ./verdict { Verdict }
 import ../rules/basket { Job }
 import ../rules/board { Board, replay }
 import ../rules/knife { Stroke, plan_cut }
-import ../rules/outcome { outcome_of }
+import ../rules/outcome { Outcome }
 
 // How long a piece takes to reach its scale, as in counter.css.
 const slide_time = 600ms
@@ -48,10 +48,9 @@ pub view Cutting(job: Job, on.serve: List<Stroke>) {
   </Ticket>
 }
 
-pub view Served(job: Job, strokes: [Stroke], next_label: Str, on.next) {
+pub view Served(job: Job, outcome: Outcome, next_label: Str, on.next) {
   var beat = 0
-  live outcome = outcome_of(job, strokes) else panic("only finished loaves are served")
-  live is_settled = @beat > @outcome.board.pieces.size
+  live is_settled = @beat > outcome.board.pieces.size
 
   task carry_pieces {
     // The pieces have to be drawn on the board before they can slide off it.
@@ -62,15 +61,15 @@ pub view Served(job: Job, strokes: [Stroke], next_label: Str, on.next) {
     }
   }
 
-  <Scene job={job} board={@outcome.board} stations={stations_at(@beat, job, @outcome.weighing)}>
-    <Imprint whole={job.loaf.whole} board={@outcome.board}/>
-    if @is_settled { <FairCuts board={@outcome.board} fair={@outcome.fair}/> }
+  <Scene job={job} board={outcome.board} stations={stations_at(@beat, job, outcome.weighing)}>
+    <Imprint whole={job.loaf.whole} board={outcome.board}/>
+    if @is_settled { <FairCuts board={outcome.board} fair={outcome.fair}/> }
   </Scene>
   <Ticket job={job}>
     if @is_settled {
-      <Verdict job={job} weighing={@outcome.weighing}/>
-      <Corrections fair={@outcome.fair}/>
-      if @outcome.lean is some(lean) { <p class="lean muted">{describe_lean(lean)}</p> }
+      <Verdict job={job} weighing={outcome.weighing}/>
+      <Corrections fair={outcome.fair}/>
+      if outcome.lean is some(lean) { <p class="lean muted">{describe_lean(lean)}</p> }
       <button class="primary" on.click={on.next()}>{next_label}</button>
     } else {
       <p class="advice">"Onto the scales…"</p>
