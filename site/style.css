@@ -23,5 +23,7 @@ h2 { font-family: var(--font-heading); }
 .paper > p { margin: 0; }
 .paper h2 { font-size: 1.5rem; }
 
+dialog :is(h3, p) { margin: 0; }
+dialog h3 { padding-top: 0.9rem; border-top: 1px solid var(--border); }
 dialog .row { display: flex; }
 dialog .row input { flex: 1; width: 8rem; }

@@ -15,8 +15,9 @@ header {
 }
 
 dialog header { margin: 0; }
+dialog h2 { margin: 0; font-size: 1.5rem; }
 .tools { display: flex; }
-h1 { font-size: clamp(1.3rem, 4vw, 1.9rem); color: var(--primary-text); }
+h1 { margin: 0; font-size: clamp(1.3rem, 4vw, 1.9rem); color: var(--primary-text); }
 
 main {
   display: grid;
@@ -28,4 +29,8 @@ main {
 @media (max-width: 56rem) {
   .shop { max-width: max(126dvh, 30rem); padding-inline: 0.4rem; }
   main { grid-template: "scene" / minmax(0, 1fr); }
+}
+
+@media (max-width: 50rem) {
+  header :global(nav) { order: 1; width: 100%; justify-content: space-between; }
 }

@@ -30,11 +30,11 @@ view Page() {
       <h1>"Fair Shares of Bread"</h1>
       <Shelf/>
       <div class="tools">
-        <button class="ghost" on.click={@panel = :baskets}>
-          <Icon name={icons.shopping_basket}/>"Baskets"
+        <button class="ghost" aria-label="Baskets" on.click={@panel = :baskets}>
+          <Icon name={icons.shopping_basket}/><span class="wide-only">"Baskets"</span>
         </button>
-        <button class="ghost" on.click={@panel = :friends}>
-          <Icon name={icons.users}/>"Friends"
+        <button class="ghost" aria-label="Friends" on.click={@panel = :friends}>
+          <Icon name={icons.users}/><span class="wide-only">"Friends"</span>
         </button>
         <button class="ghost icon" aria-label="Help" on.click={@panel = :help}>
           <Icon name={icons.circle_question_mark}/>

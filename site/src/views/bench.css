@@ -1,4 +1,11 @@
-svg { display: block; width: 100%; user-select: none; -webkit-user-select: none; outline-offset: -3px; }
+svg {
+  display: block;
+  width: 100%;
+  outline-offset: -3px;
+  -webkit-user-select: none;
+  user-select: none;
+}
+
 svg:focus:not(:focus-visible) { outline: none; }
 .can-cut { cursor: crosshair; touch-action: none; }
 

@@ -42,7 +42,7 @@ view Invitation() {
   <h3>"Send this basket"</h3>
   <p class="muted">
     if shop.is_finished {
-      "Whoever opens this link gets the same loaves, and your {shop.errors.sum()} g to beat."
+      "Whoever opens this link gets the same loaves, and your score to beat."
     } else {
       "Whoever opens this link gets the same loaves. Finish them first, and it has your score too."
     }

@@ -5,7 +5,7 @@
 
 .tray button {
   display: grid;
-  flex: 0 1 max(7.5rem, 25% - 0.5rem);
+  flex: 0 1 calc(25% - 0.5rem);
   gap: 0.1rem;
   padding: 0.7rem 0.5rem;
   background: var(--background);
@@ -16,3 +16,8 @@
 .tray button:hover { box-shadow: 0 0 0 2px #c27a2c; }
 .picture { height: 5rem; color: #c27a2c; }
 .cuts { stroke: var(--background); stroke-width: 3; vector-effect: non-scaling-stroke; }
+
+@media (max-width: 40rem) {
+  .tray button { flex-basis: calc(50% - 0.3rem); }
+  .picture { height: 3.5rem; }
+}

@@ -1,1 +1,5 @@
-.paper.scoreboard { grid-template-columns: minmax(0, 1fr); padding: 0.4rem 0.6rem; }
+.paper.scoreboard {
+  --background: var(--paper);
+  grid-template-columns: minmax(0, 1fr);
+  padding-block: 0.4rem;
+}

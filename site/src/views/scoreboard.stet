@@ -21,7 +21,7 @@ pub view Scoreboard() {
   live ranked = standings(shop.book, shop.code, shop.jobs)
   live rows = List.filled_by(@ranked.size, index => row_of(index, @ranked[index], shop.position))
   live columns = [
-    data_table.column("baker", "Least off wins", sortable: false),
+    data_table.column("baker", "Lowest wins", sortable: false),
     data_table.column("loaf", "This loaf", sortable: false, numeric: true),
     data_table.column("basket", "Basket", sortable: false, numeric: true),
   ].filter(column => column.field != "loaf" or shop.position < shop.jobs.size)
