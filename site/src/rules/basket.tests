@@ -19,3 +19,11 @@ test "shares are said in their lowest terms" {
   expect job.orders.map(order => order.share()) == ["A sixth", "A third", "Half"]
   expect job.wanted() == [100, 200, 301]
 }
+
+// Saved games and links hold only strokes, so a change to a recipe would change their scores.
+test "the loaves are as they were when links to them were sent" {
+  loaves = fill_basket("rye").map(job => job.loaf)
+  expect loaves.map(loaf => loaf.grams) == [879, 697, 592, 367, 454, 341, 1074]
+  areas = loaves.map(loaf => loaf.whole.area().to_int_clamped())
+  expect areas == [157_505, 129_676, 104_927, 121_151, 145_227, 108_898, 216_516]
+}

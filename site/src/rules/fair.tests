@@ -1,6 +1,6 @@
 import random
 import ./basket { job_for }
-import ./knife { Stroke }
+import ./knife { Stroke, cut_across }
 import ./recipes { Bread }
 import ./shapes {
   across_at, cut_at_random, cut_up, down_at, horseshoe, job_with, rim, square_ring, stroke,
@@ -86,4 +86,26 @@ test "corrected cuts are parallel, and if all are called fair, nobody is a gram 
   }
 
   if is_all_fair { expect fair.weighing?.error == 0 }
+}
+
+test "a plain sweep finds no fair third that's nearer than the one shown" (
+  bread: Bread,
+  seed: u64,
+) {
+  set_time_limit(120s)
+  var rng = random.new(seed)
+  whole: List<Piece> = [job_for(bread, seed).loaf.whole]
+  job = job_with(whole[0], 900, [1, 2])
+  board = cut_at_random(job, edit rng)
+  [:slid(shown)] = recut(job, board, weigh(job, board.pieces)).corrections else return
+  reach = if shown.is_fair() { shown.shift.abs().to_int_clamped() } else { 500 }
+
+  // A fair cut lies wherever the lighter of two pieces passes a third.
+  var was_light: Bool? = none
+  for shift in -reach..reach by 3 {
+    parts = cut_across(whole, board.steps[0].cut.line.shifted(F64(shift))).apply(whole)
+    is_light = parts.any(part => 3.0 * part.area() < whole[0].area())
+    if parts.size == 2 { expect was_light != some(not is_light) }
+    was_light = if parts.size == 2 { is_light } else { none }
+  }
 }
