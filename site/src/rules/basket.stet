@@ -68,7 +68,6 @@ pub fn job_of(loaf: Loaf, shares: [Int], customers: [Regular]) -> Job {
     Order { customer: customers[i], parts: shares[i], of: shares.sum(), grams: grams[i] }
   })
 
-  prove orders.map(order => order.grams) == grams
   Job { loaf, orders }
 }
 

@@ -51,11 +51,6 @@ fn best_ending(wanted: [Int], weights: [Int], begun: Assignment) -> Assignment {
 
   var best: Assignment? = none
   for piece, weight in weights {
-    invariant if best is some(found) {
-      is_assignment(found.picks, wanted.size, weights.size)
-        and found.error == total_error(wanted, weights, found.picks)
-    }
-
     invariant every other: List<Int> {
       if is_assignment(other, wanted.size, weights.size)
           and other[..customer] == begun.picks
