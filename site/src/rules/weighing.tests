@@ -7,6 +7,11 @@ test "a hole adds nothing to a piece's weight" {
   expect (weighing.served(0), weighing.served(1), weighing.error) == (460, 340, 146)
 }
 
+test "nor does a hole that's still whole" {
+  job = job_with(square_ring(), 800, [1, 1])
+  expect weigh(job, cut_up(job, [down_at(150)]).pieces).weights.sorted() == [150, 650]
+}
+
 test "a piece that nobody gets is weighed all the same" {
   job = job_with(horseshoe(), 700, [1, 1])
   weighing = weigh(job, cut_up(job, [across_at(280)]).pieces)
