@@ -14,8 +14,8 @@ header {
   margin-bottom: 0.75rem;
 }
 
-dialog header { margin: 0; }
-dialog h2 { margin: 0; font-size: 1.5rem; }
+.stack > header { margin: 0; }
+h2 { margin: 0; font-size: 1.5rem; }
 .tools { display: flex; }
 h1 { margin: 0; font-size: clamp(1.3rem, 4vw, 1.9rem); color: var(--primary-text); }
 

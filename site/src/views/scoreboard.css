@@ -1,5 +1,2 @@
-.paper.scoreboard {
-  --background: var(--paper);
-  grid-template-columns: minmax(0, 1fr);
-  padding-block: 0.4rem;
-}
+.paper.scoreboard { grid-template-columns: minmax(0, 1fr); padding-block: 0.4rem; }
+.scoreboard :global(:is(div, table, tr, th, td)) { background: var(--paper); }
