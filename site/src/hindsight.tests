@@ -1,8 +1,16 @@
-import test_tabs { css, open_tab }
-import ./player { advice, grams_left_of, save, slice, slice_down, weigh }
+import test_tabs { BrowserTab, css, open_tab }
+import ./player { advice, grams_above, grams_left_of, save, skip_loaves, slice, slice_down, weigh }
 import ./rules/baker { Serving }
 
 with test_tabs
+
+// The x and y of both ends of each stretch that's drawn as the fair cut.
+fn fair_ends(tab: BrowserTab) -> List<F64> {
+  path = tab.attribute(css(".fair-cut"), "d") else panic("no fair cut is drawn")
+  path.replace("M", ",").replace("L", ",").split(',').list().filter_map(it => it.to_float())
+}
+
+fn corrections(tab: BrowserTab) -> List<Text> { tab.texts(css(".corrections li")) }
 
 test "the dashed cut halves the braid, and the words say how far off it is" {
   tab = open_tab("/?basket=rye")
@@ -10,43 +18,67 @@ test "the dashed cut halves the braid, and the words say how far off it is" {
   expect tab.count(css(".fair-cut")) == 0
   weigh(tab)
 
-  path = tab.attribute(css(".fair-cut"), "d") else ""
-  [x, _, end_x, _] = path[1..].replace("L", ",")
-      .split(',')
-      .list()
-      .filter_map(it => it.to_float()) else {
-    panic("the cut isn't one line")
-  }
-
+  [x, _, end_x, _] = fair_ends(tab) else panic("the cut isn't one line")
   expect x == end_x and (grams_left_of(0, x) - 439.5).abs() < 0.6
   expect tab.attribute(css(".own-cut"), "d")?.starts_with("M500.0,") == true
   millimeters = ((500.0 - x) / 2.0).to_fixed(0)
-  expect tab.texts(css(".corrections li")) == ["The fair cut was {millimeters} mm to the left."]
+  expect corrections(tab) == ["The fair cut was {millimeters} mm to the left."]
 }
 
-test "a level cut that's too high is told to go lower, whichever way it was drawn" {
+test "an upright cut is sent left or right to the fair one, whichever way it was drawn" {
   tab = open_tab("/?basket=rye")
-  (from, to) = each((20, 980), (980, 20))
-  slice(tab, from, 200, to, 200)
+  (x, way) = each((380, "to the right"), (470, "to the left"))
+  (from, to) = each((10, 470), (470, 10))
+  slice(tab, x, from, x, to)
   weigh(tab)
-  expect tab.texts(css(".corrections li"))[0].ends_with(" mm lower.")
+
+  fair_x = fair_ends(tab)[0]
+  expect (grams_left_of(0, fair_x) - 439.5).abs() < 0.6
+  millimeters = ((fair_x - F64(x)).abs() / 2.0).to_fixed(0)
+  expect corrections(tab) == ["The fair cut was {millimeters} mm {way}."]
+}
+
+test "a level cut is sent lower or higher to the fair one, whichever way it was drawn" {
+  tab = open_tab("/?basket=rye")
+  (y, way) = each((200, "lower"), (280, "higher"))
+  (from, to) = each((20, 980), (980, 20))
+  slice(tab, from, y, to, y)
+  weigh(tab)
+
+  fair_y = fair_ends(tab)[1]
+  expect (grams_above(0, fair_y) - 439.5).abs() < 0.8
+  millimeters = ((fair_y - F64(y)).abs() / 2.0).to_fixed(0)
+  expect corrections(tab) == ["The fair cut was {millimeters} mm {way}."]
+  expect tab.count(css(".inexact")) == 0
+}
+
+test "a cut that's only the fairest is drawn in red, and isn't called fair" {
+  tab = open_tab("/?basket=rye")
+  skip_loaves(tab, 3)
+
+  // A level cut makes three pieces of the crescent only by taking off both horns. Those are owed 92
+  // g each, and together weigh far less even at the highest such cut.
+  slice(tab, 20, 280, 980, 280)
+  weigh(tab)
+  [_, y, _, _, _, _, _, _] = fair_ends(tab) else panic("the cut doesn't cross both horns")
+  expect 367.0 - grams_above(3, y) < 150.0
+
+  millimeters = ((280.0 - y) / 2.0).to_fixed(0)
+  expect corrections(tab)
+    == ["No cut at this angle was fair. The fairest, in red, was {millimeters} mm higher."]
+  expect tab.count(css(".fair-cut")) == 1 and tab.count(css(".fair-cut.inexact")) == 1
 }
 
 test "a ring can be opened, and then cut into thirds from its hole" {
   tab = open_tab("/?basket=rye")
-  for _ in 0..2 {
-    slice_down(tab, 400)
-    weigh(tab)
-    tab.click("Next loaf")
-  }
-
+  skip_loaves(tab, 2)
   slice(tab, 500, 240, 500, 10)
   expect advice(tab) == "That opened it up, but nothing came away. You need 2 more pieces."
   slice(tab, 500, 240, 800, 450)
   expect advice(tab) == "You need 1 more piece."
   slice(tab, 500, 240, 200, 450)
   weigh(tab)
-  expect tab.texts(css(".corrections li"))[0] == "This cut only opened the loaf."
+  expect corrections(tab)[0] == "This cut only opened the loaf."
   expect tab.count(css(".fair-cut")) == 2 and tab.count(css(".inexact")) == 0
 }
 

@@ -4,6 +4,7 @@ import test_tabs { BrowserTab, css, wait }
 import ./rules/baker { Baker, Serving }
 import ./rules/basket { fill_basket }
 import ./rules/book { Book }
+import ./rules/geometry { Point, point }
 
 // Moves the mouse to a spot on the board.
 pub fn point_to(tab: BrowserTab, x: Int, y: Int) { tab.point_at(css("#bench"), F64(x), F64(y)) }
@@ -22,15 +23,22 @@ pub fn weigh(tab: BrowserTab) {
   wait(8s)
 }
 
-// The exact weight to the left of x in a loaf of the basket "rye". It adds up the strips under the
-// loaf's edges, and so doesn't depend on the code that cuts and weighs.
-pub fn grams_left_of(position: Int, x: F64) -> F64 {
+// The exact weight to the left of x in a loaf of the basket "rye".
+pub fn grams_left_of(position: Int, x: F64) -> F64 { grams_before(position, x, spot => spot) }
+
+pub fn grams_above(position: Int, y: F64) -> F64 {
+  grams_before(position, y, spot => point(spot.y, spot.x))
+}
+
+// Adds up the strips under the loaf's edges, and so doesn't depend on the code that cuts and weighs.
+fn grams_before(position: Int, x: F64, turn: fn(Point) -> Point) -> F64 {
   loaf = fill_basket("rye")[position].loaf
   var left = 0.0, all = 0.0
   for edge in loaf.whole.edges(of_crust: true) {
-    height = (edge.from.y + edge.to.y) / 2.0
-    left += height * (min(edge.from.x, x) - min(edge.to.x, x))
-    all += height * (edge.from.x - edge.to.x)
+    (from, to) = (turn(edge.from), turn(edge.to))
+    height = (from.y + to.y) / 2.0
+    left += height * (min(from.x, x) - min(to.x, x))
+    all += height * (from.x - to.x)
   }
 
   F64(loaf.grams) * left / all
@@ -45,17 +53,30 @@ pub fn save(tab: BrowserTab, code: Str, servings: [Serving]) {
   tab.store(:local, "book", json.encode(Book { bakers: [baker] }))
 }
 
-// Cuts every loaf from the left until it has enough pieces, and returns the errors that were shown.
+// Cuts the loaf from the left until it has enough pieces, and weighs them.
+fn serve_from(tab: BrowserTab, first_cut: Int) {
+  var x = first_cut
+  while tab.is_disabled("Weigh the pieces") {
+    slice_down(tab, x)
+    x += 90
+  }
+
+  weigh(tab)
+}
+
+// Serves the first few loaves, to get at the one after them.
+pub fn skip_loaves(tab: BrowserTab, count: Int) {
+  for _ in 0..count {
+    serve_from(tab, 400)
+    tab.click("Next loaf")
+  }
+}
+
+// Serves every loaf, and returns the errors that were shown.
 pub fn play_basket(tab: BrowserTab, first_cut: Int) -> List<Int> {
   var errors = List<Int>()
   for position in 0..7 {
-    var x = first_cut
-    while tab.is_disabled("Weigh the pieces") {
-      slice_down(tab, x)
-      x += 90
-    }
-
-    weigh(tab)
+    serve_from(tab, first_cut)
     shown = tab.texts(css(".score strong"))[0].replace(" g off", "")
     errors.push(shown.to_int() else panic("the score isn't a number"))
     tab.click(if position < 6 { "Next loaf" } else { "See the results" })

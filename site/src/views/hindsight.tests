@@ -1,0 +1,32 @@
+import ../rules/basket { Job }
+import ../rules/fair { recut }
+import ../rules/knife { Stroke }
+import ../rules/shapes { across_at, cut_up, down_at, horseshoe, job_with, stroke, tin_loaf }
+import ../rules/weighing { weigh }
+
+fn words_for(job: Job, strokes: [Stroke]) -> List<Text> {
+  board = cut_up(job, strokes)
+  recut(job, board, weigh(job, board.pieces)).corrections.map(describe)
+}
+
+fn after_halving(drawn: Stroke) -> Text { words_for(job_with(tin_loaf(), 600, [1, 1]), [drawn])[0] }
+
+// Every line through 400,150 halves the tin loaf, and a unit is half a millimeter.
+test after_halving {
+  down_at(400)              => "The fair cut was within a hair of yours."
+  down_at(402)              => "The fair cut was 1 mm to the left."
+  down_at(300)              => "The fair cut was 50 mm to the right."
+  across_at(110)            => "The fair cut was 20 mm lower."
+  across_at(180)            => "The fair cut was 15 mm higher."
+  stroke(210, 30, 390, 270) => "The fair cut was 40 mm to the right."
+  stroke(410, 270, 590, 30) => "The fair cut was 40 mm to the left."
+  stroke(420, 240, 180, 60) => "The fair cut was 30 mm higher."
+  stroke(420, 60, 180, 240) => "The fair cut was 30 mm lower."
+}
+
+test "a cut that has no fair twin says why" {
+  strokes = [stroke(90, 380, 120, 410), across_at(180)]
+  expect words_for(job_with(horseshoe(), 700, [1, 1, 5]), strokes)
+    == ["This cut only made a leftover.", "The fair cut was 10 mm lower."]
+  expect describe(:hopeless) == "No cut at this angle was fair."
+}
