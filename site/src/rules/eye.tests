@@ -10,9 +10,11 @@ fn mallet() -> Piece {
   Piece { rims: [rim(top[..] + bottom)] }
 }
 
-fn lean_from_halving(whole: Piece, stroke: Stroke) -> Lean? {
-  job = job_with(whole, 800, [1, 1])
-  board = cut_up(job, [stroke])
+fn lean_from_halving(whole: Piece, stroke: Stroke) -> Lean? { lean_from(whole, [1, 1], [stroke]) }
+
+fn lean_from(whole: Piece, shares: [Int], strokes: [Stroke]) -> Lean? {
+  job = job_with(whole, 800, shares)
+  board = cut_up(job, strokes)
   weighing = weigh(job, board.pieces)
   lean_of(job, board.pieces, weighing, recut(job, board, weighing))
 }
@@ -21,6 +23,26 @@ test "a light handle means that thin ends were overvalued, and a light head that
   expect lean_from_halving(mallet(), down_at(340)) == 10
   expect lean_from_halving(mallet(), down_at(300)) == 0
   expect lean_from_halving(mallet(), down_at(270)) == -15
+}
+
+test "a thin share is judged against its own order, whoever ordered it" {
+  // A quarter is the handle's last 200, and each unit of the handle weighs a gram.
+  shares = each([3, 1], [1, 3])
+  expect lean_from(mallet(), shares, [down_at(540)]) == 20
+  expect lean_from(mallet(), shares, [down_at(500)]) == 0
+  expect lean_from(mallet(), shares, [down_at(490)]) == -5
+}
+
+test "several thin shares are judged together" {
+  // The handle's two shares come to 360 g, where 400 g were ordered.
+  shares = each([4, 3, 1], [1, 4, 3], [3, 1, 4])
+  expect lean_from(mallet(), shares, [down_at(340), down_at(590)]) == 10
+}
+
+test "a share is the piece that lies in its place, even if another customer got that" {
+  // The handle's shares should be 250 g and 150 g. At 160 g and 200 g, they go to each other's
+  // customers, but still come to 360 g.
+  expect lean_from(mallet(), [8, 5, 3], [down_at(340), down_at(500)]) == 10
 }
 
 test "a miss says nothing about shapes if the halves are alike, or much is left over" {

@@ -3,8 +3,8 @@ import ./basket { job_for }
 import ./knife { Stroke, cut_across }
 import ./recipes { Bread }
 import ./shapes {
-  across_at, cut_at_random, cut_up, down_at, horseshoe, job_with, rim, square_ring, stroke,
-  tin_loaf,
+  across_at, box, cut_at_random, cut_up, down_at, hole, horseshoe, job_with, rim, square_ring,
+  stroke, tin_loaf,
 }
 
 fn recut_of(job: Job, strokes: [Stroke]) -> Recut {
@@ -48,6 +48,23 @@ test "a cut that only opens a ring stays, and the next is slid" {
   job = job_with(square_ring(), 900, [1, 2])
   fair = recut_of(job, [stroke(220, 0, 220, 250), stroke(250, 220, 450, 220)])
   expect starts(fair) == ["opening", "300,287"] and fair.weighing?.error == 0
+}
+
+test "the far side of a hole is tried if nothing on the player's side is fair" {
+  // A third is 21,667. From the opening, the whole left side has only 21,000, and there are 15,000
+  // below the hole. On the right, the 19,000 above the hole need 27 more down the side.
+  ring = Piece { rims: [box(100, 100, 400, 350), hole(200, 200, 300, 300)] }
+  strokes = [stroke(210, 0, 210, 250), stroke(50, 250, 250, 250)]
+  fair = recut_of(job_with(ring, 900, [1, 2]), strokes)
+  expect starts(fair) == ["opening", "300,227"] and fair.weighing?.error == 0
+}
+
+test "a distant fair cut on the player's side is preferred to a near one across the hole" {
+  // A fifth is 23,800. That's the right side down to y = 218, or the last 79 at the bottom.
+  ring = Piece { rims: [box(100, 20, 400, 470), hole(200, 70, 300, 230)] }
+  strokes = [stroke(220, 0, 220, 150), stroke(50, 200, 250, 200)]
+  fair = recut_of(job_with(ring, 1000, [1, 4]), strokes)
+  expect starts(fair) == ["opening", "100,391"] and fair.weighing?.error == 0
 }
 
 test "a cut that only made an offcut is left out" {
