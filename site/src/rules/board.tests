@@ -2,7 +2,7 @@ import random
 import ./basket { job_for }
 import ./geometry { Point, Segment, point }
 import ./recipes { Bread }
-import ./shapes { cut_at_random, down_at, job_with, tin_loaf }
+import ./shapes { Hand, cut_at_random, down_at, job_with, tin_loaf }
 
 test "the knife is put down once there's a piece for everyone" {
   job = job_with(tin_loaf(), 600, [1, 1, 1])
@@ -12,10 +12,10 @@ test "the knife is put down once there's a piece for everyone" {
   expect replay(job, [down_at(50)]) is none
 }
 
-test "however a loaf is cut, each crumb of it is in just one piece" (bread: Bread, seed: u64) {
+test "however a loaf is cut, each crumb of it is in just one piece" (bread: Bread, hand: Hand, seed: u64) {
   var rng = random.new(seed)
   whole = job_for(bread, seed).loaf.whole
-  pieces = cut_at_random(job_with(whole, 800, [1; 8]), edit rng).pieces
+  pieces = cut_at_random(job_with(whole, 800, [1; 8]), hand, edit rng).pieces
 
   var area = 0.0
   for piece in pieces { area += piece.area() }
@@ -39,10 +39,10 @@ fn holder(pieces: [Piece], spot: Point) -> Int? {
   pieces.find_where(piece => piece.has_bread_at(spot))
 }
 
-test "two spots with no crust or cut between them are in the same piece" (bread: Bread, seed: u64) {
+test "two spots with no crust or cut between them are in the same piece" (bread: Bread, hand: Hand, seed: u64) {
   var rng = random.new(seed)
   whole = job_for(bread, seed).loaf.whole
-  board = cut_at_random(job_with(whole, 800, [1; 8]), edit rng)
+  board = cut_at_random(job_with(whole, 800, [1; 8]), hand, edit rng)
   var walls = board.steps.flat_map(step => step.cut.segments())
   for rim in whole.rims {
     for at, corner in rim.corners { walls.push(Segment { from: corner.at, to: rim.after(at) }) }
@@ -57,10 +57,10 @@ test "two spots with no crust or cut between them are in the same piece" (bread:
 }
 
 // This is Euler's formula. It would fail if two parts that don't touch were taken for one piece.
-test "each stretch that's cut either adds a piece or opens a hole" (bread: Bread, seed: u64) {
+test "each stretch that's cut either adds a piece or opens a hole" (bread: Bread, hand: Hand, seed: u64) {
   var rng = random.new(seed)
   whole = job_for(bread, seed).loaf.whole
-  board = cut_at_random(job_with(whole, 800, [1; 8]), edit rng)
+  board = cut_at_random(job_with(whole, 800, [1; 8]), hand, edit rng)
   opened = whole.holes().size - board.pieces.sum(piece => piece.holes().size)
   expect board.steps.sum(step => step.cut.chords.size) == board.pieces.size - 1 + opened
 }

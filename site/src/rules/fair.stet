@@ -7,8 +7,9 @@ import ./slide { Attempt, Search }
 import ./weighing { Weighing, weigh }
 
 // What became of one of the player's cuts. One that only opened a hole stays where it is, and one
-// that only made an offcut is left out.
-pub type Correction = slid(Attempt) | opening | wasted | hopeless
+// that only made an offcut is wasted. An opening is left out too if, after the fair cuts before it,
+// it would part the loaf.
+pub type Correction = slid(Attempt) | opening | left_out | wasted | hopeless
 
 // There's a correction for each cut. The weighing is of the pieces that they leave together, if
 // there are enough of those.
@@ -44,8 +45,8 @@ fn correct(step: Step, search: Search, parts_customers: Bool) -> (Correction, Cu
   }
 
   if adds_pieces(step.cut, step.before) { return (:wasted, none) }
-  same = search.attempt(0.0, roams: false) else return (:opening, none)
-  (:opening, if adds_pieces(same.cut, search.pieces) { none } else { same.cut })
+  same = step.cut.repeated_in(search.pieces) else return (:left_out, none)
+  if adds_pieces(same, search.pieces) { (:left_out, none) } else { (:opening, same) }
 }
 
 fn adds_pieces(cut: Cut, pieces: [Piece]) -> Bool { cut.apply(pieces).size > pieces.size }

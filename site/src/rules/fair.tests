@@ -1,9 +1,10 @@
+import math
 import random
 import ./basket { job_for }
 import ./knife { Stroke, cut_across }
 import ./recipes { Bread }
 import ./shapes {
-  across_at, box, cut_at_random, cut_up, down_at, hole, horseshoe, job_with, rim, square_ring,
+  Hand, across_at, box, cut_at_random, cut_up, down_at, hole, horseshoe, job_with, rim, square_ring,
   stroke, tin_loaf,
 }
 
@@ -20,6 +21,7 @@ fn starts(fair: Recut) -> List<Text> {
       "{start.x.to_fixed(0)},{start.y.to_fixed(0)}"
     }
     :opening => "opening"
+    :left_out => "left out"
     :wasted => "wasted"
     :hopeless => "hopeless"
   })
@@ -48,6 +50,21 @@ test "a cut that only opens a ring stays, and the next is slid" {
   job = job_with(square_ring(), 900, [1, 2])
   fair = recut_of(job, [stroke(220, 0, 220, 250), stroke(250, 220, 450, 220)])
   expect starts(fair) == ["opening", "300,287"] and fair.weighing?.error == 0
+}
+
+test "a cut that opens two holes at once stays whole" {
+  // A third is 43,333. The lower left part has 45,000, and loses 100 for each unit that it's
+  // narrowed.
+  holes = [hole(200, 200, 300, 300), hole(400, 200, 500, 300)]
+  job = job_with(Piece { rims: [box(100, 100, 600, 400)] + holes }, 900, [1, 2])
+  fair = recut_of(job, [stroke(0, 250, 450, 250), stroke(450, 250, 450, 450)])
+  expect starts(fair) == ["opening", "433,300"] and fair.weighing?.error == 0
+}
+
+test "an opening is left out if an earlier fair cut has already opened the hole" {
+  strokes = [down_at(180), stroke(250, 250, 450, 250), stroke(250, 0, 250, 250)]
+  fair = recut_of(job_with(square_ring(), 800, [2, 2, 1]), strokes)
+  expect starts(fair) == ["210,100", "left out", "347,100"] and fair.weighing?.error == 0
 }
 
 test "the far side of a hole is tried if nothing on the player's side is fair" {
@@ -87,12 +104,13 @@ test "where no parallel cut is fair, the fairest is shown as such" {
 
 test "corrected cuts are parallel, and if all are called fair, nobody is a gram off" (
   bread: Bread,
+  hand: Hand,
   seed: u64,
 ) {
   set_time_limit(120s)
   var rng = random.new(seed)
   job = job_for(bread, seed)
-  board = cut_at_random(job, edit rng)
+  board = cut_at_random(job, hand, edit rng)
   fair = recut(job, board, weigh(job, board.pieces))
 
   var is_all_fair = not fair.corrections.has(:hopeless)
@@ -105,15 +123,51 @@ test "corrected cuts are parallel, and if all are called fair, nobody is a gram 
   if is_all_fair { expect fair.weighing?.error == 0 }
 }
 
+// Cuts along the stretches that the page draws for a cut.
+fn traced(drawn: Cut, pieces: [Piece]) -> List<Piece> {
+  var cut = cut_across(pieces, drawn.line)
+  cut.chords.retain(chord => {
+    covered =
+      math.sum_of(drawn.chords, own => max(chord.overlap(own.entry.along, own.exit.along), 0.0))
+    2.0 * covered >= chord.exit.along - chord.entry.along
+  })
+
+  cut.apply(pieces)
+}
+
+test "a player who keeps their openings and follows the fair cuts is fair to the gram" (
+  is_ring: Bool,
+  hand: Hand,
+  seed: u64,
+) {
+  set_time_limit(120s)
+  var rng = random.new(seed)
+  job = job_for(if is_ring { :ring } else { :pretzel }, seed)
+  board = cut_at_random(job, hand, edit rng)
+
+  var pieces: List<Piece> = [job.loaf.whole]
+  for index, correction in recut(job, board, weigh(job, board.pieces)).corrections {
+    match correction {
+      :slid(attempt) if attempt.is_fair() => pieces = traced(attempt.cut, pieces)
+      :opening => pieces = traced(board.steps[index].cut, pieces)
+      :left_out | :wasted => continue
+      :slid(_) | :hopeless => return
+    }
+  }
+
+  expect weigh(job, pieces).error == 0
+}
+
 test "a plain sweep finds no fair third that's nearer than the one shown" (
   bread: Bread,
+  hand: Hand,
   seed: u64,
 ) {
   set_time_limit(120s)
   var rng = random.new(seed)
   whole: List<Piece> = [job_for(bread, seed).loaf.whole]
   job = job_with(whole[0], 900, [1, 2])
-  board = cut_at_random(job, edit rng)
+  board = cut_at_random(job, hand, edit rng)
   [:slid(shown)] = recut(job, board, weigh(job, board.pieces)).corrections else return
   reach = if shown.is_fair() { shown.shift.abs().to_int_clamped() } else { 500 }
 

@@ -35,11 +35,18 @@ pub fn Chord.overlap(self, from: F64, to: F64) -> F64 {
 // stroke that stops a little short still cuts, and one that runs a little long spares what's
 // beyond.
 pub fn plan_cut(pieces: [Piece], stroke: Stroke) -> Cut? {
-  var cut = cut_across(pieces, try line_through(stroke.from(), stroke.to()))
-  length = stroke.from().distance(stroke.to())
-  cut.chords.retain(
-    chord => 2.0 * chord.overlap(0.0, length) >= chord.exit.along - chord.entry.along
-  )
+  line = try line_through(stroke.from(), stroke.to())
+  cut_between(pieces, line, 0.0, stroke.from().distance(stroke.to()))
+}
+
+// What a stroke from one end of this cut to the other would do to some other pieces.
+pub fn Cut.repeated_in(self, pieces: [Piece]) -> Cut? {
+  cut_between(pieces, @line, (try @chords.first()).entry.along, (try @chords.last()).exit.along)
+}
+
+fn cut_between(pieces: [Piece], line: Line, from: F64, to: F64) -> Cut? {
+  var cut = cut_across(pieces, line)
+  cut.chords.retain(chord => 2.0 * chord.overlap(from, to) >= chord.exit.along - chord.entry.along)
   if cut.chords.is_empty() { none } else { cut }
 }
 

@@ -49,14 +49,21 @@ pub fn cut_up(job: Job, strokes: [Stroke]) -> Board {
   replay(job, strokes) else panic("a stroke was refused")
 }
 
-// Slashes at the loaf until there's a piece for everyone.
-pub fn cut_at_random(job: Job, edit rng: Rng) -> Board {
-  var board = Board(job)
-  while not board.is_ready() {
-    // On so coarse a grid, strokes often repeat a line or meet at a point.
-    ends = [11, 7, 11, 7].map(count => i16(rng.below(count)))
-    _ = board.cut(stroke(ends[0] * 100, ends[1] * 80, ends[2] * 100, ends[3] * 80))
+// The ways to draw a random stroke. On a coarse grid, strokes often repeat a line or meet at a point.
+pub type Hand = coarse | free
+
+fn random_stroke(hand: Hand, edit rng: Rng) -> Stroke {
+  ends = match hand {
+    :coarse => [(11, 100), (7, 80), (11, 100), (7, 80)].map(((lines, gap)) => rng.below(lines) * gap)
+    :free => [1001, 481, 1001, 481].map(count => rng.below(count))
   }
 
+  stroke(i16(ends[0]), i16(ends[1]), i16(ends[2]), i16(ends[3]))
+}
+
+// Slashes at the loaf until there's a piece for everyone.
+pub fn cut_at_random(job: Job, hand: Hand, edit rng: Rng) -> Board {
+  var board = Board(job)
+  while not board.is_ready() { _ = board.cut(random_stroke(hand, edit rng)) }
   board
 }

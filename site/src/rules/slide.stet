@@ -60,7 +60,7 @@ fn Search.refined(self, rough: Attempt, roams: Bool) -> Attempt {
 }
 
 // The fairest stroke along the shifted line.
-pub fn Search.attempt(self, shift: F64, roams: Bool) -> Attempt? {
+fn Search.attempt(self, shift: F64, roams: Bool) -> Attempt? {
   var strokes = strokes_along(cut_across(@pieces, @cut.line.shifted(shift)))
   if not roams and strokes.any(cut => @is_abreast(cut)) { strokes.retain(cut => @is_abreast(cut)) }
   attempts = strokes.filter_map(cut => some(Attempt { cut, shift, misfit: try @misfit(cut) }))

@@ -57,6 +57,7 @@ fn describe(correction: Correction) -> Text {
     :slid(attempt) =>
       "No cut at this angle was fair. The fairest, in red, was {whereabouts(attempt)}."
     :opening => "This cut only opened the loaf."
+    :left_out => "This cut only opened the loaf, and the fair cuts do without it."
     :wasted => "This cut only made a leftover."
     :hopeless => "No cut at this angle was fair."
   }
