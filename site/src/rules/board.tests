@@ -1,8 +1,9 @@
+import math
 import random
 import ./basket { job_for }
-import ./geometry { Point, Segment, point }
+import ./geometry { Point, Segment, line_through, point }
 import ./recipes { Bread }
-import ./shapes { Hand, cut_at_random, down_at, job_with, tin_loaf }
+import ./shapes { Hand, cut_at_random, down_at, job_with, random_stroke, tin_loaf }
 
 test "the knife is put down once there's a piece for everyone" {
   job = job_with(tin_loaf(), 600, [1, 1, 1])
@@ -12,13 +13,18 @@ test "the knife is put down once there's a piece for everyone" {
   expect replay(job, [down_at(50)]) is none
 }
 
-test "however a loaf is cut, each crumb of it is in just one piece" (bread: Bread, hand: Hand, seed: u64) {
+test "however a loaf is cut, each crumb of it is in just one piece" (
+  bread: Bread,
+  hand: Hand,
+  seed: u64,
+) {
   var rng = random.new(seed)
   whole = job_for(bread, seed).loaf.whole
   pieces = cut_at_random(job_with(whole, 800, [1; 8]), hand, edit rng).pieces
 
   var area = 0.0
   for piece in pieces { area += piece.area() }
+  expect pieces.all(piece => piece.area() > 0.0)
   expect (area - whole.area()).abs() < 0.001
 
   for _ in 0..300 {
@@ -39,7 +45,11 @@ fn holder(pieces: [Piece], spot: Point) -> Int? {
   pieces.find_where(piece => piece.has_bread_at(spot))
 }
 
-test "two spots with no crust or cut between them are in the same piece" (bread: Bread, hand: Hand, seed: u64) {
+test "two spots with no crust or cut between them are in the same piece" (
+  bread: Bread,
+  hand: Hand,
+  seed: u64,
+) {
   var rng = random.new(seed)
   whole = job_for(bread, seed).loaf.whole
   board = cut_at_random(job_with(whole, 800, [1; 8]), hand, edit rng)
@@ -57,10 +67,46 @@ test "two spots with no crust or cut between them are in the same piece" (bread:
 }
 
 // This is Euler's formula. It would fail if two parts that don't touch were taken for one piece.
-test "each stretch that's cut either adds a piece or opens a hole" (bread: Bread, hand: Hand, seed: u64) {
+test "each stretch that's cut either adds a piece or opens a hole" (
+  bread: Bread,
+  hand: Hand,
+  seed: u64,
+) {
   var rng = random.new(seed)
   whole = job_for(bread, seed).loaf.whole
   board = cut_at_random(job_with(whole, 800, [1; 8]), hand, edit rng)
   opened = whole.holes().size - board.pieces.sum(piece => piece.holes().size)
   expect board.steps.sum(step => step.cut.chords.size) == board.pieces.size - 1 + opened
+}
+
+test "any 16-bit strokes are either refused or leave the whole loaf" (
+  bread: Bread,
+  strokes: List<Stroke>,
+) {
+  whole = job_for(bread, 1).loaf.whole
+  var board = Board(job_with(whole, 800, [1; 8]))
+  for drawn in strokes { _ = board.cut(drawn) }
+  expect (math.sum_of(board.pieces, piece => piece.area()) - whole.area()).abs() < 0.001
+}
+
+test "a stroke cuts all the bread that it passes well inside" (
+  bread: Bread,
+  hand: Hand,
+  seed: u64,
+) {
+  var rng = random.new(seed)
+  whole = job_for(bread, seed).loaf.whole
+  for _ in 0..10 {
+    drawn = random_stroke([whole], hand, edit rng)
+    if [drawn.from(), drawn.to()].any(end => whole.has_bread_at(end)) { continue }
+    made = plan_cut([whole], drawn)?.segments() else []
+    line = line_through(drawn.from(), drawn.to()) else continue
+    for step in -50..=50 {
+      along = line.along(whole.center()) + 10.0 * F64(step)
+      spot = line.at(along)
+      if not 0.0 < along < drawn.from().distance(drawn.to()) { continue }
+      if not whole.has_bread_at(spot) or whole.distance_to_edge(spot) < 0.1 { continue }
+      expect made.any(stretch => stretch.nearest_to(spot).distance(spot) < 0.001)
+    }
+  }
 }

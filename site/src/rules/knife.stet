@@ -97,9 +97,16 @@ fn chords_of(piece: Piece, index: Int, line: Line) -> List<Chord> {
   chords.filter(chord => not runs_along_an_edge(piece, line, chord))
 }
 
-// A chord that follows an earlier cut would only shave off a sliver with no width.
+// A chord that follows an earlier cut would only shave off a sliver with no width. Its middle
+// settles nearly every case, but may just brush the crust, with bread to cut on either side.
 fn runs_along_an_edge(piece: Piece, line: Line, chord: Chord) -> Bool {
-  piece.distance_to_edge(line.at((chord.entry.along + chord.exit.along) / 2.0)) < 0.001
+  (from, length) = (chord.entry.along, chord.exit.along - chord.entry.along)
+  if piece.distance_to_edge(line.at(from + length / 2.0)) >= 0.001 { return false }
+  for step in 1..=length.to_int_clamped() {
+    if piece.distance_to_edge(line.at(from + F64(step))) >= 0.01 { return false }
+  }
+
+  true
 }
 
 // All the pieces that there are after the cut, which has to have been planned for these.

@@ -1,3 +1,4 @@
+import ./basket { job_for }
 import ./shapes { across_at, down_at, horseshoe, square_ring, stroke, tin_loaf }
 
 fn areas_after(loaf: Piece, strokes: [Stroke]) -> List<Int> {
@@ -52,4 +53,27 @@ test "cutting in the same place again, or through a crossing, leaves no sliver" 
   expect areas_after(tin_loaf(), [slant, slant, stroke(411, 468, 283, 7)]).size == 2
   expect areas_after(tin_loaf(), [down_at(300), across_at(150), stroke(200, 50, 400, 250)]).size
     == 6
+}
+
+test "a cut that brushes a hole or a notch at its middle still goes through" {
+  expect areas_after(square_ring(), [stroke(0, 200, 500, 200)]) == [30_000, 50_000]
+  expect areas_after(square_ring(), [stroke(500, 200, 0, 200)]) == [30_000, 50_000]
+  expect areas_after(horseshoe(), [across_at(300)]).sum() == 70_000
+  expect areas_after(horseshoe(), [across_at(300)]).has(30_000)
+}
+
+test "a stroke along the crust, or past a corner, shaves off nothing" {
+  drawn = each(across_at(100), across_at(200), stroke(50, 150, 150, 50), stroke(150, 50, 50, 150))
+  expect plan_cut([tin_loaf()], drawn) is none
+}
+
+test "a stroke may begin and end as far away as a link can put it" {
+  expect areas_after(tin_loaf(), [stroke(300, -32_768, 300, 32_767)]) == [20_000, 40_000]
+  expect areas_after(square_ring(), [stroke(32_767, 32_767, -32_768, -32_768)]) == [40_000, 40_000]
+}
+
+test "a stroke that follows a wheat ear's stalk cuts the grains at both ends of that stretch" {
+  whole = job_for(:wheat_ear, 50).loaf.whole
+  made = plan_cut([whole], stroke(6714, 28_418, -5198, -24_954))?.segments() else []
+  expect made.any(stretch => stretch.from.distance(stretch.to) > 120.0)
 }

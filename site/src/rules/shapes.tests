@@ -1,8 +1,9 @@
 // Square-cornered loaves for tests, whose areas are easy to work out by hand.
+import math { tau }
 import random { Rng }
 import ./basket { Job, Regular, job_of }
 import ./board { Board, replay }
-import ./geometry { point }
+import ./geometry { Point, Segment, heading, line_through, point }
 import ./knife { Stroke }
 import ./loaf { Loaf }
 import ./piece { Corner, Piece, Rim }
@@ -49,21 +50,50 @@ pub fn cut_up(job: Job, strokes: [Stroke]) -> Board {
   replay(job, strokes) else panic("a stroke was refused")
 }
 
-// The ways to draw a random stroke. On a coarse grid, strokes often repeat a line or meet at a point.
-pub type Hand = coarse | free
+// The ways to draw a random stroke. On a coarse grid, strokes often repeat a line or meet at a
+// point. One that grazes runs along an edge or through a corner, and a wild one begins and ends
+// anywhere that a link can hold.
+pub type Hand = coarse | free | grazing | wild
 
-fn random_stroke(hand: Hand, edit rng: Rng) -> Stroke {
-  ends = match hand {
-    :coarse => [(11, 100), (7, 80), (11, 100), (7, 80)].map(((lines, gap)) => rng.below(lines) * gap)
-    :free => [1001, 481, 1001, 481].map(count => rng.below(count))
+pub fn random_stroke(pieces: [Piece], hand: Hand, edit rng: Rng) -> Stroke {
+  match hand {
+    :coarse => stroke_between(on_grid(100, 80, edit rng), on_grid(100, 80, edit rng))
+    :free => stroke_between(on_grid(1, 1, edit rng), on_grid(1, 1, edit rng))
+    :grazing => graze(pieces, [8.0, 40.0, 200.0, 900.0][rng.below(4)], edit rng)
+    :wild => graze(pieces, 32_000.0, edit rng)
   }
+}
 
-  stroke(i16(ends[0]), i16(ends[1]), i16(ends[2]), i16(ends[3]))
+fn on_grid(across: Int, down: Int, edit rng: Rng) -> Point {
+  point(F64(across * rng.between(0, 1000 / across)), F64(down * rng.between(0, 480 / down)))
+}
+
+fn stroke_between(from: Point, to: Point) -> Stroke {
+  ends = [from.x, from.y, to.x, to.y].map(it => i16(it.round().to_int_clamped(-32_768, 32_767)))
+  stroke(ends[0], ends[1], ends[2], ends[3])
+}
+
+// A stroke's ends are whole numbers, so this tries many, and keeps the one that's nearest its aim.
+fn graze(pieces: [Piece], reach: F64, edit rng: Rng) -> Stroke {
+  piece = pieces[rng.below(pieces.size)]
+  edges = piece.edges(of_crust: rng.chance(0.6))
+  edge = rng.choice(edges) else Segment { from: piece.center(), to: point(0.0, 0.0) }
+  aim = edge.from.toward(edge.to, 0.5 * F64(rng.below(3)))
+  aside = if rng.chance(0.6) { edge.to.minus(edge.from) } else { heading(tau * rng.float()) }
+  along = aside.times(reach / aside.length())
+
+  tries = List.filled_by([1, 20, 400][rng.below(3)], _ => {
+    (back, on) = (0.5 + 0.6 * rng.float(), 0.5 + 0.6 * rng.float())
+    stroke_between(aim.minus(along.times(back)), aim.plus(along.times(on)))
+  })
+
+  nearest = tries.min_by(it => line_through(it.from(), it.to())?.aside(aim).abs() else reach)
+  nearest else panic("there's always one try")
 }
 
 // Slashes at the loaf until there's a piece for everyone.
 pub fn cut_at_random(job: Job, hand: Hand, edit rng: Rng) -> Board {
   var board = Board(job)
-  while not board.is_ready() { _ = board.cut(random_stroke(hand, edit rng)) }
+  while not board.is_ready() { _ = board.cut(random_stroke(board.pieces, hand, edit rng)) }
   board
 }
