@@ -34,17 +34,65 @@ fn Rim.surrounds(self, spot: Point) -> Bool {
 
 // Makes a piece of each outside rim, with the holes that lie in it.
 pub fn pieces_from(take rims: List<Rim>) -> List<Piece> {
+  // No rim is lost or used twice, and no hole is taken for bread.
+  claim is_permutation(result.flat_map(piece => piece.rims), old rims)
+  claim every piece in result { is_one_part(piece) }
+
   var pieces = List<Piece>(), holes = List<Rim>()
-  for rim in take rims {
+  for at, rim in take rims {
+    invariant is_permutation(pieces.flat_map(piece => piece.rims) + holes, (old rims)[..at])
+    invariant every piece in pieces { is_one_part(piece) }
+    invariant every hole in holes { not (hole.area() > 0.0) }
+
     if rim.area() > 0.0 { pieces.push(Piece { rims: [rim] }) } else { holes.push(rim) }
   }
 
-  for hole in take holes {
-    owner = pieces.find_where(piece => piece.rims[0].surrounds(hole.corners[0].at)) else continue
+  for at, hole in holes {
+    invariant is_permutation(pieces.flat_map(piece => piece.rims) + holes[at..], old rims)
+    invariant every piece in pieces { is_one_part(piece) }
+
+    owner = owner_of(hole, pieces) else panic("a hole has bread round it")
+    spec before = pieces
     pieces[owner].rims.push(hole)
+    proof adds_one_rim(before, pieces, owner, hole)
+    prove identical(holes[at..], [hole] + holes[at + 1..])
   }
 
   pieces
+}
+
+proof fn adds_one_rim(before: [Piece], after: [Piece], owner: Int, hole: Rim) {
+  require 0 <= owner < before.size and after.size == before.size
+  require identical(after[..owner], before[..owner])
+    and identical(after[owner + 1..], before[owner + 1..])
+  require identical(after[owner].rims, before[owner].rims + [hole])
+  claim is_permutation(
+    after.flat_map(piece => piece.rims),
+    before.flat_map(piece => piece.rims) + [hole],
+  )
+
+  spec left = before[..owner].flat_map(piece => piece.rims)
+  spec right = before[owner + 1..].flat_map(piece => piece.rims)
+  prove identical(before, before[..owner] + [before[owner]] + before[owner + 1..])
+  prove identical(after, before[..owner] + [after[owner]] + before[owner + 1..])
+  prove identical(before.flat_map(piece => piece.rims), left + before[owner].rims + right)
+  prove identical(after.flat_map(piece => piece.rims), left + after[owner].rims + right)
+}
+
+// The piece has just one outside, which is its first rim.
+spec fn is_one_part(piece: Piece) -> Bool {
+  piece.rims.size > 0 and every at, rim in piece.rims { (rim.area() > 0.0) == (at == 0) }
+}
+
+// The smallest piece that's round the hole. One that lies in the hole may touch its edge, but is
+// too small to hold it.
+fn owner_of(hole: Rim, pieces: [Piece]) -> Int? {
+  holders = List.filled_by(pieces.size, index => index).filter(index => {
+    outside = pieces[index].rims[0]
+    outside.surrounds(hole.corners[0].at) and outside.area() > -hole.area()
+  })
+
+  holders.min_by(index => pieces[index].rims[0].area())
 }
 
 pub fn Piece.holes(self) -> [Rim] { @rims[1..] }
