@@ -3,6 +3,7 @@ import ./basket { Job }
 import ./board { Board, Step }
 import ./knife { Cut }
 import ./piece { Piece }
+import ./sizes { add_up_to }
 import ./slide { Attempt, Search }
 import ./weighing { Weighing, weigh }
 
@@ -33,8 +34,8 @@ pub fn recut(job: Job, board: Board, weighing: Weighing) -> Recut {
     corrections.push(correction)
   }
 
-  has_enough = pieces.size >= job.orders.size
-  Recut { corrections, weighing: if has_enough { weigh(job, pieces) } else { none }, pieces }
+  can_serve = pieces.size >= job.orders.size and add_up_to(pieces, board.loaf_size)
+  Recut { corrections, weighing: if can_serve { weigh(job, pieces) } else { none }, pieces }
 }
 
 // The correction for a step, and the cut to make in its place.

@@ -3,6 +3,7 @@ import ./basket { Job }
 import ./grams { apportion }
 import ./matching { best_assignment, is_assignment, total_error }
 import ./piece { Piece }
+import ./sizes { can_be_weighed, size_of }
 
 // `weights` has each piece's grams, and `picks` has the position of each customer's piece. Only
 // `weigh` can make one of these, so its claims hold for every weight that the page shows.
@@ -13,9 +14,22 @@ pub type Weighing {
 }
 
 pub fn weigh(job: Job, pieces: [Piece]) -> Weighing {
-  require pieces.size >= job.orders.size
+  proved require pieces.size >= job.orders.size and can_be_weighed(pieces)
   claim result.weights.size == pieces.size and result.weights.sum() == job.loaf.grams
   claim every weight in result.weights { weight >= 0 }
+
+  // Each piece is less than a gram from its part of the loaf, and no larger piece is lighter.
+  spec whole = pieces.sum(size_of)
+  claim every i, piece in pieces {
+    (result.weights[i] * whole - job.loaf.grams * size_of(piece)).abs() < whole
+  }
+
+  claim every i, piece in pieces {
+    every j, other in pieces {
+      if size_of(piece) > size_of(other) { result.weights[i] >= result.weights[j] }
+    }
+  }
+
   claim is_assignment(result.picks, job.orders.size, pieces.size)
   claim result.error == total_error(job.wanted(), result.weights, result.picks)
   claim every other: List<Int> {
@@ -27,11 +41,6 @@ pub fn weigh(job: Job, pieces: [Piece]) -> Weighing {
   weights = apportion(job.loaf.grams, pieces.map(size_of))
   best = best_assignment(job.wanted(), weights)
   Weighing { weights, picks: best.picks, error: best.error }
-}
-
-// A piece's area as a whole number, in units that are far smaller than a gram.
-fn size_of(piece: Piece) -> Int {
-  (piece.area() * 100.0).round().to_int(0) else panic("a piece has a positive area")
 }
 
 // The positions of the pieces that nobody gets.

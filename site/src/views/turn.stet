@@ -8,7 +8,7 @@ import ./hindsight { Corrections, FairCuts, Imprint }
 import ./verdict { Verdict }
 import ../rules/basket { Job }
 import ../rules/board { Board, replay }
-import ../rules/knife { Stroke, plan_cut }
+import ../rules/knife { Stroke }
 import ../rules/outcome { Outcome }
 
 // How long a piece takes to reach its scale, as in counter.css.
@@ -20,7 +20,8 @@ pub view Cutting(job: Job, on.serve: List<Stroke>) {
   live board = replay(job, @strokes) else panic("only strokes that cut are kept")
 
   fn cut(stroke: Stroke) {
-    @was_refused = @board.is_ready() or plan_cut(@board.pieces, stroke) is none
+    var trial = copy @board
+    @was_refused = not trial.cut(stroke)
     if not @was_refused { @strokes.push(stroke) }
   }
 
