@@ -30,7 +30,8 @@ pub fn grams_above(position: Int, y: F64) -> F64 {
   grams_before(position, y, spot => point(spot.y, spot.x))
 }
 
-// Adds up the strips under the loaf's edges, and so doesn't depend on the code that cuts and weighs.
+// Adds up the strips under the loaf's edges, and so doesn't depend on the code that cuts and
+// weighs.
 fn grams_before(position: Int, x: F64, turn: fn(Point) -> Point) -> F64 {
   loaf = fill_basket("rye")[position].loaf
   var left = 0.0, all = 0.0

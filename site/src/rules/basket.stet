@@ -31,7 +31,10 @@ pub table Regular | called: Str {
 pub data Order { customer: Regular, parts: Int, of: Int, grams: Int }
 
 // A loaf, and the orders that it has to fill. They use all of it.
-pub data Job { loaf: Loaf, orders: List<Order> }
+pub type Job { pub readonly loaf: Loaf, pub readonly orders: List<Order> }
+  claim @orders.size <= Regular.all.size
+  claim @orders.sum(order => order.grams) == @loaf.grams
+  claim every order in @orders { 0 <= order.grams <= @loaf.grams }
 
 pub fn Job.wanted(self) -> List<Int> { @orders.map(order => order.grams) }
 
@@ -61,7 +64,13 @@ pub fn job_for(bread: Bread, seed: u64) -> Job {
 }
 
 pub fn job_of(loaf: Loaf, shares: [Int], customers: [Regular]) -> Job {
+  require shares.size <= Regular.all.size
   claim result.wanted().sum() == loaf.grams
+
+  // Each order is less than a gram from the share that the customer asks for.
+  claim every order in result.orders {
+    (order.grams * order.of - loaf.grams * order.parts).abs() < order.of
+  }
 
   grams = apportion(loaf.grams, shares)
   orders = List.filled_by(shares.size, i => {

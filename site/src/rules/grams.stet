@@ -1,9 +1,16 @@
 // Whole grams, shared out so that none is lost or made up.
 
+// These keep the arithmetic from overflowing, and are far above any loaf.
+pub const most_grams = 10_000
+pub const largest_whole = 1_000_000_000
+
 // Divides `total` grams in proportion to `sizes`. Each part is rounded down, and the grams that are
 // left go to the parts that lost most by that.
 pub fn apportion(total: Int, sizes: [Int]) -> List<Int> {
-  require total > 0 and sizes.sum() > 0 and sizes.all(size => size >= 0)
+  require 0 < total <= most_grams
+  require 0 < sizes.sum() <= largest_whole and sizes.all(size => size >= 0)
+  claim never panics
+  claim terminates
   claim result.size == sizes.size and result.sum() == total
 
   // Each part is less than a gram from its exact weight.
@@ -35,6 +42,7 @@ pub fn apportion(total: Int, sizes: [Int]) -> List<Int> {
   while grams.sum() < total {
     invariant grams.size == sizes.size and owed.size == sizes.size and grams.sum() <= total
     invariant grams.sum() * whole + owed.sum() == total * whole
+    invariant every part in grams { part >= 0 }
     invariant every i in 0..sizes.size {
       grams[i] * whole + owed[i] == total * sizes[i] and -whole < owed[i] < whole
     }

@@ -2,13 +2,14 @@
 import random { Rng }
 import ./dough { Lump, Roll, bake }
 import ./geometry { Point, Segment, board_height, board_width, bounds_of, heading, point }
+import ./grams { most_grams }
 import ./piece { Piece }
 import ./recipes { Bread, Dough, between, shape }
 
 // The room that's left round a loaf, for a stroke to begin and end in.
 const margin = 38.0
 
-pub data Loaf { bread: Bread, dough: Dough, whole: Piece, grams: Int }
+pub data Loaf { bread: Bread, dough: Dough, whole: Piece, grams: Int } where 0 < grams <= most_grams
 
 pub fn bake_loaf(bread: Bread, edit rng: Rng) -> Loaf {
   shaped = shape(bread, edit rng)

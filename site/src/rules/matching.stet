@@ -1,5 +1,6 @@
 // Decides who gets which piece. `wanted` has the grams that each customer ordered, `weights` has
 // the grams of each piece, and an assignment has the position of a piece for each customer.
+import ./grams { most_grams }
 
 // Everybody gets a piece, and no piece is handed out twice.
 pub spec fn is_assignment(picks: [Int], customers: Int, pieces: Int) -> Bool {
@@ -16,10 +17,20 @@ pub spec fn total_error(wanted: [Int], weights: [Int], picks: [Int]) -> Int {
   total_error(wanted, weights, picks[..last]) + miss.abs()
 }
 
+// Nothing is so heavy that an error could overflow.
+spec fn are_in_range(wanted: [Int], weights: [Int]) -> Bool {
+  wanted.size <= 100 and wanted.all(is_weight) and weights.all(is_weight)
+}
+
+fn is_weight(grams: Int) -> Bool { 0 <= grams <= most_grams }
+
 pub data Assignment { picks: List<Int>, error: Int }
 
 pub fn best_assignment(wanted: [Int], weights: [Int]) -> Assignment {
   require wanted.size <= weights.size
+  proved require are_in_range(wanted, weights)
+  claim never panics except ["deep recursion"]
+  claim terminates
   claim is_assignment(result.picks, wanted.size, weights.size)
   claim result.error == total_error(wanted, weights, result.picks)
   claim every other: List<Int> {
@@ -37,6 +48,10 @@ fn best_ending(wanted: [Int], weights: [Int], begun: Assignment) -> Assignment {
   proved require begun.picks.size <= wanted.size <= weights.size
   proved require is_assignment(begun.picks, begun.picks.size, weights.size)
   proved require begun.error == total_error(wanted, weights, begun.picks)
+  proved require are_in_range(wanted, weights) and 0 <= begun.error <= begun.picks.size * most_grams
+  decreases wanted.size - begun.picks.size
+  claim never panics except ["deep recursion"]
+  claim terminates
   claim is_assignment(result.picks, wanted.size, weights.size)
   claim result.error == total_error(wanted, weights, result.picks)
   claim every other: List<Int> {
@@ -59,12 +74,19 @@ fn best_ending(wanted: [Int], weights: [Int], begun: Assignment) -> Assignment {
       }
     }
 
+    invariant best is not none or every earlier in 0..piece { begun.picks.has(earlier) }
+
     if begun.picks.has(piece) { continue }
     error = begun.error + (weight - wanted[customer]).abs()
     picks = copy begun.picks + [piece]
     tried = best_ending(wanted, weights, Assignment { picks, error })
     if best is some(found) and found.error <= tried.error { continue }
     best = tried
+  }
+
+  // If every piece were taken, there would be no more pieces than customers who have been served.
+  if best is none {
+    proof pigeonhole(range_list(0, weights.size), piece => piece, begun.picks)
   }
 
   best else panic("there are enough pieces, so one is free")

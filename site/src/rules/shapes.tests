@@ -94,7 +94,10 @@ fn graze(pieces: [Piece], reach: F64, edit rng: Rng) -> Stroke {
 // Slashes at the loaf until there's a piece for everyone.
 pub fn cut_at_random(job: Job, hand: Hand, edit rng: Rng) -> Board {
   var board = Board(job)
-  while not board.is_ready() { cut_if_planned(edit board, random_stroke(board.pieces, hand, edit rng)) }
+  while not board.is_ready() {
+    cut_if_planned(edit board, random_stroke(board.pieces, hand, edit rng))
+  }
+
   board
 }
 

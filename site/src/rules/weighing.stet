@@ -15,6 +15,8 @@ pub type Weighing {
 
 pub fn weigh(job: Job, pieces: [Piece]) -> Weighing {
   proved require pieces.size >= job.orders.size and can_be_weighed(pieces)
+  claim never panics except ["deep recursion"]
+  claim terminates
   claim result.weights.size == pieces.size and result.weights.sum() == job.loaf.grams
   claim every weight in result.weights { weight >= 0 }
 
