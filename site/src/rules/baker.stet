@@ -26,6 +26,18 @@ pub fn Baker.leans(self) -> List<Lean> {
 
 // A baker has one go at each loaf, in order, so this does nothing unless `position` is the next.
 pub fn Baker.serve(edit self, code: BasketCode, jobs: [Job], position: Int, serving: Serving) {
+  spec before = (old @baskets).get(code) else []
+  spec next = errors_of(jobs, (old self).loaves(code)).size
+  claim if position == next {
+    @baskets.get(code) == before[..next] + [serving]
+  } else {
+    identical(self, old self)
+  }
+
+  // No other basket is touched.
+  claim @name == old @name
+  claim every other, servings in old @baskets { other == code or @baskets.get(other) == servings }
+
   if position != errors_of(jobs, @loaves(code)).size { return }
   edit servings = @baskets.get_or_insert(code, [])
 

@@ -18,8 +18,18 @@ fn Book.find(self, name: Name) -> Int? {
   @bakers.find_where(baker => unicode.lower(baker.name) == unicode.lower(name))
 }
 
+// Every baker is still there, with all that they've served.
+spec fn keeps_scores(before: Book, after: Book) -> Bool {
+  before.bakers.size <= after.bakers.size and every index, baker in before.bakers {
+    identical(after.bakers[index].baskets, baker.baskets)
+  }
+}
+
 // Returns false if another baker here has that name.
 pub fn Book.rename(edit self, name: Name) -> Bool {
+  claim keeps_scores(old self, self) and @current == old @current and @rivals == old @rivals
+  claim if result { @bakers[@current].name == name } else { identical(self, old self) }
+
   if @find(name) is some(index) and index != @current { return false }
   @bakers[@current].name = name
   true
@@ -27,6 +37,9 @@ pub fn Book.rename(edit self, name: Name) -> Bool {
 
 // Hands the knife to the baker with this name, who may be new.
 pub fn Book.pass_knife(edit self, name: Name) {
+  claim keeps_scores(old self, self) and @rivals == old @rivals
+  claim unicode.lower(@bakers[@current].name) == unicode.lower(name)
+
   if @find(name) is some(index) {
     @current = index
   } else {
@@ -37,6 +50,14 @@ pub fn Book.pass_knife(edit self, name: Name) {
 
 // Opening a link again, or opening one's own, doesn't add a rival.
 pub fn Book.welcome(edit self, rival: Rival) {
+  // A link can't change anything of the bakers', or push out a rival who cut differently.
+  claim identical(@bakers, old @bakers) and @current == old @current
+  claim every known in old @rivals {
+    @rivals.has(known) or (known.code == rival.code and known.loaves == rival.loaves)
+  }
+
+  claim @rivals.has(rival) or @bakers.any(baker => baker.loaves(rival.code) == rival.loaves)
+
   if @bakers.any(baker => baker.loaves(rival.code) == rival.loaves) { return }
   @rivals.retain(known => known.code != rival.code or known.loaves != rival.loaves)
   @rivals.push(rival)

@@ -89,6 +89,17 @@ pub fn typical(leans: [Lean]) -> Int? {
 }
 
 pub fn habit_of(leans: [Lean]) -> Habit {
+  claim (result == :too_soon) == (leans.size < leans_needed)
+
+  // A player is never told of a habit unless at least half of their loaves lean that way.
+  claim if result is :thin_ends(percent) {
+    percent > 0 and 2 * leans.count(it => it >= percent) >= leans.size
+  }
+
+  claim if result is :round_middles(percent) {
+    percent > 0 and 2 * leans.count(it => it <= -percent) >= leans.size
+  }
+
   lean = typical(leans) else return :too_soon
   if lean.abs() < least_lean { return :even }
   if lean > 0 { :thin_ends(lean) } else { :round_middles(-lean) }

@@ -52,6 +52,8 @@ fn cut_between(pieces: [Piece], line: Line, from: F64, to: F64) -> Cut? {
 
 // The cut through all the bread that's under a line.
 pub fn cut_across(pieces: [Piece], wanted: Line) -> Cut {
+  claim identical(result.line.direction, wanted.direction)
+
   line = clear_of_corners(pieces, wanted)
   var chords = List<Chord>()
   for index, piece in pieces { chords.append(chords_of(piece, index, line)) }

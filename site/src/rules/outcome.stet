@@ -24,6 +24,8 @@ pub fn outcome_of(job: Job, strokes: [Stroke]) -> Outcome? {
 // The error on each of a basket's loaves, up to the first whose strokes are missing or don't fit
 // it.
 pub fn errors_of(jobs: [Job], loaves: [List<Stroke>]) -> List<Int> {
+  claim result.size <= min(jobs.size, loaves.size)
+
   var errors = List<Int>()
   for index in 0..min(jobs.size, loaves.size) {
     board = finished_board(jobs[index], loaves[index]) else break

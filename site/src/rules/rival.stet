@@ -26,6 +26,9 @@ pub fn write_cuts(loaves: [List<Stroke>]) -> Text {
 }
 
 fn read_cuts(text: Str) -> List<List<Stroke>>? {
+  claim never panics
+  claim terminates
+
   bytes = try codec.from_base64_exact(text, codec.base64_url_safe)
   var loaves = List<List<Stroke>>(), at = 0
   while at < bytes.size {

@@ -16,9 +16,15 @@ pub data Attempt { cut: Cut, shift: F64, misfit: F64 }
 
 pub fn Attempt.is_fair(self) -> Bool { @misfit < tolerance }
 
+spec fn Search.is_parallel(self, other: Cut) -> Bool {
+  identical(other.line.direction, @cut.line.direction)
+}
+
 // The nearest fair cut that's parallel to the player's, or else the fairest. It's none if no
 // parallel cut makes enough pieces.
 pub fn Search.nearest_fair(self) -> Attempt? {
+  claim if result is some(best) { @is_parallel(best.cut) }
+
   var found = List<Attempt>()
 
   // Most cuts are nearly right, so look close by first. Only at the last does the search try other
@@ -34,6 +40,8 @@ pub fn Search.nearest_fair(self) -> Attempt? {
 
 // The places within some strides of the cut at which it's fairer than it is to either side.
 fn Search.local_bests(self, strides: Int, roams: Bool) -> List<Attempt> {
+  claim every best in result { @is_parallel(best.cut) }
+
   tried = List.filled_by(2 * strides + 1, index => @attempt(F64(index - strides) * stride, roams))
   var bests = List<Attempt>()
   for index, outcome in tried {
@@ -47,6 +55,8 @@ fn Search.local_bests(self, strides: Int, roams: Bool) -> List<Attempt> {
 }
 
 fn Search.refined(self, rough: Attempt, roams: Bool) -> Attempt {
+  claim if @is_parallel(rough.cut) { @is_parallel(result.cut) }
+
   var best = copy rough, nudge = stride / 2.0
   while nudge > 0.001 {
     for shift in [best.shift - nudge, best.shift + nudge] {
@@ -61,6 +71,8 @@ fn Search.refined(self, rough: Attempt, roams: Bool) -> Attempt {
 
 // The fairest stroke along the shifted line.
 fn Search.attempt(self, shift: F64, roams: Bool) -> Attempt? {
+  claim if result is some(best) { @is_parallel(best.cut) }
+
   var strokes = strokes_along(cut_across(@pieces, @cut.line.shifted(shift)))
   if not roams and strokes.any(cut => @is_abreast(cut)) { strokes.retain(cut => @is_abreast(cut)) }
   attempts = strokes.filter_map(cut => some(Attempt { cut, shift, misfit: try @misfit(cut) }))
@@ -69,6 +81,8 @@ fn Search.attempt(self, shift: F64, roams: Bool) -> Attempt? {
 
 // One stroke can cut any run of neighboring chords.
 fn strokes_along(across: Cut) -> List<Cut> {
+  claim every cut in result { identical(cut.line, across.line) }
+
   var cuts = List<Cut>()
   for first in 0..across.chords.size {
     for last in first..across.chords.size {

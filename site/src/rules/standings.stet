@@ -22,11 +22,35 @@ pub fn standings(book: Book, code: BasketCode, jobs: [Job]) -> List<Standing> {
     }
   }
 
-  totals = all.filter(it => it.errors.size == jobs.size).map(it => it.errors.sum())
-  for edit standing in all {
-    if standing.errors.size < jobs.size { continue }
-    standing.place = 1 + totals.count(total => total < standing.errors.sum())
+  ranked(all, jobs.size)
+}
+
+fn ranked(all: [Standing], loaves: Int) -> List<Standing> {
+  // Everyone is listed once, with their own errors.
+  claim is_permutation(result.map(unplaced), all.map(unplaced))
+
+  // A place counts those who finished with less error.
+  claim every standing in result {
+    better =
+      all.count(other => other.errors.size == loaves and other.errors.sum() < standing.errors.sum())
+    standing.place == if standing.errors.size == loaves { some(1 + better) } else { none }
   }
 
-  all.sorted_by(standing => (-standing.errors.size, standing.errors.sum()))
+  // Nobody is listed below someone who served fewer loaves, or as many with more error.
+  claim every later, behind in result {
+    every ahead in result[..later] {
+      ahead.errors.size > behind.errors.size
+        or (ahead.errors.size == behind.errors.size and ahead.errors.sum() <= behind.errors.sum())
+    }
+  }
+
+  placed = all.map(standing => {
+    place =
+      1 + all.count(it => it.errors.size == loaves and it.errors.sum() < standing.errors.sum())
+    Standing { ..standing, place: if standing.errors.size == loaves { place } else { none } }
+  })
+
+  placed.sorted_by(standing => (-standing.errors.size, standing.errors.sum()))
 }
+
+spec fn unplaced(standing: Standing) -> Standing { Standing { ..standing, place: none } }
