@@ -50,6 +50,24 @@ test "a miss says nothing about shapes if the halves are alike, or much is left 
   expect lean_from_halving(horseshoe(), across_at(280)) is none
 }
 
+test "a leftover spoils the reading only if it's over a hundredth of the loaf" {
+  job = job_with(mallet(), 800, [1, 1])
+  board = cut_up(job, [down_at(340)])
+  fair = recut(job, board, weigh(job, board.pieces))
+  (tip, lean) = each((692, some(12)), (691, none))
+  pieces = cut_up(job_with(mallet(), 800, [1, 1, 1]), [down_at(340), down_at(i16(tip))]).pieces
+  expect lean_of(job, pieces, weigh(job, pieces), fair) == lean
+}
+
+test "there's no reading if one piece lies where two shares should" {
+  expect lean_from(mallet(), [2, 1, 1], [down_at(110), down_at(130)]) is none
+}
+
+test "a typical lean of 2% is a habit, and one of 1% isn't" {
+  expect [-2, -1, 1, 2].map(lean => habit_of(List.filled(3, lean)))
+    == [:round_middles(2), :even, :even, :thin_ends(2)]
+}
+
 test "a habit takes three loaves, and isn't swayed by one slip" {
   expect habit_of([]) == :too_soon and habit_of([9, 9]) == :too_soon
   expect habit_of([4, -90, 6]) == :thin_ends(4)

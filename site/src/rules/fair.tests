@@ -102,6 +102,15 @@ test "where no parallel cut is fair, the fairest is shown as such" {
   expect starts(fair)[1] == "100,250" and fair.weighing?.error == 100
 }
 
+test "of the unfair cuts that have the same total, the most even is shown" {
+  // These two slabs balance near y = 200 and y = 250, and a level cut between those misses as much
+  // in all wherever it is.
+  top = [(100, 100), (200, 100), (200, 200), (220, 200), (220, 150), (320, 150)]
+  bottom = [(320, 350), (220, 350), (220, 250), (200, 250), (200, 300), (100, 300)]
+  job = job_with(Piece { rims: [rim(top[..] + bottom)] }, 400, [1, 1, 1, 1])
+  expect starts(recut_of(job, [down_at(205), across_at(each(205, 245))])) == ["210,200", "100,225"]
+}
+
 test "corrected cuts are parallel, and if all are called fair, nobody is a gram off" (
   bread: Bread,
   hand: Hand,

@@ -1,3 +1,4 @@
+import ./basket { fill_basket }
 import ./shapes { down_at, job_with, tin_loaf }
 
 test "cuts read back as they were written" (loaves: List<List<Stroke>>) {
@@ -11,4 +12,29 @@ test "a link counts only if it has a name, and cuts that serve the whole basket"
   expect read_rival("", cuts, "rye", jobs) is none
   for size in 0..cuts.size { expect read_rival("Kim", cuts[..size], "rye", jobs) is none }
   expect read_rival("Kim", write_cuts([[down_at(390)], [down_at(5)]]), "rye", jobs) is none
+}
+
+test "a link with a loaf or a stroke too many or too few doesn't count" {
+  jobs = List.filled(2, job_with(tin_loaf(), 600, [1, 1]))
+  good: List<Stroke> = [down_at(400)]
+  loaves: List<List<Stroke>> = match each(0..4) {
+    0 => [good]
+    1 => [good, good, good]
+    2 => [good, []]
+    else => [good, [down_at(400), down_at(500)]]
+  }
+
+  expect read_rival("Kim", write_cuts(loaves), "rye", jobs) is none
+}
+
+// Links outlive the code that wrote them. This pins their format, and how each loaf lies.
+pub const sent_cuts = "AAEBkAAKAbgB1gABASwB1gEEAAoAAwH0APAB9AAKAfQA8AMgAcIB9ADwAMgBwgACAXwA"
+  + "CgFKAdYCWAAKAooB1gADAV4ACgFoAdYCEgAKAggB1gKyAAoCvAHWAAIBfAAKAXIB1gJY"
+  + "AAoCbAHWAAQBIgAKARgB1gGaAAoBpAHWAhwACgISAdYCngAKAqgB1g"
+
+test "a link that was sent long ago has the same scores" {
+  jobs = fill_basket("rye")
+  rival = read_rival("Kim", sent_cuts, "rye", jobs) else panic("the link was refused")
+  expect errors_of(jobs, rival.loaves) == [10, 52, 106, 84, 61, 34, 70]
+  expect write_cuts(rival.loaves) == sent_cuts
 }
