@@ -1,5 +1,6 @@
 import test_tabs { BrowserTab, css, open_tab, wait }
-import ./player { grams_left_of, play_basket, slice_down, weigh }
+import ./player { grams_left_of, play_basket, skip_loaves, slice_down, weigh }
+import ./rules/rival { sent_cuts }
 
 with test_tabs
 
@@ -30,6 +31,19 @@ test "two bakers take turns on the same loaves, each with their own score and ey
   tab.click("Friends")
   tab.click("Back to Baker")
   expect scoreboard(tab).is_empty() and tab.count(css(".reading")) == 1
+}
+
+test "a loaf counts for whoever has the knife, even if another tab passed it" {
+  (tab, other) = (open_tab("/?basket=rye"), open_tab("/?basket=rye"))
+  pass_knife(other, "Kim")
+  slice_down(tab, 500)
+  weigh(tab)
+  error = 2 * (grams_left_of(0, 500.0).round().to_int_clamped() - 440)
+
+  other.click("Friends")
+  other.click("Back to Baker")
+  expect scoreboard(tab)
+    == ["Kim", "{error} g", "{error} g so far", "Baker (you)", "–", "0 g so far"]
 }
 
 test "a name can't be blank or another baker's" {
@@ -68,6 +82,20 @@ test "a link takes a finished basket to a friend, who sees the same scores" {
   slice_down(friend, 400)
   weigh(friend)
   expect scoreboard(friend)[4] == "{errors[0]} g"
+}
+
+test "the scoreboard has a friend's error on the loaf that's on the board" {
+  tab = open_tab("/?basket=rye&from=Kim&cuts={sent_cuts}")
+  expect scoreboard(tab)[..3] == ["1. Kim", "10 g", "417 g"]
+  skip_loaves(tab, 1)
+  expect scoreboard(tab)[..3] == ["1. Kim", "52 g", "417 g"]
+}
+
+test "a link to an unfinished basket has no cuts" {
+  tab = open_tab("/?basket=rye")
+  skip_loaves(tab, 1)
+  tab.click("Friends")
+  expect copy_link(tab) == "/?basket=rye"
 }
 
 test "a link to today's basket has the same loaves tomorrow" {

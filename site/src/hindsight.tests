@@ -80,6 +80,7 @@ test "a ring can be opened, and then cut into thirds from its hole" {
   weigh(tab)
   expect corrections(tab)[0] == "This cut only opened the loaf."
   expect tab.count(css(".fair-cut")) == 2 and tab.count(css(".inexact")) == 0
+  expect tab.texts(css(".tag-number")) == ["1", "2", "3"]
 }
 
 test "cutting the braid's tail short counts as overvaluing thin ends, and long as middles" {
@@ -103,11 +104,12 @@ test "cutting the braid's tail short counts as overvaluing thin ends, and long a
 
 test "the habit is told from the loaves of earlier baskets" {
   tab = open_tab("/?basket=rye")
-  (leans, words) = each(
-    ([12, -3, 7], "Long thin ends. Over 3 loaves, your thin shares were typically 7% light."),
-    ([-5, 3, -9], "Round middles. Over 3 loaves, your thin shares were typically 5% heavy."),
-    ([-5, 1, 9], "Neither. Over 3 loaves, your misses leaned to neither side."),
+  (leans, typical, words) = each(
+    ([12, -3, 7], 7, "Long thin ends. Over 3 loaves, your thin shares were typically 7% light."),
+    ([-5, 3, -9], -5, "Round middles. Over 3 loaves, your thin shares were typically 5% heavy."),
+    ([-5, 1, 9], 1, "Neither. Over 3 loaves, your misses leaned to neither side."),
   )
   save(tab, "oat", leans.map(lean => Serving { strokes: [], lean }))
   expect tab.texts(css(".habit")) == [words] and tab.count(css(".reading")) == 3
+  expect tab.attribute(css(".needle"), "d")?.starts_with("M{150 - 4 * typical},") == true
 }

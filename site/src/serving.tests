@@ -1,5 +1,5 @@
 import test_tabs { css, open_tab, wait }
-import ./player { advice, grams_left_of, slice, slice_down, weigh }
+import ./player { advice, grams_left_of, skip_loaves, slice, slice_down, weigh }
 
 with test_tabs
 
@@ -46,4 +46,40 @@ test "knobs that one cut takes off are separate pieces, and each gets a scale" {
   weights = tab.texts(css(".readout")).filter_map(text => text.replace(" g", "").to_int())
   expect weights.size == 4 and weights.sum() == 879
   expect tab.texts(css(".receipt li"))[2..4] == weights[2..].map(grams => "Left over {grams} g")
+}
+
+test "unequal orders get the pieces that suit them, whichever end the small one is cut from" {
+  tab = open_tab("/?basket=rye")
+  skip_loaves(tab, 1)
+  x = each(330, 600)
+  left = grams_left_of(1, F64(x)).round().to_int_clamped()
+  (small, large) = (min(left, 697 - left), max(left, 697 - left))
+  slice_down(tab, x)
+  weigh(tab)
+
+  // The club's first customer wants 174 g, and its second 523 g.
+  miss = (small - 174).abs()
+  (first, second) = if small > 174 { ("over", "short") } else { ("short", "over") }
+  expect tab.texts(css(".readout")) == ["{small} g", "{large} g"]
+  expect tab.texts(css(".receipt b")) == ["{small} g", "{large} g", "697 g"]
+  expect tab.texts(css(".receipt small")) == ["{miss} g {first}", "{miss} g {second}"]
+  expect tab.texts(css(".score strong")) == ["{2 * miss} g off"]
+}
+
+test "the stars follow the error" {
+  tab = open_tab("/?basket=rye")
+
+  // Of the braid's 879 g, these miss by about 0%, 5%, 12% and 25%.
+  (x, earned) = each((424, 3), (440, 2), (464, 1), (510, 0))
+  slice_down(tab, x)
+  weigh(tab)
+  expect tab.attribute(css(".score .stars"), "aria-label") == "{earned} of 3 stars"
+  expect tab.texts(css(".score .unearned")).join("").char_count() == 3 - earned
+}
+
+test "a ring is drawn with its hole, since that weighs nothing" {
+  tab = open_tab("/?basket=rye")
+  skip_loaves(tab, 2)
+  outline = tab.attribute(css(".shadow"), "d") else ""
+  expect outline.bytes.count(byte => byte == 'M') == 2
 }

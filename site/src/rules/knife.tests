@@ -22,6 +22,8 @@ test "a stroke that misses, has no length or goes less than halfway cuts nothing
   expect plan_cut([tin_loaf()], down_at(50)) is none
   expect plan_cut([tin_loaf()], stroke(300, 150, 300, 150)) is none
   expect plan_cut([tin_loaf()], stroke(300, 0, 300, 145)) is none
+  expect plan_cut([tin_loaf()], stroke(300, 0, 300, 149)) is none
+  expect plan_cut([tin_loaf()], stroke(300, 0, 300, 150)) is not none
   expect areas_after(tin_loaf(), [stroke(300, 0, 300, 155)]) == [20_000, 40_000]
 }
 
