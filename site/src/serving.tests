@@ -83,3 +83,11 @@ test "a ring is drawn with its hole, since that weighs nothing" {
   outline = tab.attribute(css(".shadow"), "d") else ""
   expect outline.bytes.count(byte => byte == 'M') == 2
 }
+
+test "a crumb that's grazed off a knob is a piece, and weighs nothing" {
+  tab = open_tab("/?basket=rye")
+  slice(tab, 20, 98, 980, 98)
+  weigh(tab)
+  expect tab.texts(css(".readout")) == ["879 g", "0 g"]
+  expect tab.texts(css(".score strong")) == ["878 g off"] and tab.count(css(".fair-cut")) == 1
+}
