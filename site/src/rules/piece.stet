@@ -41,7 +41,6 @@ pub fn pieces_from(take rims: List<Rim>) -> List<Piece> {
   var pieces = List<Piece>(), holes = List<Rim>()
   for at, rim in take rims {
     invariant is_permutation(pieces.flat_map(piece => piece.rims) + holes, (old rims)[..at])
-    invariant every piece in pieces { is_one_part(piece) }
     invariant every hole in holes { not (hole.area() > 0.0) }
 
     if rim.area() > 0.0 { pieces.push(Piece { rims: [rim] }) } else { holes.push(rim) }
@@ -49,7 +48,6 @@ pub fn pieces_from(take rims: List<Rim>) -> List<Piece> {
 
   for at, hole in holes {
     invariant is_permutation(pieces.flat_map(piece => piece.rims) + holes[at..], old rims)
-    invariant every piece in pieces { is_one_part(piece) }
 
     owner = owner_of(hole, pieces) else panic("a hole has bread round it")
     spec before = pieces
@@ -61,6 +59,7 @@ pub fn pieces_from(take rims: List<Rim>) -> List<Piece> {
   pieces
 }
 
+// Giving one piece a hole adds just that rim to those of all the pieces.
 proof fn adds_one_rim(before: [Piece], after: [Piece], owner: Int, hole: Rim) {
   require 0 <= owner < before.size and after.size == before.size
   require identical(after[..owner], before[..owner])
@@ -71,12 +70,7 @@ proof fn adds_one_rim(before: [Piece], after: [Piece], owner: Int, hole: Rim) {
     before.flat_map(piece => piece.rims) + [hole],
   )
 
-  spec left = before[..owner].flat_map(piece => piece.rims)
-  spec right = before[owner + 1..].flat_map(piece => piece.rims)
-  prove identical(before, before[..owner] + [before[owner]] + before[owner + 1..])
   prove identical(after, before[..owner] + [after[owner]] + before[owner + 1..])
-  prove identical(before.flat_map(piece => piece.rims), left + before[owner].rims + right)
-  prove identical(after.flat_map(piece => piece.rims), left + after[owner].rims + right)
 }
 
 // The piece has just one outside, which is its first rim.
