@@ -19,24 +19,51 @@ It's written in Stet, whose pages are experimental. It has been tried only in Ch
 
 ## The rules
 
-**Proved,** of the function that weighs and hands out the pieces, for every call that returns:
+**Proved of the weighing,** which also always ends, and can't panic unless it runs out of stack:
 
 - The pieces' whole-gram weights add up to the loaf's weight, and none is negative.
+- Each piece is less than a gram from its part of the loaf by area, and no larger piece is lighter
+  than a smaller one. Areas are first rounded to a hundredth of a square unit.
 - Each customer gets one piece, and no piece is given twice.
 - No other way to give each customer one piece has a smaller total error.
 
-It's also proved that a loaf's orders add up to its weight, and that rounding moves no piece by as
-much as a gram, or makes a larger piece lighter than a smaller one. Finding the pieces and measuring
-their areas is only tested.
+These start from each piece's area. Finding the pieces and working out their areas is only tested.
+
+**Proved of the rest,** for calls that return:
+
+- A loaf's orders add up to its weight, and each is less than a gram from the fraction asked for.
+- No cut is made once there's a piece for everyone.
+- When outlines are sorted into pieces, none is lost or used twice, and each piece has one outside.
+  That each hole goes to the right piece is only tested.
+- The search for a fair cut gives only cuts that are parallel to the one that it's given. That the
+  cut is fair, or the nearest, is only tested.
+- Serving records only a baker's next loaf, and leaves the earlier ones and other baskets alone.
+  Working out which loaf is next, and whose turn it is, is only tested.
+- Renaming a baker, passing the knife or taking in a link's rival changes no baker's served loaves.
+- Ranking keeps everyone that it's given, and orders them by loaves served and then by error. Just
+  those who finished have a place, and ties share one. Gathering their scores is only tested.
+- A habit is named only from three readings or more, at least half of which lean that far that way.
+  The readings themselves are only tested.
+- Turning any text into a link's strokes ends, and doesn't panic. Replaying them is only tested.
+
+**Checked as the page runs,** since the geometry isn't proved. No stroke is known to fail either:
+
+- After each cut, no piece has a negative area, and the areas add up to the loaf's. A stroke that
+  fails this cuts nothing. It's proved that every board has passed the check, and that no pieces are
+  weighed unless their areas are sound.
+- Every hole has a piece round it. One that didn't would be a panic.
 
 **Tested, but not proved:**
 
 - Holes weigh nothing, and parts that a cut leaves disconnected are separate pieces. This is tried on
-  shapes that were worked out by hand, and on generated loaves that are cut at random.
-- Fair cuts are parallel to the player's, and if all of them are called fair, they fill every order
-  to the gram. For a single cut, a plain sweep finds none nearer.
-- The reading of the player's eye, the scoreboard, the links, and one go at each loaf for each baker.
-- What the page shows. Page tests read back the scales, the receipt, the fair cut and the totals.
+  shapes that were worked out by hand, and on generated loaves. Their random strokes lie on a grid or
+  off it, graze the crust and earlier cuts, or reach as far as a link's 16 bits allow.
+- If all the corrected cuts are called fair, following them fills every order to the gram. For a
+  single cut, a plain sweep right across the loaf finds none nearer. The far side of a hole is tested
+  only on shapes that were worked out by hand.
+- Links read back as they were written, and one whole link is pinned with its scores.
+- What the page shows. Page tests read back the scales, the receipt, the stars, the fair cut with its
+  color and its words, the gauge and the scoreboard.
 
 ## Where the brief was silent
 
@@ -50,6 +77,8 @@ their areas is only tested.
   side of a hole is tried only if nothing on the player's side is fair. Sometimes the search finds no
   fair cut at that angle, as when one stroke has to halve two pieces. The page then says so, and
   draws the fairest in red.
+- **A cut that only opens a hole** stays as it was drawn. If the earlier fair cuts have moved so that
+  it would now part the loaf, they do without it, and the page says so.
 - **A part is overvalued** if the share that has it comes out light. A loaf whose shares are alike in
   shape gives no reading. The habit is the median of a baker's readings, once there are three.
 - **A link holds strokes and not a score,** and the friend's page weighs them again. That doesn't stop
