@@ -1,4 +1,4 @@
-import ../rules/basket { Job }
+import ../rules/basket { Job, job_for }
 import ../rules/fair { recut }
 import ../rules/knife { Stroke }
 import ../rules/shapes { across_at, cut_up, down_at, horseshoe, job_with, stroke, tin_loaf }
@@ -30,4 +30,21 @@ test "a cut that has no fair twin says why" {
     == ["This cut only made a leftover.", "The fair cut was 10 mm lower."]
   expect describe(:left_out) == "This cut only opened the loaf, and the fair cuts do without it."
   expect describe(:hopeless) == "No cut at this angle was fair."
+}
+
+test "a player who is 0 g off is told that their own cuts were fair" {
+  (job, strokes): (Job, List<Stroke>) = each(
+    (job_for(:braid, 27), [stroke(633, 214, 187, 343)]),
+    (job_for(:crescent, 1363), [stroke(620, 413, 200, 143), stroke(486, 330, 819, 183)]),
+  )
+  expect weigh(job, cut_up(job, strokes).pieces).error == 0
+  expect words_for(job, strokes).all(words => words == "The fair cut was within a hair of yours.")
+}
+
+test "a cut that the scales would find fair isn't called unfair" {
+  // The horseshoe's arms are alike, and are owed 101 g and 100 g. At 100.5 g each, they get that.
+  job = job_with(horseshoe(), 704, [1, 1, 5])
+  expect job.wanted() == [101, 100, 503]
+  expect weigh(job, cut_up(job, [across_at(200)]).pieces).error == 0
+  expect words_for(job, [across_at(180)]) == ["The fair cut was 10 mm lower."]
 }
