@@ -16,7 +16,20 @@ pub type Correction = slid(Attempt) | opening | left_out | wasted | hopeless
 // there are enough of those.
 pub data Recut { corrections: List<Correction>, pieces: List<Piece>, weighing: Weighing? }
 
+spec fn finds_fault(correction: Correction) -> Bool {
+  match correction {
+    :slid(attempt) => not attempt.is_fair() or attempt.shift != 0.0
+    :opening | :wasted => false
+    :left_out | :hopeless => true
+  }
+}
+
 pub fn recut(job: Job, board: Board, weighing: Weighing) -> Recut {
+  claim result.corrections.size == board.steps.size
+
+  // A player who is 0 g off is never told that a cut was unfair, or should have been elsewhere.
+  claim if weighing.error == 0 { not result.corrections.any(finds_fault) }
+
   targets = targets_at_each_step(job, board, weighing)
   grams_per_area = F64(job.loaf.grams) / job.loaf.whole.area()
   var pieces: List<Piece> = [job.loaf.whole], corrections = List<Correction>()

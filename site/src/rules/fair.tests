@@ -132,6 +132,14 @@ test "corrected cuts are parallel, and if all are called fair, nobody is a gram 
   if is_all_fair { expect fair.weighing?.error == 0 }
 }
 
+test "a cut is called fair just if the scales would find it so" (extra_grams: u8, share: u8) {
+  // One stroke takes off both arms, so whether they fill their orders is down to the rounding.
+  job = job_with(horseshoe(), 600 + Int(extra_grams), [20, 20 + Int(share % 2), 100])
+  fair = recut_of(job, [across_at(180)])
+  [:slid(attempt)] = fair.corrections else panic("the cut wasn't slid")
+  expect attempt.is_fair() == (fair.weighing?.error == 0)
+}
+
 // Cuts along the stretches that the page draws for a cut.
 fn traced(drawn: Cut, pieces: [Piece]) -> List<Piece> {
   var cut = cut_across(pieces, drawn.line)
