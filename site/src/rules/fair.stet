@@ -18,7 +18,7 @@ pub data Recut { corrections: List<Correction>, pieces: List<Piece>, weighing: W
 
 spec fn finds_fault(correction: Correction) -> Bool {
   match correction {
-    :slid(attempt) => not attempt.is_fair() or attempt.shift != 0.0
+    :slid(attempt) => not attempt.is_fair or attempt.shift != 0.0
     :opening | :wasted => false
     :left_out | :hopeless => true
   }
@@ -31,6 +31,14 @@ pub fn recut(job: Job, board: Board, weighing: Weighing) -> Recut {
   claim if weighing.error == 0 { not result.corrections.any(finds_fault) }
 
   targets = targets_at_each_step(job, board, weighing)
+  if weighing.error == 0 {
+    corrections = List.filled_by(board.steps.size, index => {
+      as_drawn(board.steps[index], parts_customers: targets[index + 1].size > targets[index].size)
+    })
+
+    return Recut { corrections, pieces: board.pieces, weighing }
+  }
+
   grams_per_area = F64(job.loaf.grams) / job.loaf.whole.area()
   var pieces: List<Piece> = [job.loaf.whole], corrections = List<Correction>()
   for index, step in board.steps {
@@ -49,6 +57,15 @@ pub fn recut(job: Job, board: Board, weighing: Weighing) -> Recut {
 
   can_serve = pieces.size >= job.orders.size and add_up_to(pieces, board.loaf_size)
   Recut { corrections, weighing: if can_serve { weigh(job, pieces) } else { none }, pieces }
+}
+
+// What to say of a cut that needs no correction.
+fn as_drawn(step: Step, parts_customers: Bool) -> Correction {
+  if parts_customers {
+    return :slid(Attempt { cut: step.cut, shift: 0.0, misfit: 0.0, is_fair: true })
+  }
+
+  if adds_pieces(step.cut, step.before) { :wasted } else { :opening }
 }
 
 // The correction for a step, and the cut to make in its place.

@@ -98,7 +98,7 @@ test "where no parallel cut is fair, the fairest is shown as such" {
   }
 
   fair = recut_of(job_with(boot, 400, [1, 1, 1, 1]), [down_at(220), across_at(240)])
-  expect fair.corrections[1] is :slid(attempt) and not attempt.is_fair()
+  expect fair.corrections[1] is :slid(attempt) and not attempt.is_fair
   expect starts(fair)[1] == "100,250" and fair.weighing?.error == 100
 }
 
@@ -126,7 +126,7 @@ test "corrected cuts are parallel, and if all are called fair, nobody is a gram 
   for index, correction in fair.corrections {
     :slid(attempt) = correction else continue
     expect attempt.cut.line.direction == board.steps[index].cut.line.direction
-    is_all_fair = is_all_fair and attempt.is_fair()
+    is_all_fair = is_all_fair and attempt.is_fair
   }
 
   if is_all_fair { expect fair.weighing?.error == 0 }
@@ -137,7 +137,7 @@ test "a cut is called fair just if the scales would find it so" (extra_grams: u8
   job = job_with(horseshoe(), 600 + Int(extra_grams), [20, 20 + Int(share % 2), 100])
   fair = recut_of(job, [across_at(180)])
   [:slid(attempt)] = fair.corrections else panic("the cut wasn't slid")
-  expect attempt.is_fair() == (fair.weighing?.error == 0)
+  expect attempt.is_fair == (fair.weighing?.error == 0)
 }
 
 // Cuts along the stretches that the page draws for a cut.
@@ -165,7 +165,7 @@ test "a player who keeps their openings and follows the fair cuts is fair to the
   var pieces: List<Piece> = [job.loaf.whole]
   for index, correction in recut(job, board, weigh(job, board.pieces)).corrections {
     match correction {
-      :slid(attempt) if attempt.is_fair() => pieces = traced(attempt.cut, pieces)
+      :slid(attempt) if attempt.is_fair => pieces = traced(attempt.cut, pieces)
       :opening => pieces = traced(board.steps[index].cut, pieces)
       :left_out | :wasted => continue
       :slid(_) | :hopeless => return
@@ -186,7 +186,7 @@ test "a plain sweep finds no fair third that's nearer than the one shown" (
   job = job_with(whole[0], 900, [1, 2])
   board = cut_at_random(job, hand, edit rng)
   [:slid(shown)] = recut(job, board, weigh(job, board.pieces)).corrections else return
-  reach = if shown.is_fair() { shown.shift.abs().to_int_clamped() } else { 500 }
+  reach = if shown.is_fair { shown.shift.abs().to_int_clamped() } else { 500 }
 
   // A fair cut lies wherever the lighter of two pieces passes a third.
   var was_light: Bool? = none

@@ -1,20 +1,18 @@
 // Slides one cut sideways, to find where it would have been fair.
+import ./grams { apportion }
 import ./knife { Cut, cut_across }
 import ./piece { Piece }
+import ./sizes { size_of }
 
 // The cut is first tried at this spacing, and then more finely near each promising place.
 const stride = 4.0
 
-// A cut is fair if it misses by less than this many grams, which the scales can't show.
-const tolerance = 0.25
-
 // `cut` should leave `pieces` in parts that weigh `targets`, which are sorted from heavy to light.
 pub data Search { pieces: List<Piece>, cut: Cut, targets: List<Int>, grams_per_area: F64 }
 
-// A cut that has been moved aside by `shift`, and the grams by which it misses.
-pub data Attempt { cut: Cut, shift: F64, misfit: F64 }
-
-pub fn Attempt.is_fair(self) -> Bool { @misfit < tolerance }
+// A cut that has been moved aside by `shift`, and the grams by which it misses. It's fair if the
+// scales, which show only whole grams, would find no miss.
+pub data Attempt { cut: Cut, shift: F64, misfit: F64, is_fair: Bool }
 
 spec fn Search.is_parallel(self, other: Cut) -> Bool {
   identical(other.line.direction, @cut.line.direction)
@@ -31,7 +29,7 @@ pub fn Search.nearest_fair(self) -> Attempt? {
   // stretches of the line, such as the far side of a ring.
   for (strides, roams) in [(10, false), (40, false), (260, false), (260, true)] {
     found.append(@local_bests(strides, roams))
-    fair = found.filter(attempt => attempt.is_fair())
+    fair = found.filter(attempt => attempt.is_fair)
     if not fair.is_empty() { return fair.min_by(attempt => attempt.shift.abs()) }
   }
 
@@ -75,8 +73,7 @@ fn Search.attempt(self, shift: F64, roams: Bool) -> Attempt? {
 
   var strokes = strokes_along(cut_across(@pieces, @cut.line.shifted(shift)))
   if not roams and strokes.any(cut => @is_abreast(cut)) { strokes.retain(cut => @is_abreast(cut)) }
-  attempts = strokes.filter_map(cut => some(Attempt { cut, shift, misfit: try @misfit(cut) }))
-  attempts.min_by(attempt => attempt.misfit)
+  strokes.filter_map(cut => @judged(cut, shift)).min_by(attempt => attempt.misfit)
 }
 
 // One stroke can cut any run of neighboring chords.
@@ -100,13 +97,18 @@ fn Search.is_abreast(self, other: Cut) -> Bool {
   )
 }
 
-// The total error, as the scales would find it. A little is added for the worst miss, so that of
-// several places with the same total, the most even one is best.
-fn Search.misfit(self, cut: Cut) -> F64? {
-  weights =
-    cut.apply(@pieces).map(piece => piece.area() * @grams_per_area).sorted_by(grams => -grams)
-  if weights.size < @targets.size { return none }
+// It's none if the cut makes too few pieces.
+fn Search.judged(self, cut: Cut, shift: F64) -> Attempt? {
+  parts = cut.apply(@pieces)
+  if parts.size < @targets.size { return none }
+  weights = apportion(@targets.sum(), parts.map(size_of)).sorted_by(grams => -grams)
+  Attempt { cut, shift, misfit: @misfit(parts), is_fair: weights[..@targets.size] == @targets }
+}
 
+// The total error, before any rounding. A little is added for the worst miss, so that of several
+// places with the same total, the most even one is best.
+fn Search.misfit(self, parts: [Piece]) -> F64 {
+  weights = parts.map(part => part.area() * @grams_per_area).sorted_by(grams => -grams)
   var total = 0.0, worst = 0.0
   for index, target in @targets {
     miss = (weights[index] - F64(target)).abs()

@@ -22,7 +22,7 @@ pub view FairCuts(board: Board, fair: Recut) {
     <path class="halo" d={paths.lines(attempt.cut.segments())}/>
     <path
       class="fair-cut"
-      class.inexact={not attempt.is_fair()}
+      class.inexact={not attempt.is_fair}
       d={paths.lines(attempt.cut.segments())}
     />
   }
@@ -53,7 +53,7 @@ pub view Corrections(fair: Recut) {
 
 fn describe(correction: Correction) -> Text {
   match correction {
-    :slid(attempt) if attempt.is_fair() => "The fair cut was {whereabouts(attempt)}."
+    :slid(attempt) if attempt.is_fair => "The fair cut was {whereabouts(attempt)}."
     :slid(attempt) =>
       "No cut at this angle was fair. The fairest, in red, was {whereabouts(attempt)}."
     :opening => "This cut only opened the loaf."
