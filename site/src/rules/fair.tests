@@ -197,3 +197,11 @@ test "a plain sweep finds no fair third that's nearer than the one shown" (
     was_light = if parts.size == 2 { is_light } else { none }
   }
 }
+
+test "if the fair cut isn't beside the player's, it's the nearest of all" {
+  // The stroke nicks the crescent's shoulder. There's a fair cut 17 away, and another 147 away.
+  job = job_with(job_for(:crescent, 232).loaf.whole, 434, [1, 2])
+  fair = recut_of(job, [stroke(852, 46, 785, 111)])
+  [:slid(shown)] = fair.corrections else panic("the cut wasn't slid")
+  expect shown.is_fair and (shown.shift + 17.0).abs() < 0.5
+}
