@@ -1,6 +1,7 @@
 import math
 import random
 import ./basket { job_for }
+import ./geometry { Line }
 import ./knife { Stroke, cut_across }
 import ./recipes { Bread }
 import ./shapes {
@@ -204,4 +205,42 @@ test "if the fair cut isn't beside the player's, it's the nearest of all" {
   fair = recut_of(job, [stroke(852, 46, 785, 111)])
   [:slid(shown)] = fair.corrections else panic("the cut wasn't slid")
   expect shown.is_fair and (shown.shift + 17.0).abs() < 0.5
+}
+
+fn is_beside(cut: Cut, own: Cut) -> Bool {
+  cut.chords.any(a => own.chords.any(b => a.overlap(b.entry.along, b.exit.along) > 0.0))
+}
+
+// Whether some stroke along the line fills the job's orders.
+fn has_fair_stroke(job: Job, line: Line) -> Bool {
+  whole: List<Piece> = [job.loaf.whole]
+  across = cut_across(whole, line)
+  for first in 0..across.chords.size {
+    for end in first + 1..=across.chords.size {
+      parts = Cut { line: across.line, chords: across.chords[first..end] }.apply(whole)
+      if parts.size == 2 and weigh(job, parts).error == 0 { return true }
+    }
+  }
+
+  false
+}
+
+test "only a fair cut that's beside the player's is shown in place of a nearer one" (seed: u64) {
+  set_time_limit(120s)
+  var rng = random.new(seed)
+
+  // These are the breads whose stretches come and go most as a line slides.
+  job = job_with(job_for(each(Bread.crescent, :wheat_ear), seed).loaf.whole, 450, [1, 2])
+  for _ in 0..8 {
+    board = cut_at_random(job, :free, edit rng)
+    [:slid(shown)] = recut(job, board, weigh(job, board.pieces)).corrections else continue
+    own = board.steps[0].cut
+    if is_beside(shown.cut, own) { continue }
+
+    // The shown cut is in the middle of a band of fair ones, which is wide where the bread is thin.
+    reach = shown.shift.abs().to_int_clamped() - 8
+    for shift in -reach..reach by 2 {
+      expect not has_fair_stroke(job, own.line.shifted(F64(shift)))
+    }
+  }
 }
