@@ -25,15 +25,23 @@ pub fn Search.nearest_fair(self) -> Attempt? {
 
   var found = List<Attempt>()
 
-  // Most cuts are nearly right, so look close by first. Only at the last does the search try other
-  // stretches of the line, such as the far side of a ring.
+  // Most cuts are nearly right, so look close by first. A fair cut that's beside the player's is
+  // preferred to one on another stretch of the line, such as the far side of a ring.
   for (strides, roams) in [(10, false), (40, false), (260, false), (260, true)] {
     found.append(@local_bests(strides, roams))
-    fair = found.filter(attempt => attempt.is_fair)
-    if not fair.is_empty() { return fair.min_by(attempt => attempt.shift.abs()) }
+    best = nearest_of_the_fair(found) else continue
+    if roams or @is_abreast(best.cut) { return best }
+
+    // This one is on another stretch itself, so it has no claim to beat a nearer one.
+    found.append(@local_bests(strides, roams: true))
+    return nearest_of_the_fair(found)
   }
 
   found.min_by(attempt => attempt.misfit)
+}
+
+fn nearest_of_the_fair(attempts: [Attempt]) -> Attempt? {
+  attempts.filter(attempt => attempt.is_fair).min_by(attempt => attempt.shift.abs())
 }
 
 // The places within some strides of the cut at which it's fairer than it is to either side.
