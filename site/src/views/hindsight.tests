@@ -48,3 +48,9 @@ test "a cut that the scales would find fair isn't called unfair" {
   expect weigh(job, cut_up(job, [across_at(200)]).pieces).error == 0
   expect words_for(job, [across_at(180)]) == ["The fair cut was 10 mm lower."]
 }
+
+test "a fair cut that's on nearly the same line, but far along it, isn't said to be close by" {
+  // The stroke only nicks a knob. The fair cut begins beyond it, and runs the length of the braid.
+  expect words_for(job_for(:braid, 64), [stroke(53, 394, 256, 334)])
+    == ["The fair cut was 1 mm higher, on another part of the loaf."]
+}
