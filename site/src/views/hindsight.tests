@@ -1,7 +1,11 @@
+import random
 import ../rules/basket { Job, job_for }
 import ../rules/fair { recut }
 import ../rules/knife { Stroke }
-import ../rules/shapes { across_at, cut_up, down_at, horseshoe, job_with, stroke, tin_loaf }
+import ../rules/recipes { Bread }
+import ../rules/shapes {
+  cut_at_random, across_at, cut_up, down_at, horseshoe, job_with, stroke, tin_loaf,
+}
 import ../rules/weighing { weigh }
 
 fn words_for(job: Job, strokes: [Stroke]) -> List<Text> {
@@ -53,4 +57,31 @@ test "a fair cut that's on nearly the same line, but far along it, isn't said to
   // The stroke only nicks a knob. The fair cut begins beyond it, and runs the length of the braid.
   expect words_for(job_for(:braid, 64), [stroke(53, 394, 256, 334)])
     == ["The fair cut was 1 mm higher, on another part of the loaf."]
+}
+
+// The least distance between two parallel cuts, which is from an end of one of their stretches.
+fn gap_between(a: Cut, b: Cut) -> F64 {
+  var gap = F64.infinity()
+  for first in a.segments() {
+    for second in b.segments() {
+      for end in [first.from, first.to] { gap = min(gap, second.nearest_to(end).distance(end)) }
+      for end in [second.from, second.to] { gap = min(gap, first.nearest_to(end).distance(end)) }
+    }
+  }
+
+  gap
+}
+
+test "a fair cut is as near as the words say, unless they say that it's elsewhere" (
+  bread: Bread,
+  seed: u64,
+) {
+  set_time_limit(120s)
+  var rng = random.new(seed)
+  job = job_with(job_for(bread, seed).loaf.whole, 900, [1, 2])
+  board = cut_at_random(job, :free, edit rng)
+  [:slid(shown)] = recut(job, board, weigh(job, board.pieces)).corrections else return
+  own = board.steps[0].cut
+  is_further = gap_between(shown.cut, own) > own.line.aside(shown.cut.line.origin).abs() + 1e-9
+  expect describe(:slid(shown)).contains("another part") == is_further
 }
