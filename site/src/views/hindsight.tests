@@ -1,6 +1,7 @@
 import random
 import ../rules/basket { Job, job_for }
 import ../rules/fair { recut }
+import ../rules/geometry { Point, Segment }
 import ../rules/knife { Stroke }
 import ../rules/recipes { Bread }
 import ../rules/shapes {
@@ -54,25 +55,19 @@ test "a cut that the scales would find fair isn't called unfair" {
 }
 
 test "a fair cut that's on nearly the same line, but far along it, isn't said to be close by" {
-  // The stroke only nicks a knob. The fair cut begins beyond it, and runs the length of the braid.
+  // The stroke only nicks a knob. The fair cut goes on past it, for the length of the braid.
   expect words_for(job_for(:braid, 64), [stroke(53, 394, 256, 334)])
-    == ["The fair cut was 1 mm higher, on another part of the loaf."]
+    == ["The fair cut was 1 mm higher, and crossed another part of the loaf."]
 }
 
-// The least distance between two parallel cuts, which is from an end of one of their stretches.
-fn gap_between(a: Cut, b: Cut) -> F64 {
-  var gap = F64.infinity()
-  for first in a.segments() {
-    for second in b.segments() {
-      for end in [first.from, first.to] { gap = min(gap, second.nearest_to(end).distance(end)) }
-      for end in [second.from, second.to] { gap = min(gap, first.nearest_to(end).distance(end)) }
-    }
-  }
-
-  gap
+// The least distance between two parallel stretches, which is from an end of one of them.
+fn gap_between(a: Segment, b: Segment) -> F64 {
+  min(min(gap_to(a, b.from), gap_to(a, b.to)), min(gap_to(b, a.from), gap_to(b, a.to)))
 }
 
-test "a fair cut is as near as the words say, unless they say that it's elsewhere" (
+fn gap_to(stretch: Segment, spot: Point) -> F64 { stretch.nearest_to(spot).distance(spot) }
+
+test "each stretch of a fair cut is as near as the words say, or they say that it isn't" (
   bread: Bread,
   seed: u64,
 ) {
@@ -82,6 +77,10 @@ test "a fair cut is as near as the words say, unless they say that it's elsewher
   board = cut_at_random(job, :free, edit rng)
   [:slid(shown)] = recut(job, board, weigh(job, board.pieces)).corrections else return
   own = board.steps[0].cut
-  is_further = gap_between(shown.cut, own) > own.line.aside(shown.cut.line.origin).abs() + 1e-9
+  said = own.line.aside(shown.cut.line.origin).abs()
+  is_further = shown.cut.segments().any(stretch => {
+    own.segments().all(drawn => gap_between(stretch, drawn) > said + 1e-9)
+  })
+
   expect describe(:slid(shown)).contains("another part") == is_further
 }
