@@ -62,7 +62,7 @@ pub fn recut(job: Job, board: Board, weighing: Weighing) -> Recut {
 // What to say of a cut that needs no correction.
 fn as_drawn(step: Step, parts_customers: Bool) -> Correction {
   if parts_customers {
-    return :slid(Attempt { cut: step.cut, shift: 0.0, misfit: 0.0, is_fair: true })
+    return :slid(Attempt { cut: step.cut, shift: 0.0, misfit: 0.0, is_fair: true, strays: false })
   }
 
   if adds_pieces(step.cut, step.before) { :wasted } else { :opening }

@@ -1,6 +1,6 @@
 // Slides one cut sideways, to find where it would have been fair.
 import ./grams { apportion }
-import ./knife { Cut, cut_across }
+import ./knife { Chord, Cut, cut_across }
 import ./piece { Piece }
 import ./sizes { size_of }
 
@@ -11,8 +11,9 @@ const stride = 4.0
 pub data Search { pieces: List<Piece>, cut: Cut, targets: List<Int>, grams_per_area: F64 }
 
 // A cut that has been moved aside by `shift`, and the grams by which it misses. It's fair if the
-// scales, which show only whole grams, would find no miss.
-pub data Attempt { cut: Cut, shift: F64, misfit: F64, is_fair: Bool }
+// scales, which show only whole grams, would find no miss. It strays if it has a stretch that isn't
+// beside any of the player's.
+pub data Attempt { cut: Cut, shift: F64, misfit: F64, is_fair: Bool, strays: Bool }
 
 spec fn Search.is_parallel(self, other: Cut) -> Bool {
   identical(other.line.direction, @cut.line.direction)
@@ -99,10 +100,10 @@ fn strokes_along(across: Cut) -> List<Cut> {
 }
 
 // Whether some of a parallel cut lies side by side with the player's.
-fn Search.is_abreast(self, other: Cut) -> Bool {
-  other.chords.any(
-    chord => @cut.chords.any(own => chord.overlap(own.entry.along, own.exit.along) > 0.0)
-  )
+fn Search.is_abreast(self, other: Cut) -> Bool { other.chords.any(chord => @is_beside(chord)) }
+
+fn Search.is_beside(self, chord: Chord) -> Bool {
+  @cut.chords.any(own => chord.overlap(own.entry.along, own.exit.along) > 0.0)
 }
 
 // It's none if the cut makes too few pieces.
@@ -110,7 +111,9 @@ fn Search.judged(self, cut: Cut, shift: F64) -> Attempt? {
   parts = cut.apply(@pieces)
   if parts.size < @targets.size { return none }
   weights = apportion(@targets.sum(), parts.map(size_of)).sorted_by(grams => -grams)
-  Attempt { cut, shift, misfit: @misfit(parts), is_fair: weights[..@targets.size] == @targets }
+  is_fair = weights[..@targets.size] == @targets
+  strays = not cut.chords.all(chord => @is_beside(chord))
+  Attempt { cut, shift, misfit: @misfit(parts), is_fair, strays }
 }
 
 // The total error, before any rounding. A little is added for the worst miss, so that of several

@@ -65,7 +65,8 @@ fn describe(correction: Correction) -> Text {
 
 fn whereabouts(attempt: Attempt) -> Text {
   millimeters = attempt.shift.abs() * millimeters_per_unit
-  if millimeters < 0.5 { return "within a hair of yours" }
+  elsewhere = if attempt.strays { ", and crossed another part of the loaf" } else { "" }
+  if millimeters < 0.5 { return "within a hair of yours{elsewhere}" }
 
   move = attempt.cut.line.origin.minus(attempt.cut.line.shifted(-attempt.shift).origin)
   direction = match (move.x.abs() >= move.y.abs(), move.x > 0.0, move.y > 0.0) {
@@ -75,5 +76,5 @@ fn whereabouts(attempt: Attempt) -> Text {
     (false, _, false) => "higher"
   }
 
-  "{millimeters.to_fixed(0)} mm {direction}"
+  "{millimeters.to_fixed(0)} mm {direction}{elsewhere}"
 }
