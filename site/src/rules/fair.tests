@@ -5,8 +5,8 @@ import ./geometry { Line }
 import ./knife { Stroke, cut_across }
 import ./recipes { Bread }
 import ./shapes {
-  Hand, across_at, box, cut_at_random, cut_up, down_at, hole, horseshoe, job_with, rim, square_ring,
-  stroke, tin_loaf,
+  Hand, across_at, box, cut_at_random, cut_up, down_at, hole, hooked_ring, horseshoe, job_with, rim,
+  square_ring, stroke, tin_loaf,
 }
 
 fn recut_of(job: Job, strokes: [Stroke]) -> Recut {
@@ -89,6 +89,14 @@ test "a cut that only made an offcut is left out" {
   job = job_with(horseshoe(), 700, [1, 1, 5])
   fair = recut_of(job, [stroke(90, 380, 120, 410), across_at(180)])
   expect starts(fair) == ["wasted", "100,200"] and fair.weighing?.error == 0
+}
+
+test "a cut that made an offcut still opens the hole that it opened" {
+  // The first stroke takes off the hook's tip on its way into the hole. At 100 to the gram, the
+  // second is fair at y = 250, but a closed ring would part there in two and not in three.
+  job = job_with(hooked_ring(), 846, [170, 276, 400])
+  fair = recut_of(job, [stroke(220, 0, 220, 250), across_at(270)])
+  expect starts(fair)[1] == "100,250" and fair.weighing?.error == 0
 }
 
 test "where no parallel cut is fair, the fairest is shown as such" {

@@ -36,6 +36,12 @@ pub fn horseshoe() -> Piece {
   Piece { rims: [rim(left_arm[..] + right_arm)] }
 }
 
+// The square ring, with a hook that's 20 thick over its top, as far left as x = 210.
+pub fn hooked_ring() -> Piece {
+  hook = [(380, 100), (380, 60), (210, 60), (210, 40), (400, 40)]
+  Piece { rims: [rim(hook[..] + [(400, 400), (100, 400), (100, 100)]), hole(200, 200, 300, 300)] }
+}
+
 pub fn stroke(x1: i16, y1: i16, x2: i16, y2: i16) -> Stroke { Stroke { x1, y1, x2, y2 } }
 
 // Strokes from one side of the board to the other.
