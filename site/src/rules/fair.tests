@@ -252,3 +252,20 @@ test "only a fair cut that's beside the player's is shown in place of a nearer o
     }
   }
 }
+
+fn holes_in(pieces: [Piece]) -> Int { pieces.sum(piece => piece.holes().size) }
+
+test "a cut isn't said to have only made a leftover if it opened a hole" (seed: u64) {
+  set_time_limit(120s)
+  var rng = random.new(seed)
+  job = job_with(job_for(:pretzel, seed).loaf.whole, 360, [1, 1, 1])
+  var board = cut_at_random(job, :free, edit rng)
+  while board.pieces.size < 4 or board.steps.size < 2 {
+    board = cut_at_random(job, :free, edit rng)
+  }
+
+  for index, correction in recut(job, board, weigh(job, board.pieces)).corrections {
+    step = board.steps[index]
+    expect correction != :wasted or holes_in(step.cut.apply(step.before)) == holes_in(step.before)
+  }
+}
