@@ -83,6 +83,17 @@ test "a ring can be opened, and then cut into thirds from its hole" {
   expect tab.texts(css(".tag-number")) == ["1", "2", "3"]
 }
 
+test "of a cut that parts the ring for nobody, just the opening is drawn" {
+  tab = open_tab("/?basket=rye")
+  skip_loaves(tab, 2)
+  slice(tab, 800, 240, 0, 400)
+  slice(tab, 400, 400, 700, 480)
+  weigh(tab)
+  expect corrections(tab)[0]
+    == "This cut made a leftover. The fair cuts keep just the part that opened the loaf."
+  expect tab.count(css(".fair-cut")) == 2
+}
+
 test "cutting the braid's tail short counts as overvaluing thin ends, and long as middles" {
   tab = open_tab("/?basket=rye")
   x = each(500, 380)

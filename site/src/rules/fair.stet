@@ -4,13 +4,13 @@ import ./board { Board, Step }
 import ./knife { Cut }
 import ./piece { Piece }
 import ./sizes { add_up_to }
-import ./slide { Attempt, Search }
+import ./slide { Attempt, Search, strokes_along }
 import ./weighing { Weighing, weigh }
 
 // What became of one of the player's cuts. One that only opened a hole stays where it is, and one
-// that only made an offcut is wasted. An opening is left out too if, after the fair cuts before it,
-// it would part the loaf.
-pub type Correction = slid(Attempt) | opening | left_out | wasted | hopeless
+// that only made an offcut is wasted. One that did both is trimmed to its opening. An opening is
+// left out if, after the fair cuts before it, it would part the loaf.
+pub type Correction = slid(Attempt) | opening | trimmed(Cut) | left_out | wasted | hopeless
 
 // There's a correction for each cut. The weighing is of the pieces that they leave together, if
 // there are enough of those.
@@ -19,7 +19,7 @@ pub data Recut { corrections: List<Correction>, pieces: List<Piece>, weighing: W
 spec fn finds_fault(correction: Correction) -> Bool {
   match correction {
     :slid(attempt) => not attempt.is_fair or attempt.shift != 0.0
-    :opening | :wasted => false
+    :opening | :trimmed(_) | :wasted => false
     :left_out | :hopeless => true
   }
 }
@@ -65,7 +65,8 @@ fn as_drawn(step: Step, parts_customers: Bool) -> Correction {
     return :slid(Attempt { cut: step.cut, shift: 0.0, misfit: 0.0, is_fair: true, strays: false })
   }
 
-  if adds_pieces(step.cut, step.before) { :wasted } else { :opening }
+  opening = opening_of(step) else return :wasted
+  if opening == step.cut { :opening } else { :trimmed(opening) }
 }
 
 // The correction for a step, and the cut to make in its place.
@@ -75,9 +76,16 @@ fn correct(step: Step, search: Search, parts_customers: Bool) -> (Correction, Cu
     return (:slid(attempt), attempt.cut)
   }
 
-  if adds_pieces(step.cut, step.before) { return (:wasted, none) }
-  same = step.cut.repeated_in(search.pieces) else return (:left_out, none)
-  if adds_pieces(same, search.pieces) { (:left_out, none) } else { (:opening, same) }
+  opening = opening_of(step) else return (:wasted, none)
+  same = opening.repeated_in(search.pieces) else return (:left_out, none)
+  if adds_pieces(same, search.pieces) { return (:left_out, none) }
+  if opening == step.cut { (:opening, same) } else { (:trimmed(same), same) }
+}
+
+// As much of a cut as one stroke could make without parting anything, which only opens holes.
+fn opening_of(step: Step) -> Cut? {
+  openings = strokes_along(step.cut).filter(cut => not adds_pieces(cut, step.before))
+  openings.max_by(cut => cut.chords.size)
 }
 
 fn adds_pieces(cut: Cut, pieces: [Piece]) -> Bool { cut.apply(pieces).size > pieces.size }

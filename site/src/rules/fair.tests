@@ -22,6 +22,7 @@ fn starts(fair: Recut) -> List<Text> {
       "{start.x.to_fixed(0)},{start.y.to_fixed(0)}"
     }
     :opening => "opening"
+    :trimmed(_) => "trimmed"
     :left_out => "left out"
     :wasted => "wasted"
     :hopeless => "hopeless"
@@ -96,7 +97,7 @@ test "a cut that made an offcut still opens the hole that it opened" {
   // second is fair at y = 250, but a closed ring would part there in two and not in three.
   job = job_with(hooked_ring(), 846, [170, 276, 400])
   fair = recut_of(job, [stroke(220, 0, 220, 250), across_at(270)])
-  expect starts(fair)[1] == "100,250" and fair.weighing?.error == 0
+  expect starts(fair) == ["trimmed", "100,250"] and fair.weighing?.error == 0
 }
 
 test "where no parallel cut is fair, the fairest is shown as such" {
@@ -176,6 +177,7 @@ test "a player who keeps their openings and follows the fair cuts is fair to the
     match correction {
       :slid(attempt) if attempt.is_fair => pieces = traced(attempt.cut, pieces)
       :opening => pieces = traced(board.steps[index].cut, pieces)
+      :trimmed(opening) => pieces = traced(opening, pieces)
       :left_out | :wasted => continue
       :slid(_) | :hopeless => return
     }

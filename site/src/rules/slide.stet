@@ -86,7 +86,7 @@ fn Search.attempt(self, shift: F64, roams: Bool) -> Attempt? {
 }
 
 // One stroke can cut any run of neighboring chords.
-fn strokes_along(across: Cut) -> List<Cut> {
+pub fn strokes_along(across: Cut) -> List<Cut> {
   claim every cut in result { identical(cut.line, across.line) }
 
   var cuts = List<Cut>()

@@ -18,17 +18,17 @@ pub view Imprint(whole: Piece, board: Board) {
 
 pub view FairCuts(board: Board, fair: Recut) {
   for index, correction in fair.corrections key index {
-    :slid(attempt) = correction else continue
-    <path class="halo" d={paths.lines(attempt.cut.segments())}/>
-    <path
-      class="fair-cut"
-      class.inexact={not attempt.is_fair}
-      d={paths.lines(attempt.cut.segments())}
-    />
+    if correction is :slid(attempt) { <FairCut cut={attempt.cut} is_fair={attempt.is_fair}/> }
+    if correction is :trimmed(opening) { <FairCut cut={opening} is_fair={true}/> }
   }
   if board.steps.size > 1 {
     for index, step in board.steps key index { <CutNumber cut={step.cut} number={index + 1}/> }
   }
+}
+
+view FairCut(cut: Cut, is_fair: Bool) {
+  <path class="halo" d={paths.lines(cut.segments())}/>
+  <path class="fair-cut" class.inexact={not is_fair} d={paths.lines(cut.segments())}/>
 }
 
 view CutNumber(cut: Cut, number: Int) {
@@ -57,7 +57,9 @@ fn describe(correction: Correction) -> Text {
     :slid(attempt) =>
       "No cut at this angle was fair. The fairest, in red, was {whereabouts(attempt)}."
     :opening => "This cut only opened the loaf."
-    :left_out => "This cut only opened the loaf, and the fair cuts do without it."
+    :trimmed(_) =>
+      "This cut made a leftover. The fair cuts keep just the part that opened the loaf."
+    :left_out => "This cut opened the loaf, but the fair cuts do without it."
     :wasted => "This cut only made a leftover."
     :hopeless => "No cut at this angle was fair."
   }

@@ -33,7 +33,7 @@ test "a cut that has no fair twin says why" {
   strokes = [stroke(90, 380, 120, 410), across_at(180)]
   expect words_for(job_with(horseshoe(), 700, [1, 1, 5]), strokes)
     == ["This cut only made a leftover.", "The fair cut was 10 mm lower."]
-  expect describe(:left_out) == "This cut only opened the loaf, and the fair cuts do without it."
+  expect describe(:left_out) == "This cut opened the loaf, but the fair cuts do without it."
   expect describe(:hopeless) == "No cut at this angle was fair."
 }
 
