@@ -1,5 +1,5 @@
 import test_tabs { css, open_tab, wait }
-import ./player { play_basket, slice_down, weigh }
+import ./player { play_basket, skip_loaves, slice_down, weigh }
 
 with test_tabs
 
@@ -16,6 +16,15 @@ test "a served loaf outlasts a reload, and can be looked at but not cut again" {
   wait(8s)
   slice_down(tab, 440)
   expect tab.texts(css(".receipt li")) == receipt and not tab.is_visible("Undo")
+}
+
+test "a cut that hasn't been weighed outlasts a look at the last loaf" {
+  tab = open_tab("/?basket=rye")
+  skip_loaves(tab, 1)
+  slice_down(tab, 400)
+  tab.click("Poppy-seed braid")
+  tab.click("Lopsided club")
+  expect tab.count(css(".shadow")) == 2
 }
 
 test "a reload while the pieces are sliding doesn't win another go" {
