@@ -1,16 +1,10 @@
 import test_tabs { BrowserTab, css, open_tab, wait }
-import ./player { grams_left_of, play_basket, skip_loaves, slice_down, weigh }
+import ./player { grams_left_of, pass_knife, play_basket, skip_loaves, slice_down, weigh }
 import ./rules/rival { sent_cuts }
 
 with test_tabs
 
 fn scoreboard(tab: BrowserTab) -> List<Text> { tab.texts(css(".scoreboard td")) }
-
-fn pass_knife(tab: BrowserTab, name: Str) {
-  tab.click("Friends")
-  tab.type("Next baker’s name", name)
-  tab.click("Pass the knife")
-}
 
 test "two bakers take turns on the same loaves, each with their own score and eye" {
   tab = open_tab("/?basket=rye")

@@ -23,6 +23,12 @@ pub fn weigh(tab: BrowserTab) {
   wait(8s)
 }
 
+pub fn pass_knife(tab: BrowserTab, name: Str) {
+  tab.click("Friends")
+  tab.type("Next baker’s name", name)
+  tab.click("Pass the knife")
+}
+
 // The exact weight to the left of x in a loaf of the basket "rye".
 pub fn grams_left_of(position: Int, x: F64) -> F64 { grams_before(position, x, spot => spot) }
 

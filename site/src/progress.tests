@@ -1,5 +1,5 @@
 import test_tabs { css, open_tab, wait }
-import ./player { play_basket, skip_loaves, slice_down, weigh }
+import ./player { pass_knife, play_basket, skip_loaves, slice_down, weigh }
 
 with test_tabs
 
@@ -25,6 +25,47 @@ test "a cut that hasn't been weighed outlasts a look at the last loaf" {
   tab.click("Poppy-seed braid")
   tab.click("Lopsided club")
   expect tab.count(css(".shadow")) == 2
+}
+
+type Detour = reload | new_tab | earlier_loaf | other_basket | other_baker
+
+test "wherever a baker goes, their own cuts are waiting, and nobody else's" {
+  var tab = open_tab("/?basket=rye")
+  skip_loaves(tab, 1)
+  slice_down(tab, 400)
+  cut = tab.attribute(css(".piece:last-of-type .cut"), "d")
+
+  match each(Detour.all) {
+    :reload => tab.reload()
+    :new_tab => {
+      tab.close()
+      tab = open_tab("/?basket=rye")
+    }
+    :earlier_loaf => {
+      tab.click("Poppy-seed braid")
+      wait(8s)
+      tab.click("Next loaf")
+    }
+    :other_basket => {
+      tab.visit("/?basket=oat")
+      skip_loaves(tab, 1)
+      expect tab.is_disabled("Undo")
+      slice_down(tab, 500)
+      tab.visit("/?basket=rye")
+    }
+    :other_baker => {
+      pass_knife(tab, "Kim")
+      skip_loaves(tab, 1)
+      expect tab.is_disabled("Undo")
+      slice_down(tab, 500)
+      pass_knife(tab, "Baker")
+    }
+  }
+
+  expect cut is not none and tab.attribute(css(".piece:last-of-type .cut"), "d") == cut
+  tab.click("Undo")
+  tab.reload()
+  expect tab.count(css(".shadow")) == 1
 }
 
 test "a reload while the pieces are sliding doesn't win another go" {
