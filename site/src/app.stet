@@ -88,7 +88,12 @@ view Loaf(position: Int) {
     next_label = if shop.is_finished { "See the results" } else { "Next loaf" }
     <Served job={shop.jobs[position]} outcome={outcome} next_label={next_label} on.next={go_on()}/>
   } else if shop.jobs.get(position) is some(job) {
-    <Cutting job={job} on.serve={serve(value)}/>
+    <Cutting
+      job={job}
+      strokes={shop.draft}
+      on.change={shop.set_draft(value)}
+      on.serve={serve(shop.draft)}
+    />
   } else {
     <Results>
       <div class="row">

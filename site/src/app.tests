@@ -31,4 +31,11 @@ test "saved text that makes no sense starts a new game" {
   expect tab.is_visible("879 g, for 2 customers")
 }
 
+test "saved cuts that don't fit the loaf leave it whole" {
+  tab = open_tab("/?basket=rye")
+  (x, pieces) = each((400, 2), (5, 1))
+  tab.store(:local, "drafts", `{"rye 0 0":[{"x1":X,"y1":0,"x2":X,"y2":480}]}`.replace("X", "{x}"))
+  expect tab.count(css(".shadow")) == pieces
+}
+
 test "nothing that's clicked or typed breaks the page" { open_tab("/").run_random_steps(60) }

@@ -76,11 +76,14 @@ test "a reload while the pieces are sliding doesn't win another go" {
   expect tab.texts(css(".ticket h2")) == ["Lopsided club"]
 }
 
-test "if two tabs are cutting the same loaf, the first to weigh it counts" {
+test "two tabs that are cutting the same loaf share its cuts, and weigh it once" {
   (first, second) = (open_tab("/?basket=rye"), open_tab("/?basket=rye"))
   slice_down(first, 500)
+  second.click("Undo")
   slice_down(second, 440)
   weigh(first)
+  expect first.attribute(css(".own-cut"), "d")?.starts_with("M440.0,") == true
+  expect first.stored(:local, "drafts") == "\{}"
   expect second.texts(css(".ticket h2")) == ["Lopsided club"] and second.is_disabled("Undo")
 }
 

@@ -4,6 +4,7 @@ import router
 import storage
 import ./rules/baker { Name, Serving }
 import ./rules/basket { BasketCode, fill_basket, read_code }
+import ./rules/board { replay }
 import ./rules/book { Book }
 import ./rules/knife { Stroke }
 import ./rules/outcome { Outcome, errors_of, outcome_of }
@@ -35,6 +36,23 @@ pub live position = match @bookmark {
   else => @errors.size
 }
 
+// The strokes that haven't been weighed yet, for each basket, baker and loaf that has some.
+live drafts = storage.slot("drafts", Map<Text, List<Stroke>>())
+live draft_key = "{@code} {@book.current} {@position}"
+
+// The strokes so far on the loaf that's on the board. Saved ones that don't fit it are passed over.
+pub live draft = saved_draft() else []
+
+fn saved_draft() -> List<Stroke>? {
+  strokes = try @drafts.value.get(@draft_key)
+  if replay(try @jobs.get(@position), strokes) is none { none } else { strokes }
+}
+
+pub fn set_draft(strokes: [Stroke]) {
+  key = @draft_key
+  @drafts.change(it => if strokes.is_empty() { _ = it.swap_remove(key) } else { it[key] = strokes })
+}
+
 fn code_of_today() -> BasketCode {
   today = locale.local_date(Clock.now()) else return "today"
   read_code("{today}") else "today"
@@ -61,7 +79,9 @@ pub fn serve(strokes: [Stroke]) -> Outcome? {
 
   // Another tab may just have passed the knife.
   @saved.change(it => if it.current == who { it.bakers[who].serve(basket, loaves, place, serving) })
-  if @served.get(place) == strokes { outcome } else { none }
+  if @served.get(place) != strokes { return none }
+  set_draft([])
+  outcome
 }
 
 // Returns false if another baker here has that name.

@@ -14,19 +14,18 @@ import ../rules/outcome { Outcome }
 // How long a piece takes to reach its scale, as in counter.css.
 const slide_time = 600ms
 
-pub view Cutting(job: Job, on.serve: List<Stroke>) {
-  var strokes: List<Stroke> = []
+pub view Cutting(job: Job, strokes: [Stroke], on.change: List<Stroke>, on.serve) {
   var was_refused = false
-  live board = replay(job, @strokes) else panic("only strokes that cut are kept")
+  live board = replay(job, strokes) else panic("only strokes that cut are kept")
 
   fn cut(stroke: Stroke) {
     var trial = copy @board
     @was_refused = not trial.cut(stroke)
-    if not @was_refused { @strokes.push(stroke) }
+    if not @was_refused { on.change(strokes + [stroke]) }
   }
 
   fn undo() {
-    _ = @strokes.pop()
+    on.change(strokes[..strokes.size - 1])
     @was_refused = false
   }
 
@@ -39,10 +38,10 @@ pub view Cutting(job: Job, on.serve: List<Stroke>) {
   <Ticket job={job}>
     <p role="status" class="advice" class.warning={@was_refused}>{advice(@board, @was_refused)}</p>
     <div class="row">
-      <button disabled={@strokes.is_empty()} on.click={undo()}>
+      <button disabled={strokes.is_empty()} on.click={undo()}>
         <Icon name={icons.undo_2}/>"Undo"
       </button>
-      <button class="primary" disabled={not @board.is_ready()} on.click={on.serve(@strokes)}>
+      <button class="primary" disabled={not @board.is_ready()} on.click={on.serve()}>
         <Icon name={icons.scale}/>"Weigh the pieces"
       </button>
     </div>
