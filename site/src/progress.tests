@@ -96,6 +96,15 @@ test "with no code or a bad one, everyone gets today's basket, which changes ove
   expect tab.attribute(css(".shadow"), "d") != braid
 }
 
+test "a tab that's left open overnight can get to the new day's basket" {
+  tab = open_tab("/")
+  braid = tab.attribute(css(".shadow"), "d")
+  wait(24h)
+  tab.click("Baskets")
+  expect tab.attribute(css(".shadow"), "d") == braid
+  expect not tab.is_disabled("Today’s basket")
+}
+
 test "the results add up the whole basket" {
   set_time_limit(120s)
   tab = open_tab("/?basket=rye")
