@@ -105,6 +105,18 @@ test "a tab that's left open overnight can get to the new day's basket" {
   expect not tab.is_disabled("Today’s basket")
 }
 
+test "however long a tab has been open, today's basket is the one that a new tab gets" {
+  tab = open_tab(each("/", "/?basket=rye"))
+  for hours in [24, 13, 13, 24 * 40] {
+    wait(1h * hours)
+    tab.click("Baskets")
+    tab.click(if tab.is_disabled("Today’s basket") { "Close" } else { "Today’s basket" })
+    friend = open_tab("/", browser: "phone")
+    expect tab.attribute(css(".shadow"), "d") == friend.attribute(css(".shadow"), "d")
+    friend.close()
+  }
+}
+
 test "the results add up the whole basket" {
   set_time_limit(120s)
   tab = open_tab("/?basket=rye")
