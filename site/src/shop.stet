@@ -10,10 +10,10 @@ import ./rules/knife { Stroke }
 import ./rules/outcome { Outcome, errors_of, outcome_of }
 import ./rules/rival { Rival }
 
-// Today's basket has the date for its code, so everyone gets the same one.
-pub var todays_code: BasketCode = code_of_today()
+// With no code in its address, a tab keeps the basket that it opened with, even past midnight.
+var first_code: BasketCode = code_of_today()
 
-pub live code: BasketCode = read_code(router.query("basket") else "") else @todays_code
+pub live code: BasketCode = read_code(router.query("basket") else "") else @first_code
 pub live jobs = fill_basket(@code)
 
 live saved = storage.slot("book", Book {})
@@ -53,7 +53,8 @@ pub fn set_draft(strokes: [Stroke]) {
   @drafts.change(it => if strokes.is_empty() { _ = it.swap_remove(key) } else { it[key] = strokes })
 }
 
-fn code_of_today() -> BasketCode {
+// Today's basket has the date for its code, so everyone gets the same one.
+pub fn code_of_today() -> BasketCode {
   today = locale.local_date(Clock.now()) else return "today"
   read_code("{today}") else "today"
 }

@@ -16,6 +16,7 @@ pub fn open_fresh_basket() {
 
 pub view Baskets(on.done) {
   var typed = ""
+  var today = shop.code_of_today()
 
   fn choose(text: Str) {
     open_basket(read_code(text) else return)
@@ -35,7 +36,7 @@ pub view Baskets(on.done) {
     >
       "Bake a fresh basket"
     </button>
-    <button disabled={shop.code == shop.todays_code} on.click={choose(shop.todays_code)}>
+    <button disabled={shop.code == @today} on.click={choose(shop.code_of_today())}>
       "Today’s basket"
     </button>
   </div>
