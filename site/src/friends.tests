@@ -55,6 +55,15 @@ test "a name can't be blank or another baker's" {
   expect tab.value("Your name") == "Kim"
 }
 
+test "a name that's typed is kept if Escape closes the dialog" {
+  tab = open_tab("/?basket=rye")
+  tab.click("Friends")
+  tab.type("Your name", "Kim")
+  tab.press("escape")
+  tab.click("Friends")
+  expect tab.value("Your name") == "Kim"
+}
+
 fn copy_link(tab: BrowserTab) -> Text {
   tab.click("Copy link")
   link = tab.copied() else panic("nothing was copied")
