@@ -55,11 +55,29 @@ test "a name can't be blank or another baker's" {
   expect tab.value("Your name") == "Kim"
 }
 
-test "a name that's typed is kept if Escape closes the dialog" {
+type Exit = escape | close_button | click_outside | passing_the_knife
+
+test "a name that's typed is kept, however the dialog is closed" {
   tab = open_tab("/?basket=rye")
   tab.click("Friends")
   tab.type("Your name", "Kim")
-  tab.press("escape")
+  match each(Exit.all) {
+    :escape => tab.press("escape")
+    :close_button => tab.click("Close")
+    :click_outside => {
+      tab.point_at(css("html"), 2.0, 2.0)
+      tab.pointer_down()
+      tab.pointer_up()
+    }
+    :passing_the_knife => {
+      tab.type("Next baker’s name", "Lee")
+      tab.press("enter")
+      tab.click("Friends")
+      tab.click("Back to Kim")
+    }
+  }
+
+  expect tab.count(css("dialog")) == 0
   tab.click("Friends")
   expect tab.value("Your name") == "Kim"
 }
