@@ -65,7 +65,7 @@ test "a name that's typed is kept, however the dialog is closed" {
     :escape => tab.press("escape")
     :close_button => tab.click("Close")
     :click_outside => {
-      tab.point_at(css("html"), 2.0, 2.0)
+      tab.point_at(css("dialog"), -20.0, -20.0)
       tab.pointer_down()
       tab.pointer_up()
     }

@@ -23,7 +23,8 @@ view OwnName() {
 
   <label>
     "Your name"
-    <input maxlength="20" aria-label="Your name" value={edit @typed} on.change={rename()}/>
+    // Escape closes the dialog, and a field that's removed gets no on.change.
+    <input maxlength="20" aria-label="Your name" value={edit @typed} on.change={rename()} on.keydown.escape={rename()}/>
     if not @problem.is_empty() { <small class="danger" role="alert">{@problem}</small> }
   </label>
 }
