@@ -27,6 +27,15 @@ test "bakers are told apart by name, whatever its case" {
   expect book.bakers.map(baker => baker.name) == ["Zoë", "KIM"] and book.current == 0
 }
 
+test "a name is the same whether its accent is typed with its letter or after it" {
+  var book = Book {}
+  expect book.rename("Zoë")
+  book.pass_knife("Kim")
+  expect not book.rename("Zoe\u{308}")
+  book.pass_knife("Zoe\u{308}")
+  expect book.bakers.size == 2 and book.current == 0
+}
+
 test "ties share a place, and nobody has one for an unfinished basket or another basket" {
   var book = Book {}
   serve(edit book, 0, 400)

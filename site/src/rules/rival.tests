@@ -14,6 +14,12 @@ test "a link counts only if it has a name, and cuts that serve the whole basket"
   expect read_rival("Kim", write_cuts([[down_at(390)], [down_at(5)]]), "rye", jobs) is none
 }
 
+test "a link's name is read like one that's typed" {
+  (jobs, cuts) = ([job_with(tin_loaf(), 600, [1, 1])], write_cuts([[down_at(390)]]))
+  expect read_rival(" ", cuts, "rye", jobs) is none
+  expect read_rival(" Kim ", cuts, "rye", jobs)?.name == "Kim"
+}
+
 test "a link with a loaf or a stroke too many or too few doesn't count" {
   jobs = List.filled(2, job_with(tin_loaf(), 600, [1, 1]))
   good: List<Stroke> = [down_at(400)]
