@@ -1,11 +1,14 @@
 // A player, and the loaves that they've served.
 import json { Json }
+import unicode
 import ./basket { BasketCode, Job }
 import ./eye { Lean }
 import ./knife { Stroke }
 import ./outcome { errors_of }
 
 pub type Name = Text where 1 <= it.char_count() <= 20
+
+pub fn read_name(typed: Str) -> Name? { Name.of(unicode.trim(typed)) }
 
 // The lean follows from the strokes, but is kept so that old baskets needn't be baked again.
 pub data Serving { strokes: List<Stroke>, lean: Lean? }

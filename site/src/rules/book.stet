@@ -12,10 +12,12 @@ pub data Book {
 
 pub Book is Json
 
-pub fn read_name(typed: Str) -> Name? { Name.of(unicode.trim(typed)) }
+fn is_same_name(a: Name, b: Name) -> Bool { a == b or unicode.name_key(a) == unicode.name_key(b) }
 
+// A saved book may have two spellings of a name, and each has to find its own baker.
 fn Book.find(self, name: Name) -> Int? {
-  @bakers.find_where(baker => unicode.lower(baker.name) == unicode.lower(name))
+  if @bakers.find_where(baker => baker.name == name) is some(index) { return index }
+  @bakers.find_where(baker => is_same_name(baker.name, name))
 }
 
 // Every baker is still there, with all that they've served.
@@ -38,7 +40,7 @@ pub fn Book.rename(edit self, name: Name) -> Bool {
 // Hands the knife to the baker with this name, who may be new.
 pub fn Book.pass_knife(edit self, name: Name) {
   claim keeps_scores(old self, self) and @rivals == old @rivals
-  claim unicode.lower(@bakers[@current].name) == unicode.lower(name)
+  claim is_same_name(@bakers[@current].name, name)
 
   if @find(name) is some(index) {
     @current = index

@@ -36,6 +36,13 @@ test "a name is the same whether its accent is typed with its letter or after it
   expect book.bakers.size == 2 and book.current == 0
 }
 
+test "two bakers who were saved with two spellings of a name can each have the knife" {
+  var book = Book { bakers: [Baker { name: "Zoë" }, Baker { name: "Zoe\u{308}" }] }
+  index = each(0, 1)
+  book.pass_knife(copy book.bakers[index].name)
+  expect book.current == index
+}
+
 test "ties share a place, and nobody has one for an unfinished basket or another basket" {
   var book = Book {}
   serve(edit book, 0, 400)

@@ -2,7 +2,7 @@
 // page weighs the friend's pieces for itself.
 import codec
 import json { Json }
-import ./baker { Name }
+import ./baker { Name, read_name }
 import ./basket { BasketCode, Job }
 import ./knife { Stroke }
 import ./outcome { errors_of }
@@ -56,5 +56,5 @@ fn read_stroke(bytes: [u8], at: Int) -> Stroke? {
 pub fn read_rival(name: Str, cuts: Str, code: BasketCode, jobs: [Job]) -> Rival? {
   loaves = try read_cuts(cuts)
   if loaves.size != jobs.size or errors_of(jobs, loaves).size != jobs.size { return none }
-  Rival { name: try Name.of(name), code, loaves }
+  Rival { name: try read_name(name), code, loaves }
 }

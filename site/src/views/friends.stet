@@ -1,7 +1,7 @@
 // The ways to compete on a basket.
 import icons { Icon }
 import ../links { link_to_basket }
-import ../rules/book { read_name }
+import ../rules/baker { read_name }
 import ../shop
 
 pub view Friends(on.done) {
@@ -24,7 +24,13 @@ view OwnName() {
   <label>
     "Your name"
     // Escape closes the dialog, and a field that's removed gets no on.change.
-    <input maxlength="20" aria-label="Your name" value={edit @typed} on.change={rename()} on.keydown.escape={rename()}/>
+    <input
+      maxlength="20"
+      aria-label="Your name"
+      value={edit @typed}
+      on.change={rename()}
+      on.keydown.escape={rename()}
+    />
     if not @problem.is_empty() { <small class="danger" role="alert">{@problem}</small> }
   </label>
 }
