@@ -12,12 +12,12 @@ test "a loaf can't be served twice, or out of turn" {
   expect errors_of(halves(), baker.loaves("rye")) == [20, 50]
 }
 
-test "a saved loaf whose strokes miss it is cut again" {
+test "a saved loaf whose strokes miss it is cut again, and those after it are kept" {
   var baker = Baker { name: "Sam" }
   baker.baskets["rye"] = [cut_at(5), cut_at(400)]
   expect errors_of(halves(), baker.loaves("rye")).is_empty()
   baker.serve("rye", halves(), 0, cut_at(390))
-  expect errors_of(halves(), baker.loaves("rye")) == [20]
+  expect errors_of(halves(), baker.loaves("rye")) == [20, 0]
 }
 
 test "leans are gathered from every basket" {
