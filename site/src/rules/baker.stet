@@ -37,6 +37,11 @@ pub fn Baker.serve(edit self, code: BasketCode, jobs: [Job], position: Int, serv
     identical(self, old self)
   }
 
+  // No other loaf that was served is lost or changed.
+  claim every index, earlier in before {
+    index == position or (@baskets.get(code) is some(now) and now.get(index) == earlier)
+  }
+
   // No other basket is touched.
   claim @name == old @name
   claim every other, servings in old @baskets { other == code or @baskets.get(other) == servings }
