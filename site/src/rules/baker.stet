@@ -32,7 +32,9 @@ pub fn Baker.serve(edit self, code: BasketCode, jobs: [Job], position: Int, serv
   spec before = (old @baskets).get(code) else []
   spec next = errors_of(jobs, (old self).loaves(code)).size
   claim if position == next {
-    @baskets.get(code) == before[..next] + [serving]
+    @baskets.get(code) is some(now)
+      and now.get(next) == serving
+      and now.size == max(before.size, next + 1)
   } else {
     identical(self, old self)
   }
@@ -49,7 +51,6 @@ pub fn Baker.serve(edit self, code: BasketCode, jobs: [Job], position: Int, serv
   if position != errors_of(jobs, @loaves(code)).size { return }
   edit servings = @baskets.get_or_insert(code, [])
 
-  // Anything from here on is damaged, since it didn't fit its loaf.
-  servings.truncate(position)
-  servings.push(serving)
+  // If something is saved there already, it's damaged, since it didn't fit its loaf.
+  if position < servings.size { servings[position] = serving } else { servings.push(serving) }
 }
