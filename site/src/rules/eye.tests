@@ -1,14 +1,7 @@
 import ./fair { recut }
 import ./knife { Stroke }
-import ./shapes { across_at, cut_up, down_at, horseshoe, job_with, rim, tin_loaf }
+import ./shapes { across_at, cut_up, down_at, horseshoe, job_with, mallet, tin_loaf }
 import ./weighing { weigh }
-
-// A head that's 200 square and a handle of 400 by 100, so that it's halved at x = 300.
-fn mallet() -> Piece {
-  top = [(100, 100), (300, 100), (300, 150), (700, 150)]
-  bottom = [(700, 250), (300, 250), (300, 300), (100, 300)]
-  Piece { rims: [rim(top[..] + bottom)] }
-}
 
 fn lean_from_halving(whole: Piece, stroke: Stroke) -> Lean? { lean_from(whole, [1, 1], [stroke]) }
 

@@ -36,6 +36,13 @@ pub fn horseshoe() -> Piece {
   Piece { rims: [rim(left_arm[..] + right_arm)] }
 }
 
+// A head that's 200 square and a handle of 400 by 100, so that it's halved at x = 300.
+pub fn mallet() -> Piece {
+  top = [(100, 100), (300, 100), (300, 150), (700, 150)]
+  bottom = [(700, 250), (300, 250), (300, 300), (100, 300)]
+  Piece { rims: [rim(top[..] + bottom)] }
+}
+
 // The square ring, with a hook that's 20 thick over its top, as far left as x = 210.
 pub fn hooked_ring() -> Piece {
   hook = [(380, 100), (380, 60), (210, 60), (210, 40), (400, 40)]

@@ -1,6 +1,19 @@
+import ../rules/outcome { outcome_of }
+import ../rules/shapes { down_at, job_with, mallet }
+
 test describe_lean {
   2  => "You overvalued the thin end: it came out 2% light."
   1  => "You judged thin and round alike."
   -1 => "You judged thin and round alike."
   -2 => "You overvalued the round middle: the thin end came out 2% heavy."
+}
+
+// The thin share is the last 100 of the mallet's handle, where each unit weighs a gram.
+fn words_after_cutting_at(x: i16) -> Text {
+  outcome = outcome_of(job_with(mallet(), 800, [7, 1]), [down_at(x)]) else panic("it missed")
+  describe_lean(outcome.lean else panic("there's no reading"))
+}
+
+test "a thin end that's three times its order isn't said to be just 100% heavy" {
+  expect words_after_cutting_at(400).ends_with("came out at least 100% heavy.")
 }
