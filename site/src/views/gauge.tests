@@ -17,3 +17,10 @@ fn words_after_cutting_at(x: i16) -> Text {
 test "a thin end that's three times its order isn't said to be just 100% heavy" {
   expect words_after_cutting_at(400).ends_with("came out at least 100% heavy.")
 }
+
+test "what's said of a heavy thin end is true, however heavy it is" {
+  percent = each(2, 50, 99, 100, 101, 150, 220)
+  words = words_after_cutting_at(i16(600 - percent))
+  said = words.words().list().filter_map(word => word.strip_suffix("%")?.to_int())[0]
+  expect if words.contains("at least") { said <= percent } else { said == percent }
+}
