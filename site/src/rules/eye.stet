@@ -16,6 +16,9 @@ const spacing = 10
 // The percentage by which a loaf's thin shares came out light. It's negative if they were heavy.
 pub type Lean = Int where -100 <= it <= 100
 
+// Shares can be heavier than this, but read no lower.
+pub const lowest_lean = -100
+
 // The shape that a share would have if it were fair, and what it should and did weigh.
 type Share { plumpness: F64, ordered: Int, served: Int }
 
@@ -71,7 +74,7 @@ pub fn lean_of(job: Job, pieces: [Piece], weighing: Weighing, fair: Recut) -> Le
   if mean_plumpness(round) < least_contrast * mean_plumpness(thin) { return none }
 
   (ordered, served) = (thin.sum(share => share.ordered), thin.sum(share => share.served))
-  (100.0 * F64(ordered - served) / F64(ordered)).round().to_int_clamped(-100, 100)
+  (100.0 * F64(ordered - served) / F64(ordered)).round().to_int_clamped(lowest_lean, 100)
 }
 
 // A habit takes this many loaves to tell, and a typical lean of at least this much.

@@ -1,5 +1,5 @@
 // Shows which way a player's eye leans.
-import ../rules/eye { Lean, habit_of, leans_needed, least_lean, typical }
+import ../rules/eye { Lean, habit_of, leans_needed, least_lean, lowest_lean, typical }
 
 // The lean at each end of the gauge. A greater one is drawn there too.
 const widest_lean = 25
@@ -36,7 +36,7 @@ fn describe_habit(leans: [Lean]) -> Text {
     :thin_ends(percent) =>
       "Long thin ends. {loaves}, your thin shares were typically {percent}% light."
     :round_middles(percent) =>
-      "Round middles. {loaves}, your thin shares were typically {percent}% heavy."
+      "Round middles. {loaves}, your thin shares were typically {heavy_by(percent)}."
   }
 }
 
@@ -47,5 +47,9 @@ pub fn describe_lean(lean: Lean) -> Text {
     return "You overvalued the thin end: it came out {lean}% light."
   }
 
-  "You overvalued the round middle: the thin end came out {-lean}% heavy."
+  "You overvalued the round middle: the thin end came out {heavy_by(-lean)}."
+}
+
+fn heavy_by(percent: Int) -> Text {
+  if percent < -lowest_lean { "{percent}% heavy" } else { "at least {percent}% heavy" }
 }
