@@ -47,6 +47,7 @@ pub fn Baker.serve(edit self, code: BasketCode, jobs: [Job], position: Int, serv
   // No other basket is touched.
   claim @name == old @name
   claim every other, servings in old @baskets { other == code or @baskets.get(other) == servings }
+  claim every other, _ in @baskets { other == code or (old @baskets).has(other) }
 
   if position != errors_of(jobs, @loaves(code)).size { return }
   edit servings = @baskets.get_or_insert(code, [])

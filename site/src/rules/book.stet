@@ -20,17 +20,20 @@ fn Book.find(self, name: Name) -> Int? {
   @bakers.find_where(baker => is_same_name(baker.name, name))
 }
 
-// Every baker is still there, with all that they've served.
-spec fn keeps_scores(before: Book, after: Book) -> Bool {
-  before.bakers.size <= after.bakers.size and every index, baker in before.bakers {
-    identical(after.bakers[index].baskets, baker.baskets)
-  }
-}
-
 // Returns false if another baker here has that name.
 pub fn Book.rename(edit self, name: Name) -> Bool {
-  claim keeps_scores(old self, self) and @current == old @current and @rivals == old @rivals
+  claim @bakers.size == old @bakers.size and @current == old @current and @rivals == old @rivals
   claim if result { @bakers[@current].name == name } else { identical(self, old self) }
+
+  // Everyone keeps what they've served, and nobody else is renamed.
+  claim every index, baker in old @bakers {
+    identical(@bakers[index].baskets, baker.baskets)
+      and (index == @current or @bakers[index].name == baker.name)
+  }
+
+  // Only another baker's name is refused.
+  claim result
+    or any index, baker in @bakers { index != @current and is_same_name(baker.name, name) }
 
   if @find(name) is some(index) and index != @current { return false }
   @bakers[@current].name = name
@@ -39,8 +42,14 @@ pub fn Book.rename(edit self, name: Name) -> Bool {
 
 // Hands the knife to the baker with this name, who may be new.
 pub fn Book.pass_knife(edit self, name: Name) {
-  claim keeps_scores(old self, self) and @rivals == old @rivals
-  claim is_same_name(@bakers[@current].name, name)
+  claim is_same_name(@bakers[@current].name, name) and @rivals == old @rivals
+
+  // Nobody's scores change hands, and only a new name starts afresh.
+  claim if (old @bakers).any(baker => is_same_name(baker.name, name)) {
+    identical(@bakers, old @bakers)
+  } else {
+    identical(@bakers[..@bakers.size - 1], old @bakers) and @bakers[@current].baskets.is_empty()
+  }
 
   if @find(name) is some(index) {
     @current = index
@@ -58,6 +67,7 @@ pub fn Book.welcome(edit self, rival: Rival) {
     @rivals.has(known) or (known.code == rival.code and known.loaves == rival.loaves)
   }
 
+  claim every listed in @rivals { listed == rival or (old @rivals).has(listed) }
   claim @rivals.has(rival) or @bakers.any(baker => baker.loaves(rival.code) == rival.loaves)
 
   if @bakers.any(baker => baker.loaves(rival.code) == rival.loaves) { return }

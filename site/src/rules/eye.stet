@@ -86,6 +86,11 @@ pub type Habit = too_soon | even | thin_ends(Int) | round_middles(Int)
 
 // The median, so that one slip of the knife doesn't pass for a habit.
 pub fn typical(leans: [Lean]) -> Int? {
+  claim if result is some(middle) {
+    2 * leans.count(it => it <= middle) >= leans.size
+      and 2 * leans.count(it => it >= middle) >= leans.size
+  }
+
   if leans.size < leans_needed { return none }
   sorted = leans.sorted()
   (sorted[(leans.size - 1) / 2] + sorted[leans.size / 2]) / 2
@@ -103,7 +108,17 @@ pub fn habit_of(leans: [Lean]) -> Habit {
     percent > 0 and 2 * leans.count(it => it <= -percent) >= leans.size
   }
 
+  // Nor is a player told that they have none if most of their loaves lean one way.
+  claim if result == :even {
+    2 * leans.count(it => it >= least_lean) <= leans.size
+      and 2 * leans.count(it => it <= -least_lean) <= leans.size
+  }
+
   lean = typical(leans) else return :too_soon
+  prove lean >= least_lean
+    or leans.count(it => it >= least_lean) + leans.count(it => it <= lean) <= leans.size
+  prove lean <= -least_lean
+    or leans.count(it => it <= -least_lean) + leans.count(it => it >= lean) <= leans.size
   if lean.abs() < least_lean { return :even }
   if lean > 0 { :thin_ends(lean) } else { :round_middles(-lean) }
 }
