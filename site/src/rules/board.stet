@@ -43,9 +43,9 @@ pub fn replay(job: Job, strokes: [Stroke]) -> Board? {
 // and leave it to the assignment to find pieces that fit.
 pub fn Board.is_ready(self) -> Bool { @pieces.size >= @customers }
 
-// Returns false if the stroke cuts nothing, or the knife has been put down. A stroke whose parts
-// wouldn't add up to the loaf is refused too, though none is known.
+// Returns false if the stroke cuts nothing, or the knife has been put down.
 pub fn Board.cut(edit self, stroke: Stroke) -> Bool {
+  claim result == (old @pieces.size < @customers and plan_cut(old @pieces, stroke) is not none)
   claim result or identical(self, old self)
   claim @customers == old @customers and @loaf_size == old @loaf_size
   claim if result { @steps.size == old @steps.size + 1 }
@@ -53,7 +53,7 @@ pub fn Board.cut(edit self, stroke: Stroke) -> Bool {
   if @is_ready() { return false }
   cut = plan_cut(@pieces, stroke) else return false
   parts = cut.apply(@pieces)
-  if not add_up_to(parts, @loaf_size) { return false }
+  if not add_up_to(parts, @loaf_size) { panic("a cut loses no bread, and makes none") }
   @steps.push(Step { cut, before: replace(edit @pieces, parts) })
   true
 }

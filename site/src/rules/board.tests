@@ -3,7 +3,7 @@ import random
 import ./basket { job_for }
 import ./geometry { Point, Segment, line_through, point }
 import ./recipes { Bread }
-import ./shapes { Hand, cut_at_random, cut_if_planned, down_at, job_with, random_stroke, tin_loaf }
+import ./shapes { Hand, cut_at_random, down_at, job_with, random_stroke, tin_loaf }
 
 test "the knife is put down once there's a piece for everyone" {
   job = job_with(tin_loaf(), 600, [1, 1, 1])
@@ -85,7 +85,7 @@ test "any 16-bit strokes are either refused or leave the whole loaf" (
 ) {
   whole = job_for(bread, 1).loaf.whole
   var board = Board(job_with(whole, 800, [1; 8]))
-  for drawn in strokes { cut_if_planned(edit board, drawn) }
+  for drawn in strokes { _ = board.cut(drawn) }
   expect (math.sum_of(board.pieces, piece => piece.area()) - whole.area()).abs() < 0.001
 }
 

@@ -55,7 +55,8 @@ pub fn recut(job: Job, board: Board, weighing: Weighing) -> Recut {
     corrections.push(correction)
   }
 
-  can_serve = pieces.size >= job.orders.size and add_up_to(pieces, board.loaf_size)
+  if not add_up_to(pieces, board.loaf_size) { panic("a cut loses no bread, and makes none") }
+  can_serve = pieces.size >= job.orders.size
   Recut { corrections, weighing: if can_serve { weigh(job, pieces) } else { none }, pieces }
 }
 

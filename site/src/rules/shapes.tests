@@ -4,7 +4,7 @@ import random { Rng }
 import ./basket { Job, Regular, job_of }
 import ./board { Board, replay }
 import ./geometry { Point, Segment, heading, line_through, point }
-import ./knife { Stroke, plan_cut }
+import ./knife { Stroke }
 import ./loaf { Loaf }
 import ./piece { Corner, Piece, Rim }
 import ./recipes { Dough }
@@ -107,15 +107,7 @@ fn graze(pieces: [Piece], reach: F64, edit rng: Rng) -> Stroke {
 // Slashes at the loaf until there's a piece for everyone.
 pub fn cut_at_random(job: Job, hand: Hand, edit rng: Rng) -> Board {
   var board = Board(job)
-  while not board.is_ready() {
-    cut_if_planned(edit board, random_stroke(board.pieces, hand, edit rng))
-  }
+  while not board.is_ready() { _ = board.cut(random_stroke(board.pieces, hand, edit rng)) }
 
   board
-}
-
-// A board refuses a cut whose parts don't add up, which mustn't hide a fault in the geometry.
-pub fn cut_if_planned(edit board: Board, drawn: Stroke) {
-  should_cut = not board.is_ready() and plan_cut(board.pieces, drawn) is not none
-  expect board.cut(drawn) == should_cut
 }
