@@ -150,6 +150,14 @@ test "a cut is called fair just if the scales would find it so" (extra_grams: u8
   expect attempt.is_fair == (fair.weighing?.error == 0)
 }
 
+test "no cut is called unfair if the corrected cuts together are 0 g off" {
+  // The first corrected cut is a gram off by itself, and the rounding after the second mends that.
+  fair =
+    recut_of(job_for(:wheat_ear, 3345), [stroke(690, 169, 891, 136), stroke(934, 269, 552, 88)])
+  expect fair.weighing?.error == 0
+  expect fair.corrections.all(correction => correction is :slid(attempt) and attempt.is_fair)
+}
+
 // Cuts along the stretches that the page draws for a cut.
 fn traced(drawn: Cut, pieces: [Piece]) -> List<Piece> {
   var cut = cut_across(pieces, drawn.line)
