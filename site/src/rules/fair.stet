@@ -30,6 +30,13 @@ pub fn recut(job: Job, board: Board, weighing: Weighing) -> Recut {
   // A player who is 0 g off is never told that a cut was unfair, or should have been elsewhere.
   claim if weighing.error == 0 { not result.corrections.any(finds_fault) }
 
+  // Nor is a corrected cut called unfair if following them all would be 0 g off.
+  claim if result.weighing is some(followed) and followed.error == 0 {
+    every correction in result.corrections {
+      if correction is :slid(attempt) { attempt.is_fair }
+    }
+  }
+
   targets = targets_at_each_step(job, board, weighing)
   if weighing.error == 0 {
     corrections = List.filled_by(board.steps.size, index => {
