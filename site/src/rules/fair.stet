@@ -31,7 +31,7 @@ pub fn recut(job: Job, board: Board, weighing: Weighing) -> Recut {
   claim if weighing.error == 0 { not result.corrections.any(finds_fault) }
 
   // Nor is a corrected cut called unfair if following them all would be 0 g off.
-  claim if result.weighing is some(followed) and followed.error == 0 {
+  claim if result.weighing is some(ideal) and ideal.error == 0 {
     every correction in result.corrections {
       if correction is :slid(attempt) { attempt.is_fair }
     }
@@ -63,8 +63,20 @@ pub fn recut(job: Job, board: Board, weighing: Weighing) -> Recut {
   }
 
   if not add_up_to(pieces, board.loaf_size) { panic("a cut loses no bread, and makes none") }
-  can_serve = pieces.size >= job.orders.size
-  Recut { corrections, weighing: if can_serve { weigh(job, pieces) } else { none }, pieces }
+  if pieces.size < job.orders.size { return Recut { corrections, pieces, weighing: none } }
+
+  // An early cut can be a gram off that the rounding at the end gives back.
+  followed = weigh(job, pieces)
+  if followed.error == 0 { corrections = corrections.map(called_fair) }
+  Recut { corrections, pieces, weighing: followed }
+}
+
+fn called_fair(correction: Correction) -> Correction {
+  if correction is :slid(attempt) {
+    :slid(Attempt { ..attempt, is_fair: true })
+  } else {
+    correction
+  }
 }
 
 // What to say of a cut that needs no correction.
