@@ -6,9 +6,9 @@ Drag across a loaf until there's a piece for everyone, and press **Weigh the pie
 the keyboard works too. The page draws the nearest parallel cuts that would have been fair, and
 tracks whether you overvalue long thin ends or round middles. The fewest grams off in all wins.
 
-There's a new basket each day, and any word is the code of another. Under **Friends**, pass the knife
+There's a new basket each day, and any word in a to z is the code of another. Under **Friends**, pass the knife
 to someone beside you, or copy a link that has the same loaves and your score to beat. There's no
-server, and progress is kept in the browser.
+server, and progress is kept in the browser, down to the cuts that haven't been weighed yet.
 
 It's written in Stet, whose pages are experimental. It has been tried only in Chromium.
 
@@ -16,6 +16,22 @@ It's written in Stet, whose pages are experimental. It has been tried only in Ch
     stet test           # the page tests need Chromium
     stet prove
     stet release        # writes the site to site/dist
+
+## Questions for the owner
+
+1. **May a customer get more than one piece?** Each gets exactly one, so the error is the smallest
+   only among those ways. Leftovers cost nothing in themselves, so the largest piece can be left over
+   while customers get crumbs. Handing out every piece would lower scores, including old links'.
+2. **Is the "nearest" fair cut the one on the nearest line?** One that's beside the player's is shown
+   in place of a nearer one on another stretch, such as the far side of a ring. That's about 1 in 70
+   random games. The alternative is to go by the line alone.
+3. **Should a cut that only made a leftover get a fair cut too?** It gets none, since no customer's
+   piece came of it. The alternative is to search for the order that it was meant for.
+4. **Should the page's plain address go back to an unfinished basket after midnight?** A reload opens
+   the new day's. Yesterday's is kept, but the only way to it is to type its date as a code.
+5. **Does it matter that a friend can cheat?** They can practice under another name, or copy the
+   strokes out of a link. A link with the same strokes as a known rival's renames that rival. Only a
+   server could stop the first two.
 
 ## The rules
 
@@ -32,24 +48,29 @@ These start from each piece's area. Finding the pieces and working out their are
 **Proved of the rest,** for calls that return:
 
 - A loaf's orders add up to its weight, and each is less than a gram from the fraction asked for.
-- No cut is made once there's a piece for everyone.
+- A stroke cuts just if the knife finds bread under it, and there isn't yet a piece for everyone.
+  Finding the bread is only tested.
 - When outlines are sorted into pieces, none is lost or used twice, and each piece has one outside.
   That each hole goes to the right piece is only tested.
 - The search for a fair cut gives only cuts that are parallel to the one that it's given. That the
   cut is fair, or the nearest, is only tested.
-- Serving records only a baker's next loaf, and leaves the earlier ones and other baskets alone.
+- A player who is 0 g off has no cut moved or called unfair. No corrected cut is called unfair if
+  together they're 0 g off. Putting that into words is only tested.
+- Serving records only a baker's next loaf, and leaves every other loaf and basket alone.
   Working out which loaf is next, and whose turn it is, is only tested.
-- Renaming a baker, passing the knife or taking in a link's rival changes no baker's served loaves.
+- Renaming a baker, passing the knife or taking in a link's rival changes no baker's served loaves,
+  and nobody else's name. A name is refused only if another baker has it. A link adds no rival but
+  its own.
 - Ranking keeps everyone that it's given, and orders them by loaves served and then by error. Just
   those who finished have a place, and ties share one. Gathering their scores is only tested.
 - A habit is named only from three readings or more, at least half of which lean that far that way.
-  The readings themselves are only tested.
+  "Neither" is never said if most of them lean 2% or more one way. The readings are only tested.
 - Turning any text into a link's strokes ends, and doesn't panic. Replaying them is only tested.
 
 **Checked as the page runs,** since the geometry isn't proved. No stroke is known to fail either:
 
 - After each cut, no piece has a negative area, and the areas add up to the loaf's. A stroke that
-  fails this cuts nothing. It's proved that every board has passed the check, and that no pieces are
+  failed this would be a panic. It's proved that every board has passed the check, and that no pieces are
   weighed unless their areas are sound.
 - Every hole has a piece round it. One that didn't would be a panic.
 
@@ -59,8 +80,11 @@ These start from each piece's area. Finding the pieces and working out their are
   shapes that were worked out by hand, and on generated loaves. Their random strokes lie on a grid or
   off it, graze the crust and earlier cuts, or reach as far as a link's 16 bits allow.
 - If all the corrected cuts are called fair, following them fills every order to the gram. For a
-  single cut, a plain sweep right across the loaf finds none nearer. The far side of a hole is tested
-  only on shapes that were worked out by hand.
+  single cut, a plain sweep right across the loaf finds none nearer. If the fair cut isn't beside the
+  player's, a sweep of every stretch finds none that's over 4 mm nearer. The search itself is a
+  sampled one, so it could miss a fair cut.
+- Cuts that haven't been weighed outlast a reload, a closed tab, and a visit to another loaf, basket
+  or baker.
 - Links read back as they were written, and one whole link is pinned with its scores.
 - What the page shows. Page tests read back the scales, the receipt, the stars, the fair cut with its
   color and its words, the gauge and the scoreboard.
@@ -73,16 +97,20 @@ These start from each piece's area. Finding the pieces and working out their are
 - **A customer gets exactly one piece.** Any others are weighed and left over. The knife is put down
   once there are enough, or dicing the loaf would let the assignment do the player's work.
 - **The error** is the grams by which each customer is over or short, added up.
-- **With several cuts,** each is slid in turn, on the loaf as the earlier fair cuts left it. The far
-  side of a hole is tried only if nothing on the player's side is fair. Sometimes the search finds no
-  fair cut at that angle, as when one stroke has to halve two pieces. The page then says so, and
-  draws the fairest in red.
+- **A cut is fair** if the scales would find it 0 g off. The one that's drawn is the most exact of
+  its neighbors, and the page says if it crosses another part of the loaf than the player's did.
+- **With several cuts,** each is slid in turn, on the loaf as the earlier fair cuts left it. Sometimes
+  the search finds no fair cut at that angle, as when one stroke has to halve two pieces. The page
+  then says so, and draws the fairest in red.
 - **A cut that only opens a hole** stays as it was drawn. If the earlier fair cuts have moved so that
-  it would now part the loaf, they do without it, and the page says so.
+  it would now part the loaf, they do without it, and the page says so. If it made a leftover too,
+  they keep just its opening.
 - **A part is overvalued** if the share that has it comes out light. A loaf whose shares are alike in
   shape gives no reading. The habit is the median of a baker's readings, once there are three.
-- **A link holds strokes and not a score,** and the friend's page weighs them again. That doesn't stop
-  anyone from practicing under another name. Changing a recipe would change old links' scores.
+  A reading stops at 100%, and is saved as it was when the loaf was served.
+- **A saved loaf that no longer replays** is cut again, and the loaves after it then come back.
+- **A link holds strokes and not a score,** and the friend's page weighs them again. Changing a recipe
+  would change old links' scores.
 
 ## The code
 
