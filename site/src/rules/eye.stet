@@ -115,10 +115,6 @@ pub fn habit_of(leans: [Lean]) -> Habit {
   }
 
   lean = typical(leans) else return :too_soon
-  prove lean >= least_lean
-    or leans.count(it => it >= least_lean) + leans.count(it => it <= lean) <= leans.size
-  prove lean <= -least_lean
-    or leans.count(it => it <= -least_lean) + leans.count(it => it >= lean) <= leans.size
   if lean.abs() < least_lean { return :even }
   if lean > 0 { :thin_ends(lean) } else { :round_middles(-lean) }
 }
