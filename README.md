@@ -6,9 +6,9 @@ Drag across a loaf until there's a piece for everyone, and press **Weigh the pie
 the keyboard works too. The page draws the nearest parallel cuts that would have been fair, and
 tracks whether you overvalue long thin ends or round middles. The fewest grams off in all wins.
 
-There's a new basket each day, and any word in a to z is the code of another. Under **Friends**, pass the knife
-to someone beside you, or copy a link that has the same loaves and your score to beat. There's no
-server, and progress is kept in the browser, down to the cuts that haven't been weighed yet.
+There's a new basket each day, and any word in the letters a to z is the code of another. Under
+**Friends**, pass the knife to someone beside you, or copy a link that has the same loaves and your
+score to beat. There's no server, and progress is kept in the browser, even cuts not yet weighed.
 
 It's written in Stet, whose pages are experimental. It has been tried only in Chromium.
 
@@ -20,8 +20,9 @@ It's written in Stet, whose pages are experimental. It has been tried only in Ch
 ## Questions for the owner
 
 1. **May a customer get more than one piece?** Each gets exactly one, so the error is the smallest
-   only among those ways. Leftovers cost nothing in themselves, so the largest piece can be left over
-   while customers get crumbs. Handing out every piece would lower scores, including old links'.
+   only among those ways. Leftovers cost nothing in themselves, so of pieces that weigh 404, 180, 5
+   and 3 g, three customers who want thirds get the smallest three. Handing out every piece would
+   change scores, including old links'.
 2. **Is the "nearest" fair cut the one on the nearest line?** One that's beside the player's is shown
    in place of a nearer one on another stretch, such as the far side of a ring. That's about 1 in 70
    random games. The alternative is to go by the line alone.
@@ -59,8 +60,8 @@ These start from each piece's area. Finding the pieces and working out their are
 - Serving records only a baker's next loaf, and leaves every other loaf and basket alone.
   Working out which loaf is next, and whose turn it is, is only tested.
 - Renaming a baker, passing the knife or taking in a link's rival changes no baker's served loaves,
-  and nobody else's name. A name is refused only if another baker has it. A link adds no rival but
-  its own.
+  and nobody else's name. A name of the right length is refused only if another baker has it. A link
+  adds no rival but its own.
 - Ranking keeps everyone that it's given, and orders them by loaves served and then by error. Just
   those who finished have a place, and ties share one. Gathering their scores is only tested.
 - A habit is named only from three readings or more, at least half of which lean that far that way.
@@ -70,8 +71,8 @@ These start from each piece's area. Finding the pieces and working out their are
 **Checked as the page runs,** since the geometry isn't proved. No stroke is known to fail either:
 
 - After each cut, no piece has a negative area, and the areas add up to the loaf's. A stroke that
-  failed this would be a panic. It's proved that every board has passed the check, and that no pieces are
-  weighed unless their areas are sound.
+  failed this would be a panic. It's proved that every board has passed the check, and that no
+  pieces are weighed unless their areas are sound.
 - Every hole has a piece round it. One that didn't would be a panic.
 
 **Tested, but not proved:**
@@ -81,8 +82,8 @@ These start from each piece's area. Finding the pieces and working out their are
   off it, graze the crust and earlier cuts, or reach as far as a link's 16 bits allow.
 - If all the corrected cuts are called fair, following them fills every order to the gram. For a
   single cut, a plain sweep right across the loaf finds none nearer. If the fair cut isn't beside the
-  player's, a sweep of every stretch finds none that's over 4 mm nearer. The search itself is a
-  sampled one, so it could miss a fair cut.
+  player's, a sweep of every stretch of a crescent or wheat ear finds none that's over 4 mm nearer.
+  The search itself is a sampled one, so it could miss a fair cut.
 - Cuts that haven't been weighed outlast a reload, a closed tab, and a visit to another loaf, basket
   or baker.
 - Links read back as they were written, and one whole link is pinned with its scores.
