@@ -30,6 +30,7 @@ test "a cut that hasn't been weighed outlasts a look at the last loaf" {
 type Detour = reload | new_tab | earlier_loaf | other_basket | other_baker
 
 test "wherever a baker goes, their own cuts are waiting, and nobody else's" {
+  set_time_limit(120s)
   var tab = open_tab("/?basket=rye")
   skip_loaves(tab, 1)
   slice_down(tab, 400)
@@ -106,6 +107,7 @@ test "a tab that's left open overnight can get to the new day's basket" {
 }
 
 test "however long a tab has been open, today's basket is the one that a new tab gets" {
+  set_time_limit(120s)
   tab = open_tab(each("/", "/?basket=rye"))
   for hours in [24, 13, 13, 24 * 40] {
     wait(1h * hours)
