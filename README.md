@@ -2,9 +2,10 @@
 
 Slice seven knobbly loaves by eye, and have every piece weighed in front of the customers.
 
-Drag across a loaf until there's a piece for everyone, and press **Weigh the pieces**. A finger or
-the keyboard works too. The page draws the nearest parallel cuts that would have been fair, and
-tracks whether you overvalue long thin ends or round middles. The fewest grams off in all wins.
+Drag across a loaf, with one cut fewer than there are customers, and press **Weigh the pieces**. A
+finger or the keyboard works too. Every piece is handed out, so a share may be several. The page
+draws the nearest parallel cuts that would have been fair, and tracks whether you overvalue long
+thin ends or round middles. The fewest grams off in all wins.
 
 There's a new basket each day, and any word in the letters a to z is the code of another. Under
 **Friends**, pass the knife to someone beside you, or copy a link that has the same loaves and your
@@ -16,23 +17,6 @@ It's written in Stet, whose pages are experimental. It has been tried only in Ch
     stet test           # the page tests need Chromium
     stet prove
     stet release        # writes the site to site/dist
-
-## Questions for the owner
-
-1. **May a customer get more than one piece?** Each gets exactly one, so the error is the smallest
-   only among those ways. Leftovers cost nothing in themselves, so of pieces that weigh 404, 180, 5
-   and 3 g, three customers who want thirds get the smallest three. Handing out every piece would
-   change scores, including old links'.
-2. **Is the "nearest" fair cut the one on the nearest line?** One that's beside the player's is shown
-   in place of a nearer one on another stretch, such as the far side of a ring. That's about 1 in 70
-   random games. The alternative is to go by the line alone.
-3. **Should a cut that only made a leftover get a fair cut too?** It gets none, since no customer's
-   piece came of it. The alternative is to search for the order that it was meant for.
-4. **Should the page's plain address go back to an unfinished basket after midnight?** A reload opens
-   the new day's. Yesterday's is kept, but the only way to it is to type its date as a code.
-5. **Does it matter that a friend can cheat?** They can practice under another name, or copy the
-   strokes out of a link. A link with the same strokes as a known rival's renames that rival. Only a
-   server could stop the first two.
 
 ## The rules
 
@@ -90,28 +74,41 @@ These start from each piece's area. Finding the pieces and working out their are
 - What the page shows. Page tests read back the scales, the receipt, the stars, the fair cut with its
   color and its words, the gauge and the scoreboard.
 
-## Where the brief was silent
+## How it plays
 
 - **Weight goes by area.** The shading, seeds and slashes are for show.
 - **The knife** goes right through each stretch of bread that a stroke covers at least half of. So a
   stroke can cut just one piece, or open a ring from its hole, but it can't stop inside the bread.
-- **A customer gets exactly one piece.** Any others are weighed and left over. The knife is put down
-  once there are enough, or dicing the loaf would let the assignment do the player's work.
-- **The error** is the grams by which each customer is over or short, added up.
+- **A loaf for N customers allows N − 1 cuts that part bread,** however many pieces they make. Then
+  the knife is put down. A cut that only opens a hole is free, and Undo gives a cut back. The pieces
+  can be weighed as soon as there are N.
+- **Every piece goes to exactly one customer,** even one of 0 g, and everyone gets at least one. The
+  way with the smallest error is chosen. A larger order never gets a lighter share than a smaller
+  one, and of two equal orders, the one on the left gets the heavier.
+- **The error** is the grams by which each customer's share is over or short, added up.
+- **Each customer has one scale,** and their pieces slide onto it together.
 - **A cut is fair** if the scales would find it 0 g off. The one that's drawn is the most exact of
   its neighbors, and the page says if it crosses another part of the loaf than the player's did.
+- **A fair cut beside the player's is preferred** to a nearer one on another stretch of bread, such
+  as the far side of a ring.
 - **With several cuts,** each is slid in turn, on the loaf as the earlier fair cuts left it. Sometimes
   the search finds no fair cut at that angle, as when one stroke has to halve two pieces. The page
   then says so, and draws the fairest in red.
 - **A cut that only opens a hole** stays as it was drawn. If the earlier fair cuts have moved so that
-  it would now part the loaf, they do without it, and the page says so. If it made a leftover too,
-  they keep just its opening.
-- **A part is overvalued** if the share that has it comes out light. A loaf whose shares are alike in
-  shape gives no reading. The habit is the median of a baker's readings, once there are three.
-  A reading stops at 100%, and is saved as it was when the loaf was served.
+  it would now part the loaf, they do without it, and the page says so.
+- **A cut whose parts all went to one customer changed nothing.** The page says so, and it gets no
+  fair cut.
+- **A part is overvalued** if the share that has it comes out light. Whole shares are compared, and
+  a loaf whose shares are alike in shape gives no reading. The habit is the median of a baker's
+  readings, once there are three. A reading stops at 100%, and is saved as it was when the loaf was
+  served.
 - **A saved loaf that no longer replays** is cut again, and the loaves after it then come back.
 - **A link holds strokes and not a score,** and the friend's page weighs them again. Changing a recipe
-  would change old links' scores.
+  would change old links' scores. Saved loaves and old links are all weighed by today's rules.
+- **The plain address opens today's basket,** even if yesterday's is unfinished. That one is kept,
+  and its date is its code.
+- **Friends are trusted not to cheat.** They could practice under another name, or copy the strokes
+  out of a link. A link with the same strokes as a known rival's renames that rival.
 
 ## The code
 
