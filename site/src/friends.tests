@@ -107,9 +107,9 @@ test "a link takes a finished basket to a friend, who sees the same scores" {
 
 test "the scoreboard has a friend's error on the loaf that's on the board" {
   tab = open_tab("/?basket=rye&from=Kim&cuts={sent_cuts}")
-  expect scoreboard(tab)[..3] == ["1. Kim", "10 g", "417 g"]
+  expect scoreboard(tab)[..3] == ["1. Kim", "10 g", "412 g"]
   skip_loaves(tab, 1)
-  expect scoreboard(tab)[..3] == ["1. Kim", "52 g", "417 g"]
+  expect scoreboard(tab)[..3] == ["1. Kim", "52 g", "412 g"]
 }
 
 test "a link to an unfinished basket has no cuts" {

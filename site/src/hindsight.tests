@@ -83,14 +83,14 @@ test "a ring can be opened, and then cut into thirds from its hole" {
   expect tab.texts(css(".tag-number")) == ["1", "2", "3"]
 }
 
-test "of a cut that parts the ring for nobody, just the opening is drawn" {
+test "the ring's heaviest piece is handed out, so the cut that made it gets a fair cut" {
   tab = open_tab("/?basket=rye")
   skip_loaves(tab, 2)
   slice(tab, 800, 240, 0, 400)
   slice(tab, 400, 400, 700, 480)
   weigh(tab)
-  expect corrections(tab)[0]
-    == "This cut made a leftover. The fair cuts keep just the part that opened the loaf."
+  expect tab.texts(css(".readout")) == ["404 g", "180 g", "8 g"]
+  expect corrections(tab)[0] == "The fair cut was 4 mm higher."
   expect tab.count(css(".fair-cut")) == 2
 }
 

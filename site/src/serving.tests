@@ -38,14 +38,32 @@ test "each piece comes to rest on the scale that shows its weight" {
   }
 }
 
-test "knobs that one cut takes off are separate pieces, and each gets a scale" {
+test "knobs that one cut takes off are separate pieces, which share a scale" {
   tab = open_tab("/?basket=rye")
   slice(tab, 60, 140, 520, 140)
-  expect advice(tab) == "That makes 4 pieces. Each customer gets one, so 2 will be left over."
   weigh(tab)
   weights = tab.texts(css(".readout")).filter_map(text => text.replace(" g", "").to_int())
-  expect weights.size == 4 and weights.sum() == 879
-  expect tab.texts(css(".receipt li"))[2..4] == weights[2..].map(grams => "Left over {grams} g")
+  expect weights.size == 2 and weights.sum() == 879
+
+  [parts] = tab.texts(css(".parts")) else panic("just one share has several pieces")
+  knobs = parts.replace(" g", "").split('+').list().filter_map(text => text.trim().to_int())
+  expect knobs.size == 3 and knobs.sum() == weights[1]
+}
+
+test "a ring's two arcs go on one scale, which adds them up" {
+  tab = open_tab("/?basket=rye")
+  skip_loaves(tab, 2)
+  for x in [420, 580] { slice_down(tab, x) }
+  weigh(tab)
+  expect tab.texts(css(".readout")) == ["204 g", "200 g", "188 g"]
+  expect tab.texts(css(".bubble strong")) == ["That’ll do.", "Lovely!", "That’ll do."]
+  expect tab.texts(css(".score strong")) == ["18 g off"]
+  expect tab.texts(css(".receipt li")) == [
+    "Femi 6 g over 204 g",
+    "Greta 3 g over 200 g 122 + 78 g",
+    "Bruno 9 g short 188 g",
+    "Whole loaf 592 g",
+  ]
 }
 
 test "unequal orders get the pieces that suit them, whichever end the small one is cut from" {

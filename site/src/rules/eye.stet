@@ -3,7 +3,7 @@
 import math
 import ./basket { Job }
 import ./fair { Recut }
-import ./geometry { board_height, board_width, point }
+import ./geometry { Point, board_height, board_width, point }
 import ./piece { Piece }
 import ./weighing { Weighing }
 
@@ -22,13 +22,13 @@ pub const lowest_lean = -100
 // The shape that a share would have if it were fair, and what it should and did weigh.
 type Share { plumpness: F64, ordered: Int, served: Int }
 
-// How far a piece's bread is from the loaf's crust, on average. Its cut edges don't count.
-fn plumpness_of(piece: Piece, whole: Piece) -> F64? {
+// How far a share's bread is from the loaf's crust, on average. Its cut edges don't count.
+fn plumpness_of(share: [Piece], whole: Piece) -> F64? {
   var total = 0.0, samples = 0
   for y in 0..board_height by spacing {
     for x in 0..board_width by spacing {
       spot = point(F64(x), F64(y))
-      if not piece.has_bread_at(spot) { continue }
+      if not share.any(piece => piece.has_bread_at(spot)) { continue }
       total += whole.distance_to_edge(spot)
       samples += 1
     }
@@ -42,31 +42,41 @@ fn mean_plumpness(shares: [Share]) -> F64 {
   weighted / F64(shares.sum(share => share.ordered))
 }
 
-// Pairs each fair piece with the nearest one that was served. It's none if two have the same.
+// The point on which a share's pieces would balance together, which a crumb hardly moves.
+fn center_of(share: [Piece]) -> Point {
+  var moment = point(0.0, 0.0)
+  for piece in share { moment = moment.plus(piece.center().times(piece.area())) }
+  moment.times(1.0 / math.sum_of(share, piece => piece.area()))
+}
+
+fn share_of(customer: Int, pieces: [Piece], weighing: Weighing) -> List<Piece> {
+  weighing.pieces_of(customer).map(piece => pieces[piece])
+}
+
+// Pairs each fair share with the nearest one that was served. It's none if two have the same.
 //
-// Shapes are judged on the fair pieces. A piece that's cut too small is thinner for that reason
+// Shapes are judged on the fair shares. A piece that's cut too small is thinner for that reason
 // alone, so judging the player's own would find that everyone overvalues thin ends.
 fn shares_of(job: Job, pieces: [Piece], weighing: Weighing, fair: Recut) -> List<Share>? {
+  customers = List.filled_by(job.orders.size, customer => customer)
+  centers = customers.map(customer => center_of(share_of(customer, pieces, weighing)))
+
   var shares = List<Share>(), paired = List<Int>()
-  for customer, pick in (try fair.weighing).picks {
-    ideal = fair.pieces[pick]
-    actual = try weighing.picks.min_by(piece => pieces[piece].center().distance(ideal.center()))
+  for customer, order in job.orders {
+    ideal = share_of(customer, fair.pieces, try fair.weighing)
+    actual = try customers.min_by(other => centers[other].distance(center_of(ideal)))
     if paired.has(actual) { return none }
     paired.push(actual)
 
-    (ordered, served) = (job.orders[customer].grams, weighing.weights[actual])
+    (ordered, served) = (order.grams, weighing.shares[actual])
     shares.push(Share { plumpness: try plumpness_of(ideal, job.loaf.whole), ordered, served })
   }
 
   shares
 }
 
-// It's none if the loaf says nothing: much of it was left over, the pieces are too far from the
-// fair ones, or its shares are alike in shape.
+// It's none if the loaf says nothing: its shares are too far from the fair ones, or alike in shape.
 pub fn lean_of(job: Job, pieces: [Piece], weighing: Weighing, fair: Recut) -> Lean? {
-  left_over = weighing.offcuts().sum(piece => weighing.weights[piece])
-  if left_over * 100 > job.loaf.grams { return none }
-
   shares = try shares_of(job, pieces, weighing, fair)
   thin = shares.filter(share => share.plumpness < mean_plumpness(shares))
   round = shares.filter(share => share.plumpness >= mean_plumpness(shares))

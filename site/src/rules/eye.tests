@@ -38,18 +38,19 @@ test "a share is the piece that lies in its place, even if another customer got 
   expect lean_from(mallet(), [8, 5, 3], [down_at(340), down_at(500)]) == 10
 }
 
-test "a miss says nothing about shapes if the halves are alike, or much is left over" {
+test "a miss says nothing about shapes if the halves are alike" {
   expect lean_from_halving(tin_loaf(), down_at(150)) is none
-  expect lean_from_halving(horseshoe(), across_at(280)) is none
 }
 
-test "a leftover spoils the reading only if it's over a hundredth of the loaf" {
+test "a crumb counts toward its share, even if it lies right where the share should" {
   job = job_with(mallet(), 800, [1, 1])
   board = cut_up(job, [down_at(340)])
   fair = recut(job, board, weigh(job, board.pieces))
-  (tip, lean) = each((692, some(12)), (691, none))
-  pieces = cut_up(job_with(mallet(), 800, [1, 1, 1]), [down_at(340), down_at(i16(tip))]).pieces
-  expect lean_of(job, pieces, weigh(job, pieces), fair) == lean
+
+  // The handle's share is 155 g, 10 g and 195 g, and the fair one balances in the middle of those.
+  strokes = [down_at(340), down_at(495), down_at(505)]
+  pieces = cut_up(job_with(mallet(), 800, [1; 4]), strokes).pieces
+  expect lean_of(job, pieces, weigh(job, pieces), fair) == 10
 }
 
 test "there's no reading if one piece lies where two shares should" {

@@ -111,10 +111,10 @@ fn opening_of(step: Step) -> Cut? {
 fn adds_pieces(cut: Cut, pieces: [Piece]) -> Bool { cut.apply(pieces).size > pieces.size }
 
 // What the pieces should have weighed at the start and after each cut, from heavy to light. Each is
-// owed the orders of all the customers who ended up with a part of it.
+// owed the orders of all the customers whose heaviest piece came from it.
 fn targets_at_each_step(job: Job, board: Board, weighing: Weighing) -> List<List<Int>> {
   var owed = List.filled(board.pieces.size, 0)
-  for customer, piece in weighing.picks { owed[piece] = job.orders[customer].grams }
+  for customer, order in job.orders { owed[weighing.pieces_of(customer)[0]] = order.grams }
 
   var history = List<List<Int>>()
   for step in reverse board.steps {

@@ -1,15 +1,17 @@
 // Puts the pieces on the scales, and hands them out.
 import ./basket { Job }
 import ./grams { apportion }
-import ./matching { best_assignment, is_assignment, total_error }
 import ./piece { Piece }
+import ./sharing { best_handout, is_handout, share_of, total_error }
 import ./sizes { can_be_weighed, size_of }
 
-// `weights` has each piece's grams, and `picks` has the position of each customer's piece. Only
-// `weigh` can make one of these, so its claims hold for every weight that the page shows.
+// `weights` has each piece's grams, `owners` has the position of each piece's customer, and
+// `shares` has each customer's grams. Only `weigh` can make one of these, so its claims hold for
+// every weight that the page shows.
 pub type Weighing {
   pub readonly weights: List<Int>,
-  pub readonly picks: List<Int>,
+  pub readonly owners: List<Int>,
+  pub readonly shares: List<Int>,
   pub readonly error: Int,
 }
 
@@ -32,25 +34,37 @@ pub fn weigh(job: Job, pieces: [Piece]) -> Weighing {
     }
   }
 
-  claim is_assignment(result.picks, job.orders.size, pieces.size)
-  claim result.error == total_error(job.wanted(), result.weights, result.picks)
+  // Every piece reaches one customer, nobody goes without, and the shares are the whole loaf.
+  claim is_handout(result.owners, job.orders.size, pieces.size)
+  claim result.shares.size == job.orders.size and result.shares.sum() == job.loaf.grams
+  claim every customer, share in result.shares {
+    share == share_of(customer, result.weights, result.owners)
+  }
+
+  claim result.error == total_error(job.wanted(), result.weights, result.owners)
   claim every other: List<Int> {
-    if is_assignment(other, job.orders.size, pieces.size) {
+    if is_handout(other, job.orders.size, pieces.size) {
       result.error <= total_error(job.wanted(), result.weights, other)
     }
   }
 
+  // A larger order never gets a lighter share.
+  claim every i, order in job.orders {
+    every j, other in job.orders {
+      if order.grams > other.grams { result.shares[i] >= result.shares[j] }
+    }
+  }
+
   weights = apportion(job.loaf.grams, pieces.map(size_of))
-  best = best_assignment(job.wanted(), weights)
-  Weighing { weights, picks: best.picks, error: best.error }
+  best = best_handout(job.wanted(), weights)
+  Weighing { weights, owners: best.owners, shares: best.shares, error: best.error }
 }
 
-// The positions of the pieces that nobody gets.
-pub fn Weighing.offcuts(self) -> List<Int> {
-  List.filled_by(@weights.size, piece => piece).filter(piece => not @picks.has(piece))
+// The positions of a customer's pieces, from heavy to light.
+pub fn Weighing.pieces_of(self, customer: Int) -> List<Int> {
+  pieces = List.filled_by(@owners.size, piece => piece).filter(piece => @owners[piece] == customer)
+  pieces.sorted_by(piece => -@weights[piece])
 }
-
-pub fn Weighing.served(self, customer: Int) -> Int { @weights[@picks[customer]] }
 
 // From 0 to 3, by how large a part of the loaf went astray.
 pub fn stars(error: Int, loaf_grams: Int) -> Int {

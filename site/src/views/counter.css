@@ -30,7 +30,6 @@
 }
 
 li { display: flex; flex: 1; justify-content: center; min-width: 0; }
-.offcut { font-size: 0.8rem; font-style: italic; }
 
 .bubble {
   position: relative;

@@ -29,12 +29,7 @@ pub view Cutting(job: Job, strokes: [Stroke], on.change: List<Stroke>, on.serve)
     @was_refused = false
   }
 
-  <Scene
-    job={job}
-    board={@board}
-    stations={empty_stations(job, @board.pieces.size)}
-    on.stroke={cut(value)}
-  />
+  <Scene job={job} board={@board} stations={empty_stations(job)} on.stroke={cut(value)}/>
   <Ticket job={job}>
     <p role="status" class="advice" class.warning={@was_refused}>{advice(@board, @was_refused)}</p>
     <div class="row">
@@ -50,7 +45,7 @@ pub view Cutting(job: Job, strokes: [Stroke], on.change: List<Stroke>, on.serve)
 
 pub view Served(job: Job, outcome: Outcome, next_label: Str, on.next) {
   var beat = 0
-  live is_settled = @beat > outcome.board.pieces.size
+  live is_settled = @beat > job.orders.size
 
   task carry_pieces {
     // The pieces have to be drawn on the board before they can slide off it.
@@ -112,7 +107,7 @@ fn advice(board: Board, was_refused: Bool) -> Text {
 
   if missing == 0 { return "There’s a piece for everyone. Happy with them?" }
   if missing < 0 {
-    return "That makes {board.pieces.size} pieces. Each customer gets one, so {-missing} will be left over."
+    return "That makes {board.pieces.size} pieces. Every one will be handed out."
   }
 
   last =

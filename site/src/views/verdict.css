@@ -3,6 +3,7 @@
 .unearned { color: light-dark(#ddd0bb, #51453b); }
 
 .receipt { margin: 0; padding: 0; list-style: none; font-variant-numeric: tabular-nums; }
-.receipt li { display: flex; align-items: baseline; gap: 0.5rem; padding-block: 0.1rem; }
+.receipt li { display: flex; flex-wrap: wrap; align-items: baseline; gap: 0 0.5rem; padding-block: 0.1rem; }
 .receipt li:last-child { margin-top: 0.25rem; border-top: 2px dashed var(--border); }
 .receipt b { margin-inline-start: auto; }
+.parts { flex-basis: 100%; color: var(--muted-foreground); font-size: 0.85rem; text-align: end; }

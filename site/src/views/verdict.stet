@@ -15,19 +15,26 @@ pub view Verdict(job: Job, weighing: Weighing) {
   </p>
   <ul class="receipt" aria-label="Weights">
     for index, order in job.orders key index {
-      grams = weighing.served(index)
-      <Line label={order.customer.called} note={over_or_short(grams - order.grams)} grams={grams}/>
+      grams = weighing.shares[index]
+      <Line
+        label={order.customer.called}
+        note={over_or_short(grams - order.grams)}
+        grams={grams}
+        pieces={weighing.pieces_of(index).map(piece => weighing.weights[piece])}
+      />
     }
-    for piece in weighing.offcuts() { <Line label="Left over" grams={weighing.weights[piece]}/> }
-    <Line label="Whole loaf" grams={weighing.weights.sum()}/>
+    <Line label="Whole loaf" grams={weighing.shares.sum()}/>
   </ul>
 }
 
-view Line(label: Str, grams: Int, note: Str = "") {
+view Line(label: Str, grams: Int, note: Str = "", pieces: [Int] = []) {
   <li>
     "{label} "
     if not note.is_empty() { <small>"{note} "</small> }
     <b>"{grams} g"</b>
+    if pieces.size > 1 {
+      <span class="parts">" {pieces.map(it => "{it}").join(" + ")} g"</span>
+    }
   </li>
 }
 
