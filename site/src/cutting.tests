@@ -1,5 +1,5 @@
 import test_tabs { css, open_tab }
-import ./player { advice, point_to, slice, slice_down }
+import ./player { advice, cuts_left, point_to, skip_loaves, slice, slice_down, weigh }
 
 with test_tabs
 
@@ -28,12 +28,56 @@ test "a click or a miss cuts nothing, and the page says so" {
   expect tab.is_disabled("Undo")
 }
 
-test "there's no cutting once everyone has a piece" {
+test "there's no cutting once the cuts are used up" {
   tab = open_tab("/?basket=rye")
   slice_down(tab, 400)
   slice_down(tab, 600)
-  expect advice(tab) == "Everyone has a piece already. Weigh them, or undo a cut."
+  expect advice(tab) == "Your cuts are used up. Weigh the pieces, or undo a cut."
   expect tab.count(css(".shadow")) == 2
+}
+
+test "opening a ring is free, and Undo gives a cut back" {
+  tab = open_tab("/?basket=rye")
+  skip_loaves(tab, 2)
+  expect cuts_left(tab) == "2 cuts left"
+  slice(tab, 500, 240, 500, 10)
+  expect cuts_left(tab) == "2 cuts left"
+  slice(tab, 500, 240, 800, 450)
+  slice(tab, 500, 240, 200, 450)
+  slice_down(tab, 300)
+  expect cuts_left(tab) == "0 cuts left" and tab.count(css(".shadow")) == 3
+
+  tab.click("Undo")
+  expect cuts_left(tab) == "1 cut left"
+  slice(tab, 500, 240, 200, 450)
+  weigh(tab)
+  expect tab.texts(css(".readout")) == ["233 g", "215 g", "144 g"]
+  expect tab.texts(css(".score strong")) == ["106 g off"]
+}
+
+test "a clipped tip lets the pieces be weighed early, but the page says to keep cutting" {
+  set_time_limit(120s)
+  tab = open_tab("/?basket=oat-7")
+  skip_loaves(tab, 4)
+  for x in [290, 440] { slice_down(tab, x) }
+  expect cuts_left(tab) == "1 cut left" and not tab.is_disabled("Weigh the pieces")
+  expect advice(tab) == "Keep cutting, since several pieces can make one share."
+  expect tab.count(css(".ticket .primary")) == 0
+
+  if each(true, false) {
+    weigh(tab)
+    expect tab.texts(css(".readout")) == ["225 g", "120 g", "114 g", "7 g"]
+    expect tab.texts(css(".score strong")) == ["222 g off"]
+    return
+  }
+
+  slice_down(tab, 630)
+  expect advice(tab) == "That makes 5 pieces, to share among 4. Happy with them?"
+  expect tab.count(css(".ticket .primary")) == 1
+  weigh(tab)
+  expect tab.texts(css(".readout")) == ["120 g", "117 g", "115 g", "114 g"]
+  expect tab.texts(css(".parts")) == ["110 + 7 g"]
+    and tab.texts(css(".score strong")) == ["6 g off"]
 }
 
 test "Escape drops a stroke that's half drawn" {

@@ -53,6 +53,8 @@ fn grams_before(position: Int, x: F64, turn: fn(Point) -> Point) -> F64 {
 
 pub fn advice(tab: BrowserTab) -> Text { tab.texts(css(".advice")).join("") }
 
+pub fn cuts_left(tab: BrowserTab) -> Text { tab.texts(css(".cuts-left")).join("") }
+
 // Has the page remember that these loaves of a basket were served.
 pub fn save(tab: BrowserTab, code: Str, servings: [Serving]) {
   var baker = Baker { name: "Baker" }

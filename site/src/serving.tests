@@ -1,5 +1,6 @@
 import test_tabs { css, open_tab, wait }
-import ./player { advice, grams_left_of, skip_loaves, slice, slice_down, weigh }
+import ./player { grams_left_of, skip_loaves, slice, slice_down, weigh }
+import ./rules/shapes { diced_wheat_ear }
 
 with test_tabs
 
@@ -64,6 +65,28 @@ test "a ring's two arcs go on one scale, which adds them up" {
     "Bruno 9 g short 188 g",
     "Whole loaf 592 g",
   ]
+}
+
+test "over a dozen pieces soon settle on four scales, with none hidden, even on a phone" {
+  set_time_limit(120s)
+  tab = open_tab("/?basket=rye")
+  tab.set_reduced_motion(true)
+  skip_loaves(tab, 4)
+  for it in diced_wheat_ear() { slice(tab, it.x1, it.y1, it.x2, it.y2) }
+  tab.resize(360, 740)
+  tab.click("Weigh the pieces")
+  wait(3s)
+  weights = tab.texts(css(".readout")).filter_map(text => text.replace(" g", "").to_int())
+  expect weights.size == 4 and weights.sum() == 454
+  expect tab.texts(css(".score strong")) == ["156 g off"]
+  expect not tab.overflows_horizontally(css("html"))
+    and not tab.overflows_horizontally(css(".receipt"))
+
+  pieces = tab.bounding_boxes(css(".piece .shadow"))
+  expect pieces.size > 12
+  for index, piece in pieces {
+    expect not pieces[..index].any(other => other.overlaps(piece))
+  }
 }
 
 test "unequal orders get the pieces that suit them, whichever end the small one is cut from" {

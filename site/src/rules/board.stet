@@ -4,8 +4,8 @@ import ./knife { Cut, Stroke, plan_cut }
 import ./piece { Piece }
 import ./sizes { add_up_to, is_all_the_bread, size_of }
 
-// A cut that was made, and the pieces that it was made in.
-pub data Step { cut: Cut, before: List<Piece> }
+// A cut that was made, and the pieces that it was made in. If it parts no bread, it opens a hole.
+pub data Step { cut: Cut, before: List<Piece>, parts_bread: Bool }
 
 pub type Board {
   pub readonly customers: Int,
@@ -14,8 +14,13 @@ pub type Board {
   pub readonly steps: List<Step> = [],
 }
   claim is_all_the_bread(@pieces, @loaf_size)
-  // No cut was made once there was a piece for everyone.
-  claim every step in @steps { step.before.size < @customers }
+  // A cut counts just if there were more pieces after it.
+  claim every index, step in @steps {
+    after = @steps.get(index + 1)?.before.size else @pieces.size
+    step.parts_bread == (after > step.before.size)
+  }
+  // Nobody gets more than the allowance.
+  claim @steps.count(step => step.parts_bread) <= @customers - 1
 
 pub fn Board.new(job: Job) -> Board {
   (pieces, loaf_size) = (List.filled(1, job.loaf.whole), size_of(job.loaf.whole))
@@ -39,21 +44,30 @@ pub fn replay(job: Job, strokes: [Stroke]) -> Board? {
   board
 }
 
-// Whether there's a piece for everyone. The knife is then put down, or a player could dice the loaf
-// and leave it to the assignment to find pieces that fit.
+// Whether there's a piece for everyone, so that they can be weighed.
 pub fn Board.is_ready(self) -> Bool { @pieces.size >= @customers }
+
+pub fn Board.cuts_left(self) -> Int { @customers - 1 - @steps.count(step => step.parts_bread) }
+
+// The knife is put down once the cuts are used up, or a player could dice the loaf and leave it to
+// the handing out to find pieces that fit.
+pub fn Board.can_cut(self) -> Bool { @cuts_left() > 0 }
 
 // Returns false if the stroke cuts nothing, or the knife has been put down.
 pub fn Board.cut(edit self, stroke: Stroke) -> Bool {
-  claim result == (old @pieces.size < @customers and plan_cut(old @pieces, stroke) is not none)
+  claim result == (old @cuts_left() > 0 and plan_cut(old @pieces, stroke) is not none)
   claim result or identical(self, old self)
   claim @customers == old @customers and @loaf_size == old @loaf_size
   claim if result { @steps.size == old @steps.size + 1 }
 
-  if @is_ready() { return false }
+  // It uses up one cut however many pieces it makes, and none if it makes none.
+  claim @cuts_left() == old @cuts_left() - if @pieces.size > old @pieces.size { 1 } else { 0 }
+
+  if not @can_cut() { return false }
   cut = plan_cut(@pieces, stroke) else return false
   parts = cut.apply(@pieces)
   if not add_up_to(parts, @loaf_size) { panic("a cut loses no bread, and makes none") }
-  @steps.push(Step { cut, before: replace(edit @pieces, parts) })
+  parts_bread = parts.size > @pieces.size
+  @steps.push(Step { cut, before: replace(edit @pieces, parts), parts_bread })
   true
 }

@@ -3,14 +3,44 @@ import random
 import ./basket { job_for }
 import ./geometry { Point, Segment, line_through, point }
 import ./recipes { Bread }
-import ./shapes { Hand, cut_at_random, down_at, job_with, random_stroke, tin_loaf }
+import ./shapes {
+  Hand, across_at, cut_at_random, down_at, horseshoe, job_with, random_stroke, square_ring, stroke,
+  tin_loaf,
+}
 
-test "the knife is put down once there's a piece for everyone" {
+test "the knife is put down after one cut fewer than there are customers" {
   job = job_with(tin_loaf(), 600, [1, 1, 1])
   expect replay(job, [down_at(300)])?.is_ready() == false
   expect replay(job, [down_at(300), down_at(500)])?.is_ready() == true
   expect replay(job, [down_at(300), down_at(500), down_at(600)]) is none
   expect replay(job, [down_at(50)]) is none
+}
+
+test "a cut counts once, however many pieces it makes" {
+  job = job_with(horseshoe(), 700, [1, 1, 1])
+  board = replay(job, [across_at(200)]) else panic("the cut was refused")
+  expect board.is_ready() and board.cuts_left() == 1
+  expect replay(job, [across_at(200), across_at(150)])?.pieces.size == 5
+  expect replay(job, [across_at(200), across_at(150), across_at(350)]) is none
+}
+
+test "a cut that only opens a hole is free, but can't be made once the knife is down" {
+  (job, opening) = (job_with(square_ring(), 800, [1, 1]), stroke(250, 0, 250, 250))
+  expect replay(job, [opening])?.cuts_left() == 1
+  expect replay(job, [opening, down_at(150)])?.cuts_left() == 0
+  expect replay(job, [down_at(150), opening]) is none
+}
+
+test "once the cuts are used up there's a piece for everyone, and only holes were free" (
+  bread: Bread,
+  hand: Hand,
+  seed: u64,
+) {
+  var rng = random.new(seed)
+  job = job_for(bread, seed)
+  var board = Board(job)
+  while board.can_cut() { _ = board.cut(random_stroke(board.pieces, hand, edit rng)) }
+  expect board.is_ready() and board.steps.size < job.orders.size + job.loaf.whole.holes().size
 }
 
 test "however a loaf is cut, each crumb of it is in just one piece" (

@@ -1,5 +1,5 @@
 import ./basket { fill_basket }
-import ./shapes { down_at, job_with, tin_loaf }
+import ./shapes { across_at, down_at, horseshoe, job_with, tin_loaf }
 
 test "cuts read back as they were written" (loaves: List<List<Stroke>>) {
   expect read_cuts(write_cuts(loaves)) == loaves
@@ -31,6 +31,13 @@ test "a link with a loaf or a stroke too many or too few doesn't count" {
   }
 
   expect read_rival("Kim", write_cuts(loaves), "rye", jobs) is none
+}
+
+test "a link may use all of its cuts, however many pieces they make, and no more" {
+  jobs = [job_with(horseshoe(), 700, [1, 1, 1])]
+  strokes = [across_at(200), across_at(150), across_at(350)]
+  used = each(1, 2, 3)
+  expect (read_rival("Kim", write_cuts([strokes[..used]]), "rye", jobs) is none) == (used == 3)
 }
 
 // Links outlive the code that wrote them. This pins their format, and how each loaf lies.

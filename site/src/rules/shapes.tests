@@ -55,6 +55,11 @@ pub fn stroke(x1: i16, y1: i16, x2: i16, y2: i16) -> Stroke { Stroke { x1, y1, x
 pub fn down_at(x: i16) -> Stroke { stroke(x, 0, x, 480) }
 pub fn across_at(y: i16) -> Stroke { stroke(0, y, 1000, y) }
 
+// These leave the wheat ear of the basket "rye" in over a dozen pieces.
+pub fn diced_wheat_ear() -> List<Stroke> {
+  [stroke(10, 280, 990, 290), stroke(10, 460, 990, 240), stroke(10, 110, 990, 330)]
+}
+
 pub fn job_with(whole: Piece, grams: Int, shares: [Int]) -> Job {
   job_of(Loaf { bread: :club, dough: Dough { rolls: [] }, whole, grams }, shares, Regular.all)
 }
@@ -104,10 +109,12 @@ fn graze(pieces: [Piece], reach: F64, edit rng: Rng) -> Stroke {
   nearest else panic("there's always one try")
 }
 
-// Slashes at the loaf until there's a piece for everyone.
+// Slashes at the loaf until there's a piece for everyone, and usually until the cuts are used up.
 pub fn cut_at_random(job: Job, hand: Hand, edit rng: Rng) -> Board {
   var board = Board(job)
-  while not board.is_ready() { _ = board.cut(random_stroke(board.pieces, hand, edit rng)) }
+  while not board.is_ready() or (board.can_cut() and rng.chance(0.9)) {
+    _ = board.cut(random_stroke(board.pieces, hand, edit rng))
+  }
 
   board
 }

@@ -54,7 +54,7 @@ pub view Bench(board: Board, on.stroke: Stroke, children: view()) {
   }
 
   fn steer(event: KeyEvent) {
-    if board.is_ready() or event.ctrl or event.alt or event.meta { return }
+    if not board.can_cut() or event.ctrl or event.alt or event.meta { return }
     (x, y) = @aim else (i16(board_width / 2), i16(20))
     if arrow(event.key) is some((right, down)) {
       step = if event.shift { 2 } else { 20 }
@@ -83,7 +83,7 @@ pub view Bench(board: Board, on.stroke: Stroke, children: view()) {
 
   <svg
     id="bench"
-    class.can-cut={not board.is_ready()}
+    class.can-cut={board.can_cut()}
     viewBox="0 {top} {board_width} {bottom - top}"
     role="application"
     aria-label="Cutting board. The arrow keys move the knife, and Enter begins and ends a cut."
@@ -101,7 +101,7 @@ pub view Bench(board: Board, on.stroke: Stroke, children: view()) {
   >
     <Backdrop/>
     children()
-    if not board.is_ready() {
+    if board.can_cut() {
       if @drag is some(drag) {
         <Preview board={board} stroke={drag.stroke}/>
       } else if @aim is some((x, y)) {

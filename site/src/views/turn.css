@@ -7,5 +7,6 @@
   box-shadow: 0 6px 24px #3a1d0830;
 }
 
-.ticket .primary { flex: 1; }
-.advice { min-height: 2lh; font-size: 1.05rem; }
+.weigh { flex: 1; }
+.cuts-left { margin: 0; font-size: 1.05rem; font-weight: 700; }
+.advice { margin: 0; min-height: 2lh; font-size: 1.05rem; }

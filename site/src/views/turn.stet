@@ -31,12 +31,20 @@ pub view Cutting(job: Job, strokes: [Stroke], on.change: List<Stroke>, on.serve)
 
   <Scene job={job} board={@board} stations={empty_stations(job)} on.stroke={cut(value)}/>
   <Ticket job={job}>
-    <p role="status" class="advice" class.warning={@was_refused}>{advice(@board, @was_refused)}</p>
+    <div role="status">
+      <p class="cuts-left">"{@board.cuts_left().with_noun("cut", "cuts")} left"</p>
+      <p class="advice" class.warning={@was_refused}>{advice(@board, @was_refused)}</p>
+    </div>
     <div class="row">
       <button disabled={strokes.is_empty()} on.click={undo()}>
         <Icon name={icons.undo_2}/>"Undo"
       </button>
-      <button class="primary" disabled={not @board.is_ready()} on.click={on.serve()}>
+      <button
+        class="weigh"
+        class.primary={not @board.can_cut()}
+        disabled={not @board.is_ready()}
+        on.click={on.serve()}
+      >
         <Icon name={icons.scale}/>"Weigh the pieces"
       </button>
     </div>
@@ -97,25 +105,28 @@ view Ticket(job: Job, children: view()) {
 
 fn advice(board: Board, was_refused: Bool) -> Text {
   missing = board.customers - board.pieces.size
-  if was_refused and board.is_ready() {
-    return "Everyone has a piece already. Weigh them, or undo a cut."
+  if was_refused and not board.can_cut() {
+    return "Your cuts are used up. Weigh the pieces, or undo a cut."
   }
 
   if was_refused {
     return "That cut nothing. Drag the knife right across the bread."
   }
 
-  if missing == 0 { return "There’s a piece for everyone. Happy with them?" }
-  if missing < 0 {
-    return "That makes {board.pieces.size} pieces. Every one will be handed out."
+  if not board.can_cut() {
+    if missing == 0 { return "There’s a piece for everyone. Happy with them?" }
+    return "That makes {board.pieces.size} pieces, to share among {board.customers}. Happy with them?"
   }
 
   last =
     board.steps.last() else return "Drag across the loaf to cut it into {board.customers} pieces."
-  more = "You need {missing.with_noun("more piece", "more pieces")}."
-  if last.before.size == board.pieces.size {
-    "That opened it up, but nothing came away. {more}"
+
+  // A clipped tip is a piece too, so counting the pieces could make the job seem nearly done.
+  more = if missing == board.cuts_left() {
+    "You need {missing.with_noun("more piece", "more pieces")}."
   } else {
-    more
+    "Keep cutting, since several pieces can make one share."
   }
+
+  if last.parts_bread { more } else { "That opened it up, but nothing came away. {more}" }
 }
