@@ -78,6 +78,7 @@ test "a clipped tip lets the pieces be weighed early, but the page says to keep 
   expect tab.texts(css(".readout")) == ["120 g", "117 g", "115 g", "114 g"]
   expect tab.texts(css(".parts")) == ["110 + 7 g"]
     and tab.texts(css(".score strong")) == ["6 g off"]
+  expect tab.count(css(".fair-cut")) == 3 and tab.count(css(".inexact")) == 0
 }
 
 test "Escape drops a stroke that's half drawn" {

@@ -94,6 +94,27 @@ test "the ring's heaviest piece is handed out, so the cut that made it gets a fa
   expect tab.count(css(".fair-cut")) == 2
 }
 
+test "two good slices of a ring each get a fair cut" {
+  tab = open_tab("/?basket=rye")
+  skip_loaves(tab, 2)
+  for x in [420, 580] { slice_down(tab, x) }
+  weigh(tab)
+  expect corrections(tab)
+    == ["The fair cut was 2 mm to the left.", "The fair cut was 4 mm to the left."]
+}
+
+test "a cut that changed nothing is said to have, and no fair cut is drawn for it" {
+  tab = open_tab("/?basket=rye")
+  skip_loaves(tab, 3)
+
+  // The first cut takes off both of the crescent's horns, and the second halves them.
+  for y in [280, 340] { slice(tab, 20, y, 980, y) }
+  weigh(tab)
+  expect corrections(tab)[1]
+    == "This cut changed nothing, since what it parted went to the same customer."
+  expect tab.count(css(".fair-cut")) == 1
+}
+
 test "cutting the braid's tail short counts as overvaluing thin ends, and long as middles" {
   tab = open_tab("/?basket=rye")
   x = each(500, 380)

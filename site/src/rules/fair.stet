@@ -4,13 +4,14 @@ import ./board { Board, Step }
 import ./knife { Cut }
 import ./piece { Piece }
 import ./sizes { add_up_to }
-import ./slide { Attempt, Search, strokes_along }
+import ./roles { Role, roles_of }
+import ./slide { Attempt, Search }
 import ./weighing { Weighing, weigh }
 
 // What became of one of the player's cuts. One that only opened a hole stays where it is, and one
-// that only made an offcut is wasted. One that did both is trimmed to its opening. An opening is
-// left out if, after the fair cuts before it, it would part the loaf.
-pub type Correction = slid(Attempt) | opening | trimmed(Cut) | left_out | wasted | hopeless
+// that changed nothing is idle. An opening is left out if, after the fair cuts before it, it would
+// part the loaf.
+pub type Correction = slid(Attempt) | opening | left_out | idle | hopeless
 
 // There's a correction for each cut. The weighing is of the pieces that they leave together, if
 // there are enough of those.
@@ -19,7 +20,7 @@ pub data Recut { corrections: List<Correction>, pieces: List<Piece>, weighing: W
 spec fn finds_fault(correction: Correction) -> Bool {
   match correction {
     :slid(attempt) => not attempt.is_fair or attempt.shift != 0.0
-    :opening | :trimmed(_) | :wasted => false
+    :opening | :idle => false
     :left_out | :hopeless => true
   }
 }
@@ -37,27 +38,16 @@ pub fn recut(job: Job, board: Board, weighing: Weighing) -> Recut {
     }
   }
 
-  targets = targets_at_each_step(job, board, weighing)
+  roles = roles_of(job, board, weighing)
   if weighing.error == 0 {
-    corrections = List.filled_by(board.steps.size, index => {
-      as_drawn(board.steps[index], parts_customers: targets[index + 1].size > targets[index].size)
-    })
-
+    corrections =
+      List.filled_by(board.steps.size, index => as_drawn(board.steps[index], roles[index]))
     return Recut { corrections, pieces: board.pieces, weighing }
   }
 
-  grams_per_area = F64(job.loaf.grams) / job.loaf.whole.area()
   var pieces: List<Piece> = [job.loaf.whole], corrections = List<Correction>()
   for index, step in board.steps {
-    search = Search {
-      pieces: copy pieces,
-      cut: step.cut,
-      targets: targets[index + 1],
-      grams_per_area,
-    }
-
-    (correction, cut) =
-      correct(step, search, parts_customers: search.targets.size > targets[index].size)
+    (correction, cut) = correct(job, step, roles[index], pieces)
     if cut is some(made) { pieces = made.apply(pieces) }
     corrections.push(correction)
   }
@@ -80,59 +70,28 @@ fn called_fair(correction: Correction) -> Correction {
 }
 
 // What to say of a cut that needs no correction.
-fn as_drawn(step: Step, parts_customers: Bool) -> Correction {
-  if parts_customers {
-    return :slid(Attempt { cut: step.cut, shift: 0.0, misfit: 0.0, is_fair: true, strays: false })
+fn as_drawn(step: Step, role: Role) -> Correction {
+  match role {
+    :divides(_) =>
+      :slid(Attempt { cut: step.cut, shift: 0.0, misfit: 0.0, is_fair: true, strays: false })
+    :opens => :opening
+    :idles => :idle
   }
-
-  opening = opening_of(step) else return :wasted
-  if opening == step.cut { :opening } else { :trimmed(opening) }
 }
 
 // The correction for a step, and the cut to make in its place.
-fn correct(step: Step, search: Search, parts_customers: Bool) -> (Correction, Cut?) {
-  if parts_customers {
-    attempt = search.nearest_fair() else return (:hopeless, none)
-    return (:slid(attempt), attempt.cut)
+fn correct(job: Job, step: Step, role: Role, pieces: [Piece]) -> (Correction, Cut?) {
+  match role {
+    :divides(targets) => {
+      grams_per_area = F64(job.loaf.grams) / job.loaf.whole.area()
+      search = Search { pieces, cut: step.cut, targets, grams_per_area }
+      attempt = search.nearest_fair() else return (:hopeless, none)
+      (:slid(attempt), attempt.cut)
+    }
+    :opens => {
+      same = step.cut.repeated_in(pieces) else return (:left_out, none)
+      if same.apply(pieces).size > pieces.size { (:left_out, none) } else { (:opening, same) }
+    }
+    :idles => (:idle, none)
   }
-
-  opening = opening_of(step) else return (:wasted, none)
-  same = opening.repeated_in(search.pieces) else return (:left_out, none)
-  if adds_pieces(same, search.pieces) { return (:left_out, none) }
-  if opening == step.cut { (:opening, same) } else { (:trimmed(same), same) }
-}
-
-// As much of a cut as one stroke could make without parting anything, which only opens holes.
-fn opening_of(step: Step) -> Cut? {
-  openings = strokes_along(step.cut).filter(cut => not adds_pieces(cut, step.before))
-  openings.max_by(cut => cut.chords.size)
-}
-
-fn adds_pieces(cut: Cut, pieces: [Piece]) -> Bool { cut.apply(pieces).size > pieces.size }
-
-// What the pieces should have weighed at the start and after each cut, from heavy to light. Each is
-// owed the orders of all the customers whose heaviest piece came from it.
-fn targets_at_each_step(job: Job, board: Board, weighing: Weighing) -> List<List<Int>> {
-  var owed = List.filled(board.pieces.size, 0)
-  for customer, order in job.orders { owed[weighing.pieces_of(customer)[0]] = order.grams }
-
-  var history = List<List<Int>>()
-  for step in reverse board.steps {
-    earlier = owed_before(step, owed)
-    history.push(replace(edit owed, earlier))
-  }
-
-  history.push(owed)
-  history.reversed().map(all => all.filter(grams => grams > 0).sorted_by(grams => -grams))
-}
-
-fn owed_before(step: Step, owed_after: [Int]) -> List<Int> {
-  var owed = List<Int>(), first = 0
-  for index, piece in step.before {
-    parts = step.cut.parts_of(piece, index).size
-    owed.push(owed_after[first..first + parts].sum())
-    first += parts
-  }
-
-  owed
 }

@@ -1,7 +1,7 @@
 import math
 import random
 import ./basket { job_for }
-import ./geometry { Line }
+import ./geometry { Line, Point, point }
 import ./knife { Stroke, cut_across }
 import ./recipes { Bread }
 import ./shapes {
@@ -22,11 +22,14 @@ fn starts(fair: Recut) -> List<Text> {
       "{start.x.to_fixed(0)},{start.y.to_fixed(0)}"
     }
     :opening => "opening"
-    :trimmed(_) => "trimmed"
     :left_out => "left out"
-    :wasted => "wasted"
+    :idle => "idle"
     :hopeless => "hopeless"
   })
+}
+
+fn is_called_fair(correction: Correction) -> Bool {
+  correction is :slid(attempt) and attempt.is_fair
 }
 
 test "of the two places that give a third, the nearer is shown" {
@@ -50,8 +53,15 @@ test "later cuts allow for the earlier ones having moved" {
 test "a cut that only opens a ring stays, and the next is slid" {
   // A third is 26,667. There are 18,000 above the hole, so it needs 87 more down the side.
   job = job_with(square_ring(), 900, [1, 2])
-  fair = recut_of(job, [stroke(220, 0, 220, 250), stroke(250, 220, 450, 220)])
+  fair = recut_of(job, [stroke(220, 0, 220, 250), stroke(250, 270, 450, 270)])
   expect starts(fair) == ["opening", "300,287"] and fair.weighing?.error == 0
+}
+
+test "a nearer fair cut is shown even if it makes a share of two pieces" {
+  // The top 89 of the ring is a third too, in two pieces because of the opening.
+  job = job_with(square_ring(), 900, [1, 2])
+  fair = recut_of(job, [stroke(220, 0, 220, 250), stroke(250, 220, 450, 220)])
+  expect starts(fair) == ["opening", "100,189"] and fair.weighing?.error == 0
 }
 
 test "a cut that opens two holes at once stays whole" {
@@ -66,38 +76,82 @@ test "a cut that opens two holes at once stays whole" {
 test "an opening is left out if an earlier fair cut has already opened the hole" {
   strokes = [down_at(180), stroke(250, 250, 450, 250), stroke(250, 0, 250, 250)]
   fair = recut_of(job_with(square_ring(), 800, [2, 2, 1]), strokes)
-  expect starts(fair) == ["210,100", "left out", "347,100"] and fair.weighing?.error == 0
+  expect starts(fair) == ["210,100", "left out", "290,100"] and fair.weighing?.error == 0
 }
 
-test "the far side of a hole is tried if nothing on the player's side is fair" {
-  // A third is 21,667. From the opening, the whole left side has only 21,000, and there are 15,000
-  // below the hole. On the right, the 19,000 above the hole need 27 more down the side.
+test "a second arc doesn't stop a cut from being fair" {
+  // A third is 21,667. There are 15,000 below the hole, so it needs 33 more up each side.
   ring = Piece { rims: [box(100, 100, 400, 350), hole(200, 200, 300, 300)] }
   strokes = [stroke(210, 0, 210, 250), stroke(50, 250, 250, 250)]
   fair = recut_of(job_with(ring, 900, [1, 2]), strokes)
-  expect starts(fair) == ["opening", "300,227"] and fair.weighing?.error == 0
+  expect starts(fair) == ["opening", "100,267"] and fair.weighing?.error == 0
+}
+
+test "another stretch is tried where the player's runs out" {
+  // The left arm is only a stub. A quarter is 13,000, which is the top 130 of the right arm.
+  arms = [(100, 280), (200, 280), (200, 300), (300, 300), (300, 100), (400, 100)]
+  job = job_with(Piece { rims: [rim(arms[..] + [(400, 400), (100, 400)])] }, 520, [1, 3])
+  fair = recut_of(job, [stroke(50, 290, 250, 290)])
+  expect starts(fair) == ["300,230"] and fair.weighing?.error == 0
 }
 
 test "a distant fair cut on the player's side is preferred to a near one across the hole" {
-  // A fifth is 23,800. That's the right side down to y = 218, or the last 79 at the bottom.
+  // A fifth is 23,800. That's the right side down to y = 218, or both sides down to y = 114.
   ring = Piece { rims: [box(100, 20, 400, 470), hole(200, 70, 300, 230)] }
   strokes = [stroke(220, 0, 220, 150), stroke(50, 200, 250, 200)]
   fair = recut_of(job_with(ring, 1000, [1, 4]), strokes)
-  expect starts(fair) == ["opening", "100,391"] and fair.weighing?.error == 0
+  expect starts(fair) == ["opening", "100,114"] and fair.weighing?.error == 0
 }
 
-test "a cut that only made an offcut is left out" {
+test "a cut whose parts all went to one customer is left out" {
+  // The arms weigh 55 g each, and the corner goes back with the rest.
+  job = job_with(horseshoe(), 700, [1, 1, 12])
+  fair = recut_of(job, [across_at(155), stroke(90, 380, 120, 410)])
+  expect starts(fair) == ["100,150", "idle"] and fair.weighing?.error == 0
+}
+
+test "so is one that parts two pieces, if each of those went to one customer" {
   job = job_with(horseshoe(), 700, [1, 1, 5])
-  fair = recut_of(job, [stroke(90, 380, 120, 410), across_at(180)])
-  expect starts(fair) == ["wasted", "100,200"] and fair.weighing?.error == 0
+  expect starts(recut_of(job, [across_at(each(200, 205)), stroke(50, 110, 450, 190)]))[1] == "idle"
 }
 
-test "a cut that made an offcut still opens the hole that it opened" {
-  // The first stroke takes off the hook's tip on its way into the hole. At 100 to the gram, the
-  // second is fair at y = 250, but a closed ring would part there in two and not in three.
+test "a cut that only tops up a share takes over from one that can't be right for three" {
+  // No level cut gives arms of 100 g and 150 g, so the first cut is made fair for just one share.
+  job = job_with(horseshoe(), 700, [2, 3, 9])
+  fair = recut_of(job, [across_at(205), stroke(90, 300, 200, 410)])
+  expect fair.corrections.all(is_called_fair) and fair.weighing?.error == 0
+}
+
+test "a cut that clips a tip on its way into a hole gets a fair cut, like any that parts bread" {
   job = job_with(hooked_ring(), 846, [170, 276, 400])
   fair = recut_of(job, [stroke(220, 0, 220, 250), across_at(270)])
-  expect starts(fair) == ["trimmed", "100,250"] and fair.weighing?.error == 0
+  expect fair.corrections.all(is_called_fair) and fair.weighing?.shares == [170, 276, 400]
+}
+
+test "each cut of a carefully sliced wheat ear gets a fair cut close by, whatever it clips" {
+  set_time_limit(120s)
+  job = job_with(job_for(:wheat_ear, u64(each(0..30))).loaf.whole, 450, [1; 4])
+  whole: List<Piece> = [job.loaf.whole]
+  strokes = [1.0, 2.0, 3.0].map(quarters => {
+    x = List.filled_by(250, step => 4 * step).partition_point(x => {
+      parts = cut_across(whole, Line { origin: point(F64(x), 0.0), direction: point(0.0, 1.0) })
+        .apply(whole)
+      left = math.sum_of(parts.filter(part => part.center().x < F64(x)), part => part.area())
+      4.0 * left < quarters * whole[0].area()
+    })
+
+    down_at(i16(4 * x + 5))
+  })
+
+  for correction in recut_of(job, strokes).corrections {
+    expect correction is :slid(attempt) and attempt.is_fair and attempt.shift.abs() < 20.0
+  }
+}
+
+test "where rounding spoils the most exact cut, a fair one next to it is shown" {
+  strokes = [stroke(368, 0, 384, 480), stroke(593, 0, 563, 480), stroke(714, 0, 732, 480)]
+  fair = recut_of(job_for(:wheat_ear, 534), strokes)
+  expect fair.corrections.all(is_called_fair) and fair.weighing?.error == 0
 }
 
 test "where no parallel cut is fair, the fairest is shown as such" {
@@ -155,7 +209,7 @@ test "no cut is called unfair if the corrected cuts together are 0 g off" {
   fair =
     recut_of(job_for(:wheat_ear, 3345), [stroke(690, 169, 891, 136), stroke(934, 269, 552, 88)])
   expect fair.weighing?.error == 0
-  expect fair.corrections.all(correction => correction is :slid(attempt) and attempt.is_fair)
+  expect fair.corrections.all(is_called_fair)
 }
 
 // Cuts along the stretches that the page draws for a cut.
@@ -171,24 +225,27 @@ fn traced(drawn: Cut, pieces: [Piece]) -> List<Piece> {
 }
 
 test "a player who keeps their openings and follows the fair cuts is fair to the gram" (
-  is_ring: Bool,
   hand: Hand,
   seed: u64,
 ) {
   set_time_limit(120s)
   var rng = random.new(seed)
-  job = job_for(if is_ring { :ring } else { :pretzel }, seed)
+  job = job_for([Bread.ring, :pretzel, :wheat_ear][rng.below(3)], seed)
   board = cut_at_random(job, hand, edit rng)
 
-  var pieces: List<Piece> = [job.loaf.whole]
+  var pieces: List<Piece> = [job.loaf.whole], cuts_left = job.orders.size - 1
   for index, correction in recut(job, board, weigh(job, board.pieces)).corrections {
-    match correction {
-      :slid(attempt) if attempt.is_fair => pieces = traced(attempt.cut, pieces)
-      :opening => pieces = traced(board.steps[index].cut, pieces)
-      :trimmed(opening) => pieces = traced(opening, pieces)
-      :left_out | :wasted => continue
+    cut = match correction {
+      :slid(attempt) if attempt.is_fair => attempt.cut
+      :opening => board.steps[index].cut
+      :left_out | :idle => continue
       :slid(_) | :hopeless => return
     }
+
+    expect cuts_left > 0
+    before = pieces.size
+    pieces = traced(cut, pieces)
+    if pieces.size > before { cuts_left -= 1 }
   }
 
   expect weigh(job, pieces).error == 0
@@ -217,12 +274,13 @@ test "a plain sweep finds no fair third that's nearer than the one shown" (
   }
 }
 
-test "if the fair cut isn't beside the player's, it's the nearest of all" {
-  // The stroke nicks the crescent's shoulder. There's a fair cut 17 away, and another 147 away.
+test "a nick can be part of a fair cut that goes on across another stretch" {
+  // The stroke nicks the crescent's shoulder. Without the nick, the nearest fair cut is 17 away.
   job = job_with(job_for(:crescent, 232).loaf.whole, 434, [1, 2])
   fair = recut_of(job, [stroke(852, 46, 785, 111)])
   [:slid(shown)] = fair.corrections else panic("the cut wasn't slid")
-  expect shown.is_fair and (shown.shift + 17.0).abs() < 0.5
+  expect shown.is_fair and shown.strays and (shown.shift + 4.8).abs() < 0.5
+  expect fair.weighing?.weights.sorted() == [13, 145, 276]
 }
 
 fn is_beside(cut: Cut, own: Cut) -> Bool {
@@ -236,7 +294,7 @@ fn has_fair_stroke(job: Job, line: Line) -> Bool {
   for first in 0..across.chords.size {
     for end in first + 1..=across.chords.size {
       parts = Cut { line: across.line, chords: across.chords[first..end] }.apply(whole)
-      if parts.size == 2 and weigh(job, parts).error == 0 { return true }
+      if parts.size >= 2 and weigh(job, parts).error == 0 { return true }
     }
   }
 
@@ -263,19 +321,28 @@ test "only a fair cut that's beside the player's is shown in place of a nearer o
   }
 }
 
-fn holes_in(pieces: [Piece]) -> Int { pieces.sum(piece => piece.holes().size) }
+// The customer who got the bread at a spot.
+fn owner_at(spot: Point, board: Board, weighing: Weighing) -> Int? {
+  weighing.owners[try board.pieces.find_where(piece => piece.has_bread_at(spot))]
+}
 
-test "a cut isn't said to have only made a leftover if it opened a hole" (seed: u64) {
+test "a cut is said to have changed nothing only if the same customer has both sides of it" (
+  seed: u64,
+) {
   set_time_limit(120s)
   var rng = random.new(seed)
-  job = job_with(job_for(:pretzel, seed).loaf.whole, 360, [1, 1, 1])
-  var board = cut_at_random(job, :free, edit rng)
-  while board.pieces.size < 4 or board.steps.size < 2 {
-    board = cut_at_random(job, :free, edit rng)
-  }
 
-  for index, correction in recut(job, board, weigh(job, board.pieces)).corrections {
-    step = board.steps[index]
-    expect correction != :wasted or holes_in(step.cut.apply(step.before)) == holes_in(step.before)
+  // With one large order, many cuts are inside its share.
+  job = job_with(job_for(:pretzel, seed).loaf.whole, 360, [1, 1, 40])
+  board = cut_at_random(job, :free, edit rng)
+  weighing = weigh(job, board.pieces)
+  for index, role in roles_of(job, board, weighing) {
+    if role != :idles { continue }
+    cut = board.steps[index].cut
+    for chord in cut.chords {
+      middle = (chord.entry.along + chord.exit.along) / 2.0
+      sides = [-0.001, 0.001].map(it => owner_at(cut.line.shifted(it).at(middle), board, weighing))
+      expect sides[0] is not none and sides[0] == sides[1]
+    }
   }
 }

@@ -1,19 +1,29 @@
 // Slides one cut sideways, to find where it would have been fair.
+import math
+import ./geometry { Segment }
 import ./grams { apportion }
 import ./knife { Chord, Cut, cut_across }
 import ./piece { Piece }
+import ./sharing { best_handout }
 import ./sizes { size_of }
 
 // The cut is first tried at this spacing, and then more finely near each promising place.
 const stride = 4.0
 
-// `cut` should leave `pieces` in parts that weigh `targets`, which are sorted from heavy to light.
+// Many pieces make many promising places, so a sweep looks closely at no more than this many.
+const closer_looks = 12
+
+// `cut` should leave `pieces` in parts that can be put in heaps that weigh `targets`, which are
+// sorted from heavy to light.
 pub data Search { pieces: List<Piece>, cut: Cut, targets: List<Int>, grams_per_area: F64 }
 
 // A cut that has been moved aside by `shift`, and the grams by which it misses. It's fair if the
 // scales, which show only whole grams, would find no miss. It strays if it has a stretch that isn't
 // beside any of the player's.
 pub data Attempt { cut: Cut, shift: F64, misfit: F64, is_fair: Bool, strays: Bool }
+
+// The lower, the better. With several pieces to round, the most exact cut may not be a fair one.
+fn Attempt.rank(self) -> (Bool, F64) { (not @is_fair, @misfit) }
 
 spec fn Search.is_parallel(self, other: Cut) -> Bool {
   identical(other.line.direction, @cut.line.direction)
@@ -55,10 +65,21 @@ fn Search.local_bests(self, strides: Int, roams: Bool) -> List<Attempt> {
     attempt = outcome else continue
     neighbors = tried[max(index - 1, 0)..min(index + 2, tried.size)]
     if neighbors.any(other => other is some(rival) and rival.misfit < attempt.misfit) { continue }
-    bests.push(@refined(attempt, roams))
+    bests.push(attempt)
   }
 
-  bests
+  // The nearest come first, unless a closer look couldn't make them the fairest.
+  least = bests.map(best => best.misfit).min() else return []
+  bests.sort_by(best => (best.misfit - @most_mended(best.cut) > least, best.shift.abs()))
+  bests.truncate(closer_looks)
+  bests.map(best => @refined(best, roams))
+}
+
+// The best place is within half a stride. The bread between leaves one heap and joins another, and
+// so counts twice.
+fn Search.most_mended(self, cut: Cut) -> F64 {
+  length = math.sum_of(cut.chords, chord => chord.exit.along - chord.entry.along)
+  stride * length * @grams_per_area
 }
 
 fn Search.refined(self, rough: Attempt, roams: Bool) -> Attempt {
@@ -67,7 +88,7 @@ fn Search.refined(self, rough: Attempt, roams: Bool) -> Attempt {
   var best = copy rough, nudge = stride / 2.0
   while nudge > 0.001 {
     for shift in [best.shift - nudge, best.shift + nudge] {
-      if @attempt(shift, roams) is some(tried) and tried.misfit < best.misfit { best = tried }
+      if @attempt(shift, roams) is some(tried) and tried.rank() < best.rank() { best = tried }
     }
 
     nudge /= 2.0
@@ -76,27 +97,23 @@ fn Search.refined(self, rough: Attempt, roams: Bool) -> Attempt {
   best
 }
 
-// The fairest stroke along the shifted line.
+// The fairest stroke along the shifted line. No stroke is fairer than one right across, since parts
+// can be put together again. So just that is tried, and the one over the player's own stretches.
 fn Search.attempt(self, shift: F64, roams: Bool) -> Attempt? {
   claim if result is some(best) { @is_parallel(best.cut) }
 
-  var strokes = strokes_along(cut_across(@pieces, @cut.line.shifted(shift)))
-  if not roams and strokes.any(cut => @is_abreast(cut)) { strokes.retain(cut => @is_abreast(cut)) }
-  strokes.filter_map(cut => @judged(cut, shift)).min_by(attempt => attempt.misfit)
+  across = cut_across(@pieces, @cut.line.shifted(shift))
+  own = stroke_over(across, chord => @is_beside(chord)) else return @judged(across, shift)
+  if own == across { return @judged(own, shift) }
+  tried = [own, across].filter_map(cut => @judged(cut, shift))
+  tried.filter(it => roams or @is_abreast(it.cut)).min_by(it => it.rank())
 }
 
-// One stroke can cut any run of neighboring chords.
-pub fn strokes_along(across: Cut) -> List<Cut> {
-  claim every cut in result { identical(cut.line, across.line) }
-
-  var cuts = List<Cut>()
-  for first in 0..across.chords.size {
-    for last in first..across.chords.size {
-      cuts.push(Cut { line: across.line, chords: across.chords[first..last + 1] })
-    }
-  }
-
-  cuts
+// The shortest stroke that cuts all the chords that are wanted, and so those between them.
+fn stroke_over(across: Cut, is_wanted: fn(Chord) -> Bool) -> Cut? {
+  first = try across.chords.find_where(is_wanted)
+  last = try across.chords.find_last_where(is_wanted)
+  Cut { line: across.line, chords: across.chords[first..last + 1] }
 }
 
 // Whether some of a parallel cut lies side by side with the player's.
@@ -106,20 +123,47 @@ fn Search.is_beside(self, chord: Chord) -> Bool {
   @cut.chords.any(own => chord.overlap(own.entry.along, own.exit.along) > 0.0)
 }
 
-// It's none if the cut makes too few pieces.
+// Judges as much of a cut as it takes to divide the heaps. It's none if that makes too few pieces.
 fn Search.judged(self, cut: Cut, shift: F64) -> Attempt? {
+  claim if result is some(attempt) { identical(attempt.cut.line, cut.line) }
+
   parts = cut.apply(@pieces)
-  if parts.size < @targets.size { return none }
-  weights = apportion(@targets.sum(), parts.map(size_of)).sorted_by(grams => -grams)
-  is_fair = weights[..@targets.size] == @targets
+  if cut.chords.is_empty() or parts.size < @targets.size { return none }
+  handout = best_handout(@targets, apportion(@targets.sum(), parts.map(size_of)))
+  if cut.chords.size > 1 and needed_part(cut, parts, handout.owners) is some(needed) {
+    if needed.chords.size < cut.chords.size { return @judged(needed, shift) }
+  }
+
   strays = not cut.chords.all(chord => @is_beside(chord))
-  Attempt { cut, shift, misfit: @misfit(parts), is_fair, strays }
+  Attempt {
+    cut,
+    shift,
+    misfit: @misfit(parts, handout.owners),
+    is_fair: handout.error == 0,
+    strays,
+  }
+}
+
+// Leaves off the ends of a cut, as far as the parts on both sides of it have the same owner.
+fn needed_part(cut: Cut, parts: [Piece], owners: [Int]) -> Cut? {
+  edges = parts.map(part => part.edges(of_crust: false))
+  stroke_over(cut, chord => {
+    (from, to) = (cut.line.at(chord.entry.along), cut.line.at(chord.exit.along))
+    sides = [Segment { from, to }, Segment { from: to, to: from }].map(edge => {
+      edges.find_where(all => all.has(edge)) else panic("a chord has bread on both sides")
+    })
+
+    owners[sides[0]] != owners[sides[1]]
+  })
 }
 
 // The total error, before any rounding. A little is added for the worst miss, so that of several
 // places with the same total, the most even one is best.
-fn Search.misfit(self, parts: [Piece]) -> F64 {
-  weights = parts.map(part => part.area() * @grams_per_area).sorted_by(grams => -grams)
+fn Search.misfit(self, parts: [Piece], owners: [Int]) -> F64 {
+  var weights = List.filled(@targets.size, 0.0)
+  for index, part in parts { weights[owners[index]] += part.area() * @grams_per_area }
+  weights.sort_by(grams => -grams)
+
   var total = 0.0, worst = 0.0
   for index, target in @targets {
     miss = (weights[index] - F64(target)).abs()

@@ -19,7 +19,6 @@ pub view Imprint(whole: Piece, board: Board) {
 pub view FairCuts(board: Board, fair: Recut) {
   for index, correction in fair.corrections key index {
     if correction is :slid(attempt) { <FairCut cut={attempt.cut} is_fair={attempt.is_fair}/> }
-    if correction is :trimmed(opening) { <FairCut cut={opening} is_fair={true}/> }
   }
   if board.steps.size > 1 {
     for index, step in board.steps key index { <CutNumber cut={step.cut} number={index + 1}/> }
@@ -57,10 +56,8 @@ fn describe(correction: Correction) -> Text {
     :slid(attempt) =>
       "No cut at this angle was fair. The fairest, in red, was {whereabouts(attempt)}."
     :opening => "This cut only opened the loaf."
-    :trimmed(_) =>
-      "This cut made a leftover. The fair cuts keep just the part that opened the loaf."
     :left_out => "This cut opened the loaf, but the fair cuts do without it."
-    :wasted => "This cut only made a leftover."
+    :idle => "This cut changed nothing, since what it parted went to the same customer."
     :hopeless => "No cut at this angle was fair."
   }
 }

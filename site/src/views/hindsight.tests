@@ -30,9 +30,11 @@ test after_halving {
 }
 
 test "a cut that has no fair twin says why" {
-  strokes = [stroke(90, 380, 120, 410), across_at(180)]
-  expect words_for(job_with(horseshoe(), 700, [1, 1, 5]), strokes)
-    == ["This cut only made a leftover.", "The fair cut was 10 mm lower."]
+  strokes = [across_at(156), stroke(90, 380, 120, 410)]
+  expect words_for(job_with(horseshoe(), 700, [1, 1, 12]), strokes) == [
+    "The fair cut was 3 mm higher.",
+    "This cut changed nothing, since what it parted went to the same customer.",
+  ]
   expect describe(:left_out) == "This cut opened the loaf, but the fair cuts do without it."
   expect describe(:hopeless) == "No cut at this angle was fair."
 }
