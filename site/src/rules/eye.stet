@@ -22,19 +22,33 @@ pub const lowest_lean = -100
 // The shape that a share would have if it were fair, and what it should and did weigh.
 type Share { plumpness: F64, ordered: Int, served: Int }
 
-// How far a share's bread is from the loaf's crust, on average. Its cut edges don't count.
-fn plumpness_of(share: [Piece], whole: Piece) -> F64? {
-  var total = 0.0, samples = 0
+fn has_bread_at(share: [Piece], spot: Point) -> Bool {
+  share.any(piece => piece.has_bread_at(spot))
+}
+
+// The spots on the grid at which a share has bread.
+fn samples_of(share: [Piece]) -> List<Point> {
+  var samples = List<Point>()
   for y in 0..board_height by spacing {
     for x in 0..board_width by spacing {
       spot = point(F64(x), F64(y))
-      if not share.any(piece => piece.has_bread_at(spot)) { continue }
-      total += whole.distance_to_edge(spot)
-      samples += 1
+      if has_bread_at(share, spot) { samples.push(spot) }
     }
   }
 
-  if samples == 0 { none } else { total / F64(samples) }
+  samples
+}
+
+// How far some bread is from the loaf's crust, on average. Its cut edges don't count.
+fn plumpness_of(samples: [Point], whole: Piece) -> F64? {
+  if samples.is_empty() { return none }
+  math.sum_of(samples, spot => whole.distance_to_edge(spot)) / F64(samples.size)
+}
+
+// Whether at least half of each is in the other.
+fn is_mostly_the_same(samples: [Point], share: [Piece]) -> Bool {
+  common = samples.count(spot => has_bread_at(share, spot))
+  2 * common >= max(samples.size, samples_of(share).size)
 }
 
 fn mean_plumpness(shares: [Share]) -> F64 {
@@ -59,7 +73,9 @@ fn share_of(customer: Int, pieces: [Piece], weighing: Weighing) -> List<Piece> {
 // alone, so judging the player's own would find that everyone overvalues thin ends.
 fn shares_of(job: Job, pieces: [Piece], weighing: Weighing, fair: Recut) -> List<Share>? {
   customers = List.filled_by(job.orders.size, customer => customer)
-  centers = customers.map(customer => center_of(share_of(customer, pieces, weighing)))
+  handed_out = customers.map(customer => share_of(customer, pieces, weighing))
+  centers = handed_out.map(center_of)
+  is_scattered = max(pieces.size, fair.pieces.size) > customers.size
 
   var shares = List<Share>(), paired = List<Int>()
   for customer, order in job.orders {
@@ -68,8 +84,12 @@ fn shares_of(job: Job, pieces: [Piece], weighing: Weighing, fair: Recut) -> List
     if paired.has(actual) { return none }
     paired.push(actual)
 
+    // Scattered pieces can balance on the same point and yet be quite different bread.
+    samples = samples_of(ideal)
+    if is_scattered and not is_mostly_the_same(samples, handed_out[actual]) { return none }
+
     (ordered, served) = (order.grams, weighing.shares[actual])
-    shares.push(Share { plumpness: try plumpness_of(ideal, job.loaf.whole), ordered, served })
+    shares.push(Share { plumpness: try plumpness_of(samples, job.loaf.whole), ordered, served })
   }
 
   shares

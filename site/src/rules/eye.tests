@@ -1,12 +1,16 @@
+import ./basket { job_for }
 import ./fair { recut }
 import ./knife { Stroke }
-import ./shapes { across_at, cut_up, down_at, horseshoe, job_with, mallet, tin_loaf }
+import ./shapes { across_at, cut_up, down_at, job_with, mallet, rim, stroke, tin_loaf }
 import ./weighing { weigh }
 
 fn lean_from_halving(whole: Piece, stroke: Stroke) -> Lean? { lean_from(whole, [1, 1], [stroke]) }
 
 fn lean_from(whole: Piece, shares: [Int], strokes: [Stroke]) -> Lean? {
-  job = job_with(whole, 800, shares)
+  lean_on(job_with(whole, 800, shares), strokes)
+}
+
+fn lean_on(job: Job, strokes: [Stroke]) -> Lean? {
   board = cut_up(job, strokes)
   weighing = weigh(job, board.pieces)
   lean_of(job, board.pieces, weighing, recut(job, board, weighing))
@@ -51,6 +55,19 @@ test "a crumb counts toward its share, even if it lies right where the share sho
   strokes = [down_at(340), down_at(495), down_at(505)]
   pieces = cut_up(job_with(mallet(), 800, [1; 4]), strokes).pieces
   expect lean_of(job, pieces, weigh(job, pieces), fair) == 10
+}
+
+test "two arms on one scale are read as one thin share" {
+  // The arms come to 288 g of the 320 g that were ordered, though each is only half of that.
+  thin_arms = [(100, 100), (150, 100), (150, 300), (250, 300), (250, 100), (300, 100)]
+  fork = Piece { rims: [rim(thin_arms[..] + [(300, 400), (100, 400)])] }
+  expect lean_from(fork, [2, 3], [across_at(244)]) == 10
+}
+
+test "there's no reading if scattered shares aren't mostly the bread of the fair ones" {
+  // This is 8 g off, but going by where the shares balance, a thin one would be 68% heavy.
+  strokes = [stroke(532, 311, 103, 66), stroke(942, 158, 164, 381)]
+  expect lean_on(job_for(:wheat_ear, 309), strokes) is none
 }
 
 test "there's no reading if one piece lies where two shares should" {
