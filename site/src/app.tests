@@ -8,6 +8,7 @@ test "reading the help keeps a cut that hasn't been weighed" {
   slice_down(tab, 400)
   tab.click("Help")
   expect tab.has_text(css("dialog"), "Holes weigh nothing")
+  expect tab.has_text(css("dialog"), "a share may be several pieces")
   tab.press("escape")
   expect tab.count(css("dialog")) == 0 and not tab.is_disabled("Weigh the pieces")
 }

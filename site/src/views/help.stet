@@ -7,14 +7,19 @@ pub view Help() {
     "covers at least half of, so you can cut one piece at a time, or start in a ring’s hole."
   </p>
   <p>
+    <b>"Count. "</b>
+    "You get one cut fewer than there are customers, however many pieces they make. A cut that "
+    "only opens a hole is free, and Undo gives a cut back."
+  </p>
+  <p>
     <b>"Weigh. "</b>
     "Weight goes by the area that you see. Holes weigh nothing, and parts that don’t touch are "
-    "separate pieces. You can undo a cut, but each loaf is weighed only once."
+    "separate pieces. You can weigh as soon as there’s a piece for everyone, but only once."
   </p>
   <p>
     <b>"Score. "</b>
-    "Each customer gets one piece, in whichever way is best for you. Every gram over or short "
-    "counts, and the lowest total for the basket wins."
+    "Every piece is handed out, in whichever way is best for you, so a share may be several "
+    "pieces. Every gram over or short counts, and the lowest total for the basket wins."
   </p>
   <p class="muted">
     "With a keyboard, tab to the board. The arrow keys move the knife, finely with Shift. "
