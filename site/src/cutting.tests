@@ -79,6 +79,7 @@ test "a clipped tip lets the pieces be weighed early, but the page says to keep 
   expect tab.texts(css(".parts")) == ["110 + 7 g"]
     and tab.texts(css(".score strong")) == ["6 g off"]
   expect tab.count(css(".fair-cut")) == 3 and tab.count(css(".inexact")) == 0
+  expect tab.texts(css(".corrections li"))[2] == "The fair cut was 1 mm to the left."
 }
 
 test "Escape drops a stroke that's half drawn" {

@@ -23,7 +23,8 @@ pub data Search { pieces: List<Piece>, cut: Cut, targets: List<Int>, grams_per_a
 pub data Attempt { cut: Cut, shift: F64, misfit: F64, is_fair: Bool, strays: Bool }
 
 // The lower, the better. With several pieces to round, the most exact cut may not be a fair one.
-fn Attempt.rank(self) -> (Bool, F64) { (not @is_fair, @misfit) }
+// And a fair cut shouldn't stray just to be more exact by a crumb.
+fn Attempt.rank(self) -> (Bool, Bool, F64) { (not @is_fair, @is_fair and @strays, @misfit) }
 
 spec fn Search.is_parallel(self, other: Cut) -> Bool {
   identical(other.line.direction, @cut.line.direction)
