@@ -63,6 +63,8 @@ fn Search.local_bests(self, strides: Int, roams: Bool) -> List<Attempt> {
   tried = List.filled_by(2 * strides + 1, index => @attempt(F64(index - strides) * stride, roams))
   var bests = List<Attempt>()
   for index, outcome in tried {
+    invariant every best in bests { @is_parallel(best.cut) }
+
     attempt = outcome else continue
     neighbors = tried[max(index - 1, 0)..min(index + 2, tried.size)]
     if neighbors.any(other => other is some(rival) and rival.misfit < attempt.misfit) { continue }
@@ -73,6 +75,7 @@ fn Search.local_bests(self, strides: Int, roams: Bool) -> List<Attempt> {
   least = bests.map(best => best.misfit).min() else return []
   bests.sort_by(best => (best.misfit - @most_mended(best.cut) > least, best.shift.abs()))
   bests.truncate(closer_looks)
+  prove every best in bests { @is_parallel(best.cut) }
   bests.map(best => @refined(best, roams))
 }
 

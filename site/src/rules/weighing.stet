@@ -62,6 +62,11 @@ pub fn weigh(job: Job, pieces: [Piece]) -> Weighing {
 
 // The positions of a customer's pieces, from heavy to light.
 pub fn Weighing.pieces_of(self, customer: Int) -> List<Int> {
+  claim is_permutation(
+    result,
+    range_list(0, @owners.size).filter(piece => @owners[piece] == customer),
+  )
+
   pieces = List.filled_by(@owners.size, piece => piece).filter(piece => @owners[piece] == customer)
   pieces.sorted_by(piece => -@weights[piece])
 }
