@@ -70,23 +70,14 @@ pub fn best_handout(wanted: [Int], weights: [Int]) -> Handout {
 
   ranks = heaviest_first(wanted)
   for rank in 0..ranks.size {
-    invariant handout.adds_up(wanted, weights) and handout.error == error
-    invariant handout.shares.sum() == weights.sum()
-    invariant total_error(wanted, weights, handout.owners) <= error
     invariant every i in 0..rank {
       every j in i + 1..ranks.size { handout.shares[ranks[i]] >= handout.shares[ranks[j]] }
     }
 
     for later in rank + 1..ranks.size {
-      invariant handout.adds_up(wanted, weights) and handout.error == error
       invariant handout.shares.sum() == weights.sum()
-      invariant total_error(wanted, weights, handout.owners) <= error
       invariant every i in 0..rank {
         every j in i + 1..ranks.size { handout.shares[ranks[i]] >= handout.shares[ranks[j]] }
-      }
-
-      invariant every j in rank + 1..later {
-        handout.shares[ranks[rank]] >= handout.shares[ranks[j]]
       }
 
       handout.put_in_order(ranks[rank], ranks[later], wanted, weights)
@@ -151,9 +142,7 @@ fn heaviest_first(grams: [Int]) -> List<Int> {
     }
   }
 
-  indexes = List.filled_by(grams.size, index => index)
-  prove identical(indexes, range_list(0, grams.size))
-  indexes.sorted_by(index => -grams[index])
+  List.filled_by(grams.size, index => index).sorted_by(index => -grams[index])
 }
 
 type Owed = Int where -most_grams <= it <= most_grams

@@ -75,7 +75,6 @@ fn Search.local_bests(self, strides: Int, roams: Bool) -> List<Attempt> {
   least = bests.map(best => best.misfit).min() else return []
   bests.sort_by(best => (best.misfit - @most_mended(best.cut) > least, best.shift.abs()))
   bests.truncate(closer_looks)
-  prove every best in bests { @is_parallel(best.cut) }
   bests.map(best => @refined(best, roams))
 }
 

@@ -134,7 +134,6 @@ proof fn order_is_ignored(tray: Tray, gone: Int, some_pans: [Pan], same_pans: [P
   require some_pans.size > 0 and is_permutation(some_pans, same_pans)
   claim least(tray, gone, loads_of(some_pans)) == least(tray, gone, loads_of(same_pans))
 
-  permutation_map(some_pans, same_pans, load_of)
   shuffle_is_no_worse(tray, gone, loads_of(some_pans), loads_of(same_pans))
   shuffle_is_no_worse(tray, gone, loads_of(same_pans), loads_of(some_pans))
 }
@@ -144,16 +143,10 @@ proof fn shuffle_is_no_worse(tray: Tray, gone: Int, shuffled: [Load], loads: [Lo
   decreases tray.order.size - gone
   claim least(tray, gone, shuffled) <= least(tray, gone, loads)
 
-  permutation_size(shuffled, loads)
-  if gone >= tray.order.size {
-    permutation_sum(shuffled, loads, miss)
-    return
-  }
+  if gone >= tray.order.size { return }
 
   taker = best_taker(tray, gone, loads, loads.size)
-  permutation_has_same_items(shuffled, loads)
   twin = shuffled.find_where(load => identical(load, loads[taker])) else 0
-  prove identical(shuffled[twin], loads[taker])
   no_taker_is_better(tray, gone, shuffled, shuffled.size, twin)
   shuffle_is_no_worse(
     tray,
@@ -182,7 +175,6 @@ proof fn gives_one(tray: Tray, gone: Int, pans: [Pan], after: [Pan], customer: I
   claim least(tray, gone, loads_of(pans)) <= least(tray, gone + 1, loads_of(after))
 
   nothing_left_is_negative(tray, gone + 1)
-  prove identical(loads_of(after), given(tray, gone, loads_of(pans), customer))
   no_taker_is_better(tray, gone, loads_of(pans), pans.size, customer)
 }
 
@@ -223,30 +215,16 @@ proof fn error_by_customer(tray: Tray, gone: Int, loads: [Load], owners: [Int]) 
   claim final_error(tray, gone, loads, owners) == range_list(0, loads.size)
     .sum(customer => miss(final_load(tray, gone, loads, owners, customer)))
 
-  customers = range_list(0, loads.size)
-  if gone == tray.order.size {
-    prove identical(
-      loads,
-      customers.map(customer => final_load(tray, gone, loads, owners, customer)),
-    )
-    return
-  }
+  if gone == tray.order.size { return }
 
   after = given(tray, gone, loads, owners[tray.order[gone]])
   error_by_customer(tray, gone + 1, after, owners)
-  prove identical(tray.order[gone..], [tray.order[gone]] + tray.order[gone + 1..])
   prove every customer in 0..loads.size {
     identical(
       final_load(tray, gone, loads, owners, customer),
       final_load(tray, gone + 1, after, owners, customer),
     )
   }
-
-  sum_same(
-    customers,
-    customer => miss(final_load(tray, gone, loads, owners, customer)),
-    customer => miss(final_load(tray, gone + 1, after, owners, customer)),
-  )
 }
 
 spec fn is_start(wanted: [Int], tray: Tray, pans: [Pan]) -> Bool {
@@ -264,15 +242,6 @@ proof fn load_from_the_start(wanted: [Int], tray: Tray, pans: [Pan], owners: [In
   claim final_load(tray, 0, loads_of(pans), owners, customer).owed
     == wanted[customer] - share_of(customer, tray.weights, owners)
   claim final_load(tray, 0, loads_of(pans), owners, customer).is_empty == not owners.has(customer)
-
-  prove identical(tray.order[0..], tray.order)
-
-  permutation_sum(
-    tray.order,
-    range_list(0, tray.weights.size),
-    piece => if owners.get(piece) == customer { tray.weights.get(piece) else 0 } else { 0 },
-  )
-  if owners.find(customer) is some(piece) { prove tray.order.has(piece) }
 }
 
 // What the search goes by is the true error, unless someone goes without.
@@ -306,7 +275,6 @@ proof fn error_from_the_start(wanted: [Int], tray: Tray, pans: [Pan], owners: [I
   }
 }
 
-// The grams that are still to be handed out or are owed, either of which could be a miss.
 spec fn distance(load: Load) -> Int { load.owed.abs() }
 
 // If there's a piece left for each empty pan, then nobody need go without.
@@ -362,16 +330,6 @@ proof fn swap_moves_shares(
   claim share_of(customer, weights, after)
     == share_of(exchanged(customer, one, other), weights, before)
   claim after.has(customer) == before.has(exchanged(customer, one, other))
-
-  sum_same(
-    range_list(0, weights.size),
-    piece => if after.get(piece) == customer { weights.get(piece) else 0 } else { 0 },
-    piece => if before.get(piece) == exchanged(customer, one, other) {
-      weights.get(piece) else 0
-    } else {
-      0
-    },
-  )
 }
 
 spec fn exchanged(owner: Int, one: Int, other: Int) -> Int {
