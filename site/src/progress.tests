@@ -1,5 +1,8 @@
 import test_tabs { css, open_tab, wait }
-import ./player { pass_knife, play_basket, skip_loaves, slice_down, weigh }
+import ./player { pass_knife, play_basket, save, skip_loaves, slice_down, weigh }
+import ./rules/baker { Serving }
+import ./rules/basket { fill_basket }
+import ./rules/rival { read_rival, sent_cuts }
 
 with test_tabs
 
@@ -131,6 +134,15 @@ test "the results add up the whole basket" {
   tab.click(css(".tray small", text: "Sesame ring"))
   wait(8s)
   expect tab.texts(css(".score strong")) == ["{errors[2]} g off"]
+}
+
+test "a basket that was saved long ago is weighed by today's rules, and keeps its readings" {
+  tab = open_tab("/?basket=rye")
+  kim = read_rival("Kim", sent_cuts, "rye", fill_basket("rye")) else panic("the link was refused")
+  save(tab, "rye", kim.loaves.map(strokes => Serving { strokes, lean: 11 }))
+  expect tab.texts(css(".tray b")) == [10, 52, 106, 84, 56, 34, 70].map(error => "{error} g off")
+  expect tab.texts(css(".habit"))
+    == ["Long thin ends. Over 7 loaves, your thin shares were typically 11% light."]
 }
 
 test "baskets are opened by code or at random, and Back returns to the last" {
