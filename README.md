@@ -25,16 +25,20 @@ It's written in Stet, whose pages are experimental. It has been tried only in Ch
 - The pieces' whole-gram weights add up to the loaf's weight, and none is negative.
 - Each piece is less than a gram from its part of the loaf by area, and no larger piece is lighter
   than a smaller one. Areas are first rounded to a hundredth of a square unit.
-- Each customer gets one piece, and no piece is given twice.
-- No other way to give each customer one piece has a smaller total error.
+- Every piece goes to exactly one customer, and everyone gets at least one. A share weighs the sum of
+  its pieces, and the shares add up to the loaf's weight.
+- No other such way of handing out the pieces has a smaller total error.
+- A larger order never gets a lighter share than a smaller one.
 
 These start from each piece's area. Finding the pieces and working out their areas is only tested.
+The proofs take it on trust that Stet's own Set works as its authors say.
 
 **Proved of the rest,** for calls that return:
 
 - A loaf's orders add up to its weight, and each is less than a gram from the fraction asked for.
-- A stroke cuts just if the knife finds bread under it, and there isn't yet a piece for everyone.
-  Finding the bread is only tested.
+- No loaf for N customers gets more than N − 1 cuts that add pieces, whether its strokes come from a
+  hand, a saved game or a link. A stroke cuts just if the knife finds bread under it and a cut is
+  left, and it uses one up just if it adds pieces. Finding the bread is only tested.
 - When outlines are sorted into pieces, none is lost or used twice, and each piece has one outside.
   That each hole goes to the right piece is only tested.
 - The search for a fair cut gives only cuts that are parallel to the one that it's given. That the
@@ -52,27 +56,35 @@ These start from each piece's area. Finding the pieces and working out their are
   "Neither" is never said if most of them lean 2% or more one way. The readings are only tested.
 - Turning any text into a link's strokes ends, and doesn't panic. Replaying them is only tested.
 
-**Checked as the page runs,** since the geometry isn't proved. No stroke is known to fail either:
+**Checked as the page runs,** since the geometry isn't proved. No stroke is known to fail one:
 
 - After each cut, no piece has a negative area, and the areas add up to the loaf's. A stroke that
   failed this would be a panic. It's proved that every board has passed the check, and that no
   pieces are weighed unless their areas are sound.
-- Every hole has a piece round it. One that didn't would be a panic.
+- Every hole has a piece round it, and every stretch that a fair cut crosses has a piece on each
+  side. One that didn't would be a panic.
 
 **Tested, but not proved:**
 
 - Holes weigh nothing, and parts that a cut leaves disconnected are separate pieces. This is tried on
   shapes that were worked out by hand, and on generated loaves. Their random strokes lie on a grid or
   off it, graze the crust and earlier cuts, or reach as far as a link's 16 bits allow.
-- If all the corrected cuts are called fair, following them fills every order to the gram. For a
-  single cut, a plain sweep right across the loaf finds none nearer. If the fair cut isn't beside the
-  player's, a sweep of every stretch of a crescent or wheat ear finds none that's over 4 mm nearer.
-  The search itself is a sampled one, so it could miss a fair cut.
+- Once the cuts are used up, there's a piece for everyone. No more cuts are free than there are holes.
+- If all the corrected cuts are called fair, following them stays within the allowance and fills
+  every order to the gram. Carefully sliced wheat ears get a fair cut close to each of their own.
+- For a single cut, a plain sweep right across the loaf finds no nearer fair cut that leaves two
+  pieces. If the fair cut isn't beside the player's, a sweep of every stretch of a crescent or wheat
+  ear finds none that's over 4 mm nearer. The search itself is a sampled one, so it could miss one.
+- A cut is said to have changed nothing only if the same customer has the bread on both sides of it.
+- The pieces on a scale don't overlap.
 - Cuts that haven't been weighed outlast a reload, a closed tab, and a visit to another loaf, basket
   or baker.
 - Links read back as they were written, and one whole link is pinned with its scores.
 - What the page shows. Page tests read back the scales, the receipt, the stars, the fair cut with its
-  color and its words, the gauge and the scoreboard.
+  color and its words, the cuts that are left, the gauge and the scoreboard.
+
+**Measured by hand:** a search for the slowest strokes found none that take over a third of a second
+to weigh and correct, as JavaScript in Node. The limit is two seconds. No test times this.
 
 ## How it plays
 
@@ -86,22 +98,26 @@ These start from each piece's area. Finding the pieces and working out their are
   way with the smallest error is chosen. A larger order never gets a lighter share than a smaller
   one, and of two equal orders, the one on the left gets the heavier.
 - **The error** is the grams by which each customer's share is over or short, added up.
-- **Each customer has one scale,** and their pieces slide onto it together.
+- **Each customer has one scale,** and their pieces slide onto it together. All have settled after
+  three seconds.
 - **A cut is fair** if the scales would find it 0 g off. The one that's drawn is the most exact of
   its neighbors, and the page says if it crosses another part of the loaf than the player's did.
 - **A fair cut beside the player's is preferred** to a nearer one on another stretch of bread, such
   as the far side of a ring.
-- **With several cuts,** each is slid in turn, on the loaf as the earlier fair cuts left it. Sometimes
-  the search finds no fair cut at that angle, as when one stroke has to halve two pieces. The page
-  then says so, and draws the fairest in red.
+- **With several cuts,** each is slid in turn, on the loaf as the earlier fair cuts left it, until it
+  sets some customers' bread apart from the rest. So cuts that are only nearly fair together, such as
+  halving a ring and then trimming both halves, may be moved a long way.
+- **Sometimes no cut at that angle is fair,** mostly when a cut was unused or changed nothing, so that
+  one stroke has to get two shares right. The page then says so, and draws the fairest in red.
 - **A cut that only opens a hole** stays as it was drawn. If the earlier fair cuts have moved so that
   it would now part the loaf, they do without it, and the page says so.
-- **A cut whose parts all went to one customer changed nothing.** The page says so, and it gets no
-  fair cut.
+- **A cut whose parts all went to one customer changed nothing.** So did one that parted several
+  pieces, if each of those went to one customer. The page says so, and it gets no fair cut.
 - **A part is overvalued** if the share that has it comes out light. Whole shares are compared, and
-  a loaf whose shares are alike in shape gives no reading. The habit is the median of a baker's
-  readings, once there are three. A reading stops at 100%, and is saved as it was when the loaf was
-  served.
+  a loaf whose shares are alike in shape gives no reading. Nor does one with more pieces than
+  customers, unless each share is mostly the same bread as a fair one. The habit is the median of a
+  baker's readings, once there are three. A reading stops at 100%, and is saved as it was when the
+  loaf was served.
 - **A saved loaf that no longer replays** is cut again, and the loaves after it then come back.
 - **A link holds strokes and not a score,** and the friend's page weighs them again. Changing a recipe
   would change old links' scores. Saved loaves and old links are all weighed by today's rules.
