@@ -31,7 +31,7 @@ It's written in Stet, whose pages are experimental. It has been tried only in Ch
 - A larger order never gets a lighter share than a smaller one.
 
 These start from each piece's area. Finding the pieces and working out their areas is only tested.
-The proofs take it on trust that Stet's own Set works as its authors say.
+The proofs take it on trust that some of Stet's library code works as its authors say.
 
 **Proved of the rest,** for calls that return:
 
