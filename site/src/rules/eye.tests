@@ -1,7 +1,7 @@
 import ./basket { job_for }
 import ./fair { recut }
 import ./knife { Stroke }
-import ./shapes { across_at, cut_up, down_at, job_with, mallet, rim, stroke, tin_loaf }
+import ./shapes { across_at, cut_up, down_at, job_in, job_with, mallet, rim, stroke, tin_loaf }
 import ./weighing { weigh }
 
 fn lean_from_halving(whole: Piece, stroke: Stroke) -> Lean? { lean_from(whole, [1, 1], [stroke]) }
@@ -68,6 +68,12 @@ test "there's no reading if scattered shares aren't mostly the bread of the fair
   // This is 8 g off, but going by where the shares balance, a thin one would be 68% heavy.
   strokes = [stroke(532, 311, 103, 66), stroke(942, 158, 164, 381)]
   expect lean_on(job_for(:wheat_ear, 309), strokes) is none
+}
+
+test "a wheat ear with no share over 3 g off isn't read as far off" {
+  strokes = each([down_at(367), across_at(229)], [across_at(229), down_at(367)])
+  lean = lean_on(job_in("t-6", :wheat_ear), strokes)
+  expect lean is none or (lean is some(percent) and percent.abs() <= 5)
 }
 
 test "there's no reading if one piece lies where two shares should" {

@@ -1,13 +1,14 @@
 // Square-cornered loaves for tests, whose areas are easy to work out by hand.
+import fnv
 import math { tau }
 import random { Rng }
-import ./basket { Job, Regular, job_of }
+import ./basket { BasketCode, Job, Regular, job_for, job_of }
 import ./board { Board, replay }
 import ./geometry { Point, Segment, heading, line_through, point }
 import ./knife { Stroke }
 import ./loaf { Loaf }
 import ./piece { Corner, Piece, Rim }
-import ./recipes { Dough }
+import ./recipes { Bread, Dough }
 
 pub fn rim(corners: [(Int, Int)]) -> Rim {
   Rim { corners: corners.map(((x, y)) => Corner { at: point(F64(x), F64(y)) }) }
@@ -63,6 +64,8 @@ pub fn diced_wheat_ear() -> List<Stroke> {
 pub fn job_with(whole: Piece, grams: Int, shares: [Int]) -> Job {
   job_of(Loaf { bread: :club, dough: Dough { rolls: [] }, whole, grams }, shares, Regular.all)
 }
+
+pub fn job_in(basket: BasketCode, bread: Bread) -> Job { job_for(bread, fnv.hash_64(basket)) }
 
 pub fn cut_up(job: Job, strokes: [Stroke]) -> Board {
   replay(job, strokes) else panic("a stroke was refused")
