@@ -1,7 +1,11 @@
+import random
 import ./basket { job_for }
 import ./fair { recut }
 import ./knife { Stroke }
-import ./shapes { across_at, cut_up, down_at, job_in, job_with, mallet, rim, stroke, tin_loaf }
+import ./recipes { Bread }
+import ./shapes {
+  Hand, across_at, cut_at_random, cut_up, down_at, job_in, job_with, mallet, rim, stroke, tin_loaf,
+}
 import ./weighing { weigh }
 
 fn lean_from_halving(whole: Piece, stroke: Stroke) -> Lean? { lean_from(whole, [1, 1], [stroke]) }
@@ -74,6 +78,30 @@ test "a wheat ear with no share over 3 g off isn't read as far off" {
   strokes = each([down_at(367), across_at(229)], [across_at(229), down_at(367)])
   lean = lean_on(job_in("t-6", :wheat_ear), strokes)
   expect lean is none or (lean is some(percent) and percent.abs() <= 5)
+}
+
+test "a reading is the miss of some of the customers, as their receipt shows it" (
+  bread: Bread,
+  hand: Hand,
+  seed: u64,
+) {
+  set_time_limit(120s)
+  var rng = random.new(seed)
+  job = job_for(bread, seed)
+  board = cut_at_random(job, hand, edit rng)
+  weighing = weigh(job, board.pieces)
+  lean = lean_of(job, board.pieces, weighing, recut(job, board, weighing)) else return
+
+  // What each group of customers ordered, and was served.
+  var groups: List<(Int, Int)> = [(0, 0)]
+  for customer, order in job.orders {
+    groups.append(groups.map(it => (it.0 + order.grams, it.1 + weighing.shares[customer])))
+  }
+
+  expect groups[1..].any(((ordered, served)) => {
+    light = max(100.0 * F64(ordered - served) / F64(ordered), F64(lowest_lean))
+    (light - F64(lean)).abs() <= 0.5
+  })
 }
 
 test "there's no reading if one piece lies where two shares should" {
