@@ -76,6 +76,7 @@ The proofs take it on trust that some of Stet's library code works as its author
   pieces. If the fair cut isn't beside the player's, a sweep of every stretch of a crescent or wheat
   ear finds none that's over 4 mm nearer. The search itself is a sampled one, so it could miss one.
 - A cut is said to have changed nothing only if the same customer has the bread on both sides of it.
+- The eye's reading is a miss that's on the receipt: what some of the shares were over or short.
 - The pieces on a scale don't overlap.
 - Cuts that haven't been weighed outlast a reload, a closed tab, and a visit to another loaf, basket
   or baker.
@@ -113,11 +114,11 @@ to weigh and correct, as JavaScript in Node. The limit is two seconds. No test t
   it would now part the loaf, they do without it, and the page says so.
 - **A cut whose parts all went to one customer changed nothing.** So did one that parted several
   pieces, if each of those went to one customer. The page says so, and it gets no fair cut.
-- **A part is overvalued** if the share that has it comes out light. Whole shares are compared, and
-  a loaf whose shares are alike in shape gives no reading. Nor does one with more pieces than
-  customers, unless each share is mostly the same bread as a fair one. The habit is the median of a
-  baker's readings, once there are three. A reading stops at 100%, and is saved as it was when the
-  loaf was served.
+- **A part is overvalued** if the share that has it comes out light. Each whole share is compared
+  with the order that it went to, and a loaf whose shares are alike in shape gives no reading. Nor
+  does one with more pieces than customers, unless each share is mostly the same bread as a fair one.
+  The habit is the median of a baker's readings, once there are three. A reading stops at 100%, and
+  is saved as it was when the loaf was served.
 - **A saved loaf that no longer replays** is cut again, and the loaves after it then come back.
 - **A link holds strokes and not a score,** and the friend's page weighs them again. Changing a recipe
   would change old links' scores. Saved loaves and old links are all weighed by today's rules.

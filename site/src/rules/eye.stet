@@ -19,7 +19,8 @@ pub type Lean = Int where -100 <= it <= 100
 // Shares can be heavier than this, but read no lower.
 pub const lowest_lean = -100
 
-// The shape that a share would have if it were fair, and what it should and did weigh.
+// The shape that a share would have if it were fair, the order that it went to, and what it
+// weighed.
 type Share { plumpness: F64, ordered: Int, served: Int }
 
 fn has_bread_at(share: [Piece], spot: Point) -> Bool {
@@ -78,7 +79,7 @@ fn shares_of(job: Job, pieces: [Piece], weighing: Weighing, fair: Recut) -> List
   is_scattered = max(pieces.size, fair.pieces.size) > customers.size
 
   var shares = List<Share>(), paired = List<Int>()
-  for customer, order in job.orders {
+  for customer in customers {
     ideal = share_of(customer, fair.pieces, try fair.weighing)
     actual = try customers.min_by(other => centers[other].distance(center_of(ideal)))
     if paired.has(actual) { return none }
@@ -88,7 +89,8 @@ fn shares_of(job: Job, pieces: [Piece], weighing: Weighing, fair: Recut) -> List
     samples = samples_of(ideal)
     if is_scattered and not is_mostly_the_same(samples, handed_out[actual]) { return none }
 
-    (ordered, served) = (order.grams, weighing.shares[actual])
+    // The fair share in this place may be another customer's, so its order says nothing of a miss.
+    (ordered, served) = (job.orders[actual].grams, weighing.shares[actual])
     shares.push(Share { plumpness: try plumpness_of(samples, job.loaf.whole), ordered, served })
   }
 
