@@ -1,0 +1,52 @@
+// What a player is told of a loaf that's nearly fair: one that sliding each stroke by 5 mm or less
+// could make 0 g off, with the same bread going to the same customers, clipped tips aside.
+import ./basket { Job }
+import ./fair { Correction }
+import ./knife { Stroke }
+import ./outcome { Outcome, outcome_of }
+import ./recipes { Bread }
+import ./shapes { across_at, down_at, job_in }
+
+fn played(job: Job, strokes: [Stroke]) -> Outcome {
+  outcome_of(job, strokes) else panic("there isn't a piece for everyone")
+}
+
+// The x of an upright fair cut, or the y of a level one.
+fn place_of(correction: Correction) -> F64 {
+  :slid(attempt) = correction else panic("there's no fair cut")
+  if not attempt.is_fair { panic("the cut isn't called fair") }
+  line = attempt.cut.line
+  if line.direction.x == 0.0 { line.origin.x } else { line.origin.y }
+}
+
+// Whether the fair cuts are 0 g off, and each is within a millimeter or so of its place.
+fn is_corrected_to(outcome: Outcome, places: [F64]) -> Bool {
+  outcome.fair.weighing?.error == 0 and every cut in 0..places.size {
+    (place_of(outcome.fair.corrections[cut]) - places[cut]).abs() < 3.0
+  }
+}
+
+test "upright cuts that are nearly fair get the fair cuts beside them" {
+  (job, drawn, error, places): (Job, List<i16>, Int, List<F64>) = each(
+    (job_in("t-89", :crescent), [487, 333], 4, [483.5, 330.9]),
+    (job_in("t-24", :pretzel), [524, 655], 4, [524.5, 658.7]),
+    (job_in("t-50", :wheat_ear), [483, 321, 670], 8, [480.3, 322.1, 662.1]),
+    (job_in("t-27", :country), [645, 400, 506, 297], 10, [645.6, 398.5, 506.4, 297.4]),
+  )
+  outcome = played(job, drawn.map(down_at))
+  expect outcome.weighing.error == error
+  expect is_corrected_to(outcome, places)
+}
+
+test "crossing cuts that are nearly fair get the same fair cuts, whichever came first" {
+  (job, x, y, shares, places): (Job, i16, i16, List<Int>, List<F64>) = each(
+    (job_in("t-26", :ring), 518, 174, [177, 174, 169], [512.9, 178.0]),
+    (job_in("t-7", :pretzel), 521, 200, [113, 108, 108], [523.8, 195.6]),
+    (job_in("t-6", :wheat_ear), 367, 229, [78, 146, 223], [359.3, 229.2]),
+  )
+  is_upright_first = each(true, false)
+  strokes: List<Stroke> = [down_at(x), across_at(y)]
+  outcome = played(job, if is_upright_first { strokes } else { strokes.reversed() })
+  expect outcome.weighing.shares == shares
+  expect is_corrected_to(outcome, if is_upright_first { places } else { places.reversed() })
+}
