@@ -6,7 +6,7 @@ import ./knife { Stroke, cut_across }
 import ./recipes { Bread }
 import ./shapes {
   Hand, across_at, box, cut_at_random, cut_up, down_at, hole, hooked_ring, horseshoe, job_with, rim,
-  square_ring, stroke, tin_loaf,
+  square_ring, stroke, tin_loaf, traced,
 }
 
 fn recut_of(job: Job, strokes: [Stroke]) -> Recut {
@@ -210,18 +210,6 @@ test "no cut is called unfair if the corrected cuts together are 0 g off" {
     recut_of(job_for(:wheat_ear, 3345), [stroke(690, 169, 891, 136), stroke(934, 269, 552, 88)])
   expect fair.weighing?.error == 0
   expect fair.corrections.all(is_called_fair)
-}
-
-// Cuts along the stretches that the page draws for a cut.
-fn traced(drawn: Cut, pieces: [Piece]) -> List<Piece> {
-  var cut = cut_across(pieces, drawn.line)
-  cut.chords.retain(chord => {
-    covered =
-      math.sum_of(drawn.chords, own => max(chord.overlap(own.entry.along, own.exit.along), 0.0))
-    2.0 * covered >= chord.exit.along - chord.entry.along
-  })
-
-  cut.apply(pieces)
 }
 
 test "a player who keeps their openings and follows the fair cuts is fair to the gram" (

@@ -1,11 +1,15 @@
 // What a player is told of a loaf that's nearly fair: one that sliding each stroke by 5 mm or less
 // could make 0 g off, with the same bread going to the same customers, clipped tips aside.
+import random
 import ./basket { Job }
 import ./fair { Correction }
 import ./knife { Stroke }
+import ./near_misses { Style, near_miss }
 import ./outcome { Outcome, outcome_of }
+import ./piece { Piece }
 import ./recipes { Bread }
-import ./shapes { across_at, down_at, job_in }
+import ./shapes { across_at, down_at, job_in, traced }
+import ./weighing { weigh }
 
 fn played(job: Job, strokes: [Stroke]) -> Outcome {
   outcome_of(job, strokes) else panic("there isn't a piece for everyone")
@@ -49,4 +53,42 @@ test "crossing cuts that are nearly fair get the same fair cuts, whichever came 
   outcome = played(job, if is_upright_first { strokes } else { strokes.reversed() })
   expect outcome.weighing.shares == shares
   expect is_corrected_to(outcome, if is_upright_first { places } else { places.reversed() })
+}
+
+// The first thing that's wrong with what a nearly fair loaf is told.
+fn fault_in(job: Job, strokes: [Stroke]) -> Text? {
+  outcome = played(job, strokes)
+  var pieces: List<Piece> = [job.loaf.whole], cuts_left = job.orders.size - 1
+  for index, correction in outcome.fair.corrections {
+    own = outcome.board.steps[index].cut
+    cut = match correction {
+      :slid(attempt) if attempt.is_fair => attempt.cut
+      :opening => own
+      :idle => continue
+      :slid(_) | :left_out | :hopeless => return "cut {index + 1} isn't called fair"
+    }
+
+    if cut.line.direction != own.line.direction { return "fair cut {index + 1} isn't parallel" }
+    if own.line.aside(cut.line.origin).abs() > 20.0 {
+      return "fair cut {index + 1} is over 10 mm away"
+    }
+
+    if cuts_left == 0 { return "fair cut {index + 1} is over the allowance" }
+    before = pieces.size
+    pieces = traced(cut, pieces)
+    if pieces.size > before { cuts_left -= 1 }
+  }
+
+  if weigh(job, pieces).error > 0 { "the fair cuts aren't 0 g off" } else { none }
+}
+
+test "every cut of a nearly fair loaf has a fair cut within 10 mm, and together they're 0 g off" (
+  bread: Bread,
+  style: Style,
+  seed: u64,
+) {
+  set_time_limit(120s)
+  var rng = random.new(seed)
+  miss = near_miss(bread, style, edit rng)
+  expect fault_in(miss.job, miss.strokes) == none
 }

@@ -5,7 +5,7 @@ import random { Rng }
 import ./basket { BasketCode, Job, Regular, job_for, job_of }
 import ./board { Board, replay }
 import ./geometry { Point, Segment, heading, line_through, point }
-import ./knife { Stroke }
+import ./knife { Cut, Stroke, cut_across }
 import ./loaf { Loaf }
 import ./piece { Corner, Piece, Rim }
 import ./recipes { Bread, Dough }
@@ -71,6 +71,18 @@ pub fn cut_up(job: Job, strokes: [Stroke]) -> Board {
   replay(job, strokes) else panic("a stroke was refused")
 }
 
+// Cuts along the stretches that the page draws for a cut.
+pub fn traced(drawn: Cut, pieces: [Piece]) -> List<Piece> {
+  var cut = cut_across(pieces, drawn.line)
+  cut.chords.retain(chord => {
+    covered =
+      math.sum_of(drawn.chords, own => max(chord.overlap(own.entry.along, own.exit.along), 0.0))
+    2.0 * covered >= chord.exit.along - chord.entry.along
+  })
+
+  cut.apply(pieces)
+}
+
 // The ways to draw a random stroke. On a coarse grid, strokes often repeat a line or meet at a
 // point. One that grazes runs along an edge or through a corner, and a wild one begins and ends
 // anywhere that a link can hold.
@@ -89,7 +101,7 @@ fn on_grid(across: Int, down: Int, edit rng: Rng) -> Point {
   point(F64(across * rng.between(0, 1000 / across)), F64(down * rng.between(0, 480 / down)))
 }
 
-fn stroke_between(from: Point, to: Point) -> Stroke {
+pub fn stroke_between(from: Point, to: Point) -> Stroke {
   ends = [from.x, from.y, to.x, to.y].map(it => i16(it.round().to_int_clamped(-32_768, 32_767)))
   stroke(ends[0], ends[1], ends[2], ends[3])
 }
