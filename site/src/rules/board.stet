@@ -4,8 +4,9 @@ import ./knife { Cut, Stroke, plan_cut }
 import ./piece { Piece }
 import ./sizes { add_up_to, is_all_the_bread, size_of }
 
-// A cut that was made, and the pieces that it was made in. If it parts no bread, it opens a hole.
-pub data Step { cut: Cut, before: List<Piece>, parts_bread: Bool }
+// A stroke, the cut that was made for it, and the pieces that it was made in. If it parts no bread,
+// it opens a hole.
+pub data Step { stroke: Stroke, cut: Cut, before: List<Piece>, parts_bread: Bool }
 
 pub type Board {
   pub readonly customers: Int,
@@ -65,9 +66,16 @@ pub fn Board.cut(edit self, stroke: Stroke) -> Bool {
 
   if not @can_cut() { return false }
   cut = plan_cut(@pieces, stroke) else return false
+  @make(stroke, cut)
+  true
+}
+
+// The cut has to have been planned for the pieces that are on the board.
+pub fn Board.make(edit self, stroke: Stroke, cut: Cut) {
+  proved require @can_cut()
+
   parts = cut.apply(@pieces)
   if not add_up_to(parts, @loaf_size) { panic("a cut loses no bread, and makes none") }
   parts_bread = parts.size > @pieces.size
-  @steps.push(Step { cut, before: replace(edit @pieces, parts), parts_bread })
-  true
+  @steps.push(Step { stroke, cut, before: replace(edit @pieces, parts), parts_bread })
 }

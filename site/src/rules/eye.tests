@@ -69,9 +69,15 @@ test "two arms on one scale are read as one thin share" {
 }
 
 test "there's no reading if scattered shares aren't mostly the bread of the fair ones" {
-  // This is 8 g off, but going by where the shares balance, a thin one would be 68% heavy.
+  // Going by where the shares balance, a thin one would be 80% light.
+  strokes = [stroke(767, 452, 879, 68), stroke(188, 21, 45, 389)]
+  expect lean_on(job_for(:wheat_ear, 6), strokes) is none
+}
+
+test "scattered shares that are nearly fair are read against the fair ones beside them" {
+  // This is 8 g off.
   strokes = [stroke(532, 311, 103, 66), stroke(942, 158, 164, 381)]
-  expect lean_on(job_for(:wheat_ear, 309), strokes) is none
+  expect lean_on(job_for(:wheat_ear, 309), strokes) == 0
 }
 
 test "a wheat ear with no share over 3 g off isn't read as far off" {

@@ -2,6 +2,7 @@
 import ./basket { Job }
 import ./board { Board, Step }
 import ./knife { Cut }
+import ./nearby { fair_nearby, furthest_shift }
 import ./piece { Piece }
 import ./sizes { add_up_to }
 import ./roles { Role, roles_of }
@@ -45,6 +46,43 @@ pub fn recut(job: Job, board: Board, weighing: Weighing) -> Recut {
     return Recut { corrections, pieces: board.pieces, weighing }
   }
 
+  if roles.count(role => role is :divides(_)) > 1 {
+    return all_at_once(job, board, roles) else one_by_one(job, board, roles)
+  }
+
+  // A lone cut can be swept right across the loaf, which is the surest way to its nearest place.
+  swept = one_by_one(job, board, roles)
+  if swept.is_fair_nearby() { swept } else { all_at_once(job, board, roles) else swept }
+}
+
+fn Recut.is_fair_nearby(self) -> Bool {
+  @weighing?.error == 0
+    and not @corrections.any(it => it is :slid(attempt) and attempt.shift.abs() > furthest_shift)
+}
+
+// Cuts that are nearly fair may only be so together, so they're slid together.
+fn all_at_once(job: Job, board: Board, roles: [Role]) -> Recut? {
+  used = List.filled_by(roles.size, index => index).filter(index => roles[index] != :idles)
+  trial = try fair_nearby(job, used.map(index => board.steps[index]))
+  corrections = List.filled_by(roles.size, index => {
+    position = used.find(index) else return Correction.idle
+    (own, slid) = (board.steps[index], trial.board.steps[position])
+    if not own.parts_bread and not slid.parts_bread { return :opening }
+    strays = not slid.cut.chords.all(chord => own.cut.is_beside(chord))
+    :slid(Attempt {
+      cut: slid.cut,
+      shift: trial.shifts[position],
+      misfit: 0.0,
+      is_fair: true,
+      strays,
+    })
+  })
+
+  Recut { corrections, pieces: trial.pieces, weighing: trial.weighing }
+}
+
+// Each cut goes to its nearest fair place, however far that is, on what the earlier ones left.
+fn one_by_one(job: Job, board: Board, roles: [Role]) -> Recut {
   var pieces: List<Piece> = [job.loaf.whole], corrections = List<Correction>()
   for index, step in board.steps {
     (correction, cut) = correct(job, step, roles[index], pieces)

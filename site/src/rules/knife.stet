@@ -31,12 +31,24 @@ pub fn Chord.overlap(self, from: F64, to: F64) -> F64 {
   min(@exit.along, to) - max(@entry.along, from)
 }
 
+// Whether a chord of a parallel cut lies side by side with some of this one.
+pub fn Cut.is_beside(self, chord: Chord) -> Bool {
+  @chords.any(own => chord.overlap(own.entry.along, own.exit.along) > 0.0)
+}
+
+// The shortest stroke that cuts all the chords that are wanted, and so those between them.
+pub fn Cut.stroke_over(self, is_wanted: fn(Chord) -> Bool) -> Cut? {
+  first = try @chords.find_where(is_wanted)
+  last = try @chords.find_last_where(is_wanted)
+  Cut { line: @line, chords: @chords[first..last + 1] }
+}
+
 // The knife goes right through each stretch of bread that the stroke covers at least half of. So a
 // stroke that stops a little short still cuts, and one that runs a little long spares what's
-// beyond.
-pub fn plan_cut(pieces: [Piece], stroke: Stroke) -> Cut? {
+// beyond. The stroke is first slid aside by `shift`.
+pub fn plan_cut(pieces: [Piece], stroke: Stroke, shift: F64 = 0.0) -> Cut? {
   line = try line_through(stroke.from(), stroke.to())
-  cut_between(pieces, line, 0.0, stroke.from().distance(stroke.to()))
+  cut_between(pieces, line.shifted(shift), 0.0, stroke.from().distance(stroke.to()))
 }
 
 // What a stroke from one end of this cut to the other would do to some other pieces.

@@ -86,7 +86,8 @@ fn NearMiss.slid_pieces(self) -> List<Piece>? {
   var pieces: List<Piece> = [@job.loaf.whole], cuts_left = @job.orders.size - 1
   for index, stroke in @strokes {
     length = stroke.from().distance(stroke.to())
-    var cut = cut_across(pieces, (try line_through(stroke.from(), stroke.to())).shifted(@shifts[index]))
+    var cut =
+      cut_across(pieces, (try line_through(stroke.from(), stroke.to())).shifted(@shifts[index]))
     cut.chords.retain(it => 2.0 * it.overlap(0.0, length) >= it.exit.along - it.entry.along)
     if cut.chords.is_empty() or cuts_left == 0 { return none }
     parts = cut.apply(pieces)
@@ -118,7 +119,11 @@ fn NearMiss.keeps_its_owners(self, pieces: [Piece], others: [Piece]) -> Bool {
       spot = bounds.low.plus(across.times(1.0 / 12.0))
       if not piece.has_bread_at(spot) { continue }
       other = others.find_where(it => it.has_bread_at(spot)) else continue
-      if (@job.orders[after.owners[other]].grams - order).abs() <= 1 { kept += 1 } else { moved += 1 }
+      if (@job.orders[after.owners[other]].grams - order).abs() <= 1 {
+        kept += 1
+      } else {
+        moved += 1
+      }
     }
 
     if kept <= moved { return false }

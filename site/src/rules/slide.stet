@@ -2,7 +2,7 @@
 import math
 import ./geometry { Segment }
 import ./grams { apportion }
-import ./knife { Chord, Cut, cut_across }
+import ./knife { Cut, cut_across }
 import ./piece { Piece }
 import ./sharing { best_handout }
 import ./sizes { size_of }
@@ -106,25 +106,14 @@ fn Search.attempt(self, shift: F64, roams: Bool) -> Attempt? {
   claim if result is some(best) { @is_parallel(best.cut) }
 
   across = cut_across(@pieces, @cut.line.shifted(shift))
-  own = stroke_over(across, chord => @is_beside(chord)) else return @judged(across, shift)
+  own = across.stroke_over(chord => @cut.is_beside(chord)) else return @judged(across, shift)
   if own == across { return @judged(own, shift) }
   tried = [own, across].filter_map(cut => @judged(cut, shift))
   tried.filter(it => roams or @is_abreast(it.cut)).min_by(it => it.rank())
 }
 
-// The shortest stroke that cuts all the chords that are wanted, and so those between them.
-fn stroke_over(across: Cut, is_wanted: fn(Chord) -> Bool) -> Cut? {
-  first = try across.chords.find_where(is_wanted)
-  last = try across.chords.find_last_where(is_wanted)
-  Cut { line: across.line, chords: across.chords[first..last + 1] }
-}
-
 // Whether some of a parallel cut lies side by side with the player's.
-fn Search.is_abreast(self, other: Cut) -> Bool { other.chords.any(chord => @is_beside(chord)) }
-
-fn Search.is_beside(self, chord: Chord) -> Bool {
-  @cut.chords.any(own => chord.overlap(own.entry.along, own.exit.along) > 0.0)
-}
+fn Search.is_abreast(self, other: Cut) -> Bool { other.chords.any(chord => @cut.is_beside(chord)) }
 
 // Judges as much of a cut as it takes to divide the heaps. It's none if that makes too few pieces.
 fn Search.judged(self, cut: Cut, shift: F64) -> Attempt? {
@@ -137,7 +126,7 @@ fn Search.judged(self, cut: Cut, shift: F64) -> Attempt? {
     if needed.chords.size < cut.chords.size { return @judged(needed, shift) }
   }
 
-  strays = not cut.chords.all(chord => @is_beside(chord))
+  strays = not cut.chords.all(chord => @cut.is_beside(chord))
   Attempt {
     cut,
     shift,
@@ -150,7 +139,7 @@ fn Search.judged(self, cut: Cut, shift: F64) -> Attempt? {
 // Leaves off the ends of a cut, as far as the parts on both sides of it have the same owner.
 fn needed_part(cut: Cut, parts: [Piece], owners: [Int]) -> Cut? {
   edges = parts.map(part => part.edges(of_crust: false))
-  stroke_over(cut, chord => {
+  cut.stroke_over(chord => {
     (from, to) = (cut.line.at(chord.entry.along), cut.line.at(chord.exit.along))
     sides = [Segment { from, to }, Segment { from: to, to: from }].map(edge => {
       edges.find_where(all => all.has(edge)) else panic("a chord has bread on both sides")

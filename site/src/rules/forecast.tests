@@ -1,0 +1,33 @@
+import ./knife { Stroke }
+import ./piece { Piece }
+import ./shapes { across_at, box, cut_up, down_at, job_with, square_ring, stroke, tin_loaf }
+import ./trial { trial_of }
+
+fn forecast_for(job: Job, strokes: [Stroke]) -> Forecast {
+  trial = trial_of(job, cut_up(job, strokes).steps, strokes.map(_ => 0.0))
+  Forecast(job, trial else panic("the strokes were refused"))
+}
+
+fn rounded(numbers: [F64]) -> List<Int> { numbers.map(it => it.round().to_int_clamped()) }
+
+test "a piece gains the length of its edge as a cut slides away from it" {
+  // A gram is a square unit here. Aside is to the left of the first cut, and below the second.
+  job = job_with(Piece { rims: [box(100, 100, 200, 150)] }, 5000, [1, 1, 1])
+  pieces = forecast_for(job, [down_at(130), across_at(110)]).pieces.sorted_by(piece => piece.grams)
+  expect rounded(pieces.map(piece => piece.grams)) == [300, 700, 1200, 2800]
+  expect pieces.map(piece => rounded(piece.gains)) == [[-10, 30], [10, 70], [-40, -30], [40, -70]]
+}
+
+test "two cuts on one line each move their own edges" {
+  strokes = [stroke(220, 250, 220, 0), stroke(220, 250, 220, 480)]
+  pieces = forecast_for(job_with(square_ring(), 800, [1, 1]), strokes).pieces
+  expect pieces.map(piece => rounded(piece.gains)) == [[1, -1], [-1, 1]]
+}
+
+test "a cut that's held at its limit leaves the others to do what they can" {
+  // The fair cuts are at 300 and 500. With the first held at 306, the other two shares are 197 g.
+  forecast = forecast_for(job_with(tin_loaf(), 600, [1, 1, 1]), [down_at(310), down_at(496)])
+  expect rounded(forecast.best_shifts([20.0, 20.0])) == [10, -4]
+  expect rounded(forecast.best_shifts([4.0, 20.0])) == [4, -7]
+  expect rounded(forecast.best_shifts([0.0, 20.0])) == [0, -9]
+}

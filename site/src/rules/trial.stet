@@ -1,0 +1,23 @@
+// Cuts a loaf over again, with each of the player's strokes slid aside, and weighs it.
+import ./basket { Job }
+import ./board { Board, Step }
+import ./knife { plan_cut }
+import ./piece { Piece }
+import ./weighing { Weighing, weigh }
+
+// The pieces that are weighed are the board's, from left to right, so that no tie between them is
+// settled by the order of the cuts.
+pub data Trial { shifts: List<F64>, board: Board, pieces: List<Piece>, weighing: Weighing }
+
+// It's none if the knife would refuse a slid stroke, or they'd leave too few pieces.
+pub fn trial_of(job: Job, steps: [Step], shifts: [F64]) -> Trial? {
+  var board = Board(job)
+  for index, step in steps {
+    if not board.can_cut() { return none }
+    board.make(step.stroke, try plan_cut(board.pieces, step.stroke, shift: shifts[index]))
+  }
+
+  if not board.is_ready() { return none }
+  pieces = board.pieces.sorted_by(piece => piece.center().x)
+  Trial { shifts, board, weighing: weigh(job, pieces), pieces }
+}
