@@ -1,14 +1,14 @@
 // What a player is told of a loaf that's nearly fair: one that sliding each stroke by 5 mm or less
 // could make 0 g off, with the same bread going to the same customers, clipped tips aside.
 import random
-import ./basket { Job }
+import ./basket { Job, job_for }
 import ./fair { Correction }
 import ./knife { Stroke }
 import ./near_misses { Style, near_miss }
 import ./outcome { Outcome, outcome_of }
 import ./piece { Piece }
 import ./recipes { Bread }
-import ./shapes { across_at, down_at, job_in, traced }
+import ./shapes { across_at, down_at, job_in, job_with, stroke, traced }
 import ./weighing { weigh }
 
 fn played(job: Job, strokes: [Stroke]) -> Outcome {
@@ -46,7 +46,6 @@ test "crossing cuts that are nearly fair get the same fair cuts, whichever came 
   (job, x, y, shares, places): (Job, i16, i16, List<Int>, List<F64>) = each(
     (job_in("t-26", :ring), 518, 174, [177, 174, 169], [512.9, 178.0]),
     (job_in("t-7", :pretzel), 521, 200, [113, 108, 108], [523.8, 195.6]),
-    (job_in("t-6", :wheat_ear), 367, 229, [78, 146, 223], [359.3, 229.2]),
   )
   is_upright_first = each(true, false)
   strokes: List<Stroke> = [down_at(x), across_at(y)]
@@ -91,4 +90,25 @@ test "every cut of a nearly fair loaf has a fair cut within 10 mm, and together 
   var rng = random.new(seed)
   miss = near_miss(bread, style, edit rng)
   expect fault_in(miss.job, miss.strokes) == none
+}
+
+test "the wheat ear of t-6 gets the same fair cuts close by, whichever came first" {
+  (job, upright, level) = (job_in("t-6", :wheat_ear), down_at(367), across_at(229))
+  outcome = played(job, [upright, level])
+  expect outcome.weighing.shares == [78, 146, 223]
+  expect fault_in(job, [upright, level]) == none and fault_in(job, [level, upright]) == none
+
+  // The shares as they were handed out are fair only with the upright cut almost 10 mm away.
+  places = outcome.fair.corrections.map(place_of)
+  expect (places[0] - 367.0).abs() < 10.0
+  expect is_corrected_to(played(job, [level, upright]), places.reversed())
+}
+
+fn job_wanting(bread: Bread, seed: u64, grams: [Int]) -> Job {
+  job_with(job_for(bread, seed).loaf.whole, grams.sum(), grams)
+}
+
+test "fair cuts are found close by even if a tip has to go to someone else" {
+  strokes = [stroke(-323, 134, 1077, 124), stroke(945, -329, -47, 659)]
+  expect fault_in(job_wanting(:pretzel, 222, [220, 97, 52]), strokes) == none
 }
