@@ -9,9 +9,9 @@ import ./roles { Role, roles_of }
 import ./slide { Attempt, Search }
 import ./weighing { Weighing, weigh }
 
-// What became of one of the player's cuts. One that only opened a hole stays where it is, and one
-// that changed nothing is idle. An opening is left out if, after the fair cuts before it, it would
-// part the loaf.
+// What became of one of the player's cuts. One that only opened a hole stays where it is, unless
+// nearby fair cuts need it to move, and one that changed nothing is idle. An opening is left out if,
+// after the fair cuts before it, it would part the loaf.
 pub type Correction = slid(Attempt) | opening | left_out | idle | hopeless
 
 // There's a correction for each cut. The weighing is of the pieces that they leave together, if
@@ -56,8 +56,9 @@ pub fn recut(job: Job, board: Board, weighing: Weighing) -> Recut {
 }
 
 fn Recut.is_fair_nearby(self) -> Bool {
-  @weighing?.error == 0
-    and not @corrections.any(it => it is :slid(attempt) and attempt.shift.abs() > furthest_shift)
+  @weighing?.error == 0 and not @corrections.any(it => {
+    it is :slid(attempt) and (attempt.strays or attempt.shift.abs() > furthest_shift)
+  })
 }
 
 // Cuts that are nearly fair may only be so together, so they're slid together.
@@ -66,19 +67,16 @@ fn all_at_once(job: Job, board: Board, roles: [Role]) -> Recut? {
   trial = try fair_nearby(job, used.map(index => board.steps[index]))
   corrections = List.filled_by(roles.size, index => {
     position = used.find(index) else return Correction.idle
-    (own, slid) = (board.steps[index], trial.board.steps[position])
-    if not own.parts_bread and not slid.parts_bread { return :opening }
-    strays = not slid.cut.chords.all(chord => own.cut.is_beside(chord))
-    :slid(Attempt {
-      cut: slid.cut,
-      shift: trial.shifts[position],
-      misfit: 0.0,
-      is_fair: true,
-      strays,
-    })
+    as_slid(board.steps[index], trial.board.steps[position], trial.shifts[position])
   })
 
   Recut { corrections, pieces: trial.pieces, weighing: trial.weighing }
+}
+
+fn as_slid(own: Step, slid: Step, shift: F64) -> Correction {
+  if not own.parts_bread and not slid.parts_bread and shift.abs() < 0.001 { return :opening }
+  strays = not slid.cut.chords.all(chord => own.cut.is_beside(chord))
+  :slid(Attempt { cut: slid.cut, shift, misfit: 0.0, is_fair: true, strays })
 }
 
 // Each cut goes to its nearest fair place, however far that is, on what the earlier ones left.

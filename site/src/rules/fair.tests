@@ -57,6 +57,25 @@ test "a cut that only opens a ring stays, and the next is slid" {
   expect starts(fair) == ["opening", "300,287"] and fair.weighing?.error == 0
 }
 
+test "an opening moves too, if the other cut would otherwise be sent over 10 mm" {
+  // The ring is half as thick below its hole, so alone the second cut would have to go to 234.
+  ring = Piece { rims: [box(100, 100, 400, 350), hole(200, 200, 300, 300)] }
+  (job, opening) = (job_with(ring, 650, [1, 1]), stroke(258, 0, 258, 250))
+  expect starts(recut_of(job, [opening, stroke(258, 250, 258, 480)])) == ["248,100", "253,300"]
+  expect starts(recut_of(job, [opening, stroke(250, 250, 250, 480)])) == ["opening", "234,300"]
+}
+
+test "a fair cut clips a tip that the player's missed only if it needs to" {
+  // A block hangs over this bar, as far left as x = 305. A gram is a unit of the bar, and a third of
+  // a unit of the block.
+  block = [(400, 300), (400, 250), (305, 250), (305, 100), (420, 100), (420, 300)]
+  bar = Piece { rims: [rim(block[..] + [(700, 300), (700, 350), (100, 350), (100, 300)])] }
+  (left, start) = each((210, "310,300"), (225, "310,100"))
+  fair = recut_of(job_with(bar, 965, [left, 865 - left, 100]), [down_at(302), down_at(603)])
+  expect starts(fair) == [start, "600,300"]
+  expect fair.corrections[0] is :slid(attempt) and attempt.strays == (left == 225)
+}
+
 test "a nearer fair cut is shown even if it makes a share of two pieces" {
   // The top 89 of the ring is a third too, in two pieces because of the opening.
   job = job_with(square_ring(), 900, [1, 2])

@@ -16,25 +16,33 @@ pub const furthest_shift = 19.9
 const short_shift = 10.0
 
 // A slide can clip a tip or change who's best given a piece, and no forecast sees that coming. So
-// the search starts over from this many other places.
-const fresh_starts = 40
+// the search starts over from this many other places for each cut.
+const fresh_starts = 12
 
 // Forecasts are only good for short slides, so each is tried and then made afresh, this many times.
 const most_rounds = 8
 
 // `tried` has the shifts of every trial so far.
-data Slider { job: Job, steps: List<Step>, tried: List<List<F64>> = [] }
+data Slider { job: Job, steps: List<Step>, moves_openings: Bool, roams: Bool, tried: List<List<F64>> = [] }
 
 // A trial of these steps that's 0 g off, if one is found with no cut slid over 10 mm.
 pub fn fair_nearby(job: Job, steps: [Step]) -> Trial? {
-  var slider = Slider { job, steps }
-  slider.nearest_fair()
+  // The less that has to change, the better.
+  for (moves_openings, roams) in [(false, false), (false, true), (true, false), (true, true)] {
+    if moves_openings and steps.all(step => step.parts_bread) { break }
+    var slider = Slider { job, steps, moves_openings, roams }
+    if slider.nearest_fair() is some(trial) { return trial }
+  }
+
+  none
 }
+
+fn Slider.may_move(self, step: Step) -> Bool { step.parts_bread or @moves_openings }
 
 fn Slider.nearest_fair(edit self) -> Trial? {
   var found = List<Trial>()
-  for turn in 0..=fresh_starts {
-    trial = @settled(@steps.map(step => starting_shift(step, turn))) else continue
+  for turn in 0..=fresh_starts * @steps.size {
+    trial = @settled(@steps.map(step => @starting_shift(step, turn))) else continue
 
     // The first turn keeps closest to the shares that the player was after.
     if turn == 0 and trial.shifts.all(shift => shift.abs() <= short_shift) { return trial }
@@ -46,8 +54,8 @@ fn Slider.nearest_fair(edit self) -> Trial? {
 
 // The first turn starts from the player's own cut. The rest are scattered by the stroke alone, so
 // that it doesn't matter which came first.
-fn starting_shift(step: Step, turn: Int) -> F64 {
-  if turn == 0 or not step.parts_bread { return 0.0 }
+fn Slider.starting_shift(self, step: Step, turn: Int) -> F64 {
+  if turn == 0 or not @may_move(step) { return 0.0 }
   var rng = random.stream(fnv.hash_64(json.encode(step.stroke)), turn)
   between(edit rng, -short_shift, short_shift)
 }
@@ -55,12 +63,12 @@ fn starting_shift(step: Step, turn: Int) -> F64 {
 // Follows the forecasts until they lead somewhere that's been tried, and keeps the last trial
 // that's fair.
 fn Slider.settled(edit self, start: [F64]) -> Trial? {
-  limits = @steps.map(step => if step.parts_bread { furthest_shift } else { 0.0 })
+  limits = @steps.map(step => if @may_move(step) { furthest_shift } else { 0.0 })
   var shifts: List<F64> = start, fair: Trial? = none
   for _ in 0..most_rounds {
     if @tried.any(earlier => are_within(0.01, earlier, shifts)) { break }
     @tried.push(shifts)
-    trial = trial_of(@job, @steps, shifts) else break
+    trial = trial_of(@job, @steps, shifts, roams: @roams) else break
     shifts = Forecast(@job, trial).best_shifts(limits)
     if trial.weighing.error == 0 { fair = trial }
   }

@@ -9,12 +9,15 @@ import ./weighing { Weighing, weigh }
 // settled by the order of the cuts.
 pub data Trial { shifts: List<F64>, board: Board, pieces: List<Piece>, weighing: Weighing }
 
-// It's none if the knife would refuse a slid stroke, or they'd leave too few pieces.
-pub fn trial_of(job: Job, steps: [Step], shifts: [F64]) -> Trial? {
+// It's none if the knife would refuse a slid stroke, or they'd leave too few pieces. Unless it
+// `roams`, a stroke stops at the last bread that's beside the player's cut, and clips nothing beyond.
+pub fn trial_of(job: Job, steps: [Step], shifts: [F64], roams: Bool = false) -> Trial? {
   var board = Board(job)
   for index, step in steps {
     if not board.can_cut() { return none }
-    board.make(step.stroke, try plan_cut(board.pieces, step.stroke, shift: shifts[index]))
+    whole = try plan_cut(board.pieces, step.stroke, shift: shifts[index])
+    cut = if roams { whole } else { try whole.stroke_over(chord => step.cut.is_beside(chord)) }
+    board.make(step.stroke, cut)
   }
 
   if not board.is_ready() { return none }
