@@ -1,5 +1,6 @@
 // Foretells what the pieces would weigh if the cuts were slid a little, without cutting them again.
 import math
+import random
 import ./basket { Job }
 import ./geometry { Segment }
 import ./knife { Cut }
@@ -9,12 +10,18 @@ import ./trial { Trial }
 // cut, and picks the shortest slides where many would do.
 const reluctance = 0.01
 
-// What a piece or a share weighs before any rounding, and the grams that it gains for each unit
+// The search for a kind rounding tries this many nudges, and stops once it has this much to spare.
+// It doesn't begin if it would have to make up more grams than any rounding could.
+const nudges = 600
+const enough_slack = 0.2
+const hopeless_grams = 2.0
+
+// What a piece weighs before any rounding, and the grams that it gains for each unit
 // that each cut is slid.
 data Trend { grams: F64, gains: List<F64> }
 
-// The cuts have already been slid by `shifts`.
-pub type Forecast { shifts: List<F64>, wanted: List<Int>, owners: List<Int>, pieces: List<Trend> }
+// The cuts have already been slid by `shifts`. Each customer has a list of pieces in `shares`.
+pub type Forecast { shifts: List<F64>, wanted: List<Int>, shares: List<List<Trend>> }
 
 pub fn Forecast.new(job: Job, trial: Trial) -> Forecast {
   grams_per_area = F64(job.loaf.grams) / job.loaf.whole.area()
@@ -25,7 +32,11 @@ pub fn Forecast.new(job: Job, trial: Trial) -> Forecast {
     Trend { grams: piece.area() * grams_per_area, gains }
   })
 
-  Forecast { shifts: trial.shifts, wanted: job.wanted(), owners: trial.weighing.owners, pieces }
+  shares = List.filled_by(job.orders.size, customer => {
+    trial.weighing.pieces_of(customer).map(piece => pieces[piece])
+  })
+
+  Forecast { shifts: trial.shifts, wanted: job.wanted(), shares }
 }
 
 // The area that an edge adds to its piece as a cut slides by a unit, if that cut made the edge.
@@ -38,18 +49,13 @@ fn swept(edge: Segment, cut: Cut) -> F64 {
   if is_its_own { from - to } else { 0.0 }
 }
 
-fn Forecast.pieces_of(self, customer: Int) -> List<Trend> {
-  positions = List.filled_by(@pieces.size, piece => piece)
-  positions.filter(piece => @owners[piece] == customer).map(piece => @pieces[piece])
-}
-
 // The shifts that bring the shares nearest to their orders, by least squares. None is over its
 // limit.
 pub fn Forecast.best_shifts(self, limits: [F64]) -> List<F64> {
   count = @shifts.size
   var equations = List.filled_by(count, cut => only(cut, count, reluctance * reluctance, 0.0))
   for customer, order in @wanted {
-    pieces = @pieces_of(customer)
+    pieces = @shares[customer]
     gains = List.filled_by(count, cut => math.sum_of(pieces, piece => piece.gains[cut]))
     owed = F64(order) - math.sum_of(pieces, piece => piece.grams) + math.dot(gains, @shifts)
     filled = Equation { factors: gains, total: owed }
@@ -70,6 +76,51 @@ pub fn Forecast.best_shifts(self, limits: [F64]) -> List<F64> {
   }
 
   shifts
+}
+
+// Shifts close to the present ones at which rounding is likeliest to fill every order. The scales
+// round each piece by itself, so an exact share of several pieces can still be a gram off. And
+// where there are too few cuts to make every share exact, rounding may do the rest.
+pub fn Forecast.best_rounded(self, limits: [F64]) -> List<F64> {
+  var best = copy @shifts, most = @slack(best), rng = random.new(0)
+  if most < -hopeless_grams { return best }
+  for _ in 0..nudges {
+    if most >= enough_slack { break }
+    size = 4.0 / F64(1 << rng.below(8))
+    nudged = List.filled_by(best.size, cut => {
+      (best[cut] + size * rng.normal()).clamp(-limits[cut], limits[cut])
+    })
+
+    slack = @slack(nudged)
+    if slack > most { (best, most) = (nudged, slack) }
+  }
+
+  best
+}
+
+// The scales, in effect, add the same amount to every piece and round it down. So every order is
+// filled if some amount suits them all, and this is the room that there is for one, in grams.
+fn Forecast.slack(self, shifts: [F64]) -> F64 {
+  slides = List.filled_by(shifts.size, cut => shifts[cut] - @shifts[cut])
+  weights = @shares.map(pieces => pieces.map(piece => piece.grams + math.dot(piece.gains, slides)))
+  var slack = F64.infinity()
+  for one, order in @wanted {
+    too_much = added_to_reach(order + 1, weights[one])
+    for other, its_order in @wanted {
+      if other != one {
+        slack = min(slack, too_much - added_to_reach(its_order, weights[other]))
+      }
+    }
+  }
+
+  slack
+}
+
+// The least amount to add to each weight for them to come to `grams` once they're rounded down.
+fn added_to_reach(grams: Int, weights: [F64]) -> F64 {
+  steps = weights.map(weight => weight.floor() + 1.0 - weight).sorted_by(it => it)
+  last = grams - 1 - weights.sum(weight => weight.floor().to_int_clamped())
+  steps[last.floor_mod(steps.size)] + F64(last.floor_div(steps.size))
 }
 
 // Each factor times its unknown, added up, should come to the total.

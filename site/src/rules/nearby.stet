@@ -66,16 +66,18 @@ fn Slider.settled(edit self, start: [F64]) -> Trial? {
   limits = @steps.map(step => if @may_move(step) { furthest_shift } else { 0.0 })
   var shifts: List<F64> = start, fair: Trial? = none
   for _ in 0..most_rounds {
-    if @tried.any(earlier => are_within(0.01, earlier, shifts)) { break }
+    if @tried.any(earlier => are_alike(earlier, shifts)) { break }
     @tried.push(shifts)
     trial = trial_of(@job, @steps, shifts, roams: @roams) else break
-    shifts = Forecast(@job, trial).best_shifts(limits)
+    forecast = Forecast(@job, trial)
+    next = forecast.best_shifts(limits)
+    shifts = if are_alike(next, shifts) { forecast.best_rounded(limits) } else { next }
     if trial.weighing.error == 0 { fair = trial }
   }
 
   fair
 }
 
-fn are_within(distance: F64, shifts: [F64], others: [F64]) -> Bool {
-  every cut in 0..shifts.size { (shifts[cut] - others[cut]).abs() < distance }
+fn are_alike(shifts: [F64], others: [F64]) -> Bool {
+  every cut in 0..shifts.size { (shifts[cut] - others[cut]).abs() < 0.01 }
 }

@@ -112,3 +112,9 @@ test "fair cuts are found close by even if a tip has to go to someone else" {
   strokes = [stroke(-323, 134, 1077, 124), stroke(945, -329, -47, 659)]
   expect fault_in(job_wanting(:pretzel, 222, [220, 97, 52]), strokes) == none
 }
+
+test "fair cuts are found close by even if only the rounding makes them fair" {
+  // Three cuts can't make five shares exact, and the most exact ones here round the wrong way.
+  strokes = [stroke(22, 114, 1395, 387), stroke(596, 820, 649, -579), stroke(-22, 645, 1170, -88)]
+  expect fault_in(job_wanting(:country, 467, [348, 297, 182, 119, 198]), strokes) == none
+}
