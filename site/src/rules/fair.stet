@@ -10,8 +10,8 @@ import ./slide { Attempt, Search }
 import ./weighing { Weighing, weigh }
 
 // What became of one of the player's cuts. One that only opened a hole stays where it is, unless
-// nearby fair cuts need it to move, and one that changed nothing is idle. An opening is left out if,
-// after the fair cuts before it, it would part the loaf.
+// nearby fair cuts need it to move, and one that changed nothing is idle. An opening is left out
+// if, after the fair cuts before it, it would part the loaf.
 pub type Correction = slid(Attempt) | opening | left_out | idle | hopeless
 
 // There's a correction for each cut. The weighing is of the pieces that they leave together, if

@@ -66,8 +66,8 @@ test "an opening moves too, if the other cut would otherwise be sent over 10 mm"
 }
 
 test "a fair cut clips a tip that the player's missed only if it needs to" {
-  // A block hangs over this bar, as far left as x = 305. A gram is a unit of the bar, and a third of
-  // a unit of the block.
+  // A block hangs over this bar, as far left as x = 305. A gram is a unit of the bar, and a third
+  // of a unit of the block.
   block = [(400, 300), (400, 250), (305, 250), (305, 100), (420, 100), (420, 300)]
   bar = Piece { rims: [rim(block[..] + [(700, 300), (700, 350), (100, 350), (100, 300)])] }
   (left, start) = each((210, "310,300"), (225, "310,100"))

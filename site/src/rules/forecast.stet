@@ -10,7 +10,7 @@ import ./trial { Trial }
 // cut, and picks the shortest slides where many would do.
 const reluctance = 0.01
 
-// The search for a kind rounding tries this many nudges, and stops once it has this much to spare.
+// The search for a fair rounding tries this many nudges, and stops once it has this much to spare.
 // It doesn't begin if it would have to make up more grams than any rounding could.
 const nudges = 600
 const enough_slack = 0.2
@@ -49,11 +49,43 @@ fn swept(edge: Segment, cut: Cut) -> F64 {
   if is_its_own { from - to } else { 0.0 }
 }
 
-// The shifts that bring the shares nearest to their orders, by least squares. None is over its
-// limit.
-pub fn Forecast.best_shifts(self, limits: [F64]) -> List<F64> {
+// Whether they differ by too little to matter.
+pub fn are_alike(shifts: [F64], others: [F64]) -> Bool {
+  every cut in 0..shifts.size { (shifts[cut] - others[cut]).abs() < 0.01 }
+}
+
+// Whether these shifts should be fair, or all but.
+pub fn Forecast.is_promising(self, shifts: [F64]) -> Bool { @slack(shifts) > -0.5 }
+
+// The shifts to try next. None is over its limit.
+pub fn Forecast.next_shifts(self, limits: [F64]) -> List<F64> {
+  exact = @most_exact(limits)
+  if not are_alike(exact, @shifts) { return exact }
+  var best = @best_rounded(limits), most = @slack(best)
+  if most > 0.0 { return best }
+
+  // The scales hand a small piece to whoever it suits here, but it may suit another after a slide.
+  for giver, pieces in @shares {
+    for piece in 1..pieces.size {
+      for taker in 0..@shares.size {
+        if taker == giver { continue }
+        var other = copy self
+        moved = other.shares[giver].remove(piece)
+        other.shares[taker].push(moved)
+        shifts = other.most_exact(limits)
+        slack = other.slack(shifts)
+        if slack > most { (best, most) = (shifts, slack) }
+      }
+    }
+  }
+
+  best
+}
+
+// The shifts that bring the shares nearest to their orders, by least squares.
+fn Forecast.most_exact(self, limits: [F64]) -> List<F64> {
   count = @shifts.size
-  var equations = List.filled_by(count, cut => only(cut, count, reluctance * reluctance, 0.0))
+  var equations = List.filled_by(count, cut => fixing(cut, count, @shifts[cut], reluctance.powi(2)))
   for customer, order in @wanted {
     pieces = @shares[customer]
     gains = List.filled_by(count, cut => math.sum_of(pieces, piece => piece.gains[cut]))
@@ -63,7 +95,7 @@ pub fn Forecast.best_shifts(self, limits: [F64]) -> List<F64> {
   }
 
   for cut, limit in limits {
-    if limit == 0.0 { equations[cut] = only(cut, count, 1.0, 0.0) }
+    if limit == 0.0 { equations[cut] = fixing(cut, count, 0.0, 1.0) }
   }
 
   // The cut that's furthest over its limit is held there, and the others make up for it.
@@ -71,7 +103,7 @@ pub fn Forecast.best_shifts(self, limits: [F64]) -> List<F64> {
   for _ in 0..count {
     cut = List.filled_by(count, it => it).max_by(it => shifts[it].abs() - limits[it]) else break
     if shifts[cut].abs() <= limits[cut] { break }
-    equations[cut] = only(cut, count, 1.0, shifts[cut].clamp(-limits[cut], limits[cut]))
+    equations[cut] = fixing(cut, count, shifts[cut].clamp(-limits[cut], limits[cut]), 1.0)
     shifts = solved(equations)
   }
 
@@ -81,7 +113,7 @@ pub fn Forecast.best_shifts(self, limits: [F64]) -> List<F64> {
 // Shifts close to the present ones at which rounding is likeliest to fill every order. The scales
 // round each piece by itself, so an exact share of several pieces can still be a gram off. And
 // where there are too few cuts to make every share exact, rounding may do the rest.
-pub fn Forecast.best_rounded(self, limits: [F64]) -> List<F64> {
+fn Forecast.best_rounded(self, limits: [F64]) -> List<F64> {
   var best = copy @shifts, most = @slack(best), rng = random.new(0)
   if most < -hopeless_grams { return best }
   for _ in 0..nudges {
@@ -126,9 +158,10 @@ fn added_to_reach(grams: Int, weights: [F64]) -> F64 {
 // Each factor times its unknown, added up, should come to the total.
 data Equation { factors: List<F64>, total: F64 }
 
-// An equation about just one of the unknowns.
-fn only(unknown: Int, count: Int, factor: F64, total: F64) -> Equation {
-  Equation { factors: List.filled_by(count, it => if it == unknown { factor } else { 0.0 }), total }
+// The equation that gives one unknown a value, with both of its sides multiplied by `weight`.
+fn fixing(unknown: Int, count: Int, value: F64, weight: F64) -> Equation {
+  factors = List.filled_by(count, it => if it == unknown { weight } else { 0.0 })
+  Equation { factors, total: weight * value }
 }
 
 fn Equation.add(edit self, other: Equation, times: F64) {

@@ -33,9 +33,9 @@ test "two cuts on one line each move their own edges" {
 test "a cut that's held at its limit leaves the others to do what they can" {
   // The fair cuts are at 300 and 500. With the first held at 306, the other two shares are 197 g.
   forecast = forecast_for(job_with(tin_loaf(), 600, [1, 1, 1]), [down_at(310), down_at(496)])
-  expect rounded(forecast.best_shifts([20.0, 20.0])) == [10, -4]
-  expect rounded(forecast.best_shifts([4.0, 20.0])) == [4, -7]
-  expect rounded(forecast.best_shifts([0.0, 20.0])) == [0, -9]
+  expect rounded(forecast.most_exact([20.0, 20.0])) == [10, -4]
+  expect rounded(forecast.most_exact([4.0, 20.0])) == [4, -7]
+  expect rounded(forecast.most_exact([0.0, 20.0])) == [0, -9]
 }
 
 test "there's slack just if the scales would fill every order" (seed: u64) {

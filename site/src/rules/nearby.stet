@@ -5,7 +5,7 @@ import math
 import random
 import ./basket { Job }
 import ./board { Step }
-import ./forecast { Forecast }
+import ./forecast { Forecast, are_alike }
 import ./recipes { between }
 import ./trial { Trial, trial_of }
 
@@ -22,8 +22,19 @@ const fresh_starts = 12
 // Forecasts are only good for short slides, so each is tried and then made afresh, this many times.
 const most_rounds = 8
 
-// `tried` has the shifts of every trial so far.
-data Slider { job: Job, steps: List<Step>, moves_openings: Bool, roams: Bool, tried: List<List<F64>> = [] }
+// The way to a jump in the shares is halved this many times.
+const halvings = 6
+
+// Shifts that have been tried, and the grams that they were off.
+data Visit { shifts: List<F64>, error: Int }
+
+data Slider {
+  job: Job,
+  steps: List<Step>,
+  moves_openings: Bool,
+  roams: Bool,
+  visits: List<Visit> = [],
+}
 
 // A trial of these steps that's 0 g off, if one is found with no cut slid over 10 mm.
 pub fn fair_nearby(job: Job, steps: [Step]) -> Trial? {
@@ -64,20 +75,48 @@ fn Slider.starting_shift(self, step: Step, turn: Int) -> F64 {
 // that's fair.
 fn Slider.settled(edit self, start: [F64]) -> Trial? {
   limits = @steps.map(step => if @may_move(step) { furthest_shift } else { 0.0 })
-  var shifts: List<F64> = start, fair: Trial? = none
+  earlier_visits = @visits.size
+  var trial = try @trial_at(start), fair: Trial? = none
   for _ in 0..most_rounds {
-    if @tried.any(earlier => are_alike(earlier, shifts)) { break }
-    @tried.push(shifts)
-    trial = trial_of(@job, @steps, shifts, roams: @roams) else break
-    forecast = Forecast(@job, trial)
-    next = forecast.best_shifts(limits)
-    shifts = if are_alike(next, shifts) { forecast.best_rounded(limits) } else { next }
     if trial.weighing.error == 0 { fair = trial }
+    forecast = Forecast(@job, trial)
+    shifts = forecast.next_shifts(limits)
+    known = @visits.find_where(visit => are_alike(visit.shifts, shifts))
+    next = if known is none { @trial_at(shifts) } else { none }
+    error = @visits[known else @visits.size - 1].error
+
+    // An earlier turn has gone on from there, and so has the more exact answer.
+    if error == 0 and known is some(visit) and visit < earlier_visits { return none }
+    if fair is none and error > trial.weighing.error and forecast.is_promising(shifts) {
+      fair = @fair_on_the_way(trial, shifts)
+    }
+
+    trial = next else break
   }
 
-  fair
+  if trial.weighing.error == 0 { trial } else { fair }
 }
 
-fn are_alike(shifts: [F64], others: [F64]) -> Bool {
-  every cut in 0..shifts.size { (shifts[cut] - others[cut]).abs() < 0.01 }
+// A piece can split off or join up between two places, so that the shares jump. Close to the jump,
+// they may already be fair.
+fn Slider.fair_on_the_way(edit self, from: Trial, to: [F64]) -> Trial? {
+  var near = Visit { shifts: from.shifts, error: from.weighing.error }, far: List<F64> = to
+  for _ in 0..halvings {
+    shifts = List.filled_by(far.size, cut => (near.shifts[cut] + far[cut]) / 2.0)
+    trial = @trial_at(shifts)
+    error = error_of(trial)
+    if error == 0 { return trial }
+    if error <= near.error { near = Visit { shifts, error } } else { far = shifts }
+  }
+
+  none
 }
+
+fn Slider.trial_at(edit self, shifts: [F64]) -> Trial? {
+  trial = trial_of(@job, @steps, shifts, roams: @roams)
+  @visits.push(Visit { shifts, error: error_of(trial) })
+  trial
+}
+
+// Strokes that can't be made are worse than any that can.
+fn error_of(trial: Trial?) -> Int { trial?.weighing.error else Int.max_value() }

@@ -118,3 +118,15 @@ test "fair cuts are found close by even if only the rounding makes them fair" {
   strokes = [stroke(22, 114, 1395, 387), stroke(596, 820, 649, -579), stroke(-22, 645, 1170, -88)]
   expect fault_in(job_wanting(:country, 467, [348, 297, 182, 119, 198]), strokes) == none
 }
+
+test "fair cuts are found close by even if a piece joins up again just past them" {
+  // Before the shares are exact, two pieces of 47 g and 48 g become one.
+  strokes = [stroke(1119, 140, -281, 171), stroke(1346, 162, -46, 315)]
+  expect fault_in(job_wanting(:pretzel, 19, [133, 161, 48]), strokes) == none
+}
+
+test "fair cuts are found close by even if the scales give a crumb to the wrong customer" {
+  // The 6 g piece suits another customer, until the cuts are almost in place.
+  strokes = [stroke(448, 835, 122, -526), stroke(1, 31, 1343, 431), stroke(267, 933, 699, -399)]
+  expect fault_in(job_wanting(:country, 234, [298, 291, 246, 222, 146]), strokes) == none
+}

@@ -10,7 +10,8 @@ import ./weighing { Weighing, weigh }
 pub data Trial { shifts: List<F64>, board: Board, pieces: List<Piece>, weighing: Weighing }
 
 // It's none if the knife would refuse a slid stroke, or they'd leave too few pieces. Unless it
-// `roams`, a stroke stops at the last bread that's beside the player's cut, and clips nothing beyond.
+// `roams`, a stroke stops at the last bread that's beside the player's cut, and clips nothing
+// beyond.
 pub fn trial_of(job: Job, steps: [Step], shifts: [F64], roams: Bool = false) -> Trial? {
   var board = Board(job)
   for index, step in steps {
