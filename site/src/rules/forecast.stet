@@ -14,7 +14,12 @@ const reluctance = 0.01
 // It doesn't begin if it would have to make up more grams than any rounding could.
 const nudges = 600
 const enough_slack = 0.2
-const hopeless_grams = 2.0
+const most_rounded = 2.0
+
+// A forecast that misses by under this many grams may well come true. One that misses by over this
+// many can't be put down to a crumb, or to the curve of the crust.
+const promising_miss = 0.5
+const hopeless_miss = 20.0
 
 // What a piece weighs before any rounding, and the grams that it gains for each unit
 // that each cut is slid.
@@ -54,8 +59,9 @@ pub fn are_alike(shifts: [F64], others: [F64]) -> Bool {
   every cut in 0..shifts.size { (shifts[cut] - others[cut]).abs() < 0.01 }
 }
 
-// Whether these shifts should be fair, or all but.
-pub fn Forecast.is_promising(self, shifts: [F64]) -> Bool { @slack(shifts) > -0.5 }
+pub fn Forecast.is_promising(self, shifts: [F64]) -> Bool { @slack(shifts) > -promising_miss }
+
+pub fn Forecast.is_hopeless(self, shifts: [F64]) -> Bool { @slack(shifts) < -hopeless_miss }
 
 // The shifts to try next. None is over its limit.
 pub fn Forecast.next_shifts(self, limits: [F64]) -> List<F64> {
@@ -115,7 +121,7 @@ fn Forecast.most_exact(self, limits: [F64]) -> List<F64> {
 // where there are too few cuts to make every share exact, rounding may do the rest.
 fn Forecast.best_rounded(self, limits: [F64]) -> List<F64> {
   var best = copy @shifts, most = @slack(best), rng = random.new(0)
-  if most < -hopeless_grams { return best }
+  if most < -most_rounded { return best }
   for _ in 0..nudges {
     if most >= enough_slack { break }
     size = 4.0 / F64(1 << rng.below(8))

@@ -22,6 +22,9 @@ const fresh_starts = 12
 // Forecasts are only good for short slides, so each is tried and then made afresh, this many times.
 const most_rounds = 8
 
+// So that no strokes take long, a search makes no fresh start after this many trials.
+const most_trials = 200
+
 // The way to a jump in the shares is halved this many times.
 const halvings = 6
 
@@ -53,6 +56,7 @@ fn Slider.may_move(self, step: Step) -> Bool { step.parts_bread or @moves_openin
 fn Slider.nearest_fair(edit self) -> Trial? {
   var found = List<Trial>()
   for turn in 0..=fresh_starts * @steps.size {
+    if @visits.size >= most_trials { break }
     trial = @settled(@steps.map(step => @starting_shift(step, turn))) else continue
 
     // The first turn keeps closest to the shares that the player was after.
@@ -77,10 +81,11 @@ fn Slider.settled(edit self, start: [F64]) -> Trial? {
   limits = @steps.map(step => if @may_move(step) { furthest_shift } else { 0.0 })
   earlier_visits = @visits.size
   var trial = try @trial_at(start), fair: Trial? = none
-  for _ in 0..most_rounds {
+  for round in 0..most_rounds {
     if trial.weighing.error == 0 { fair = trial }
     forecast = Forecast(@job, trial)
     shifts = forecast.next_shifts(limits)
+    if round > 0 and forecast.is_hopeless(shifts) { break }
     known = @visits.find_where(visit => are_alike(visit.shifts, shifts))
     next = if known is none { @trial_at(shifts) } else { none }
     error = @visits[known else @visits.size - 1].error
