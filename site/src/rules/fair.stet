@@ -2,7 +2,7 @@
 import ./basket { Job }
 import ./board { Board, Step }
 import ./knife { Cut }
-import ./nearby { fair_nearby, furthest_shift }
+import ./nearby { could_be_fair_nearby, fair_nearby, furthest_shift }
 import ./piece { Piece }
 import ./sizes { add_up_to }
 import ./roles { Role, roles_of }
@@ -46,19 +46,28 @@ pub fn recut(job: Job, board: Board, weighing: Weighing) -> Recut {
     return Recut { corrections, pieces: board.pieces, weighing }
   }
 
-  if roles.count(role => role is :divides(_)) > 1 {
-    return all_at_once(job, board, roles) else one_by_one(job, board, roles)
+  // A lone cut is first swept right across the loaf, which is the surest way to its nearest place.
+  is_lone = roles.count(role => role is :divides(_)) == 1
+  if not is_lone and all_at_once(job, board, roles) is some(nearby) { return nearby }
+  swept = one_by_one(job, board, roles, F64.infinity())
+  if swept.weighing?.error == 0 and not swept.goes_far() and not swept.strays() { return swept }
+  if is_lone and all_at_once(job, board, roles) is some(nearby) { return nearby }
+
+  // The loaf may be nearly fair only with the help of a cut that changed nothing. That one gets no
+  // fair cut, so the others can't all be fair close by, but they mustn't be sent far away.
+  if swept.goes_far() and roles.has(:idles) and could_be_fair_nearby(job, board.steps) {
+    return one_by_one(job, board, roles, furthest_shift)
   }
 
-  // A lone cut can be swept right across the loaf, which is the surest way to its nearest place.
-  swept = one_by_one(job, board, roles)
-  if swept.is_fair_nearby() { swept } else { all_at_once(job, board, roles) else swept }
+  swept
 }
 
-fn Recut.is_fair_nearby(self) -> Bool {
-  @weighing?.error == 0 and not @corrections.any(it => {
-    it is :slid(attempt) and (attempt.strays or attempt.shift.abs() > furthest_shift)
-  })
+fn Recut.goes_far(self) -> Bool {
+  @corrections.any(it => it is :slid(attempt) and attempt.shift.abs() > furthest_shift)
+}
+
+fn Recut.strays(self) -> Bool {
+  @corrections.any(it => it is :slid(attempt) and attempt.strays)
 }
 
 // Cuts that are nearly fair may only be so together, so they're slid together.
@@ -79,11 +88,11 @@ fn as_slid(own: Step, slid: Step, shift: F64) -> Correction {
   :slid(Attempt { cut: slid.cut, shift, misfit: 0.0, is_fair: true, strays })
 }
 
-// Each cut goes to its nearest fair place, however far that is, on what the earlier ones left.
-fn one_by_one(job: Job, board: Board, roles: [Role]) -> Recut {
+// Each cut goes to its nearest fair place within the limit, on what the earlier ones left.
+fn one_by_one(job: Job, board: Board, roles: [Role], limit: F64) -> Recut {
   var pieces: List<Piece> = [job.loaf.whole], corrections = List<Correction>()
   for index, step in board.steps {
-    (correction, cut) = correct(job, step, roles[index], pieces)
+    (correction, cut) = correct(job, step, roles[index], pieces, limit)
     if cut is some(made) { pieces = made.apply(pieces) }
     corrections.push(correction)
   }
@@ -116,11 +125,11 @@ fn as_drawn(step: Step, role: Role) -> Correction {
 }
 
 // The correction for a step, and the cut to make in its place.
-fn correct(job: Job, step: Step, role: Role, pieces: [Piece]) -> (Correction, Cut?) {
+fn correct(job: Job, step: Step, role: Role, pieces: [Piece], limit: F64) -> (Correction, Cut?) {
   match role {
     :divides(targets) => {
       grams_per_area = F64(job.loaf.grams) / job.loaf.whole.area()
-      search = Search { pieces, cut: step.cut, targets, grams_per_area }
+      search = Search { pieces, cut: step.cut, targets, grams_per_area, limit }
       attempt = search.nearest_fair() else return (:hopeless, none)
       (:slid(attempt), attempt.cut)
     }

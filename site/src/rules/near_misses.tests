@@ -9,7 +9,8 @@ import ./grams { apportion }
 import ./knife { Stroke, cut_across }
 import ./piece { Piece }
 import ./recipes { Bread, between }
-import ./shapes { down_at, job_with, stroke_between }
+import ./roles { roles_of }
+import ./shapes { cut_up, down_at, job_with, stroke_between }
 import ./sizes { size_of }
 import ./weighing { weigh }
 
@@ -96,6 +97,21 @@ fn NearMiss.slid_pieces(self) -> List<Piece>? {
   }
 
   if pieces.size < @job.orders.size { none } else { pieces }
+}
+
+// Whether the slid strokes are fair only with one whose cut, as it was drawn, changed nothing.
+pub fn NearMiss.needs_an_idle_cut(self) -> Bool {
+  own = cut_up(@job, @strokes)
+  roles = roles_of(@job, own, weigh(@job, own.pieces))
+  used = List.filled_by(roles.size, index => index).filter(index => roles[index] != :idles)
+  rest = NearMiss {
+    job: @job,
+    strokes: used.map(it => @strokes[it]),
+    shifts: used.map(it => @shifts[it]),
+  }
+
+  pieces = rest.slid_pieces() else return true
+  weigh(@job, pieces).error > 0
 }
 
 fn NearMiss.is_nearly_fair(self) -> Bool {

@@ -51,6 +51,12 @@ pub fn fair_nearby(job: Job, steps: [Step]) -> Trial? {
   none
 }
 
+// Whether there is such a trial, by the freest search alone.
+pub fn could_be_fair_nearby(job: Job, steps: [Step]) -> Bool {
+  var slider = Slider { job, steps, moves_openings: true, roams: true }
+  slider.nearest_fair() is not none
+}
+
 fn Slider.may_move(self, step: Step) -> Bool { step.parts_bread or @moves_openings }
 
 fn Slider.nearest_fair(edit self) -> Trial? {

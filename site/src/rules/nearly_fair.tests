@@ -55,21 +55,23 @@ test "crossing cuts that are nearly fair get the same fair cuts, whichever came 
 }
 
 // The first thing that's wrong with what a nearly fair loaf is told.
-fn fault_in(job: Job, strokes: [Stroke]) -> Text? {
+fn fault_in(job: Job, strokes: [Stroke], may_be_unfair: Bool = false) -> Text? {
   outcome = played(job, strokes)
+  for index, correction in outcome.fair.corrections {
+    :slid(attempt) = correction else continue
+    (own, line) = (outcome.board.steps[index].cut.line, attempt.cut.line)
+    if line.direction != own.direction { return "fair cut {index + 1} isn't parallel" }
+    if own.aside(line.origin).abs() > 20.0 { return "fair cut {index + 1} is over 10 mm away" }
+  }
+
   var pieces: List<Piece> = [job.loaf.whole], cuts_left = job.orders.size - 1
   for index, correction in outcome.fair.corrections {
-    own = outcome.board.steps[index].cut
     cut = match correction {
       :slid(attempt) if attempt.is_fair => attempt.cut
-      :opening => own
+      :opening => outcome.board.steps[index].cut
       :idle => continue
+      _ if may_be_unfair => return none
       :slid(_) | :left_out | :hopeless => return "cut {index + 1} isn't called fair"
-    }
-
-    if cut.line.direction != own.line.direction { return "fair cut {index + 1} isn't parallel" }
-    if own.line.aside(cut.line.origin).abs() > 20.0 {
-      return "fair cut {index + 1} is over 10 mm away"
     }
 
     if cuts_left == 0 { return "fair cut {index + 1} is over the allowance" }
@@ -89,7 +91,9 @@ test "every cut of a nearly fair loaf has a fair cut within 10 mm, and together 
   set_time_limit(120s)
   var rng = random.new(seed)
   miss = near_miss(bread, style, edit rng)
-  expect fault_in(miss.job, miss.strokes) == none
+
+  // A cut that changed nothing gets no fair cut, so where it's needed, the rest can only be close.
+  expect fault_in(miss.job, miss.strokes, may_be_unfair: miss.needs_an_idle_cut()) == none
 }
 
 test "the wheat ear of t-6 gets the same fair cuts close by, whichever came first" {
@@ -129,4 +133,16 @@ test "fair cuts are found close by even if the scales give a crumb to the wrong 
   // The 6 g piece suits another customer, until the cuts are almost in place.
   strokes = [stroke(448, 835, 122, -526), stroke(1, 31, 1343, 431), stroke(267, 933, 699, -399)]
   expect fault_in(job_wanting(:country, 234, [298, 291, 246, 222, 146]), strokes) == none
+}
+
+test "no cut is sent far from a loaf that's nearly fair only with a cut that changed nothing" {
+  // The last cut clips a tip that went to the customer who has the rest of that piece.
+  job = job_wanting(:country, 523, [361, 304, 165, 101, 94])
+  strokes = [
+    stroke(606, 292, 936, -325), stroke(1001, 258, -393, 129), stroke(622, 261, 1014, 841),
+    stroke(277, 322, -282, -100),
+  ]
+  expect fault_in(job, strokes, may_be_unfair: true) == none
+  corrections = played(job, strokes).fair.corrections
+  expect corrections[3] == :idle and corrections[2] is :slid(attempt) and not attempt.is_fair
 }

@@ -14,8 +14,14 @@ const stride = 4.0
 const closer_looks = 12
 
 // `cut` should leave `pieces` in parts that can be put in heaps that weigh `targets`, which are
-// sorted from heavy to light.
-pub data Search { pieces: List<Piece>, cut: Cut, targets: List<Int>, grams_per_area: F64 }
+// sorted from heavy to light. It may be slid as far as `limit`.
+pub data Search {
+  pieces: List<Piece>,
+  cut: Cut,
+  targets: List<Int>,
+  grams_per_area: F64,
+  limit: F64,
+}
 
 // A cut that has been moved aside by `shift`, and the grams by which it misses. It's fair if the
 // scales, which show only whole grams, would find no miss. It strays if it has a stretch that isn't
@@ -105,6 +111,7 @@ fn Search.refined(self, rough: Attempt, roams: Bool) -> Attempt {
 fn Search.attempt(self, shift: F64, roams: Bool) -> Attempt? {
   claim if result is some(best) { @is_parallel(best.cut) }
 
+  if shift.abs() > @limit { return none }
   across = cut_across(@pieces, @cut.line.shifted(shift))
   own = across.stroke_over(chord => @cut.is_beside(chord)) else return @judged(across, shift)
   if own == across { return @judged(own, shift) }
