@@ -16,8 +16,10 @@ pub const furthest_shift = 19.9
 const short_shift = 10.0
 
 // A slide can clip a tip or change who's best given a piece, and no forecast sees that coming. So
-// the search starts over from this many other places for each cut.
+// the search starts over from this many other places for each cut, and from more if it has
+// found nothing but come within this many grams.
 const fresh_starts = 12
+const close_error = 6
 
 // Forecasts are only good for short slides, so each is tried and then made afresh, this many times.
 const most_rounds = 8
@@ -61,8 +63,9 @@ fn Slider.may_move(self, step: Step) -> Bool { step.parts_bread or @moves_openin
 
 fn Slider.nearest_fair(edit self) -> Trial? {
   var found = List<Trial>()
-  for turn in 0..=fresh_starts * @steps.size {
+  for turn in 0..most_trials {
     if @visits.size >= most_trials { break }
+    if turn > fresh_starts * @steps.size and not (found.is_empty() and @has_come_close()) { break }
     trial = @settled(@steps.map(step => @starting_shift(step, turn))) else continue
 
     // The first turn keeps closest to the shares that the player was after.
@@ -72,6 +75,8 @@ fn Slider.nearest_fair(edit self) -> Trial? {
 
   found.min_by(trial => math.dot(trial.shifts, trial.shifts))
 }
+
+fn Slider.has_come_close(self) -> Bool { @visits.any(visit => visit.error <= close_error) }
 
 // The first turn starts from the player's own cut. The rest are scattered by the stroke alone, so
 // that it doesn't matter which came first.

@@ -146,3 +146,8 @@ test "no cut is sent far from a loaf that's nearly fair only with a cut that cha
   corrections = played(job, strokes).fair.corrections
   expect corrections[3] == :idle and corrections[2] is :slid(attempt) and not attempt.is_fair
 }
+
+test "the search goes on for longer if it has come close" {
+  strokes = [stroke(1334, 495, -13, 112), stroke(723, -220, -185, 845)]
+  expect fault_in(job_wanting(:pretzel, 165, [177, 121, 75]), strokes) == none
+}
