@@ -45,10 +45,15 @@ pub fn Cut.stroke_over(self, is_wanted: fn(Chord) -> Bool) -> Cut? {
 
 // The knife goes right through each stretch of bread that the stroke covers at least half of. So a
 // stroke that stops a little short still cuts, and one that runs a little long spares what's
-// beyond. The stroke is first slid aside by `shift`.
-pub fn plan_cut(pieces: [Piece], stroke: Stroke, shift: F64 = 0.0) -> Cut? {
+// beyond.
+pub fn plan_cut(pieces: [Piece], stroke: Stroke) -> Cut? {
   line = try line_through(stroke.from(), stroke.to())
-  cut_between(pieces, line.shifted(shift), 0.0, stroke.from().distance(stroke.to()))
+  cut_between(pieces, line, 0.0, stroke.from().distance(stroke.to()))
+}
+
+// What the stroke that made this cut would do to some other pieces, if it were slid aside.
+pub fn Cut.slid_in(self, pieces: [Piece], stroke: Stroke, shift: F64) -> Cut? {
+  cut_between(pieces, @line.shifted(shift), 0.0, stroke.from().distance(stroke.to()))
 }
 
 // What a stroke from one end of this cut to the other would do to some other pieces.

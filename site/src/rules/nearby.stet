@@ -43,6 +43,8 @@ data Slider {
 
 // A trial of these steps that's 0 g off, if one is found with no cut slid over 10 mm.
 pub fn fair_nearby(job: Job, steps: [Step]) -> Trial? {
+  claim if result is some(trial) { trial.is_fair(job, steps) }
+
   // The less that has to change, the better.
   for (moves_openings, roams) in [(false, false), (false, true), (true, false), (true, true)] {
     if moves_openings and steps.all(step => step.parts_bread) { break }
@@ -62,8 +64,13 @@ pub fn could_be_fair_nearby(job: Job, steps: [Step]) -> Bool {
 fn Slider.may_move(self, step: Step) -> Bool { step.parts_bread or @moves_openings }
 
 fn Slider.nearest_fair(edit self) -> Trial? {
+  claim identical(self, Slider { ..old self, visits: @visits })
+  claim if result is some(best) { best.is_fair(@job, @steps) }
+
   var found = List<Trial>()
   for turn in 0..most_trials {
+    invariant every trial in found { trial.is_fair(@job, @steps) }
+
     if @visits.size >= most_trials { break }
     if turn > fresh_starts * @steps.size and not (found.is_empty() and @has_come_close()) { break }
     trial = @settled(@steps.map(step => @starting_shift(step, turn))) else continue
@@ -89,10 +96,16 @@ fn Slider.starting_shift(self, step: Step, turn: Int) -> F64 {
 // Follows the forecasts until they lead somewhere that's been tried, and keeps the last trial
 // that's fair.
 fn Slider.settled(edit self, start: [F64]) -> Trial? {
+  claim identical(self, Slider { ..old self, visits: @visits })
+  claim if result is some(best) { best.is_fair(@job, @steps) }
+
   limits = @steps.map(step => if @may_move(step) { furthest_shift } else { 0.0 })
   earlier_visits = @visits.size
   var trial = try @trial_at(start), fair: Trial? = none
   for round in 0..most_rounds {
+    invariant trial.follows(@job, @steps)
+    invariant if fair is some(kept) { kept.is_fair(@job, @steps) }
+
     if trial.weighing.error == 0 { fair = trial }
     forecast = Forecast(@job, trial)
     shifts = forecast.next_shifts(limits)
@@ -116,6 +129,9 @@ fn Slider.settled(edit self, start: [F64]) -> Trial? {
 // A piece can split off or join up between two places, so that the shares jump. Close to the jump,
 // they may already be fair.
 fn Slider.fair_on_the_way(edit self, from: Trial, to: [F64]) -> Trial? {
+  claim identical(self, Slider { ..old self, visits: @visits })
+  claim if result is some(best) { best.is_fair(@job, @steps) }
+
   var near = Visit { shifts: from.shifts, error: from.weighing.error }, far: List<F64> = to
   for _ in 0..halvings {
     shifts = List.filled_by(far.size, cut => (near.shifts[cut] + far[cut]) / 2.0)

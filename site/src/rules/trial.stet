@@ -1,7 +1,6 @@
 // Cuts a loaf over again, with each of the player's strokes slid aside, and weighs it.
 import ./basket { Job }
 import ./board { Board, Step }
-import ./knife { plan_cut }
 import ./piece { Piece }
 import ./weighing { Weighing, weigh }
 
@@ -9,14 +8,34 @@ import ./weighing { Weighing, weigh }
 // settled by the order of the cuts.
 pub data Trial { shifts: List<F64>, board: Board, pieces: List<Piece>, weighing: Weighing }
 
+// There's a parallel cut for each step, and they were made on a board with the job's allowance.
+pub spec fn Trial.follows(self, job: Job, steps: [Step]) -> Bool {
+  @board.customers == job.orders.size
+    and @board.steps.size == steps.size
+    and every index, step in steps {
+      identical(@board.steps[index].cut.line.direction, step.cut.line.direction)
+    }
+}
+
+pub spec fn Trial.is_fair(self, job: Job, steps: [Step]) -> Bool {
+  @follows(job, steps) and @weighing.error == 0
+}
+
 // It's none if the knife would refuse a slid stroke, or they'd leave too few pieces. Unless it
 // `roams`, a stroke stops at the last bread that's beside the player's cut, and clips nothing
 // beyond.
 pub fn trial_of(job: Job, steps: [Step], shifts: [F64], roams: Bool = false) -> Trial? {
+  claim if result is some(trial) { trial.follows(job, steps) }
+
   var board = Board(job)
   for index, step in steps {
+    invariant board.customers == job.orders.size and board.steps.size == index
+    invariant every made in 0..index {
+      identical(board.steps[made].cut.line.direction, steps[made].cut.line.direction)
+    }
+
     if not board.can_cut() { return none }
-    whole = try plan_cut(board.pieces, step.stroke, shift: shifts[index])
+    whole = try step.cut.slid_in(board.pieces, step.stroke, shifts[index])
     cut = if roams { whole } else { try whole.stroke_over(chord => step.cut.is_beside(chord)) }
     board.make(step.stroke, cut)
   }
