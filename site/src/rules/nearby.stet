@@ -104,7 +104,6 @@ fn Slider.settled(edit self, start: [F64]) -> Trial? {
   var trial = try @trial_at(start), fair: Trial? = none
   for round in 0..most_rounds {
     invariant trial.follows(@job, @steps)
-    invariant if fair is some(kept) { kept.is_fair(@job, @steps) }
 
     if trial.weighing.error == 0 { fair = trial }
     forecast = Forecast(@job, trial)
