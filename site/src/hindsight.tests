@@ -103,6 +103,29 @@ test "two good slices of a ring each get a fair cut" {
     == ["The fair cut was 2 mm to the left.", "The fair cut was 4 mm to the left."]
 }
 
+test "a crescent that's 4 g off has both of its fair cuts drawn beside the player's" {
+  tab = open_tab("/?basket=t-89")
+  skip_loaves(tab, 3)
+  for x in [487, 333] { slice_down(tab, x) }
+  weigh(tab)
+  expect tab.texts(css(".score strong")) == ["4 g off"]
+  expect corrections(tab)
+    == ["The fair cut was 2 mm to the left.", "The fair cut was 1 mm to the left."]
+  expect tab.count(css(".fair-cut")) == 2 and tab.count(css(".inexact")) == 0
+}
+
+test "two crossing cuts of a ring get the same advice, whichever came first" {
+  tab = open_tab("/?basket=t-26")
+  skip_loaves(tab, 2)
+  upright = ([518, 10, 518, 470], "The fair cut was 2 mm to the left.")
+  level = ([10, 174, 990, 174], "The fair cut was 2 mm lower.")
+  cuts = each([upright, level], [level, upright])
+  for (ends, _) in cuts { slice(tab, ends[0], ends[1], ends[2], ends[3]) }
+  weigh(tab)
+  expect tab.texts(css(".score strong")) == ["8 g off"]
+  expect corrections(tab) == cuts.map(cut => "{cut.1}")
+}
+
 test "a cut that changed nothing is said to have, and no fair cut is drawn for it" {
   tab = open_tab("/?basket=rye")
   skip_loaves(tab, 3)

@@ -79,6 +79,10 @@ test "over a dozen pieces soon settle on four scales, with none hidden, even on 
   weights = tab.texts(css(".readout")).filter_map(text => text.replace(" g", "").to_int())
   expect weights.size == 4 and weights.sum() == 454
   expect tab.texts(css(".score strong")) == ["156 g off"]
+
+  // The other two of the 16 pieces are shares by themselves.
+  expect tab.texts(css(".receipt .parts"))
+    == ["43 + 26 + 8 g", "32 + 28 + 9 + 1 + 1 + 0 + 0 + 0 + 0 + 0 + 0 g"]
   expect not tab.overflows_horizontally(css("html"))
     and not tab.overflows_horizontally(css(".receipt"))
 
