@@ -18,6 +18,14 @@ It's written in Stet, whose pages are experimental. It has been tried only in Ch
     stet prove
     stet release        # writes the site to site/dist
 
+## An open question
+
+Should a cut that changed nothing get a fair cut, if sliding it a little would make the loaf fair? It
+might only need to clip a larger tip, for another customer. Today it gets none, so the other cuts
+can't all be fair close by. They're kept within 10 mm, and the page says that no cut at that angle
+was fair, even if one far away would have been. That's about 1 in 2,000 of the nearly fair loaves
+that the tests draw.
+
 ## The rules
 
 **Proved of the weighing,** which also always ends, and can't panic unless it runs out of stack:
@@ -41,8 +49,9 @@ The proofs take it on trust that some of Stet's library code works as its author
   left, and it uses one up just if it adds pieces. Finding the bread is only tested.
 - When outlines are sorted into pieces, none is lost or used twice, and each piece has one outside.
   That each hole goes to the right piece is only tested.
-- The search for a fair cut gives only cuts that are parallel to the one that it's given. That the
-  cut is fair, or the nearest, is only tested.
+- Both searches for fair cuts give only cuts that are parallel to those that they're given. The one
+  that slides them all at once gives only cuts that keep to the allowance and weigh 0 g off. That it
+  finds them, and within 10 mm, is only tested. So is all else about sliding them one at a time.
 - A player who is 0 g off has no cut moved or called unfair. No corrected cut is called unfair if
   together they're 0 g off. Putting that into words is only tested.
 - Serving records only a baker's next loaf, and leaves every other loaf and basket alone.
@@ -72,6 +81,8 @@ The proofs take it on trust that some of Stet's library code works as its author
 - Once the cuts are used up, there's a piece for everyone. No more cuts are free than there are holes.
 - If all the corrected cuts are called fair, following them stays within the allowance and fills
   every order to the gram. Carefully sliced wheat ears get a fair cut close to each of their own.
+- Each cut of a nearly fair loaf gets a fair cut within 10 mm. This is tried on generated loaves that
+  are sliced upright, crossed at any angle or cut partway, with the cuts in any order.
 - For a single cut, a plain sweep right across the loaf finds no nearer fair cut that leaves two
   pieces. If the fair cut isn't beside the player's, a sweep of every stretch of a crescent or wheat
   ear finds none that's over 4 mm nearer. The search itself is a sampled one, so it could miss one.
@@ -84,8 +95,10 @@ The proofs take it on trust that some of Stet's library code works as its author
 - What the page shows. Page tests read back the scales, the receipt, the stars, the fair cut with its
   color and its words, the cuts that are left, the gauge and the scoreboard.
 
-**Measured by hand:** a search for the slowest strokes found none that take over a third of a second
-to weigh and correct, as JavaScript in Node. The limit is two seconds. No test times this.
+**Measured by hand:** a search for the slowest strokes found none that take over half a second to
+weigh and correct, in Chromium. The limit is two seconds. No test times this. Of 100,000 generated
+loaves that were nearly fair, the search for fair cuts missed 4. Those were wheat ears and country
+loaves that were cut partway, and were 30 g or more off.
 
 ## How it plays
 
@@ -101,17 +114,26 @@ to weigh and correct, as JavaScript in Node. The limit is two seconds. No test t
 - **The error** is the grams by which each customer's share is over or short, added up.
 - **Each customer has one scale,** and their pieces slide onto it together. All have settled after
   three seconds.
-- **A cut is fair** if the scales would find it 0 g off. The one that's drawn is the most exact of
-  its neighbors, and the page says if it crosses another part of the loaf than the player's did.
+- **A cut is fair** if the scales would find it 0 g off. The one that's drawn is usually the most
+  exact of its neighbors. The page says if it crosses another part of the loaf than the player's did.
 - **A fair cut beside the player's is preferred** to a nearer one on another stretch of bread, such
   as the far side of a ring.
-- **With several cuts,** each is slid in turn, on the loaf as the earlier fair cuts left it, until it
-  sets some customers' bread apart from the rest. So cuts that are only nearly fair together, such as
-  halving a ring and then trimming both halves, may be moved a long way.
+- **A loaf is nearly fair** if sliding each stroke sideways by 5 mm or less could make it 0 g off,
+  with the same bread going to the same customers, clipped tips aside. Every cut that changed
+  something then gets a fair cut within 10 mm, whichever came first.
+- **The cuts are first slid all at once,** by up to 10 mm. The shares stay as they were handed out
+  if 5 mm is then enough. Otherwise the nearest fair cuts that are found are drawn, whoever gets
+  which piece. The search is a sampled one, so it can miss cuts that are fair only in a narrow band,
+  as where a piece is about to split off. A lone cut is first swept right across the loaf.
+- **If that finds nothing,** each cut is slid in turn, on the loaf as the earlier fair cuts left it,
+  until it sets some customers' bread apart from the rest. So on a loaf that's further off, nearer
+  fair cuts can be missed. One may be drawn at the other end of the loaf, two may trade places, and
+  crossing cuts may be moved a long way, by amounts that depend on which came first.
 - **Sometimes no cut at that angle is fair,** mostly when a cut was unused or changed nothing, so that
   one stroke has to get two shares right. The page then says so, and draws the fairest in red.
-- **A cut that only opens a hole** stays as it was drawn. If the earlier fair cuts have moved so that
-  it would now part the loaf, they do without it, and the page says so.
+- **A cut that only opens a hole** stays as it was drawn, unless moving it too is what brings the
+  fair cuts within 10 mm. Then it gets a fair cut of its own. If cuts that were slid in turn have
+  moved so that it would now part the loaf, they do without it, and the page says so.
 - **A cut whose parts all went to one customer changed nothing.** So did one that parted several
   pieces, if each of those went to one customer. The page says so, and it gets no fair cut.
 - **A part is overvalued** if the share that has it comes out light. Each whole share is compared

@@ -16,13 +16,13 @@ const nudges = 600
 const enough_slack = 0.2
 const most_rounded = 2.0
 
-// A forecast that misses by under this many grams may well come true. One that misses by over this
-// many can't be put down to a crumb, or to the curve of the crust.
+// A forecast that misses by under the first of these, in grams, may well come true. A miss of over
+// the second can't be put down to a crumb, or to the curve of the crust.
 const promising_miss = 0.5
 const hopeless_miss = 20.0
 
-// What a piece weighs before any rounding, and the grams that it gains for each unit
-// that each cut is slid.
+// What a piece weighs before any rounding, and the grams that it gains for each unit that each cut
+// is slid.
 data Trend { grams: F64, gains: List<F64> }
 
 // The cuts have already been slid by `shifts`. Each customer has a list of pieces in `shares`.

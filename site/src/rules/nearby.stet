@@ -33,6 +33,7 @@ const halvings = 6
 // Shifts that have been tried, and the grams that they were off.
 data Visit { shifts: List<F64>, error: Int }
 
+// One search. `trial_of` says what it is for a stroke to roam.
 data Slider {
   job: Job,
   steps: List<Step>,
@@ -55,7 +56,7 @@ pub fn fair_nearby(job: Job, steps: [Step]) -> Trial? {
   none
 }
 
-// Whether there is such a trial, by the freest search alone.
+// Whether there's such a trial. It's quicker, since any will do.
 pub fn could_be_fair_nearby(job: Job, steps: [Step]) -> Bool {
   var slider = Slider { job, steps, moves_openings: true, roams: true }
   slider.nearest_fair() is not none
