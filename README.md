@@ -3,9 +3,10 @@
 Slice seven knobbly loaves by eye, and have every piece weighed in front of the customers.
 
 Drag across a loaf, with one cut fewer than there are customers, and press **Weigh the pieces**. A
-finger or the keyboard works too. Every piece is handed out, so a share may be several. The page
-draws the nearest parallel cuts that would have been fair, and tracks whether you overvalue long
-thin ends or round middles. The fewest grams off in all wins.
+finger or the keyboard works too, and until you weigh, the arrows by a cut's number nudge it by 1 mm.
+Every piece is handed out, so a share may be several. The page draws the nearest parallel cuts that
+would have been fair, and tracks whether you overvalue long thin ends or round middles. The fewest
+grams off in all wins.
 
 There's a new basket each day, and any word in the letters a to z is the code of another. Under
 **Friends**, pass the knife to someone beside you, or copy a link that has the same loaves and your
@@ -17,14 +18,6 @@ It's written in Stet, whose pages are experimental. It has been tried only in Ch
     stet test           # the page tests need Chromium
     stet prove
     stet release        # writes the site to site/dist
-
-## An open question
-
-Should a cut that changed nothing get a fair cut, if sliding it a little would make the loaf fair? It
-might only need to clip a larger tip, for another customer. Today it gets none, so the other cuts
-can't all be fair close by. They're kept within 10 mm, and the page says that no cut at that angle
-was fair, even if one far away would have been. That's about 1 in 2,000 of the nearly fair loaves
-that the tests draw.
 
 ## The rules
 
@@ -108,6 +101,13 @@ loaves that were cut partway, and were 30 g or more off.
 - **A loaf for N customers allows N − 1 cuts that part bread,** however many pieces they make. Then
   the knife is put down. A cut that only opens a hole is free, and Undo gives a cut back. The pieces
   can be weighed as soon as there are N.
+- **A nudge moves both ends of one stroke by 1 mm,** even once the cuts are used up. Until the loaf
+  is weighed, each cut has its number on the board and a pair of arrows near Undo. They're left and
+  right, unless the stroke is nearer level than upright. The other strokes and the order stay, and
+  the loaf is then just as if it had been drawn that way. So Undo takes back the whole of the last cut.
+- **A nudge does nothing if the strokes couldn't have been drawn that way,** and the page says why.
+  That's when this cut or a later one would have no bread to cut, as when one lies right on another,
+  or when the cuts would be used up before the last stroke, as when an opening would part the loaf.
 - **Every piece goes to exactly one customer,** even one of 0 g, and everyone gets at least one. The
   way with the smallest error is chosen. A larger order never gets a lighter share than a smaller
   one, and of two equal orders, the one on the left gets the heavier.
@@ -136,6 +136,9 @@ loaves that were cut partway, and were 30 g or more off.
   moved so that it would now part the loaf, they do without it, and the page says so.
 - **A cut whose parts all went to one customer changed nothing.** So did one that parted several
   pieces, if each of those went to one customer. The page says so, and it gets no fair cut.
+- **If a loaf is nearly fair only with such a cut's help,** the others are still kept within 10 mm,
+  so they can't all be fair. Where that stopped the search, a far cut may be fair, so the page says
+  "No cut near yours was fair", and not that none at that angle was.
 - **A part is overvalued** if the share that has it comes out light. Each whole share is compared
   with the order that it went to, and a loaf whose shares are alike in shape gives no reading. Nor
   does one with more pieces than customers, unless each share is mostly the same bread as a fair one.
