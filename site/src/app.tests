@@ -9,6 +9,7 @@ test "reading the help keeps a cut that hasn't been weighed" {
   tab.click("Help")
   expect tab.has_text(css("dialog"), "Holes weigh nothing")
   expect tab.has_text(css("dialog"), "a share may be several pieces")
+  expect tab.has_text(css("dialog"), "nudge it by 1 mm")
   tab.press("escape")
   expect tab.count(css("dialog")) == 0 and not tab.is_disabled("Weigh the pieces")
 }

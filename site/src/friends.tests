@@ -1,10 +1,10 @@
-import test_tabs { BrowserTab, css, open_tab, wait }
-import ./player { grams_left_of, pass_knife, play_basket, skip_loaves, slice_down, weigh }
+import test_tabs { css, open_tab, wait }
+import ./player {
+  copy_link, grams_left_of, pass_knife, play_basket, scoreboard, skip_loaves, slice_down, weigh,
+}
 import ./rules/rival { sent_cuts }
 
 with test_tabs
-
-fn scoreboard(tab: BrowserTab) -> List<Text> { tab.texts(css(".scoreboard td")) }
 
 test "two bakers take turns on the same loaves, each with their own score and eye" {
   tab = open_tab("/?basket=rye")
@@ -80,13 +80,6 @@ test "a name that's typed is kept, however the dialog is closed" {
   expect tab.count(css("dialog")) == 0
   tab.click("Friends")
   expect tab.value("Your name") == "Kim"
-}
-
-fn copy_link(tab: BrowserTab) -> Text {
-  tab.click("Copy link")
-  link = tab.copied() else panic("nothing was copied")
-  expect link.starts_with("http") and tab.is_visible("Copied.")
-  "/?{link.cut('?').1 else ""}"
 }
 
 test "a link takes a finished basket to a friend, who sees the same scores" {

@@ -55,6 +55,15 @@ pub fn advice(tab: BrowserTab) -> Text { tab.texts(css(".advice")).join("") }
 
 pub fn cuts_left(tab: BrowserTab) -> Text { tab.texts(css(".cuts-left")).join("") }
 
+pub fn scoreboard(tab: BrowserTab) -> List<Text> { tab.texts(css(".scoreboard td")) }
+
+pub fn copy_link(tab: BrowserTab) -> Text {
+  tab.click("Copy link")
+  link = tab.copied() else panic("nothing was copied")
+  expect link.starts_with("http") and tab.is_visible("Copied.")
+  "/?{link.cut('?').1 else ""}"
+}
+
 // Has the page remember that these loaves of a basket were served.
 pub fn save(tab: BrowserTab, code: Str, servings: [Serving]) {
   var baker = Baker { name: "Baker" }

@@ -12,6 +12,11 @@ pub view Help() {
     "only opens a hole is free, and Undo gives a cut back."
   </p>
   <p>
+    <b>"Nudge. "</b>
+    "Until you weigh, each cut has a number, and the arrows by that number nudge it by 1 mm. "
+    "Nudging is free, and works even once your cuts are used up."
+  </p>
+  <p>
     <b>"Weigh. "</b>
     "Weight goes by the area that you see. Holes weigh nothing, and parts that don’t touch are "
     "separate pieces. You can weigh as soon as there’s a piece for everyone, but only once."

@@ -20,9 +20,11 @@ pub view FairCuts(board: Board, fair: Recut) {
   for index, correction in fair.corrections key index {
     if correction is :slid(attempt) { <FairCut cut={attempt.cut} is_fair={attempt.is_fair}/> }
   }
-  if board.steps.size > 1 {
-    for index, step in board.steps key index { <CutNumber cut={step.cut} number={index + 1}/> }
-  }
+  if board.steps.size > 1 { <CutNumbers board={board}/> }
+}
+
+pub view CutNumbers(board: Board) {
+  for index, step in board.steps key index { <CutNumber cut={step.cut} number={index + 1}/> }
 }
 
 view FairCut(cut: Cut, is_fair: Bool) {

@@ -4,39 +4,56 @@ import ./bench { Bench }
 import ./bread { Crust }
 import ./counter { Bubbles, Counter, Pieces, Station, empty_stations, stations_at }
 import ./gauge { describe_lean }
-import ./hindsight { Corrections, FairCuts, Imprint }
+import ./hindsight { Corrections, CutNumbers, FairCuts, Imprint }
+import ./nudges { Nudges, describe_refusal }
 import ./verdict { Verdict }
 import ../rules/basket { Job }
 import ../rules/board { Board, replay }
 import ../rules/knife { Stroke }
+import ../rules/nudge { Arrow, nudged }
 import ../rules/outcome { Outcome }
 
 // How long a piece takes to reach its scale, as in counter.css.
 const slide_time = 600ms
 
 pub view Cutting(job: Job, strokes: [Stroke], on.change: List<Stroke>, on.serve) {
-  var was_refused = false
+  // Why the last stroke or nudge did nothing.
+  var warning: Text? = none
   live board = replay(job, strokes) else panic("only strokes that cut are kept")
 
   fn cut(stroke: Stroke) {
     var trial = copy @board
-    @was_refused = not trial.cut(stroke)
-    if not @was_refused { on.change(strokes + [stroke]) }
+    if trial.cut(stroke) { change_to(strokes + [stroke]) } else { @warning = why_no_cut(@board) }
   }
 
-  fn undo() {
-    on.change(strokes[..strokes.size - 1])
-    @was_refused = false
+  fn nudge(position: Int, arrow: Arrow) {
+    after = nudged(job, strokes, position, arrow) catch refusal {
+      @warning = describe_refusal(position, refusal)
+      return
+    }
+
+    change_to(after)
   }
 
-  <Scene job={job} board={@board} stations={empty_stations(job)} on.stroke={cut(value)}/>
+  fn change_to(changed: [Stroke]) {
+    on.change(changed)
+    @warning = none
+  }
+
+  <Scene
+    job={job}
+    board={@board}
+    stations={empty_stations(job)}
+    is_numbered={true}
+    on.stroke={cut(value)}
+  />
   <Ticket job={job}>
     <div role="status">
       <p class="cuts-left">"{@board.cuts_left().with_noun("cut", "cuts")} left"</p>
-      <p class="advice" class.warning={@was_refused}>{advice(@board, @was_refused)}</p>
+      <p class="advice" class.warning={@warning is not none}>{@warning else advice(@board)}</p>
     </div>
     <div class="row">
-      <button disabled={strokes.is_empty()} on.click={undo()}>
+      <button disabled={strokes.is_empty()} on.click={change_to(strokes[..strokes.size - 1])}>
         <Icon name={icons.undo_2}/>"Undo"
       </button>
       <button
@@ -48,6 +65,10 @@ pub view Cutting(job: Job, strokes: [Stroke], on.change: List<Stroke>, on.serve)
         <Icon name={icons.scale}/>"Weigh the pieces"
       </button>
     </div>
+    // The arrows come last, so that Undo doesn't move away as it takes their cuts back.
+    if not strokes.is_empty() {
+      <Nudges strokes={strokes} on.nudge={nudge(value.0, value.1)}/>
+    }
   </Ticket>
 }
 
@@ -80,15 +101,23 @@ pub view Served(job: Job, outcome: Outcome, next_label: Str, on.next) {
   </Ticket>
 }
 
-// The children are drawn on the board, under the pieces.
-view Scene(job: Job, board: Board, stations: [Station], on.stroke: Stroke, children: view()) {
-  <div class="scene">
+// The children are drawn on the board, under the pieces. The cuts' numbers go over them.
+view Scene(
+  job: Job,
+  board: Board,
+  stations: [Station],
+  is_numbered: Bool = false,
+  on.stroke: Stroke,
+  children: view(),
+) {
+  <div class="scene" class.numbered={is_numbered}>
     <Bubbles stations={stations}/>
     <Bench board={board} on.stroke={on.stroke(value)}>
       <Crust loaf={job.loaf}/>
       <Counter stations={stations}/>
       children()
       <Pieces pieces={board.pieces} stations={stations}/>
+      if is_numbered { <CutNumbers board={board}/> }
     </Bench>
   </div>
 }
@@ -103,16 +132,16 @@ view Ticket(job: Job, children: view()) {
   </section>
 }
 
-fn advice(board: Board, was_refused: Bool) -> Text {
+fn why_no_cut(board: Board) -> Text {
+  if board.can_cut() {
+    "That cut nothing. Drag the knife right across the bread."
+  } else {
+    "Your cuts are used up. Weigh the pieces, or undo a cut."
+  }
+}
+
+fn advice(board: Board) -> Text {
   missing = board.customers - board.pieces.size
-  if was_refused and not board.can_cut() {
-    return "Your cuts are used up. Weigh the pieces, or undo a cut."
-  }
-
-  if was_refused {
-    return "That cut nothing. Drag the knife right across the bread."
-  }
-
   if not board.can_cut() {
     if missing == 0 { return "There’s a piece for everyone. Happy with them?" }
     return "That makes {board.pieces.size} pieces, to share among {board.customers}. Happy with them?"
