@@ -69,6 +69,22 @@ test "a cut that's only the fairest is drawn in red, and isn't called fair" {
   expect tab.count(css(".fair-cut")) == 1 and tab.count(css(".fair-cut.inexact")) == 1
 }
 
+test "where the search was kept close, the page says only that no cut nearby was fair" {
+  set_time_limit(120s)
+  tab = open_tab("/?basket=t-1")
+  skip_loaves(tab, 4)
+
+  // The wheat ear is nearly fair, but only with the help of the last cut, which clips a tip.
+  for (from, to) in [(117, 413), (361, 150), (40, 123)] { slice(tab, 10, from, 990, to) }
+  weigh(tab)
+  expect corrections(tab) == [
+    "No cut near yours was fair. The fairest, in red, was 10 mm higher.",
+    "No cut near yours was fair. The fairest, in red, was 6 mm higher.",
+    "This cut changed nothing, since what it parted went to the same customer.",
+  ]
+  expect tab.count(css(".fair-cut")) == 2 and tab.count(css(".fair-cut.inexact")) == 2
+}
+
 test "a ring can be opened, and then cut into thirds from its hole" {
   tab = open_tab("/?basket=rye")
   skip_loaves(tab, 2)

@@ -15,8 +15,14 @@ import ./weighing { Weighing, weigh }
 pub type Correction = slid(Attempt) | opening | left_out | idle | hopeless
 
 // There's a correction for each cut. The weighing is of the pieces that they leave together, if
-// there are enough of those.
-pub data Recut { corrections: List<Correction>, pieces: List<Piece>, weighing: Weighing? }
+// there are enough of those. If the search was kept close, it didn't look at cuts over 10 mm away,
+// so one of those may be fair.
+pub data Recut {
+  corrections: List<Correction>,
+  pieces: List<Piece>,
+  weighing: Weighing?,
+  was_kept_close: Bool = false,
+}
 
 spec fn finds_fault(correction: Correction) -> Bool {
   match correction {
@@ -56,7 +62,7 @@ pub fn recut(job: Job, board: Board, weighing: Weighing) -> Recut {
   // The loaf may be nearly fair only with the help of a cut that changed nothing. That one gets no
   // fair cut, so the others can't all be fair close by, but they mustn't be sent far away.
   if swept.goes_far() and roles.has(:idles) and could_be_fair_nearby(job, board.steps) {
-    return one_by_one(job, board, roles, furthest_shift)
+    return Recut { ..one_by_one(job, board, roles, furthest_shift), was_kept_close: true }
   }
 
   swept

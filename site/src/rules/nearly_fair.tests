@@ -143,8 +143,10 @@ test "no cut is sent far from a loaf that's nearly fair only with a cut that cha
     stroke(277, 322, -282, -100),
   ]
   expect fault_in(job, strokes, may_be_unfair: true) == none
-  corrections = played(job, strokes).fair.corrections
+  fair = played(job, strokes).fair
+  corrections = fair.corrections
   expect corrections[3] == :idle and corrections[2] is :slid(attempt) and not attempt.is_fair
+  expect fair.was_kept_close
 }
 
 test "the search goes on for longer if it has come close" {

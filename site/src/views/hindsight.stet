@@ -47,20 +47,27 @@ pub view Corrections(fair: Recut) {
       <span class="fair">"Nearest fair parallel cut"</span>
     </p>
     <ol class="corrections" class.single={fair.corrections.size == 1}>
-      for index, correction in fair.corrections key index { <li>{describe(correction)}</li> }
+      for index, correction in fair.corrections key index {
+        <li>{describe(correction, fair.was_kept_close)}</li>
+      }
     </ol>
   </div>
 }
 
-fn describe(correction: Correction) -> Text {
+fn describe(correction: Correction, was_kept_close: Bool) -> Text {
+  none_fair = if was_kept_close {
+    "No cut near yours was fair."
+  } else {
+    "No cut at this angle was fair."
+  }
+
   match correction {
     :slid(attempt) if attempt.is_fair => "The fair cut was {whereabouts(attempt)}."
-    :slid(attempt) =>
-      "No cut at this angle was fair. The fairest, in red, was {whereabouts(attempt)}."
+    :slid(attempt) => "{none_fair} The fairest, in red, was {whereabouts(attempt)}."
     :opening => "This cut only opened the loaf."
     :left_out => "This cut opened the loaf, but the fair cuts do without it."
     :idle => "This cut changed nothing, since what it parted went to the same customer."
-    :hopeless => "No cut at this angle was fair."
+    :hopeless => none_fair
   }
 }
 

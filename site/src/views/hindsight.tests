@@ -11,7 +11,8 @@ import ../rules/weighing { weigh }
 
 fn words_for(job: Job, strokes: [Stroke]) -> List<Text> {
   board = cut_up(job, strokes)
-  recut(job, board, weigh(job, board.pieces)).corrections.map(describe)
+  fair = recut(job, board, weigh(job, board.pieces))
+  fair.corrections.map(correction => describe(correction, fair.was_kept_close))
 }
 
 fn after_halving(drawn: Stroke) -> Text { words_for(job_with(tin_loaf(), 600, [1, 1]), [drawn])[0] }
@@ -35,8 +36,9 @@ test "a cut that has no fair twin says why" {
     "The fair cut was 3 mm higher.",
     "This cut changed nothing, since what it parted went to the same customer.",
   ]
-  expect describe(:left_out) == "This cut opened the loaf, but the fair cuts do without it."
-  expect describe(:hopeless) == "No cut at this angle was fair."
+  expect describe(:left_out, false) == "This cut opened the loaf, but the fair cuts do without it."
+  expect describe(:hopeless, false) == "No cut at this angle was fair."
+  expect describe(:hopeless, true) == "No cut near yours was fair."
 }
 
 test "a player who is 0 g off is told that their own cuts were fair" {
@@ -84,5 +86,5 @@ test "each stretch of a fair cut is as near as the words say, or they say that i
     own.segments().all(drawn => gap_between(stretch, drawn) > said + 1e-9)
   })
 
-  expect describe(:slid(shown)).contains("another part") == is_further
+  expect describe(:slid(shown), false).contains("another part") == is_further
 }
