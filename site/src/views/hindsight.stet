@@ -2,10 +2,12 @@
 import ./paths
 import ../rules/board { Board }
 import ../rules/fair { Correction, Recut }
-import ../rules/geometry { millimeters_per_unit }
+import ../rules/geometry { Point, board_height, board_width, millimeters_per_unit }
 import ../rules/knife { Cut }
 import ../rules/piece { Piece }
 import ../rules/slide { Attempt }
+
+const tag_radius = 16.0
 
 // The pale print that the loaf leaves on the board, with the player's cuts.
 pub view Imprint(whole: Piece, board: Board) {
@@ -24,20 +26,38 @@ pub view FairCuts(board: Board, fair: Recut) {
 }
 
 pub view CutNumbers(board: Board) {
-  for index, step in board.steps key index { <CutNumber cut={step.cut} number={index + 1}/> }
+  for index, place in number_places(board) key index {
+    <circle class="tag" cx={place.x} cy={place.y} r={tag_radius}/>
+    <text class="tag-number" x={place.x} y={place.y + 8.0}>{index + 1}</text>
+  }
+}
+
+// A number goes near the start of its cut. If it would cover an earlier one there, it goes to the
+// nearest free spot on the cut's line, if the board has one.
+fn number_places(board: Board) -> List<Point> {
+  var places = List<Point>()
+  for step in board.steps {
+    first = step.cut.segments()[0]
+    start = first.from.toward(first.to, 0.15)
+    spots = [0, 1, -1, 2, -2, 3, -3, 4, -4, 5, -5, 6, -6].map(strides => {
+      start.plus(step.cut.line.direction.times(F64(strides) * 1.5 * tag_radius))
+    })
+
+    places.push(spots.first_where(spot => is_free(spot, places)) else start)
+  }
+
+  places
+}
+
+fn is_free(spot: Point, taken: [Point]) -> Bool {
+  tag_radius < spot.x < F64(board_width) - tag_radius
+    and tag_radius < spot.y < F64(board_height) - tag_radius
+    and taken.all(other => other.distance(spot) >= 2.0 * tag_radius)
 }
 
 view FairCut(cut: Cut, is_fair: Bool) {
   <path class="halo" d={paths.lines(cut.segments())}/>
   <path class="fair-cut" class.inexact={not is_fair} d={paths.lines(cut.segments())}/>
-}
-
-view CutNumber(cut: Cut, number: Int) {
-  segment = cut.segments().first() else return
-  place = segment.from.toward(segment.to, 0.15)
-
-  <circle class="tag" cx={place.x} cy={place.y} r="16"/>
-  <text class="tag-number" x={place.x} y={place.y + 8.0}>{number}</text>
 }
 
 pub view Corrections(fair: Recut) {
