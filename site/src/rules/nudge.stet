@@ -16,12 +16,51 @@ pub table Arrow | dx: Int | dy: Int {
 pub type Refusal = cuts_nothing(position: Int) | no_cut_left(position: Int) | out_of_range
 
 pub fn arrows_for(stroke: Stroke) -> List<Arrow> {
+  spec across = Int(stroke.x1) - stroke.x2
+  spec down = Int(stroke.y1) - stroke.y2
+  claim result == if across * across <= down * down { [:left, :right] } else { [:up, :down] }
+
   (width, height) = ((Int(stroke.x2) - stroke.x1).abs(), (Int(stroke.y2) - stroke.y1).abs())
   if height >= width { [:left, :right] } else { [:up, :down] }
 }
 
+// Whether both ends have gone 1 mm, which is 2 units, the way that the arrow points.
+spec fn is_moved(before: Stroke, after: Stroke, arrow: Arrow) -> Bool {
+  moves = (
+    Int(after.x1) - before.x1,
+    Int(after.y1) - before.y1,
+    Int(after.x2) - before.x2,
+    Int(after.y2) - before.y2,
+  )
+  match arrow {
+    :left => moves == (-2, 0, -2, 0)
+    :right => moves == (2, 0, 2, 0)
+    :up => moves == (0, -2, 0, -2)
+    :down => moves == (0, 2, 0, 2)
+  }
+}
+
+// Whether just the stroke at this position has moved, and they're all in the same order.
+spec fn is_nudge(before: [Stroke], after: [Stroke], position: Int, arrow: Arrow) -> Bool {
+  after.size == before.size and every index, stroke in before {
+    if index == position { is_moved(stroke, after[index], arrow) } else { after[index] == stroke }
+  }
+}
+
 // A nudge leaves nothing but strokes, so whatever comes next can't tell them from drawn ones.
 pub fn nudged(job: Job, strokes: [Stroke], position: Int, arrow: Arrow) -> List<Stroke> {
+  claim if succeeds { is_nudge(strokes, result, position, arrow) }
+
+  // No cut is lost, as they all would be if the saved strokes didn't replay.
+  claim if succeeds { replay(job, result) is not none }
+
+  // A nudge is refused only if the strokes couldn't have been drawn there.
+  claim if fails {
+    every drawn: List<Stroke> {
+      if is_nudge(strokes, drawn, position, arrow) { replay(job, drawn) is none }
+    }
+  }
+
   var after: List<Stroke> = strokes
   after[position] = moved(strokes[position], arrow) else fail Refusal.out_of_range
   if replay(job, after) is none { fail refusal_of(job, after) }
