@@ -40,6 +40,10 @@ The proofs take it on trust that some of Stet's library code works as its author
 - No loaf for N customers gets more than N − 1 cuts that add pieces, whether its strokes come from a
   hand, a saved game or a link. A stroke cuts just if the knife finds bread under it and a cut is
   left, and it uses one up just if it adds pieces. Finding the bread is only tested.
+- A nudge moves both ends of the chosen stroke 1 mm the way of its arrow, and leaves the other strokes
+  and their order alone. It's refused just if the strokes couldn't have been drawn there, so it never
+  loses a cut. A stroke's arrows are left and right unless it's nearer level than upright. That each
+  button makes its own nudge, and the reason that's given for a refusal, are only tested.
 - When outlines are sorted into pieces, none is lost or used twice, and each piece has one outside.
   That each hole goes to the right piece is only tested.
 - Both searches for fair cuts give only cuts that are parallel to those that they're given. The one
@@ -84,9 +88,12 @@ The proofs take it on trust that some of Stet's library code works as its author
 - The pieces on a scale don't overlap.
 - Cuts that haven't been weighed outlast a reload, a closed tab, and a visit to another loaf, basket
   or baker.
+- Nudges outlast a reload, and a nudged loaf is weighed, corrected, saved and sent as if it had been
+  drawn that way. The arrows work by mouse, finger and keyboard, and fit a phone.
+- No cut's number covers another's.
 - Links read back as they were written, and one whole link is pinned with its scores.
 - What the page shows. Page tests read back the scales, the receipt, the stars, the fair cut with its
-  color and its words, the cuts that are left, the gauge and the scoreboard.
+  color and its words, the cuts that are left and their numbers, the gauge and the scoreboard.
 
 **Measured by hand:** a search for the slowest strokes found none that take over half a second to
 weigh and correct, in Chromium. The limit is two seconds. No test times this. Of 100,000 generated
@@ -108,6 +115,7 @@ loaves that were cut partway, and were 30 g or more off.
 - **A nudge does nothing if the strokes couldn't have been drawn that way,** and the page says why.
   That's when this cut or a later one would have no bread to cut, as when one lies right on another,
   or when the cuts would be used up before the last stroke, as when an opening would part the loaf.
+  So an upright cut can't be nudged through another that's a whole number of millimeters away.
 - **Every piece goes to exactly one customer,** even one of 0 g, and everyone gets at least one. The
   way with the smallest error is chosen. A larger order never gets a lighter share than a smaller
   one, and of two equal orders, the one on the left gets the heavier.
