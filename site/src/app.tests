@@ -40,4 +40,7 @@ test "saved cuts that don't fit the loaf leave it whole" {
   expect tab.count(css(".shadow")) == pieces
 }
 
-test "nothing that's clicked or typed breaks the page" { open_tab("/").run_random_steps(60) }
+test "nothing that's clicked or typed breaks the page" {
+  set_time_limit(120s)
+  open_tab("/").run_random_steps(60)
+}

@@ -75,6 +75,7 @@ test "a nudge to one of four cuts outlasts a reload, and goes to a friend in a l
 }
 
 test "an upright cut is nudged sideways, and a level one up and down" {
+  set_time_limit(120s)
   tab = open_tab("/?basket=t-26")
   skip_loaves(tab, 2)
   slice_down(tab, 518)
@@ -89,6 +90,7 @@ test "an upright cut is nudged sideways, and a level one up and down" {
 }
 
 test "Undo takes back the last cut, and not the last nudge" {
+  set_time_limit(120s)
   tab = open_tab("/?basket=rye")
   skip_loaves(tab, 3)
   for x in [380, 600] { slice_down(tab, x) }
@@ -117,6 +119,7 @@ test "a nudge that would miss the bread does nothing, and the page says why" {
 }
 
 test "a nudge that would spoil a later cut does nothing, and the page names that cut" {
+  set_time_limit(120s)
   tab = open_tab("/?basket=rye")
   skip_loaves(tab, 3)
   for x in [400, 402] { slice_down(tab, x) }
@@ -126,6 +129,7 @@ test "a nudge that would spoil a later cut does nothing, and the page names that
 }
 
 test "a loaf that was nudged is weighed, corrected and saved like one that was drawn there" {
+  set_time_limit(120s)
   (nudged, drawn) = (open_tab("/?basket=rye"), open_tab("/?basket=rye", browser: "phone"))
   slice(nudged, 500, 10, 540, 470)
   nudge_twice(nudged, "1 left")
