@@ -38,29 +38,36 @@ The proofs take it on trust that some of Stet's library code works as its author
 
 - A loaf's orders add up to its weight, and each is less than a gram from the fraction asked for.
 - No loaf for N customers gets more than N − 1 cuts that add pieces, whether its strokes come from a
-  hand, a saved game or a link. A stroke cuts just if the knife finds bread under it and a cut is
-  left, and it uses one up just if it adds pieces. Finding the bread is only tested.
+  hand, a saved game or a link. A stroke cuts just if a cut is left and the knife finds a stretch of
+  bread to cut. It uses up a cut just if it adds pieces.
 - A nudge moves both ends of the chosen stroke 1 mm the way of its arrow, and leaves the other strokes
-  and their order alone. It's refused just if the strokes couldn't have been drawn there, so it never
-  loses a cut. A stroke's arrows are left and right unless it's nearer level than upright. That each
-  button makes its own nudge, and the reason that's given for a refusal, are only tested.
-- When outlines are sorted into pieces, none is lost or used twice, and each piece has one outside.
-  That each hole goes to the right piece is only tested.
-- Both searches for fair cuts give only cuts that are parallel to those that they're given. The one
-  that slides them all at once gives only cuts that keep to the allowance and weigh 0 g off. That it
-  finds them, and within 10 mm, is only tested. So is all else about sliding them one at a time.
-- A player who is 0 g off has no cut moved or called unfair. No corrected cut is called unfair if
-  together they're 0 g off. Putting that into words is only tested.
+  and their order alone. A stroke's arrows are left and right unless it's nearer level than upright.
+- A nudge is refused just if the strokes can't then be replayed on the whole loaf. So every stroke
+  still cuts, though a later one may now cut more or fewer pieces than it did.
+- When the outlines that a cut leaves are sorted into pieces and their holes, none is lost or used
+  twice, and each piece has one outer edge.
+- The searches for fair cuts give only cuts that are parallel to those that they start from. The one
+  that slides them all at once also keeps to the allowance.
+- A player who is 0 g off is never told that a cut was unfair, or should have been elsewhere. Nor is
+  a corrected cut called unfair if the corrected loaf weighs 0 g off.
 - Serving records only a baker's next loaf, and leaves every other loaf and basket alone.
-  Working out which loaf is next, and whose turn it is, is only tested.
-- Renaming a baker, passing the knife or taking in a link's rival changes no baker's served loaves,
-  and nobody else's name. A name of the right length is refused only if another baker has it. A link
-  adds no rival but its own.
+- Renaming a baker, passing the knife or opening a link changes no served loaf, and no other baker's
+  name. A name of the right length is refused only if another baker has it. A link adds no rival but
+  its own, and replaces only one who made the same strokes.
 - Ranking keeps everyone that it's given, and orders them by loaves served and then by error. Just
-  those who finished have a place, and ties share one. Gathering their scores is only tested.
-- A habit is named only from three readings or more, at least half of which lean that far that way.
-  "Neither" is never said if most of them lean 2% or more one way. The readings are only tested.
-- Turning any text into a link's strokes ends, and doesn't panic. Replaying them is only tested.
+  those who finished have a place, and ties share one.
+- A habit is named only from three readings or more. If it's given as 7%, at least half of them lean
+  7% or more that way. "Neither" is never said if most of them lean 2% or more one way.
+- Turning any text into a link's strokes ends, and doesn't panic.
+
+**Where those proofs stop.** These jobs are only tested:
+
+- Finding the bread under a stroke, giving each hole to the right piece, and replaying strokes.
+- Finding the fair cuts. It isn't proved that a cut that's called fair is so, or that it's the
+  nearest, and sometimes it isn't the nearest. REVIEWS.md has examples. Cuts that are slid all at
+  once are checked on every call, and are given up unless they weigh 0 g off.
+- Working out which loaf is next and whose turn it is, gathering the scores, and reading the eye.
+- All that the page draws and says, and that each button does its own job.
 
 **Checked as the page runs,** since the geometry isn't proved. No stroke is known to fail one:
 
