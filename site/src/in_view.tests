@@ -1,17 +1,17 @@
 // What's in the window when a loaf is opened for cutting.
-import test_tabs { BoundingBox, BrowserTab, css, open_tab }
-import ./player { slice_down, weigh }
+import random
+import test_tabs { BoundingBox, BrowserTab, css, open_tab, wait }
+import ./player { pass_knife, save, slice_down, weigh }
+import ./rules/baker { Serving }
+import ./rules/basket { fill_basket }
+import ./rules/rival { read_rival, sent_cuts }
 
 with test_tabs
 
 fn scroll_to_foot(tab: BrowserTab) { tab.scroll_by(css(".gauge"), 0.0, 5000.0) }
 
-// A page scrolls by whole pixels, so a box may be over the edge by less than one.
 fn is_within(box: BoundingBox, width: Int, height: Int) -> Bool {
-  box.x > -1.0
-    and box.x + box.width < F64(width + 1)
-    and box.y > -1.0
-    and box.y + box.height < F64(height + 1)
+  0.0 <= box.x <= F64(width) - box.width and 0.0 <= box.y <= F64(height) - box.height
 }
 
 test "on a phone, the next loaf opens with its orders in view" {
@@ -28,5 +28,86 @@ test "on a phone, the next loaf opens with its orders in view" {
   expect tab.bounding_boxes(css(".bubble")).all(order => is_within(order, width, height))
   if height > width {
     expect is_within(tab.bounding_box(css(".shadow")), width, height)
+  }
+}
+
+type Way =
+  | link
+  | reload
+  | next_loaf
+  | shelf
+  | shelf_again
+  | typed_code
+  | same_code
+  | another_basket
+  | back
+  | forward
+  | passed_knife
+  | served_elsewhere
+
+// Has the page remember that the first few loaves of the basket "rye" were served.
+fn save_loaves(tab: BrowserTab, count: Int) {
+  kim = read_rival("Kim", sent_cuts, "rye", fill_basket("rye")) else panic("the link was refused")
+  save(tab, "rye", kim.loaves[..count].map(strokes => Serving { strokes, lean: none }))
+}
+
+fn type_code(tab: BrowserTab, code: Str) {
+  tab.click("Baskets")
+  tab.type("Basket code", code)
+  tab.click("Open")
+}
+
+// Scrolls away from a loaf of the basket "rye", and then opens one for cutting.
+fn open_loaf(tab: BrowserTab, way: Way) {
+  scroll_to_foot(tab)
+  match way {
+    :link => tab.visit("/?basket=rye&from=Kim&cuts={sent_cuts}")
+    :reload => tab.reload()
+    :next_loaf | :shelf => {
+      tab.click("Poppy-seed braid")
+      wait(3s)
+      scroll_to_foot(tab)
+      tab.click(if way == :shelf { css("nav button:enabled:not(.served)") } else { "Next loaf" })
+    }
+    :shelf_again => tab.click(css("nav [aria-current]"))
+    :typed_code => type_code(tab, "oat")
+    :same_code => type_code(tab, "rye")
+    :another_basket => {
+      save_loaves(tab, 7)
+      tab.click("Bake another basket")
+    }
+    :back | :forward => {
+      type_code(tab, "oat")
+      scroll_to_foot(tab)
+      tab.back()
+      scroll_to_foot(tab)
+      tab.forward()
+      if way == :back { tab.back() }
+    }
+    :passed_knife => pass_knife(tab, "Lee")
+    :served_elsewhere => save_loaves(tab, tab.count(css("nav .served")) - 1)
+  }
+}
+
+test "however a loaf is opened, its orders are in view, and so is all of it if both fit" {
+  set_time_limit(180s)
+  way = each(Way.all)
+  var rng = random.new(Int(way))
+  drawn = (rng.between(320, 1600), rng.between(200, 900))
+  for (width, height) in [(320, 480), (844, 390), drawn] {
+    tab = open_tab("/?basket=rye", browser: "{width} by {height}")
+    tab.resize(width, height)
+    save_loaves(tab, rng.between(1, 6))
+    open_loaf(tab, way)
+    wait(1s)
+
+    (orders, loaf) = (tab.bounding_boxes(css(".bubble")), tab.bounding_box(css(".shadow")))
+    expect tab.is_visible("Undo") and orders.size >= 2
+    expect orders.all(order => is_within(order, width, height))
+
+    // A page scrolls by whole pixels, so fitting takes one to spare.
+    do_both_fit = orders.all(order => loaf.y + loaf.height - order.y <= F64(height - 1))
+    if do_both_fit { expect is_within(loaf, width, height) }
+    tab.close()
   }
 }
