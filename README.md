@@ -98,6 +98,8 @@ The proofs take it on trust that some of Stet's library code works as its author
 - Nudges outlast a reload, and a nudged loaf is weighed, corrected, saved and sent as if it had been
   drawn that way. The arrows work by mouse, finger and keyboard, and fit a phone.
 - No cut's number covers another's.
+- A loaf's orders are in view when it's opened, and so is the loaf if both fit. This is tried on a
+  dozen ways of opening one, in windows from 320 pixels wide.
 - Links read back as they were written, and one whole link is pinned with its scores.
 - What the page shows. Page tests read back the scales, the receipt, the stars, the fair cut with its
   color and its words, the cuts that are left and their numbers, the gauge and the scoreboard.
@@ -109,6 +111,8 @@ loaves that were cut partway, and were 30 g or more off.
 
 ## How it plays
 
+- **A loaf opens for cutting with every order in view,** in any window and however it was opened.
+  So is the whole loaf, if both fit. The page scrolls only if it has to.
 - **Weight goes by area.** The shading, seeds and slashes are for show.
 - **The knife** goes right through each stretch of bread that a stroke covers at least half of. So a
   stroke can cut just one piece, or open a ring from its hole, but it can't stop inside the bread.

@@ -1,4 +1,5 @@
 import icons { Icon }
+import router
 import site
 import widgets/dialog
 import widgets/toasts
@@ -73,6 +74,22 @@ view Loaf(position: Int) {
   // Finding the fair cuts takes a moment, so the outcome that serving worked out is kept.
   var just_served: Outcome? = none
   live outcome = if @just_served is none { shop.outcome_at(position) } else { @just_served }
+
+  // Whichever way a loaf is opened for cutting, the page may have been scrolled away from it.
+  task bring_into_view {
+    run while position == shop.errors.size and not shop.is_finished
+    restart on shop.requests, router.url
+
+    loop {
+      _ = await Window.next_frame()
+
+      // In a window that's too short for them all, the last wins.
+      for id in ["scene", "bench", "orders"] { Window.scroll_into_view(id) }
+
+      // Back from another site brings the page back just as it was left.
+      await Window.wait_for(["pageshow"])
+    }
+  }
 
   fn serve(strokes: [Stroke]) {
     @just_served = shop.serve(strokes)

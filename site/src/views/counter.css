@@ -19,15 +19,19 @@
   display: flex;
   align-items: end;
   min-height: 5rem;
-  margin: 0;
   padding: 1.4rem 0 0.5rem;
-  list-style: none;
   color: #33231a;
   text-align: center;
   background:
     radial-gradient(24px 16px at 24px 0, #b5432c 97%, transparent) 0 0 / 96px 16px repeat-x,
     radial-gradient(24px 16px at 72px 0, #fffaf0 97%, transparent) 0 0 / 96px 16px repeat-x;
 }
+
+/* The list is no taller than its orders, so that a short window needn't make room for the awning. */
+ul { display: flex; align-items: end; width: 100%; margin: 0; padding: 0; list-style: none; }
+
+/* A page scrolls by whole pixels, which could otherwise leave the top of an order out. */
+ul { scroll-margin-top: 0.5px; }
 
 li { display: flex; flex: 1; justify-content: center; min-width: 0; }
 

@@ -80,18 +80,20 @@ pub view Pieces(pieces: [Piece], stations: [Station]) {
 
 // What's said over each scale. It's HTML, so that it stays readable when the picture is small.
 pub view Bubbles(stations: [Station]) {
-  <ul class="bubbles" class.crowded={stations.size > 3} aria-label="Orders">
-    for index, station in stations key index {
-      <li>
-        <p class="bubble mood-{station.mood().name}">
-          <small>
-            "{station.order.customer.called} wants " <span>"{station.order.grams} g"</span>
-          </small>
-          <strong>{remark(station)}</strong>
-        </p>
-      </li>
-    }
-  </ul>
+  <div class="bubbles" class.crowded={stations.size > 3}>
+    <ul id="orders" aria-label="Orders">
+      for index, station in stations key index {
+        <li>
+          <p class="bubble mood-{station.mood().name}">
+            <small>
+              "{station.order.customer.called} wants " <span>"{station.order.grams} g"</span>
+            </small>
+            <strong>{remark(station)}</strong>
+          </p>
+        </li>
+      }
+    </ul>
+  </div>
 }
 
 fn remark(station: Station) -> Text {

@@ -110,7 +110,7 @@ view Scene(
   on.stroke: Stroke,
   children: view(),
 ) {
-  <div class="scene" class.numbered={is_numbered}>
+  <div id="scene" class="scene" class.numbered={is_numbered}>
     <Bubbles stations={stations}/>
     <Bench board={board} on.stroke={on.stroke(value)}>
       <Crust loaf={job.loaf}/>
