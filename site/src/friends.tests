@@ -1,4 +1,4 @@
-import test_tabs { css, open_tab, wait }
+import test_tabs { BrowserTab, css, open_tab, wait }
 import ./player {
   copy_link, grams_left_of, pass_knife, play_basket, scoreboard, skip_loaves, slice_down, weigh,
 }
@@ -125,4 +125,24 @@ test "a link that was cut short still opens its basket, and says what's missing"
   tab = open_tab("/?basket=rye&from=Kim&cuts=AAEBkAAK")
   expect tab.is_visible("That link is damaged, so your friend’s score is missing.")
   expect tab.is_visible("879 g, for 2 customers") and scoreboard(tab).is_empty()
+}
+
+// Whether all of every score is inside the scoreboard, with nothing to scroll sideways.
+fn are_scores_in_full(tab: BrowserTab) -> Bool {
+  (paper, scores) = (tab.bounding_box(css(".scoreboard")), css(".scoreboard td:not(:first-child)"))
+  tab.bounding_boxes(scores).all(box => paper.x <= box.x <= paper.x + paper.width - box.width)
+    and not tab.overflows_horizontally(scores)
+    and not tab.overflows_horizontally(css("html, .scoreboard, .scoreboard :has(table)"))
+}
+
+test "a friend's full name doesn't push their total off the scoreboard" {
+  name = each("Alexandra Richardson", "WWWWWWWWWWWWWWWWWWWW")
+  tab = open_tab("/?basket=rye&from={name.replace(" ", "%20")}&cuts={sent_cuts}")
+  slice_down(tab, 500)
+  weigh(tab)
+  for (width, height) in [(1280, 800), (360, 640)] {
+    tab.resize(width, height)
+    expect scoreboard(tab) == ["1. {name}", "10 g", "412 g", "Baker (you)", "182 g", "182 g so far"]
+    expect are_scores_in_full(tab)
+  }
 }
