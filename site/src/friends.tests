@@ -1,8 +1,14 @@
+import json
+import random { Rng }
 import test_tabs { BrowserTab, css, open_tab, wait }
 import ./player {
   copy_link, grams_left_of, pass_knife, play_basket, scoreboard, skip_loaves, slice_down, weigh,
 }
-import ./rules/rival { sent_cuts }
+import ./rules/baker { Baker, Name, Serving }
+import ./rules/basket { fill_basket }
+import ./rules/book { Book }
+import ./rules/rival { Rival, read_rival, sent_cuts }
+import ./rules/shapes { across_at }
 
 with test_tabs
 
@@ -143,6 +149,41 @@ test "a friend's full name doesn't push their total off the scoreboard" {
   for (width, height) in [(1280, 800), (360, 640)] {
     tab.resize(width, height)
     expect scoreboard(tab) == ["1. {name}", "10 g", "412 g", "Baker (you)", "182 g", "182 g so far"]
+    expect are_scores_in_full(tab)
+  }
+}
+
+// A name of any length, from a few letters. The last two are among the widest that there are.
+fn drawn_name(edit rng: Rng) -> Name {
+  letters = rng.sample(["i", "W", "a b", "-", "麦", "ע", "🥖", "𒐫", "﷽"], rng.between(1, 3))
+  var name = ""
+  for _ in 0..rng.between(1, 40) {
+    letter = letters[rng.below(letters.size)]
+    if name.char_count() + letter.char_count() <= 20 { name.add(letter) }
+  }
+
+  Name.of(name) else panic("it has from 1 to 20 letters")
+}
+
+test "whatever the names, every score shows in full in any window from 360 pixels wide" {
+  set_time_limit(180s)
+  rival_count = each(1, 8, 30)
+  var rng = random.new(rival_count)
+  kim = read_rival("Kim", sent_cuts, "rye", fill_basket("rye")) else panic("the link was refused")
+
+  // A crumb off the braid makes for the longest kind of total, which has four digits and "so far".
+  var baker = Baker { name: drawn_name(edit rng) }
+  var loaves = kim.loaves[..6].map(strokes => strokes)
+  loaves[0] = [across_at(98)]
+  baker.baskets["rye"] = loaves.map(strokes => Serving { strokes, lean: none })
+  rivals = List.filled_by(rival_count, _ => Rival { ..kim, name: drawn_name(edit rng) })
+
+  tab = open_tab("/?basket=rye")
+  tab.store(:local, "book", json.encode(Book { bakers: [baker], rivals }))
+  expect scoreboard(tab)[1..3] == ["70 g", "412 g"]
+  expect scoreboard(tab).has("1210 g so far") == (rival_count < 25)
+  for width in [360, 900] + List.filled_by(4, _ => rng.between(360, 2000)) {
+    tab.resize(width, 640)
     expect are_scores_in_full(tab)
   }
 }
