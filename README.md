@@ -100,6 +100,7 @@ The proofs take it on trust that some of Stet's library code works as its author
 - No cut's number covers another's.
 - A loaf's orders are in view when it's opened, and so is the loaf if both fit. This is tried on a
   dozen ways of opening one, in windows from 320 pixels wide.
+- No name pushes a score off the scoreboard.
 - Links read back as they were written, and one whole link is pinned with its scores.
 - What the page shows. Page tests read back the scales, the receipt, the stars, the fair cut with its
   color and its words, the cuts that are left and their numbers, the gauge and the scoreboard.
@@ -168,6 +169,8 @@ loaves that were cut partway, and were 30 g or more off.
   would change old links' scores. Saved loaves and old links are all weighed by today's rules.
 - **The plain address opens today's basket,** even if yesterday's is unfinished. That one is kept,
   and its date is its code.
+- **Every score on the scoreboard shows in full,** in any window from 360 pixels wide. A long name
+  wraps to make room.
 - **Friends are trusted not to cheat.** They could practice under another name, or copy the strokes
   out of a link. A link with the same strokes as a known rival's renames that rival.
 
