@@ -122,6 +122,17 @@ test "the stars follow the error" {
   expect tab.texts(css(".score .unearned")).join("").char_count() == 3 - earned
 }
 
+// High contrast paints all text in one color, so there the stars are just what their text says.
+test "a braid that earns no stars shows none, even without color" {
+  tab = open_tab("/?basket=rye")
+  (x, error, shown, earned) = each((500, 182, "☆☆☆", 0), (450, 58, "★★☆", 2), (425, 0, "★★★", 3))
+  slice_down(tab, x)
+  weigh(tab)
+  expect tab.texts(css(".score strong")) == ["{error} g off"]
+  expect tab.texts(css(".score .stars")) == [shown]
+  expect tab.name_of(css(".score .stars")) == "{earned} of 3 stars"
+}
+
 test "a ring is drawn with its hole, since that weighs nothing" {
   tab = open_tab("/?basket=rye")
   skip_loaves(tab, 2)
