@@ -1,4 +1,4 @@
-import test_tabs { css, open_tab, wait }
+import test_tabs { BrowserTab, css, open_tab, wait }
 import ./player { pass_knife, play_basket, save, skip_loaves, slice_down, weigh }
 import ./rules/baker { Serving }
 import ./rules/basket { fill_basket }
@@ -134,6 +134,30 @@ test "the results add up the whole basket" {
   tab.click(css(".tray small", text: "Sesame ring"))
   wait(8s)
   expect tab.texts(css(".score strong")) == ["{errors[2]} g off"]
+}
+
+// The solid stars that each rating on the page has, if it's all in one color.
+fn solid_stars(tab: BrowserTab) -> List<Int> {
+  ratings = tab.texts(css("[aria-label$=stars]"))
+  expect ratings.all(rating => rating.char_count() == 3)
+  ratings.map(rating => 3 - rating.replace("★", "").char_count())
+}
+
+test "wherever stars are shown, just the earned ones are solid" {
+  set_time_limit(120s)
+  tab = open_tab("/?basket=rye")
+  jobs = fill_basket("rye")
+  kim = read_rival("Kim", sent_cuts, "rye", jobs) else panic("the link was refused")
+  save(tab, "rye", kim.loaves.map(strokes => Serving { strokes, lean: none }))
+
+  // These loaves are 1%, 7%, 18%, 23%, 12%, 9% and 7% off, and so earn every number of stars.
+  earned = [3, 2, 0, 0, 1, 1, 2]
+  expect solid_stars(tab) == earned
+  for position, job in jobs {
+    tab.click(job.loaf.bread.title)
+    wait(8s)
+    expect solid_stars(tab) == [earned[position]]
+  }
 }
 
 test "a basket that was saved long ago is weighed by today's rules, and keeps its readings" {
