@@ -132,6 +132,7 @@ loaves that were cut partway, and were 30 g or more off.
   way with the smallest error is chosen. A larger order never gets a lighter share than a smaller
   one, and of two equal orders, the one on the left gets the heavier.
 - **The error** is the grams by which each customer's share is over or short, added up.
+- **Earned stars are solid and the rest are hollow,** so they're told apart without color.
 - **Each customer has one scale,** and their pieces slide onto it together. All have settled after
   three seconds.
 - **A cut is fair** if the scales would find it 0 g off. The one that's drawn is usually the most

@@ -1,6 +1,6 @@
 .score { display: flex; justify-content: space-between; font: 1.9rem var(--font-heading); }
 .stars { color: light-dark(#d98a0b, #f2b33d); white-space: nowrap; }
-.unearned { color: light-dark(#ddd0bb, #51453b); }
+.unearned { color: light-dark(#a8977c, #8a7a68); }
 
 .receipt { margin: 0; padding: 0; list-style: none; font-variant-numeric: tabular-nums; }
 .receipt li { display: flex; flex-wrap: wrap; align-items: baseline; gap: 0 0.5rem; padding-block: 0.1rem; }

@@ -2,9 +2,10 @@
 import ../rules/basket { Job }
 import ../rules/weighing { Weighing, stars }
 
+// Unearned stars are hollow, since high contrast paints them all in one color.
 pub view Stars(count: Int) {
   <span class="stars" role="img" aria-label="{count} of 3 stars">
-    {"★".repeat(count)}<span class="unearned">{"★".repeat(3 - count)}</span>
+    {"★".repeat(count)}<span class="unearned">{"☆".repeat(3 - count)}</span>
   </span>
 }
 
