@@ -45,6 +45,16 @@ pub fn recut(job: Job, board: Board, weighing: Weighing) -> Recut {
     }
   }
 
+  // The cuts that are drawn are never further off than the player's own.
+  claim if result.corrections.any(it => it is :slid(_)) {
+    result.weighing is some(ideal) and ideal.error <= weighing.error
+  }
+
+  // Unless they're 0 g off, they aren't all called fair.
+  claim if result.corrections.any(it => it is :slid(_)) and result.weighing?.error != 0 {
+    result.corrections.any(it => it is :slid(attempt) and not attempt.is_fair)
+  }
+
   roles = roles_of(job, board, weighing)
   if weighing.error == 0 {
     corrections =

@@ -1,8 +1,11 @@
 // What comes of following the cuts that the page draws.
-import ./basket { Job }
+import random { Rng }
+import ./basket { Job, job_for }
+import ./board { Board }
 import ./outcome { Outcome, outcome_of }
 import ./piece { Piece }
-import ./shapes { job_in, stroke, traced }
+import ./recipes { Bread }
+import ./shapes { Hand, cut_at_random, job_in, job_with, stroke, traced }
 import ./weighing { weigh }
 
 // The grams that a player would be off who kept their openings, and made the drawn cuts in place of
@@ -34,4 +37,46 @@ test "a wheat ear that's 10 g off isn't shown cuts that are further off" {
   if outcome.fair.corrections.any(it => it is :slid(_)) {
     expect error_of_following(job, outcome) is some(error) and error <= 10
   }
+}
+
+// Checks the drawn cuts against the player's own, by making them.
+pub fn expect_worth_following(job: Job, outcome: Outcome) {
+  drawn =
+    outcome.fair.corrections.filter_map(it => if it is :slid(attempt) { attempt } else { none })
+  if drawn.is_empty() { return }
+  error = error_of_following(job, outcome)
+  expect error is some(grams) and grams <= outcome.weighing.error
+  expect error == outcome.fair.weighing?.error
+  if drawn.all(attempt => attempt.is_fair) { expect error == 0 }
+}
+
+// A careless player is easy to beat. So these strokes get orders that leave them only a few grams
+// off, though there are too few of them to set every share right.
+fn lucky_game(bread: Bread, edit rng: Rng) -> (Job, Board) {
+  loop {
+    loaf = job_for(bread, rng.next()).loaf
+    few = job_with(loaf.whole, loaf.grams, [1; 4])
+    board = cut_at_random(few, :free, edit rng)
+    if board.pieces.size < 5 { continue }
+    shares = weigh(job_with(loaf.whole, loaf.grams, [1; 5]), board.pieces).shares
+    return (job_with(loaf.whole, loaf.grams, shares.map(it => it + rng.between(1, 8))), board)
+  }
+}
+
+test "following the drawn cuts is never further off, and is 0 g off if all are called fair" (
+  bread: Bread,
+  hand: Hand,
+  seed: u64,
+) {
+  set_time_limit(120s)
+  var rng = random.new(seed)
+  usual = job_for(bread, seed)
+  (job, board) = if rng.chance(0.5) {
+    lucky_game(bread, edit rng)
+  } else {
+    (usual, cut_at_random(usual, hand, edit rng))
+  }
+
+  outcome = outcome_of(job, board.steps.map(step => step.stroke))
+  expect_worth_following(job, outcome else panic("there's a piece for everyone"))
 }
