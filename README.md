@@ -152,6 +152,9 @@ loaves that were cut partway, and were 30 g or more off.
   crossing cuts may be moved a long way, by amounts that depend on which came first.
 - **Sometimes no cut at that angle is fair,** mostly when a cut was unused or changed nothing, so that
   one stroke has to get two shares right. The page then says so, and draws the fairest in red.
+- **The cuts that are drawn are never further off than the player's own,** and are 0 g off if they're
+  all called fair. If the search finds none as good, the page draws none, and says that it found
+  nothing fairer. With no fair shares to go by, that loaf gives no reading of the eye.
 - **A cut that only opens a hole** stays as it was drawn, unless moving it too is what brings the
   fair cuts within 10 mm. Then it gets a fair cut of its own. If cuts that were slid in turn have
   moved so that it would now part the loaf, they do without it, and the page says so.

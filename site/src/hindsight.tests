@@ -4,6 +4,8 @@ import ./rules/baker { Serving }
 
 with test_tabs
 
+const nothing_fairer = "The search found nothing fairer than what you cut."
+
 // The x and y of both ends of each stretch that's drawn as the fair cut.
 fn fair_ends(tab: BrowserTab) -> List<F64> {
   path = tab.attribute(css(".fair-cut"), "d") else panic("no fair cut is drawn")
@@ -67,6 +69,7 @@ test "a cut that's only the fairest is drawn in red, and isn't called fair" {
   expect corrections(tab)
     == ["No cut at this angle was fair. The fairest, in red, was {millimeters} mm higher."]
   expect tab.count(css(".fair-cut")) == 1 and tab.count(css(".fair-cut.inexact")) == 1
+  expect not tab.is_visible(nothing_fairer) and tab.count(css(".legend span")) == 2
 }
 
 test "where the search was kept close, the page says only that no cut nearby was fair" {
@@ -83,6 +86,24 @@ test "where the search was kept close, the page says only that no cut nearby was
     "This cut changed nothing, since what it parted went to the same customer.",
   ]
   expect tab.count(css(".fair-cut")) == 2 and tab.count(css(".fair-cut.inexact")) == 2
+}
+
+test "where the fairest cuts that are found are worse than the player's, none is drawn" {
+  set_time_limit(120s)
+  tab = open_tab("/?basket=r-5754")
+  skip_loaves(tab, 4)
+  slice(tab, 14, 482, 838, 22)
+  slice(tab, 9, 86, 990, 397)
+  slice(tab, 291, 328, 358, 471)
+  weigh(tab)
+  expect tab.texts(css(".score strong")) == ["10 g off"]
+  expect corrections(tab) == [
+    "No cut at this angle was fair.",
+    "No cut at this angle was fair.",
+    "This cut changed nothing, since what it parted went to the same customer.",
+  ]
+  expect tab.is_visible(nothing_fairer) and tab.count(css(".fair-cut")) == 0
+  expect tab.texts(css(".legend span")) == ["Your cut"] and tab.count(css(".lean")) == 0
 }
 
 test "a ring can be opened, and then cut into thirds from its hole" {

@@ -24,6 +24,8 @@ pub data Recut {
   was_kept_close: Bool = false,
 }
 
+pub fn Recut.draws_a_cut(self) -> Bool { @corrections.any(it => it is :slid(_)) }
+
 spec fn finds_fault(correction: Correction) -> Bool {
   match correction {
     :slid(attempt) => not attempt.is_fair or attempt.shift != 0.0
@@ -46,12 +48,12 @@ pub fn recut(job: Job, board: Board, weighing: Weighing) -> Recut {
   }
 
   // The cuts that are drawn are never further off than the player's own.
-  claim if result.corrections.any(it => it is :slid(_)) {
+  claim if result.draws_a_cut() {
     result.weighing is some(ideal) and ideal.error <= weighing.error
   }
 
   // Unless they're 0 g off, they aren't all called fair.
-  claim if result.corrections.any(it => it is :slid(_)) and result.weighing?.error != 0 {
+  claim if result.draws_a_cut() and result.weighing?.error != 0 {
     result.corrections.any(it => it is :slid(attempt) and not attempt.is_fair)
   }
 
@@ -62,6 +64,20 @@ pub fn recut(job: Job, board: Board, weighing: Weighing) -> Recut {
     return Recut { corrections, pieces: board.pieces, weighing }
   }
 
+  found = searched(job, board, roles)
+  if found.is_worth_following(weighing) { return found }
+  Recut { ..found, corrections: roles.map(uncorrected), pieces: [], weighing: none }
+}
+
+// Cuts that are slid in turn each suit their own shares, and can spoil the others.
+fn Recut.is_worth_following(self, own: Weighing) -> Bool {
+  followed = @weighing else return false
+  admits_a_miss = @corrections.any(it => it is :slid(attempt) and not attempt.is_fair)
+  followed.error <= own.error and (followed.error == 0 or admits_a_miss)
+}
+
+// The fairest cuts that can be found.
+fn searched(job: Job, board: Board, roles: [Role]) -> Recut {
   // A lone cut is first swept right across the loaf, which is the surest way to its nearest place.
   is_lone = roles.count(role => role is :divides(_)) == 1
   if not is_lone and all_at_once(job, board, roles) is some(nearby) { return nearby }
@@ -138,6 +154,13 @@ fn as_drawn(step: Step, role: Role) -> Correction {
     :opens => :opening
     :idles => :idle
   }
+}
+
+// What to say of a cut when none is drawn.
+table uncorrected(role: Role) -> Correction {
+  :divides(_) => :hopeless
+  :opens      => :opening
+  :idles      => :idle
 }
 
 // The correction for a step, and the cut to make in its place.

@@ -191,7 +191,13 @@ test "of the unfair cuts that have the same total, the most even is shown" {
   top = [(100, 100), (200, 100), (200, 200), (220, 200), (220, 150), (320, 150)]
   bottom = [(320, 350), (220, 350), (220, 250), (200, 250), (200, 300), (100, 300)]
   job = job_with(Piece { rims: [rim(top[..] + bottom)] }, 400, [1, 1, 1, 1])
-  expect starts(recut_of(job, [down_at(205), across_at(each(205, 245))])) == ["210,200", "100,225"]
+  fair = recut_of(job, each([down_at(205), across_at(205)], [down_at(215), across_at(245)]))
+  expect starts(fair) == ["210,200", "100,225"] and fair.weighing?.error == 96
+
+  // Here the two misses partly cancel out, so the player has done better.
+  strokes = [down_at(205), across_at(245)]
+  expect weigh(job, cut_up(job, strokes).pieces).error == 94
+  expect starts(recut_of(job, strokes)) == ["hopeless", "hopeless"]
 }
 
 test "corrected cuts are parallel, and if all are called fair, nobody is a gram off" (

@@ -34,9 +34,8 @@ test "a wheat ear that's 10 g off isn't shown cuts that are further off" {
   outcome = outcome_of(job, strokes) else panic("there isn't a piece for everyone")
   expect job.wanted() == [106, 105, 105, 105] and outcome.weighing.error == 10
   expect outcome.fair.corrections[2] == :idle
-  if outcome.fair.corrections.any(it => it is :slid(_)) {
-    expect error_of_following(job, outcome) is some(error) and error <= 10
-  }
+  expect not outcome.fair.draws_a_cut()
+    or (error_of_following(job, outcome) is some(error) and error <= 10)
 }
 
 // Checks the drawn cuts against the player's own, by making them.

@@ -22,3 +22,4 @@
 .corrections { margin: 0.35rem 0 0; padding-inline-start: 1.3rem; }
 .corrections li { margin: 0; }
 .corrections.single { padding: 0; list-style: none; }
+.unbeaten { margin: 0.35rem 0 0; }

@@ -64,13 +64,16 @@ pub view Corrections(fair: Recut) {
   <div class="hindsight">
     <p class="legend">
       <span class="own">"Your cut"</span>
-      <span class="fair">"Nearest fair parallel cut"</span>
+      if fair.draws_a_cut() { <span class="fair">"Nearest fair parallel cut"</span> }
     </p>
     <ol class="corrections" class.single={fair.corrections.size == 1}>
       for index, correction in fair.corrections key index {
         <li>{describe(correction, fair.was_kept_close)}</li>
       }
     </ol>
+    if not fair.draws_a_cut() {
+      <p class="unbeaten">"The search found nothing fairer than what you cut."</p>
+    }
   </div>
 }
 
