@@ -6,6 +6,7 @@ import ./nearby { could_be_fair_nearby, fair_nearby, furthest_shift }
 import ./piece { Piece }
 import ./sizes { add_up_to }
 import ./roles { Role, roles_of }
+import ./slices { are_side_by_side, bearing }
 import ./slide { Attempt, Search }
 import ./weighing { Weighing, weigh }
 
@@ -25,6 +26,19 @@ pub data Recut {
 }
 
 pub fn Recut.draws_a_cut(self) -> Bool { @corrections.any(it => it is :slid(_)) }
+
+// Slices that don't cross are never told to trade places. Nor are they told to cross, except that
+// the ends of two may on a loaf that's nearly fair.
+spec fn Recut.keeps_order(self, steps: [Step]) -> Bool {
+  every later in 0..steps.size {
+    every earlier in 0..later {
+      if @corrections[earlier] is :slid(one) and @corrections[later] is :slid(other) and are_side_by_side(steps[earlier], steps[later]) {
+        (own, drawn) = (bearing(steps[earlier].cut, steps[later].cut), bearing(one.cut, other.cut))
+        drawn.sides == own.sides and (drawn.are_apart or (@weighing?.error == 0 and not @goes_far()))
+      } else { true }
+    }
+  }
+}
 
 spec fn finds_fault(correction: Correction) -> Bool {
   match correction {
@@ -56,6 +70,9 @@ pub fn recut(job: Job, board: Board, weighing: Weighing) -> Recut {
   claim if result.draws_a_cut() and result.weighing?.error != 0 {
     result.corrections.any(it => it is :slid(attempt) and not attempt.is_fair)
   }
+
+  // The cuts that are drawn for slices lie in the same order as the slices.
+  claim result.keeps_order(board.steps)
 
   roles = roles_of(job, board, weighing)
   if weighing.error == 0 {

@@ -1,8 +1,13 @@
 // What a player is told of slices that go right across the loaf, and don't cross each other.
-import ./basket { Job }
-import ./knife { Stroke }
+import math { tau }
+import random { Rng }
+import ./basket { Job, job_for }
+import ./following { expect_worth_following }
+import ./geometry { Point, heading, point }
+import ./knife { Cut, Stroke }
 import ./outcome { Outcome, outcome_of }
-import ./shapes { job_in, stroke }
+import ./recipes { Bread, between }
+import ./shapes { job_in, random_stroke, stroke, stroke_between }
 
 fn at(x: Int) -> Stroke { stroke(i16(x), 10, i16(x), 470) }
 
@@ -50,5 +55,104 @@ test "no slice of a wheat ear that's 6 g off is sent over 30 mm" {
     outcome = played(job_in("r-3031", :wheat_ear), order)
     expect outcome.weighing.error == 6
     for it in order { expect advice_for(it, outcome).abs() <= 30.0 }
+  }
+}
+
+// These are shared by three customers or more.
+fn job_to_slice(edit rng: Rng) -> Job {
+  loop {
+    job = job_for(Bread.all[rng.below(Bread.all.size)], rng.next())
+    if job.orders.size > 2 { return job }
+  }
+}
+
+// Slices anywhere on the loaf and at any angle, in the order in which they lie along `across`. Each
+// end leans by up to `lean`, but the ends keep their order, so no two cross.
+fn slices(count: Int, across: Point, lean: F64, edit rng: Rng) -> List<Stroke> {
+  reach = 400.0 * across.x.abs() + 180.0 * across.y.abs()
+  places = List.filled_by(count, _ => between(edit rng, -reach, reach).round())
+  ends = [-600.0, 600.0].map(along => {
+    middle = point(500.0, 240.0).plus(point(-across.y, across.x).times(along))
+    leaning = places.map(place => place + between(edit rng, -lean, lean)).sorted_by(it => it)
+    leaning.map(place => middle.plus(across.times(place)))
+  })
+
+  List.filled_by(count, index => {
+    start = rng.below(2)
+    stroke_between(ends[start][index], ends[1 - start][index])
+  })
+}
+
+// The cuts that are drawn for these strokes, in the same order.
+fn drawn_for(strokes: [Stroke], outcome: Outcome) -> List<Cut> {
+  strokes.filter_map(stroke => {
+    index = try outcome.board.steps.find_where(step => step.stroke == stroke)
+    if outcome.fair.corrections[index] is :slid(attempt) { attempt.cut } else { none }
+  })
+}
+
+// How far a spot is past a cut, going along `across`.
+fn distance_past(cut: Cut, spot: Point, across: Point) -> F64 {
+  cut.line.aside(spot) / cut.line.direction.cross(across)
+}
+
+// A loaf that was sliced in any order, perhaps with cuts left over, or with other strokes too.
+data Game { job: Job, in_order: List<Stroke>, across: Point, outcome: Outcome }
+
+fn sliced_game(edit rng: Rng) -> Game {
+  loop {
+    job = job_to_slice(edit rng)
+    across = if rng.chance(0.5) { point(1.0, 0.0) } else { heading(tau * rng.float()) }
+    count = rng.between(2, job.orders.size - 1)
+    in_order = slices(count, across, [0.0, 60.0, 300.0][rng.below(3)], edit rng)
+    var strokes = copy in_order
+    for _ in 0..rng.below(job.orders.size - count) {
+      strokes.push(random_stroke([job.loaf.whole], :free, edit rng))
+    }
+
+    rng.shuffle(edit strokes)
+    if outcome_of(job, strokes) is some(outcome) { return Game { job, in_order, across, outcome } }
+  }
+}
+
+test "slices that don't cross keep their order, however far off, and whatever else is cut" (
+  seed: u64,
+) {
+  set_time_limit(120s)
+  var rng = random.new(seed)
+  Game { job, in_order, across, outcome } = sliced_game(edit rng)
+
+  // On a loaf that's nearly fair, two may have to cross at their ends.
+  is_close = outcome.fair.weighing?.error == 0
+    and not outcome.fair.corrections.any(it => it is :slid(attempt) and attempt.shift.abs() > 20.0)
+  drawn = drawn_for(in_order, outcome)
+  for index, cut in drawn {
+    ends = cut.segments().flat_map(stretch => [stretch.from, stretch.to])
+    for spot in if is_close { [ends[0].toward(ends[ends.size - 1], 0.5)] } else { ends } {
+      expect drawn[..index].all(earlier => distance_past(earlier, spot, across) > 0.0)
+      expect drawn[index + 1..].all(later => distance_past(later, spot, across) < 0.0)
+    }
+  }
+
+  expect_worth_following(job, outcome)
+  expect outcome.fair.weighing?.error == 0 or outcome.fair.was_kept_close
+}
+
+test "upright slices all get fair cuts however far off they are, and the same ones in any order" (
+  seed: u64,
+) {
+  set_time_limit(120s)
+  var rng = random.new(seed)
+  job = job_to_slice(edit rng)
+  bounds = job.loaf.whole.bounds()
+  places =
+    List.filled_by(1000, x => x).filter(x => bounds.low.x + 1.0 < F64(x) < bounds.high.x - 1.0)
+  strokes = rng.sample(places, job.orders.size - 1).map(at)
+  outcomes = [played(job, strokes), played(job, rng.sample(strokes, strokes.size))]
+
+  // A slice that changed nothing gets no fair cut, and so doesn't help the others.
+  if outcomes.any(outcome => outcome.fair.corrections.has(:idle)) { return }
+  for it in strokes {
+    expect (advice_for(it, outcomes[0]) - advice_for(it, outcomes[1])).abs() < 1.0
   }
 }
