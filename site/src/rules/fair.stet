@@ -6,8 +6,8 @@ import ./nearby { could_be_fair_nearby, fair_nearby, furthest_shift }
 import ./piece { Piece }
 import ./sizes { add_up_to }
 import ./roles { Role, roles_of }
-import ./slices { are_side_by_side, bearing }
-import ./slide { Attempt, Search }
+import ./slices { are_side_by_side, bearing, pairs_in }
+import ./slide { Attempt, Neighbor, Search }
 import ./weighing { Weighing, weigh }
 
 // What became of one of the player's cuts. One that only opened a hole stays where it is, unless
@@ -17,7 +17,7 @@ pub type Correction = slid(Attempt) | opening | left_out | idle | hopeless
 
 // There's a correction for each cut. The weighing is of the pieces that they leave together, if
 // there are enough of those. If the search was kept close, it didn't look at cuts over 10 mm away,
-// so one of those may be fair.
+// or at those that would put slices out of order, so one of those may be fair.
 pub data Recut {
   corrections: List<Correction>,
   pieces: List<Piece>,
@@ -28,14 +28,19 @@ pub data Recut {
 pub fn Recut.draws_a_cut(self) -> Bool { @corrections.any(it => it is :slid(_)) }
 
 // Slices that don't cross are never told to trade places. Nor are they told to cross, except that
-// the ends of two may on a loaf that's nearly fair.
-spec fn Recut.keeps_order(self, steps: [Step]) -> Bool {
+// the ends of two may where that makes the loaf fair within 10 mm.
+fn Recut.keeps_order(self, steps: [Step]) -> Bool {
   every later in 0..steps.size {
     every earlier in 0..later {
-      if @corrections[earlier] is :slid(one) and @corrections[later] is :slid(other) and are_side_by_side(steps[earlier], steps[later]) {
+      if @corrections[earlier] is :slid(one)
+          and @corrections[later] is :slid(other)
+          and are_side_by_side(steps[earlier], steps[later]) {
         (own, drawn) = (bearing(steps[earlier].cut, steps[later].cut), bearing(one.cut, other.cut))
-        drawn.sides == own.sides and (drawn.are_apart or (@weighing?.error == 0 and not @goes_far()))
-      } else { true }
+        drawn.sides == own.sides
+          and (drawn.are_apart or (@weighing?.error == 0 and not @goes_far()))
+      } else {
+        true
+      }
     }
   }
 }
@@ -82,7 +87,7 @@ pub fn recut(job: Job, board: Board, weighing: Weighing) -> Recut {
   }
 
   found = searched(job, board, roles)
-  if found.is_worth_following(weighing) { return found }
+  if found.is_worth_following(weighing) and found.keeps_order(board.steps) { return found }
   Recut { ..found, corrections: roles.map(uncorrected), pieces: [], weighing: none }
 }
 
@@ -105,7 +110,7 @@ fn searched(job: Job, board: Board, roles: [Role]) -> Recut {
   // The loaf may be nearly fair only with the help of a cut that changed nothing. That one gets no
   // fair cut, so the others can't all be fair close by, but they mustn't be sent far away.
   if swept.goes_far() and roles.has(:idles) and could_be_fair_nearby(job, board.steps) {
-    return Recut { ..one_by_one(job, board, roles, furthest_shift), was_kept_close: true }
+    return one_by_one(job, board, roles, furthest_shift)
   }
 
   swept
@@ -137,22 +142,32 @@ fn as_slid(own: Step, slid: Step, shift: F64) -> Correction {
   :slid(Attempt { cut: slid.cut, shift, misfit: 0.0, is_fair: true, strays })
 }
 
-// Each cut goes to its nearest fair place within the limit, on what the earlier ones left.
+// Each cut goes to its nearest fair place within the limit, on what the earlier ones left. Slices
+// keep their order.
 fn one_by_one(job: Job, board: Board, roles: [Role], limit: F64) -> Recut {
+  pairs = pairs_in(board.steps)
   var pieces: List<Piece> = [job.loaf.whole], corrections = List<Correction>()
   for index, step in board.steps {
-    (correction, cut) = correct(job, step, roles[index], pieces, limit)
+    neighbors = pairs.filter(pair => pair.later == index).filter_map(pair => {
+      :slid(attempt) = corrections[pair.earlier] else return none
+      Neighbor { cut: attempt.cut, bearing: pair.bearing }
+    })
+
+    (correction, cut) = correct(job, step, roles[index], pieces, limit, neighbors)
     if cut is some(made) { pieces = made.apply(pieces) }
     corrections.push(correction)
   }
 
   if not add_up_to(pieces, board.loaf_size) { panic("a cut loses no bread, and makes none") }
-  if pieces.size < job.orders.size { return Recut { corrections, pieces, weighing: none } }
+  was_kept_close = limit < F64.infinity() or not pairs.is_empty()
+  if pieces.size < job.orders.size {
+    return Recut { corrections, pieces, weighing: none, was_kept_close }
+  }
 
   // An early cut can be a gram off that the rounding at the end gives back.
   followed = weigh(job, pieces)
   if followed.error == 0 { corrections = corrections.map(called_fair) }
-  Recut { corrections, pieces, weighing: followed }
+  Recut { corrections, pieces, weighing: followed, was_kept_close }
 }
 
 fn called_fair(correction: Correction) -> Correction {
@@ -181,11 +196,18 @@ table uncorrected(role: Role) -> Correction {
 }
 
 // The correction for a step, and the cut to make in its place.
-fn correct(job: Job, step: Step, role: Role, pieces: [Piece], limit: F64) -> (Correction, Cut?) {
+fn correct(
+  job: Job,
+  step: Step,
+  role: Role,
+  pieces: [Piece],
+  limit: F64,
+  neighbors: [Neighbor],
+) -> (Correction, Cut?) {
   match role {
     :divides(targets) => {
       grams_per_area = F64(job.loaf.grams) / job.loaf.whole.area()
-      search = Search { pieces, cut: step.cut, targets, grams_per_area, limit }
+      search = Search { pieces, cut: step.cut, targets, grams_per_area, limit, neighbors }
       attempt = search.nearest_fair() else return (:hopeless, none)
       (:slid(attempt), attempt.cut)
     }

@@ -7,6 +7,7 @@ import ./basket { Job }
 import ./board { Step }
 import ./forecast { Forecast, are_alike }
 import ./recipes { between }
+import ./slices { pairs_in }
 import ./trial { Trial, trial_of }
 
 // Just under 10 mm, so that a cut is within that even as it's drawn.
@@ -68,6 +69,7 @@ fn Slider.nearest_fair(edit self) -> Trial? {
   claim identical(self, Slider { ..old self, visits: @visits })
   claim if result is some(best) { best.is_fair(@job, @steps) }
 
+  pairs = pairs_in(@steps)
   var found = List<Trial>()
   for turn in 0..most_trials {
     invariant every trial in found { trial.is_fair(@job, @steps) }
@@ -75,13 +77,16 @@ fn Slider.nearest_fair(edit self) -> Trial? {
     if @visits.size >= most_trials { break }
     if turn > fresh_starts * @steps.size and not (found.is_empty() and @has_come_close()) { break }
     trial = @settled(@steps.map(step => @starting_shift(step, turn))) else continue
+    if pairs.any(it => it.bearing_in(trial.board.steps).sides != it.bearing.sides) { continue }
 
     // The first turn keeps closest to the shares that the player was after.
-    if turn == 0 and trial.shifts.all(shift => shift.abs() <= short_shift) { return trial }
+    is_short = trial.shifts.all(shift => shift.abs() <= short_shift)
+    if turn == 0 and is_short and trial.keeps_apart(pairs) { return trial }
     found.push(trial)
   }
 
-  found.min_by(trial => math.dot(trial.shifts, trial.shifts))
+  // Slices that almost meet may be fair close by only if their ends cross.
+  found.min_by(trial => (not trial.keeps_apart(pairs), math.dot(trial.shifts, trial.shifts)))
 }
 
 fn Slider.has_come_close(self) -> Bool { @visits.any(visit => visit.error <= close_error) }

@@ -6,6 +6,7 @@ import ./knife { Cut, cut_across }
 import ./piece { Piece }
 import ./sharing { best_handout }
 import ./sizes { size_of }
+import ./slices { Bearing, bearing }
 
 // The cut is first tried at this spacing, and then more finely near each promising place.
 const stride = 4.0
@@ -13,14 +14,18 @@ const stride = 4.0
 // Many pieces make many promising places, so a sweep looks closely at no more than this many.
 const closer_looks = 12
 
+// The fair cut of an earlier slice, and how that slice lay to the one that's being slid.
+pub data Neighbor { cut: Cut, bearing: Bearing }
+
 // `cut` should leave `pieces` in parts that can be put in heaps that weigh `targets`, which are
-// sorted from heavy to light. It may be slid as far as `limit`.
+// sorted from heavy to light. It may be slid as far as `limit`, but not onto or past a neighbor.
 pub data Search {
   pieces: List<Piece>,
   cut: Cut,
   targets: List<Int>,
   grams_per_area: F64,
   limit: F64,
+  neighbors: List<Neighbor>,
 }
 
 // A cut that has been moved aside by `shift`, and the grams by which it misses. It's fair if the
@@ -122,7 +127,8 @@ fn Search.attempt(self, shift: F64, roams: Bool) -> Attempt? {
 // Whether some of a parallel cut lies side by side with the player's.
 fn Search.is_abreast(self, other: Cut) -> Bool { other.chords.any(chord => @cut.is_beside(chord)) }
 
-// Judges as much of a cut as it takes to divide the heaps. It's none if that makes too few pieces.
+// Judges as much of a cut as it takes to divide the heaps. It's none if that makes too few pieces,
+// or is out of order.
 fn Search.judged(self, cut: Cut, shift: F64) -> Attempt? {
   claim if result is some(attempt) { identical(attempt.cut.line, cut.line) }
 
@@ -133,6 +139,7 @@ fn Search.judged(self, cut: Cut, shift: F64) -> Attempt? {
     if needed.chords.size < cut.chords.size { return @judged(needed, shift) }
   }
 
+  if @neighbors.any(it => bearing(it.cut, cut) != it.bearing) { return none }
   strays = not cut.chords.all(chord => @cut.is_beside(chord))
   Attempt {
     cut,

@@ -2,6 +2,7 @@
 import ./basket { Job }
 import ./board { Board, Step }
 import ./piece { Piece }
+import ./slices { Pair }
 import ./weighing { Weighing, weigh }
 
 // The pieces that are weighed are the board's, from left to right, so that no tie between them is
@@ -19,6 +20,11 @@ pub spec fn Trial.follows(self, job: Job, steps: [Step]) -> Bool {
 
 pub spec fn Trial.is_fair(self, job: Job, steps: [Step]) -> Bool {
   @follows(job, steps) and @weighing.error == 0
+}
+
+// Whether these slices are still in the same order, and still don't cross.
+pub fn Trial.keeps_apart(self, pairs: [Pair]) -> Bool {
+  pairs.all(pair => pair.bearing_in(@board.steps) == pair.bearing)
 }
 
 // It's none if the knife would refuse a slid stroke, or they'd leave too few pieces. Unless it
