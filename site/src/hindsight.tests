@@ -151,6 +151,26 @@ test "a crescent that's 4 g off has both of its fair cuts drawn beside the playe
   expect tab.count(css(".fair-cut")) == 2 and tab.count(css(".inexact")) == 0
 }
 
+test "four slices made out of order are each told of the fair cut that's drawn beside them" {
+  set_time_limit(120s)
+  tab = open_tab("/?basket=r-6028")
+  skip_loaves(tab, 6)
+  for x in [289, 507, 389, 659] { slice_down(tab, x) }
+  weigh(tab)
+  expect tab.texts(css(".score strong")) == ["78 g off"]
+  expect corrections(tab) == [6, 10, 10, 6].map(it => "The fair cut was {it} mm to the right.")
+
+  // The places are given to within 1 mm, since it's open which shares get the odd grams.
+  lines = tab.bounding_boxes(css(".fair-cut"))
+  board = tab.bounding_box(css("#bench"))
+  for index, x in [302.0, 529.0, 410.0, 671.0] {
+    middle = lines[index].x + lines[index].width / 2.0
+    expect (1000.0 * (middle - board.x) / board.width - x).abs() < 2.0
+  }
+
+  expect lines.size == 4 and tab.count(css(".inexact")) == 0
+}
+
 test "two crossing cuts of a ring get the same advice, whichever came first" {
   tab = open_tab("/?basket=t-26")
   skip_loaves(tab, 2)

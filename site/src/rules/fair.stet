@@ -2,12 +2,13 @@
 import ./basket { Job }
 import ./board { Board, Step }
 import ./knife { Cut }
-import ./nearby { could_be_fair_nearby, fair_nearby, furthest_shift }
+import ./nearby { could_be_fair_nearby, crossing_shift, fair_nearby, fair_slices, furthest_shift }
 import ./piece { Piece }
 import ./sizes { add_up_to }
 import ./roles { Role, roles_of }
 import ./slices { are_side_by_side, bearing, pairs_in }
 import ./slide { Attempt, Neighbor, Search }
+import ./trial { Trial }
 import ./weighing { Weighing, weigh }
 
 // What became of one of the player's cuts. One that only opened a hole stays where it is, unless
@@ -28,7 +29,7 @@ pub data Recut {
 pub fn Recut.draws_a_cut(self) -> Bool { @corrections.any(it => it is :slid(_)) }
 
 // Slices that don't cross are never told to trade places. Nor are they told to cross, except that
-// the ends of two may where that makes the loaf fair within 10 mm.
+// the ends of two may where that makes the loaf fair within 6 mm.
 fn Recut.keeps_order(self, steps: [Step]) -> Bool {
   every later in 0..steps.size {
     every earlier in 0..later {
@@ -36,8 +37,8 @@ fn Recut.keeps_order(self, steps: [Step]) -> Bool {
           and @corrections[later] is :slid(other)
           and are_side_by_side(steps[earlier], steps[later]) {
         (own, drawn) = (bearing(steps[earlier].cut, steps[later].cut), bearing(one.cut, other.cut))
-        drawn.sides == own.sides
-          and (drawn.are_apart or (@weighing?.error == 0 and not @goes_far()))
+        is_close = max(one.shift.abs(), other.shift.abs()) <= crossing_shift
+        drawn.sides == own.sides and (drawn.are_apart or (@weighing?.error == 0 and is_close))
       } else {
         true
       }
@@ -103,6 +104,7 @@ fn searched(job: Job, board: Board, roles: [Role]) -> Recut {
   // A lone cut is first swept right across the loaf, which is the surest way to its nearest place.
   is_lone = roles.count(role => role is :divides(_)) == 1
   if not is_lone and all_at_once(job, board, roles) is some(nearby) { return nearby }
+  if not is_lone and as_slices(job, board, roles) is some(sliced) { return sliced }
   swept = one_by_one(job, board, roles, F64.infinity())
   if swept.weighing?.error == 0 and not swept.goes_far() and not swept.strays() { return swept }
   if is_lone and all_at_once(job, board, roles) is some(nearby) { return nearby }
@@ -127,8 +129,26 @@ fn Recut.strays(self) -> Bool {
 // Cuts that are nearly fair may only be so together, so they're slid together.
 fn all_at_once(job: Job, board: Board, roles: [Role]) -> Recut? {
   used = List.filled_by(roles.size, index => index).filter(index => roles[index] != :idles)
-  trial = try fair_nearby(job, used.map(index => board.steps[index]))
-  corrections = List.filled_by(roles.size, index => {
+  recut_as(try fair_nearby(job, used.map(index => board.steps[index])), board, used)
+}
+
+// A loaf that's just sliced has a part for each customer, so its slices can be slid together
+// however far off they are. They're sorted, so that it doesn't matter which came first.
+fn as_slices(job: Job, board: Board, roles: [Role]) -> Recut? {
+  count = board.steps.size
+  are_all_side_by_side = pairs_in(board.steps).size == count * (count - 1) / 2
+  if count != job.orders.size - 1 or roles.has(:idles) or not are_all_side_by_side { return none }
+  used = List.filled_by(count, index => index).sorted_by(index => {
+    stroke = board.steps[index].stroke
+    (stroke.x1, stroke.y1, stroke.x2, stroke.y2)
+  })
+
+  recut_as(try fair_slices(job, used.map(index => board.steps[index])), board, used)
+}
+
+// `used` has the position on the board of each of the trial's steps.
+fn recut_as(trial: Trial, board: Board, used: [Int]) -> Recut {
+  corrections = List.filled_by(board.steps.size, index => {
     position = used.find(index) else return Correction.idle
     as_slid(board.steps[index], trial.board.steps[position], trial.shifts[position])
   })

@@ -1,20 +1,24 @@
 // Slides all of a player's cuts at once, to find fair ones close by.
 import fnv
 import json
-import math
 import random
 import ./basket { Job }
 import ./board { Step }
 import ./forecast { Forecast, are_alike }
+import ./layouts { layouts_of }
 import ./recipes { between }
-import ./slices { pairs_in }
-import ./trial { Trial, trial_of }
+import ./slices { Pair, pairs_in }
+import ./trial { Reach, Trial, trial_of }
 
 // Just under 10 mm, so that a cut is within that even as it's drawn.
 pub const furthest_shift = 19.9
 
 // A loaf is nearly fair if slides of 5 mm would do.
 const short_shift = 10.0
+
+// Slices that almost meet can be nearly fair only if their ends cross. So they may, within 6 mm.
+// That's a little over 5, since the most exact fair cut isn't always the very nearest.
+pub const crossing_shift = 12.0
 
 // A slide can clip a tip or change who's best given a piece, and no forecast sees that coming. So
 // the search starts over from this many other places for each cut, and from more if it has
@@ -31,15 +35,19 @@ const most_trials = 200
 // The way to a jump in the shares is halved this many times.
 const halvings = 6
 
+// Once slices are fair, the search starts over from this many places on each one's way back.
+const steps_back = 6
+
 // Shifts that have been tried, and the grams that they were off.
 data Visit { shifts: List<F64>, error: Int }
 
-// One search. `trial_of` says what it is for a stroke to roam.
+// One search, which slides no cut further than `limit`.
 data Slider {
   job: Job,
   steps: List<Step>,
   moves_openings: Bool,
-  roams: Bool,
+  reach: Reach,
+  limit: F64 = furthest_shift,
   visits: List<Visit> = [],
 }
 
@@ -48,10 +56,12 @@ pub fn fair_nearby(job: Job, steps: [Step]) -> Trial? {
   claim if result is some(trial) { trial.is_fair(job, steps) }
 
   // The less that has to change, the better.
-  for (moves_openings, roams) in [(false, false), (false, true), (true, false), (true, true)] {
+  for moves_openings in [false, true] {
     if moves_openings and steps.all(step => step.parts_bread) { break }
-    var slider = Slider { job, steps, moves_openings, roams }
-    if slider.nearest_fair() is some(trial) { return trial }
+    for reach in [Reach.beside, :whole_stroke] {
+      var slider = Slider { job, steps, moves_openings, reach }
+      if slider.nearest_fair() is some(trial) { return trial }
+    }
   }
 
   none
@@ -59,8 +69,53 @@ pub fn fair_nearby(job: Job, steps: [Step]) -> Trial? {
 
 // Whether there's such a trial. It's quicker, since any will do.
 pub fn could_be_fair_nearby(job: Job, steps: [Step]) -> Bool {
-  var slider = Slider { job, steps, moves_openings: true, roams: true }
+  var slider = Slider { job, steps, moves_openings: true, reach: :whole_stroke }
   slider.nearest_fair() is not none
+}
+
+// The nearest trial that's found of these slices that's 0 g off and keeps them apart, however far
+// they have to slide. There has to be one fewer than there are orders, and no two may cross.
+pub fn fair_slices(job: Job, slices: [Step]) -> Trial? {
+  claim if result is some(trial) { trial.is_fair(job, slices) }
+
+  var slider = Slider {
+    job,
+    steps: slices,
+    moves_openings: false,
+    reach: :right_across,
+    limit: F64.infinity(),
+  }
+
+  best = try slider.nearest_from([slices.map(_ => 0.0)] + layouts_of(job, slices))
+
+  // A slice may be fair nearer the player's too, if a tip that it clips goes to someone else.
+  var starts = List<List<F64>>()
+  for slice, shift in best.shifts {
+    for step in 0..steps_back {
+      var start = copy best.shifts
+      start[slice] = shift * F64(step) / F64(steps_back)
+      starts.push(start)
+    }
+  }
+
+  other = slider.nearest_from(starts) else return best
+  if other.distance() < best.distance() { other } else { best }
+}
+
+// The nearest fair trial that any of these starts leads to, of those that keep the slices apart.
+fn Slider.nearest_from(edit self, starts: [List<F64>]) -> Trial? {
+  claim identical(self, Slider { ..old self, visits: @visits })
+  claim if result is some(best) { best.is_fair(@job, @steps) }
+
+  pairs = pairs_in(@steps)
+  var found = List<Trial>()
+  for start in starts {
+    invariant every trial in found { trial.is_fair(@job, @steps) }
+
+    if @settled(start) is some(trial) and trial.keeps_apart(pairs) { found.push(trial) }
+  }
+
+  found.min_by(trial => trial.distance())
 }
 
 fn Slider.may_move(self, step: Step) -> Bool { step.parts_bread or @moves_openings }
@@ -77,7 +132,7 @@ fn Slider.nearest_fair(edit self) -> Trial? {
     if @visits.size >= most_trials { break }
     if turn > fresh_starts * @steps.size and not (found.is_empty() and @has_come_close()) { break }
     trial = @settled(@steps.map(step => @starting_shift(step, turn))) else continue
-    if pairs.any(it => it.bearing_in(trial.board.steps).sides != it.bearing.sides) { continue }
+    if not (trial.keeps_apart(pairs) or barely_crosses(trial, pairs)) { continue }
 
     // The first turn keeps closest to the shares that the player was after.
     is_short = trial.shifts.all(shift => shift.abs() <= short_shift)
@@ -85,8 +140,13 @@ fn Slider.nearest_fair(edit self) -> Trial? {
     found.push(trial)
   }
 
-  // Slices that almost meet may be fair close by only if their ends cross.
-  found.min_by(trial => (not trial.keeps_apart(pairs), math.dot(trial.shifts, trial.shifts)))
+  found.min_by(trial => (not trial.keeps_apart(pairs), trial.distance()))
+}
+
+// Whether no slice has gone far, and none has traded places with another.
+fn barely_crosses(trial: Trial, pairs: [Pair]) -> Bool {
+  trial.shifts.all(shift => shift.abs() <= crossing_shift)
+    and pairs.all(pair => pair.bearing_in(trial.board.steps).sides == pair.bearing.sides)
 }
 
 fn Slider.has_come_close(self) -> Bool { @visits.any(visit => visit.error <= close_error) }
@@ -105,7 +165,7 @@ fn Slider.settled(edit self, start: [F64]) -> Trial? {
   claim identical(self, Slider { ..old self, visits: @visits })
   claim if result is some(best) { best.is_fair(@job, @steps) }
 
-  limits = @steps.map(step => if @may_move(step) { furthest_shift } else { 0.0 })
+  limits = @steps.map(step => if @may_move(step) { @limit } else { 0.0 })
   earlier_visits = @visits.size
   var trial = try @trial_at(start), fair: Trial? = none
   for round in 0..most_rounds {
@@ -150,7 +210,7 @@ fn Slider.fair_on_the_way(edit self, from: Trial, to: [F64]) -> Trial? {
 }
 
 fn Slider.trial_at(edit self, shifts: [F64]) -> Trial? {
-  trial = trial_of(@job, @steps, shifts, roams: @roams)
+  trial = trial_of(@job, @steps, shifts, @reach)
   @visits.push(Visit { shifts, error: error_of(trial) })
   trial
 }

@@ -6,8 +6,9 @@ import ./following { expect_worth_following }
 import ./geometry { Point, heading, point }
 import ./knife { Cut, Stroke }
 import ./outcome { Outcome, outcome_of }
+import ./piece { Piece }
 import ./recipes { Bread, between }
-import ./shapes { job_in, random_stroke, stroke, stroke_between }
+import ./shapes { box, job_in, job_with, random_stroke, stroke, stroke_between, tin_loaf }
 
 fn at(x: Int) -> Stroke { stroke(i16(x), 10, i16(x), 470) }
 
@@ -58,6 +59,37 @@ test "no slice of a wheat ear that's 6 g off is sent over 30 mm" {
   }
 }
 
+test "a slice is sent to a nearer fair cut if that gives a tip to someone else" {
+  // With each share in one band of the loaf, the first slice would have to move 18 mm.
+  outcome = played(job_for(:wheat_ear, 22), [324, 540, 744].map(at))
+  expect advice_for(at(324), outcome).abs() < 10.0
+}
+
+test "slices that take three corners off a loaf are each sent to their own corner" {
+  // A quarter of this square is a corner with sides of 212, but two of those would cross. A sixth
+  // has sides of 173, and a twelfth of 122.
+  job = job_with(Piece { rims: [box(100, 100, 400, 400)] }, 900, [2, 1, 1, 8])
+  corners = [stroke(300, 50, 50, 300), stroke(260, 50, 450, 240), stroke(50, 260, 240, 450)]
+  for order in orders_of(corners) {
+    outcome = played(job, order)
+    starts = drawn_for(corners, outcome).map(cut => cut.segments()[0].from)
+    expect starts.map(it => (it.x.round(), it.y.round()))
+      == [(273.0, 100.0), (278.0, 100.0), (100.0, 278.0)]
+    expect outcome.fair.weighing?.error == 0
+  }
+}
+
+test "slices that almost meet are told to cross only if the loaf is nearly fair" {
+  // Their lower ends are 3 mm apart, and cross once each has moved about 1 mm.
+  strokes = [stroke(247, 50, 447, 250), stroke(553, 50, 353, 250)]
+  near = played(job_with(tin_loaf(), 600, [253, 253, 94]), strokes)
+  expect strokes.all(it => advice_for(it, near).abs() < 3.0)
+
+  // These would need about 8 mm, so the small share is taken off one end instead.
+  far = played(job_with(tin_loaf(), 600, [268, 268, 64]), strokes)
+  expect strokes.any(it => advice_for(it, far).abs() > 50.0)
+}
+
 // These are shared by three customers or more.
 fn job_to_slice(edit rng: Rng) -> Job {
   loop {
@@ -70,11 +102,13 @@ fn job_to_slice(edit rng: Rng) -> Job {
 // end leans by up to `lean`, but the ends keep their order, so no two cross.
 fn slices(count: Int, across: Point, lean: F64, edit rng: Rng) -> List<Stroke> {
   reach = 400.0 * across.x.abs() + 180.0 * across.y.abs()
-  places = List.filled_by(count, _ => between(edit rng, -reach, reach).round())
+  places = List.filled_by(count, _ => between(edit rng, -reach, reach))
   ends = [-600.0, 600.0].map(along => {
     middle = point(500.0, 240.0).plus(point(-across.y, across.x).times(along))
     leaning = places.map(place => place + between(edit rng, -lean, lean)).sorted_by(it => it)
-    leaning.map(place => middle.plus(across.times(place)))
+
+    // Ends that are alike are made the same, or rounding them to the board could swap them.
+    leaning.map(place => middle.plus(across.times(4.0 * (place / 4.0).round())))
   })
 
   List.filled_by(count, index => {
@@ -124,7 +158,7 @@ test "slices that don't cross keep their order, however far off, and whatever el
 
   // On a loaf that's nearly fair, two may have to cross at their ends.
   is_close = outcome.fair.weighing?.error == 0
-    and not outcome.fair.corrections.any(it => it is :slid(attempt) and attempt.shift.abs() > 20.0)
+    and not outcome.fair.corrections.any(it => it is :slid(attempt) and attempt.shift.abs() > 12.0)
   drawn = drawn_for(in_order, outcome)
   for index, cut in drawn {
     ends = cut.segments().flat_map(stretch => [stretch.from, stretch.to])

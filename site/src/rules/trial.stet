@@ -1,6 +1,8 @@
 // Cuts a loaf over again, with each of the player's strokes slid aside, and weighs it.
+import math
 import ./basket { Job }
 import ./board { Board, Step }
+import ./knife { Cut, cut_across }
 import ./piece { Piece }
 import ./slices { Pair }
 import ./weighing { Weighing, weigh }
@@ -22,15 +24,20 @@ pub spec fn Trial.is_fair(self, job: Job, steps: [Step]) -> Bool {
   @follows(job, steps) and @weighing.error == 0
 }
 
+// How far the cuts have been slid in all, as a sum of squares.
+pub fn Trial.distance(self) -> F64 { math.dot(@shifts, @shifts) }
+
 // Whether these slices are still in the same order, and still don't cross.
 pub fn Trial.keeps_apart(self, pairs: [Pair]) -> Bool {
   pairs.all(pair => pair.bearing_in(@board.steps) == pair.bearing)
 }
 
-// It's none if the knife would refuse a slid stroke, or they'd leave too few pieces. Unless it
-// `roams`, a stroke stops at the last bread that's beside the player's cut, and clips nothing
-// beyond.
-pub fn trial_of(job: Job, steps: [Step], shifts: [F64], roams: Bool = false) -> Trial? {
+// How much a slid stroke cuts. It may stop at the last bread that's beside the player's cut, and
+// clip nothing beyond. Or it may go as far as the player's stroke did, or right across the loaf.
+pub type Reach = beside | whole_stroke | right_across
+
+// It's none if the knife would refuse a slid stroke, or they'd leave too few pieces.
+pub fn trial_of(job: Job, steps: [Step], shifts: [F64], reach: Reach = :beside) -> Trial? {
   claim if result is some(trial) { trial.follows(job, steps) }
 
   var board = Board(job)
@@ -41,12 +48,21 @@ pub fn trial_of(job: Job, steps: [Step], shifts: [F64], roams: Bool = false) -> 
     }
 
     if not board.can_cut() { return none }
-    whole = try step.cut.slid_in(board.pieces, step.stroke, shifts[index])
-    cut = if roams { whole } else { try whole.stroke_over(chord => step.cut.is_beside(chord)) }
-    board.make(step.stroke, cut)
+    board.make(step.stroke, try slid_cut(step, board.pieces, shifts[index], reach))
   }
 
   if not board.is_ready() { return none }
   pieces = board.pieces.sorted_by(piece => piece.center().x)
   Trial { shifts, board, weighing: weigh(job, pieces), pieces }
+}
+
+fn slid_cut(step: Step, pieces: [Piece], shift: F64, reach: Reach) -> Cut? {
+  match reach {
+    :beside => {
+      whole = try step.cut.slid_in(pieces, step.stroke, shift)
+      whole.stroke_over(chord => step.cut.is_beside(chord))
+    }
+    :whole_stroke => step.cut.slid_in(pieces, step.stroke, shift)
+    :right_across => cut_across(pieces, step.cut.line.shifted(shift)).stroke_over(_ => true)
+  }
 }

@@ -41,6 +41,16 @@ test "a cut that has no fair twin says why" {
   expect describe(:hopeless, true) == "No cut near yours was fair."
 }
 
+test "slices that would be fair only if they crossed are told that no cut near them was" {
+  // Thirds are cut through x = 300 and x = 500, and at these slants they'd cross. So the second
+  // stops where its end meets the first's, at x = 445.
+  strokes = [stroke(76, 90, 424, 210), stroke(724, 90, 376, 210)]
+  expect words_for(job_with(tin_loaf(), 600, [1, 1, 1]), strokes) == [
+    "The fair cut was 8 mm higher.",
+    "No cut near yours was fair. The fairest, in red, was 7 mm lower.",
+  ]
+}
+
 test "a player who is 0 g off is told that their own cuts were fair" {
   (job, strokes): (Job, List<Stroke>) = each(
     (job_for(:braid, 27), [stroke(633, 214, 187, 343)]),
