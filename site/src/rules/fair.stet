@@ -78,7 +78,7 @@ pub fn recut(job: Job, board: Board, weighing: Weighing) -> Recut {
   }
 
   // The cuts that are drawn for slices lie in the same order as the slices.
-  claim result.keeps_order(board.steps)
+  claim if result.keeps_order(board.steps) returns is_kept { is_kept }
 
   roles = roles_of(job, board, weighing)
   if weighing.error == 0 {
