@@ -46,10 +46,16 @@ The proofs take it on trust that some of Stet's library code works as its author
   still cuts, though a later one may now cut more or fewer pieces than it did.
 - When the outlines that a cut leaves are sorted into pieces and their holes, none is lost or used
   twice, and each piece has one outer edge.
-- The searches for fair cuts give only cuts that are parallel to those that they start from. The one
-  that slides them all at once also keeps to the allowance.
+- The searches for fair cuts give only cuts that are parallel to those that they start from. Those
+  that slide them all at once also keep to the allowance.
 - A player who is 0 g off is never told that a cut was unfair, or should have been elsewhere. Nor is
   a corrected cut called unfair if the corrected loaf weighs 0 g off.
+- The cuts that are drawn leave a piece for everyone, and weigh no further off than the player's own.
+  They aren't all called fair unless they weigh 0 g off. This is checked on every call, and if the
+  check fails, none is drawn. That the pieces weighed are those that the drawn cuts make is only tested.
+- The cuts that are drawn for two slices that don't cross lie in the slices' order. They don't cross
+  either, unless the loaf is then fair and both are within 6 mm. This too is checked on every call.
+  Telling which cuts are such slices, and which side of one another they're on, is only tested.
 - Serving records only a baker's next loaf, and leaves every other loaf and basket alone.
 - Renaming a baker, passing the knife or opening a link changes no served loaf, and no other baker's
   name. A name of the right length is refused only if another baker has it. A link adds no rival but
@@ -64,8 +70,8 @@ The proofs take it on trust that some of Stet's library code works as its author
 
 - Finding the bread under a stroke, giving each hole to the right piece, and replaying strokes.
 - Finding the fair cuts. It isn't proved that a cut that's called fair is so, or that it's the
-  nearest, and sometimes it isn't the nearest. REVIEWS.md has examples. Cuts that are slid all at
-  once are checked on every call, and are given up unless they weigh 0 g off.
+  nearest, or that one is found. "What the search can miss" is below. Cuts that are slid all at once
+  are checked on every call, and are given up unless they weigh 0 g off.
 - Working out which loaf is next and whose turn it is, gathering the scores, and reading the eye.
 - All that the page draws and says, and that each button does its own job.
 
@@ -85,6 +91,9 @@ The proofs take it on trust that some of Stet's library code works as its author
 - Once the cuts are used up, there's a piece for everyone. No more cuts are free than there are holes.
 - If all the corrected cuts are called fair, following them stays within the allowance and fills
   every order to the gram. Carefully sliced wheat ears get a fair cut close to each of their own.
+- Making the drawn cuts in place of the player's is never further off, even after lucky strokes.
+- Slices keep their order at any angle, however far off they are and whatever else is cut. If a loaf
+  is just sliced upright, with every cut used and none that changed nothing, they all get fair cuts.
 - Each cut of a nearly fair loaf gets a fair cut within 10 mm. This is tried on generated loaves that
   are sliced upright, crossed at any angle or cut partway, with the cuts in any order.
 - For a single cut, a plain sweep right across the loaf finds no nearer fair cut that leaves two
@@ -96,7 +105,7 @@ The proofs take it on trust that some of Stet's library code works as its author
 - Cuts that haven't been weighed outlast a reload, a closed tab, and a visit to another loaf, basket
   or baker.
 - Nudges outlast a reload, and a nudged loaf is weighed, corrected, saved and sent as if it had been
-  drawn that way. The arrows work by mouse, finger and keyboard, and fit a phone.
+  drawn that way. The arrows work by mouse, finger and keyboard, and fit an upright phone.
 - No cut's number covers another's.
 - A loaf's orders are in view when it's opened, and so is the loaf if both fit. This is tried on a
   dozen ways of opening one, in windows from 320 pixels wide.
@@ -108,7 +117,8 @@ The proofs take it on trust that some of Stet's library code works as its author
 **Measured by hand:** a search for the slowest strokes found none that take over half a second to
 weigh and correct, in Chromium. The limit is two seconds. No test times this. Of 100,000 generated
 loaves that were nearly fair, the search for fair cuts missed 4. Those were wheat ears and country
-loaves that were cut partway, and were 30 g or more off.
+loaves that were cut partway, and were 30 g or more off. The stars were looked at in high
+contrast, and the orders after Back from another page, which no test can do.
 
 ## How it plays
 
@@ -142,14 +152,20 @@ loaves that were cut partway, and were 30 g or more off.
 - **A loaf is nearly fair** if sliding each stroke sideways by 5 mm or less could make it 0 g off,
   with the same bread going to the same customers, clipped tips aside. Every cut that changed
   something then gets a fair cut within 10 mm, whichever came first.
+- **Slices keep their order.** A slice is a cut through all the bread on its line. The cuts that are
+  drawn for two that don't cross lie in the same order as they do, whichever came first, however far
+  off the loaf is, and whatever else was cut. If no fair cuts in that order are found, the page says
+  "No cut near yours was fair".
+- **Nor are those slices told to cross,** except as a nearly fair loaf needs. So the ends of two that
+  almost meet may cross, if that's fair within 6 mm. Their middles still keep their order.
 - **The cuts are first slid all at once,** by up to 10 mm. The shares stay as they were handed out
   if 5 mm is then enough. Otherwise the nearest fair cuts that are found are drawn, whoever gets
-  which piece. The search is a sampled one, so it can miss cuts that are fair only in a narrow band,
-  as where a piece is about to split off. A lone cut is first swept right across the loaf.
+  which piece. A lone cut is first swept right across the loaf.
+- **A loaf that's just sliced then has its slices slid together,** as far as it takes. That needs
+  every cut to be used, and to have changed something. The nearest fair cuts that are found are
+  drawn, and they're the same whichever came first.
 - **If that finds nothing,** each cut is slid in turn, on the loaf as the earlier fair cuts left it,
-  until it sets some customers' bread apart from the rest. So on a loaf that's further off, nearer
-  fair cuts can be missed. One may be drawn at the other end of the loaf, two may trade places, and
-  crossing cuts may be moved a long way, by amounts that depend on which came first.
+  until it sets some customers' bread apart from the rest.
 - **Sometimes no cut at that angle is fair,** mostly when a cut was unused or changed nothing, so that
   one stroke has to get two shares right. The page then says so, and draws the fairest in red.
 - **The cuts that are drawn are never further off than the player's own,** and are 0 g off if they're
@@ -171,12 +187,33 @@ loaves that were cut partway, and were 30 g or more off.
 - **A saved loaf that no longer replays** is cut again, and the loaves after it then come back.
 - **A link holds strokes and not a score,** and the friend's page weighs them again. Changing a recipe
   would change old links' scores. Saved loaves and old links are all weighed by today's rules.
-- **The plain address opens today's basket,** even if yesterday's is unfinished. That one is kept,
-  and its date is its code.
+- **The plain address opens today's basket,** even if yesterday's is unfinished. That one is kept.
 - **Every score on the scoreboard shows in full,** in any window from 360 pixels wide. A long name
   wraps to make room.
 - **Friends are trusted not to cheat.** They could practice under another name, or copy the strokes
   out of a link. A link with the same strokes as a known rival's renames that rival.
+
+## Limits
+
+- **A hairline of bread holds.** A part can look cut off, and yet hang on by under 0.2 mm. Until the
+  loaf is weighed, only the count of pieces shows it.
+- **A cut that changed nothing doesn't help the others to be fair.** It gets no fair cut, so the page
+  may find none where sliding it too would have done.
+- **Yesterday's basket is opened by its date,** typed as its code. Nothing on the page points to it.
+- **A phone that's held sideways may hide the loaf during a nudge,** since the arrows are below it.
+
+**What the search can miss:**
+
+- It's a sampled one, so it can miss cuts that are fair only in a narrow band, as where a piece is
+  about to split off. For slices, it can miss nearer ones that would give a tip to someone else.
+- Cuts that are slid in turn can miss nearer fair cuts. Those that cross or stop partway may be sent
+  a long way, or past each other, by amounts that depend on which came first. So may a cut that
+  stops short of a tip on its line, which isn't a slice.
+- A slice that's slid in turn can take the room that a later one needs. So on a loaf that has other
+  cuts too, or a cut left over, fair cuts in the right order can be missed.
+- Fair cuts within 10 mm can differ by a millimeter or two with the order of the cuts, where it
+  takes the rounding to make them fair.
+- "No cut at this angle was fair" and "nothing fairer" say only what the search found.
 
 ## The code
 
