@@ -127,7 +127,13 @@ test "the ring's heaviest piece is handed out, so the cut that made it gets a fa
   slice(tab, 400, 400, 700, 480)
   weigh(tab)
   expect tab.texts(css(".readout")) == ["404 g", "180 g", "8 g"]
-  expect corrections(tab)[0] == "The fair cut was 4 mm higher."
+
+  // The first takes off a third just 4 mm higher too, but the second would then have to jump past
+  // it.
+  expect corrections(tab) == [
+    "The fair cut was 68 mm higher.",
+    "The fair cut was 61 mm higher, and crossed another part of the loaf.",
+  ]
   expect tab.count(css(".fair-cut")) == 2
 }
 
