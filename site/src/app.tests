@@ -1,5 +1,6 @@
 import test_tabs { css, open_tab }
 import ./player { slice_down, weigh }
+import ./screen { loaf_title, piece_count }
 
 with test_tabs
 
@@ -23,7 +24,7 @@ test "the game goes on if the browser can't save" {
     tab.click("Next loaf")
   }
 
-  expect tab.texts(css(".ticket h2")) == ["Sesame ring"]
+  expect loaf_title(tab) == "Sesame ring"
 }
 
 test "saved text that makes no sense starts a new game" {
@@ -37,7 +38,7 @@ test "saved cuts that don't fit the loaf leave it whole" {
   tab = open_tab("/?basket=rye")
   (x, pieces) = each((400, 2), (5, 1))
   tab.store(:local, "drafts", `{"rye 0 0":[{"x1":X,"y1":0,"x2":X,"y2":480}]}`.replace("X", "{x}"))
-  expect tab.count(css(".shadow")) == pieces
+  expect piece_count(tab) == pieces
 }
 
 test "nothing that's clicked or typed breaks the page" {

@@ -1,5 +1,8 @@
 import test_tabs { css, open_tab }
-import ./player { advice, cuts_left, point_to, skip_loaves, slice, slice_down, weigh }
+import ./player { point_to, skip_loaves, slice, slice_down, weigh }
+import ./screen {
+  advice, corrections, cuts_left, drawn_count, piece_count, preview, red_count, scales, score, sums,
+}
 
 with test_tabs
 
@@ -11,13 +14,13 @@ test "a drag shows where it will cut, cuts there when it ends, and can be undone
   point_to(tab, 400, 10)
   tab.pointer_down()
   point_to(tab, 400, 470)
-  expect tab.attribute(css(".preview"), "d")?.starts_with("M400.0,") == true
+  expect preview(tab)?.starts_with("M400.0,") == true
   expect advice(tab) == untouched and tab.is_disabled("Undo")
 
   tab.pointer_up()
-  expect advice(tab) == ready and tab.count(css(".shadow")) == 2 and tab.count(css(".knife")) == 0
+  expect advice(tab) == ready and piece_count(tab) == 2 and tab.count(css(".knife")) == 0
   tab.click("Undo")
-  expect advice(tab) == untouched and tab.count(css(".shadow")) == 1
+  expect advice(tab) == untouched and piece_count(tab) == 1
 }
 
 test "a click or a miss cuts nothing, and the page says so" {
@@ -33,7 +36,7 @@ test "there's no cutting once the cuts are used up" {
   slice_down(tab, 400)
   slice_down(tab, 600)
   expect advice(tab) == "Your cuts are used up. Weigh the pieces, or undo a cut."
-  expect tab.count(css(".shadow")) == 2
+  expect piece_count(tab) == 2
 }
 
 test "opening a ring is free, and Undo gives a cut back" {
@@ -45,14 +48,14 @@ test "opening a ring is free, and Undo gives a cut back" {
   slice(tab, 500, 240, 800, 450)
   slice(tab, 500, 240, 200, 450)
   slice_down(tab, 300)
-  expect cuts_left(tab) == "0 cuts left" and tab.count(css(".shadow")) == 3
+  expect cuts_left(tab) == "0 cuts left" and piece_count(tab) == 3
 
   tab.click("Undo")
   expect cuts_left(tab) == "1 cut left"
   slice(tab, 500, 240, 200, 450)
   weigh(tab)
-  expect tab.texts(css(".readout")) == ["233 g", "215 g", "144 g"]
-  expect tab.texts(css(".score strong")) == ["106 g off"]
+  expect scales(tab) == ["233 g", "215 g", "144 g"]
+  expect score(tab) == "106 g off"
 }
 
 test "a clipped tip lets the pieces be weighed early, but the page says to keep cutting" {
@@ -66,8 +69,8 @@ test "a clipped tip lets the pieces be weighed early, but the page says to keep 
 
   if each(true, false) {
     weigh(tab)
-    expect tab.texts(css(".readout")) == ["225 g", "120 g", "114 g", "7 g"]
-    expect tab.texts(css(".score strong")) == ["222 g off"]
+    expect scales(tab) == ["225 g", "120 g", "114 g", "7 g"]
+    expect score(tab) == "222 g off"
     return
   }
 
@@ -75,11 +78,10 @@ test "a clipped tip lets the pieces be weighed early, but the page says to keep 
   expect advice(tab) == "That makes 5 pieces, to share among 4. Happy with them?"
   expect tab.count(css(".ticket .primary")) == 1
   weigh(tab)
-  expect tab.texts(css(".readout")) == ["120 g", "117 g", "115 g", "114 g"]
-  expect tab.texts(css(".parts")) == ["110 + 7 g"]
-    and tab.texts(css(".score strong")) == ["6 g off"]
-  expect tab.count(css(".fair-cut")) == 3 and tab.count(css(".inexact")) == 0
-  expect tab.texts(css(".corrections li"))[2] == "The fair cut was 1 mm to the left."
+  expect scales(tab) == ["120 g", "117 g", "115 g", "114 g"]
+  expect sums(tab) == ["110 + 7 g"] and score(tab) == "6 g off"
+  expect drawn_count(tab) == 3 and red_count(tab) == 0
+  expect corrections(tab)[2] == "The fair cut was 1 mm to the left."
 }
 
 test "Escape drops a stroke that's half drawn" {
@@ -97,7 +99,7 @@ test "a loaf can be cut with the keyboard alone" {
   tab.focus(css("#bench"))
   for key in ["left", "left", "shift+right", "enter"] { tab.press(key) }
   for _ in 0..18 { tab.press("down") }
-  expect tab.attribute(css(".preview"), "d")?.starts_with("M462.0,") == true
+  expect preview(tab)?.starts_with("M462.0,") == true
   tab.press("enter")
   expect advice(tab) == ready
   tab.press_in("Weigh the pieces", "enter")
@@ -109,11 +111,11 @@ test "on a phone, the page fits, and a second finger doesn't disturb a cut" {
   tab.resize(360, 740)
   tab.finger_down(css("#bench"), 400.0, 20.0)
   tab.finger_move(css("#bench"), 400.0, 460.0)
-  planned = tab.attribute(css(".preview"), "d")
+  planned = preview(tab)
   tab.finger_down(css("#bench"), 800.0, 20.0, finger: 2)
   tab.finger_move(css("#bench"), 800.0, 300.0, finger: 2)
   tab.finger_up(finger: 2)
-  expect advice(tab) == untouched and tab.attribute(css(".preview"), "d") == planned
+  expect advice(tab) == untouched and preview(tab) == planned
   tab.finger_up()
   expect advice(tab) == ready and not tab.overflows_horizontally(css("html"))
 }

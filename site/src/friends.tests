@@ -2,13 +2,14 @@ import json
 import random { Rng }
 import test_tabs { BrowserTab, css, open_tab, wait }
 import ./player {
-  copy_link, grams_left_of, pass_knife, play_basket, scoreboard, skip_loaves, slice_down, weigh,
+  copy_link, grams_left_of, pass_knife, play_basket, skip_loaves, slice_down, weigh,
 }
 import ./rules/baker { Baker, Name, Serving }
 import ./rules/basket { fill_basket }
 import ./rules/book { Book }
 import ./rules/rival { Rival, read_rival, sent_cuts }
 import ./rules/shapes { across_at }
+import ./screen { loaf_outline, reading_count, scoreboard }
 
 with test_tabs
 
@@ -17,10 +18,10 @@ test "two bakers take turns on the same loaves, each with their own score and ey
   slice_down(tab, 500)
   weigh(tab)
   error = 2 * (grams_left_of(0, 500.0).round().to_int_clamped() - 440)
-  expect scoreboard(tab).is_empty() and tab.count(css(".reading")) == 1
+  expect scoreboard(tab).is_empty() and reading_count(tab) == 1
 
   pass_knife(tab, " Kim ")
-  expect tab.is_visible("879 g, for 2 customers") and tab.count(css(".reading")) == 0
+  expect tab.is_visible("879 g, for 2 customers") and reading_count(tab) == 0
   expect scoreboard(tab)[..3] == ["Baker", "{error} g", "{error} g so far"]
   expect scoreboard(tab)[3..] == ["Kim (you)", "–", "0 g so far"]
 
@@ -30,7 +31,7 @@ test "two bakers take turns on the same loaves, each with their own score and ey
   expect tab.is_disabled("Undo")
   tab.click("Friends")
   tab.click("Back to Baker")
-  expect scoreboard(tab).is_empty() and tab.count(css(".reading")) == 1
+  expect scoreboard(tab).is_empty() and reading_count(tab) == 1
 }
 
 test "a loaf counts for whoever has the knife, even if another tab passed it" {
@@ -124,7 +125,7 @@ test "a link to today's basket has the same loaves tomorrow" {
   link = copy_link(tab)
   wait(24h)
   friend = open_tab(link, browser: "phone")
-  expect friend.attribute(css(".shadow"), "d") == tab.attribute(css(".shadow"), "d")
+  expect loaf_outline(friend) == loaf_outline(tab)
 }
 
 test "a link that was cut short still opens its basket, and says what's missing" {

@@ -1,6 +1,9 @@
 import test_tabs { BrowserTab, css, open_tab }
-import ./player { advice, grams_above, grams_left_of, save, skip_loaves, slice, slice_down, weigh }
+import ./player { grams_above, grams_left_of, save, skip_loaves, slice, slice_down, weigh }
 import ./rules/baker { Serving }
+import ./screen {
+  advice, corrections, cut_numbers, drawn_count, habit, reading_count, red_count, scales, score,
+}
 
 with test_tabs
 
@@ -12,12 +15,10 @@ fn fair_ends(tab: BrowserTab) -> List<F64> {
   path.replace("M", ",").replace("L", ",").split(',').list().filter_map(it => it.to_float())
 }
 
-fn corrections(tab: BrowserTab) -> List<Text> { tab.texts(css(".corrections li")) }
-
 test "the dashed cut halves the braid, and the words say how far off it is" {
   tab = open_tab("/?basket=rye")
   slice_down(tab, 500)
-  expect tab.count(css(".fair-cut")) == 0
+  expect drawn_count(tab) == 0
   weigh(tab)
 
   [x, _, end_x, _] = fair_ends(tab) else panic("the cut isn't one line")
@@ -51,7 +52,7 @@ test "a level cut is sent lower or higher to the fair one, whichever way it was 
   expect (grams_above(0, fair_y) - 439.5).abs() < 0.8
   millimeters = ((fair_y - F64(y)).abs() / 2.0).to_fixed(0)
   expect corrections(tab) == ["The fair cut was {millimeters} mm {way}."]
-  expect tab.count(css(".inexact")) == 0
+  expect red_count(tab) == 0
 }
 
 test "a cut that's only the fairest is drawn in red, and isn't called fair" {
@@ -68,7 +69,7 @@ test "a cut that's only the fairest is drawn in red, and isn't called fair" {
   millimeters = ((280.0 - y) / 2.0).to_fixed(0)
   expect corrections(tab)
     == ["No cut at this angle was fair. The fairest, in red, was {millimeters} mm higher."]
-  expect tab.count(css(".fair-cut")) == 1 and tab.count(css(".fair-cut.inexact")) == 1
+  expect drawn_count(tab) == 1 and red_count(tab) == 1
   expect not tab.is_visible(nothing_fairer) and tab.count(css(".legend span")) == 2
 }
 
@@ -85,7 +86,7 @@ test "where the search was kept close, the page says only that no cut nearby was
     "No cut near yours was fair. The fairest, in red, was 6 mm higher.",
     "This cut changed nothing, since what it parted went to the same customer.",
   ]
-  expect tab.count(css(".fair-cut")) == 2 and tab.count(css(".fair-cut.inexact")) == 2
+  expect drawn_count(tab) == 2 and red_count(tab) == 2
 }
 
 test "where the fairest cuts that are found are worse than the player's, none is drawn" {
@@ -96,13 +97,13 @@ test "where the fairest cuts that are found are worse than the player's, none is
   slice(tab, 9, 86, 990, 397)
   slice(tab, 291, 328, 358, 471)
   weigh(tab)
-  expect tab.texts(css(".score strong")) == ["10 g off"]
+  expect score(tab) == "10 g off"
   expect corrections(tab) == [
     "No cut at this angle was fair.",
     "No cut at this angle was fair.",
     "This cut changed nothing, since what it parted went to the same customer.",
   ]
-  expect tab.is_visible(nothing_fairer) and tab.count(css(".fair-cut")) == 0
+  expect tab.is_visible(nothing_fairer) and drawn_count(tab) == 0
   expect tab.texts(css(".legend span")) == ["Your cut"] and tab.count(css(".lean")) == 0
 }
 
@@ -116,8 +117,8 @@ test "a ring can be opened, and then cut into thirds from its hole" {
   slice(tab, 500, 240, 200, 450)
   weigh(tab)
   expect corrections(tab)[0] == "This cut only opened the loaf."
-  expect tab.count(css(".fair-cut")) == 2 and tab.count(css(".inexact")) == 0
-  expect tab.texts(css(".tag-number")) == ["1", "2", "3"]
+  expect drawn_count(tab) == 2 and red_count(tab) == 0
+  expect cut_numbers(tab) == ["1", "2", "3"]
 }
 
 test "the ring's heaviest piece is handed out, so the cut that made it gets a fair cut" {
@@ -126,7 +127,7 @@ test "the ring's heaviest piece is handed out, so the cut that made it gets a fa
   slice(tab, 800, 240, 0, 400)
   slice(tab, 400, 400, 700, 480)
   weigh(tab)
-  expect tab.texts(css(".readout")) == ["404 g", "180 g", "8 g"]
+  expect scales(tab) == ["404 g", "180 g", "8 g"]
 
   // The first takes off a third just 4 mm higher too, but the second would then have to jump past
   // it.
@@ -134,7 +135,7 @@ test "the ring's heaviest piece is handed out, so the cut that made it gets a fa
     "The fair cut was 68 mm higher.",
     "The fair cut was 61 mm higher, and crossed another part of the loaf.",
   ]
-  expect tab.count(css(".fair-cut")) == 2
+  expect drawn_count(tab) == 2
 }
 
 test "two good slices of a ring each get a fair cut" {
@@ -151,10 +152,10 @@ test "a crescent that's 4 g off has both of its fair cuts drawn beside the playe
   skip_loaves(tab, 3)
   for x in [487, 333] { slice_down(tab, x) }
   weigh(tab)
-  expect tab.texts(css(".score strong")) == ["4 g off"]
+  expect score(tab) == "4 g off"
   expect corrections(tab)
     == ["The fair cut was 2 mm to the left.", "The fair cut was 1 mm to the left."]
-  expect tab.count(css(".fair-cut")) == 2 and tab.count(css(".inexact")) == 0
+  expect drawn_count(tab) == 2 and red_count(tab) == 0
 }
 
 test "four slices made out of order are each told of the fair cut that's drawn beside them" {
@@ -163,7 +164,7 @@ test "four slices made out of order are each told of the fair cut that's drawn b
   skip_loaves(tab, 6)
   for x in [289, 507, 389, 659] { slice_down(tab, x) }
   weigh(tab)
-  expect tab.texts(css(".score strong")) == ["78 g off"]
+  expect score(tab) == "78 g off"
   expect corrections(tab) == [6, 10, 10, 6].map(it => "The fair cut was {it} mm to the right.")
 
   // The places are given to within 1 mm, since it's open which shares get the odd grams.
@@ -174,7 +175,7 @@ test "four slices made out of order are each told of the fair cut that's drawn b
     expect (1000.0 * (middle - board.x) / board.width - x).abs() < 2.0
   }
 
-  expect lines.size == 4 and tab.count(css(".inexact")) == 0
+  expect lines.size == 4 and red_count(tab) == 0
 }
 
 test "two crossing cuts of a ring get the same advice, whichever came first" {
@@ -185,7 +186,7 @@ test "two crossing cuts of a ring get the same advice, whichever came first" {
   cuts = each([upright, level], [level, upright])
   for (ends, _) in cuts { slice(tab, ends[0], ends[1], ends[2], ends[3]) }
   weigh(tab)
-  expect tab.texts(css(".score strong")) == ["8 g off"]
+  expect score(tab) == "8 g off"
   expect corrections(tab) == cuts.map(cut => "{cut.1}")
 }
 
@@ -198,7 +199,7 @@ test "a cut that changed nothing is said to have, and no fair cut is drawn for i
   weigh(tab)
   expect corrections(tab)[1]
     == "This cut changed nothing, since what it parted went to the same customer."
-  expect tab.count(css(".fair-cut")) == 1
+  expect drawn_count(tab) == 1
 }
 
 test "cutting the braid's tail short counts as overvaluing thin ends, and long as middles" {
@@ -228,6 +229,6 @@ test "the habit is told from the loaves of earlier baskets" {
     ([-5, 1, 9], 1, "Neither. Over 3 loaves, your misses leaned to neither side."),
   )
   save(tab, "oat", leans.map(lean => Serving { strokes: [], lean }))
-  expect tab.texts(css(".habit")) == [words] and tab.count(css(".reading")) == 3
+  expect habit(tab) == words and reading_count(tab) == 3
   expect tab.attribute(css(".needle"), "d")?.starts_with("M{150 - 4 * typical},") == true
 }

@@ -5,6 +5,7 @@ import ./player { pass_knife, save, slice_down, weigh }
 import ./rules/baker { Serving }
 import ./rules/basket { fill_basket }
 import ./rules/rival { read_rival, sent_cuts }
+import ./screen { orders }
 
 with test_tabs
 
@@ -24,7 +25,7 @@ test "on a phone, the next loaf opens with its orders in view" {
   scroll_to_foot(tab)
   tab.click("Next loaf")
 
-  expect tab.texts(css(".bubble small")) == ["Greta wants 174 g", "Ada wants 523 g"]
+  expect orders(tab) == ["Greta wants 174 g", "Ada wants 523 g"]
   expect tab.bounding_boxes(css(".bubble")).all(order => is_within(order, width, height))
   if height > width {
     expect is_within(tab.bounding_box(css(".shadow")), width, height)
@@ -101,12 +102,12 @@ test "however a loaf is opened, its orders are in view, and so is all of it if b
     open_loaf(tab, way)
     wait(1s)
 
-    (orders, loaf) = (tab.bounding_boxes(css(".bubble")), tab.bounding_box(css(".shadow")))
-    expect tab.is_visible("Undo") and orders.size >= 2
-    expect orders.all(order => is_within(order, width, height))
+    (bubbles, loaf) = (tab.bounding_boxes(css(".bubble")), tab.bounding_box(css(".shadow")))
+    expect tab.is_visible("Undo") and bubbles.size >= 2
+    expect bubbles.all(order => is_within(order, width, height))
 
     // A page scrolls by whole pixels, so fitting takes one to spare.
-    do_both_fit = orders.all(order => loaf.y + loaf.height - order.y <= F64(height - 1))
+    do_both_fit = bubbles.all(order => loaf.y + loaf.height - order.y <= F64(height - 1))
     if do_both_fit { expect is_within(loaf, width, height) }
     tab.close()
   }

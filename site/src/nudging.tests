@@ -1,8 +1,12 @@
 import json
 import test_tabs { BrowserTab, css, open_tab, wait }
-import ./player { advice, copy_link, cuts_left, scoreboard, skip_loaves, slice, slice_down, weigh }
+import ./player { copy_link, skip_loaves, slice, slice_down, weigh }
 import ./rules/knife { Stroke }
 import ./rules/shapes { stroke }
+import ./screen {
+  advice, corrections, cut_edges, cut_numbers, cuts_left, scales, score, scoreboard, sums,
+  warning_count,
+}
 
 with test_tabs
 
@@ -19,18 +23,15 @@ fn nudge_twice(tab: BrowserTab, arrow: Str) {
 }
 
 fn arrows(tab: BrowserTab) -> Int { tab.count(css(".nudges button")) }
-fn numbers(tab: BrowserTab) -> List<Text> { tab.texts(css(".tag-number")) }
-fn scales(tab: BrowserTab) -> List<Text> { tab.texts(css(".readout")) }
-fn score(tab: BrowserTab) -> Text { tab.texts(css(".score strong")).join("") }
 
 test "a nudged cut moves on the board at once, and has no weights until it loses its arrows" {
   tab = open_tab("/?basket=rye")
-  expect arrows(tab) == 0 and numbers(tab).is_empty()
+  expect arrows(tab) == 0 and cut_numbers(tab).is_empty()
   slice_down(tab, 430)
-  expect arrows(tab) == 2 and numbers(tab) == ["1"]
+  expect arrows(tab) == 2 and cut_numbers(tab) == ["1"]
   nudge_twice(tab, "1 left")
   expect draft(tab) == [at(426)] and cuts_left(tab) == "0 cuts left"
-  expect tab.attribute(css(".piece:last-of-type .cut"), "d")?.starts_with("M426.0,") == true
+  expect cut_edges(tab)?.starts_with("M426.0,") == true
   expect scales(tab) == ["0 g", "0 g"] and score(tab) == ""
 
   weigh(tab)
@@ -56,8 +57,8 @@ test "a nudge to one of four cuts outlasts a reload, and goes to a friend in a l
   set_time_limit(180s)
   tab = open_tab("/?basket=t-27")
   cut_country_loaf(tab)
-  expect numbers(tab) == ["1", "2", "3", "4"] and arrows(tab) == 8
-  expect tab.texts(css(".nudges b")) == numbers(tab)
+  expect cut_numbers(tab) == ["1", "2", "3", "4"] and arrows(tab) == 8
+  expect tab.texts(css(".nudges b")) == cut_numbers(tab)
   tab.click("Nudge cut 2 left")
   tab.reload()
   expect draft(tab) == [at(645), at(398), at(506), at(297)]
@@ -86,7 +87,7 @@ test "an upright cut is nudged sideways, and a level one up and down" {
   nudge_twice(tab, "2 down")
   weigh(tab)
   expect scales(tab) == ["174 g", "173 g", "173 g"] and score(tab) == "0 g off"
-  expect tab.texts(css(".parts")) == ["98 + 75 g"]
+  expect sums(tab) == ["98 + 75 g"]
 }
 
 test "Undo takes back the last cut, and not the last nudge" {
@@ -97,7 +98,7 @@ test "Undo takes back the last cut, and not the last nudge" {
   nudge_twice(tab, "1 right")
   tab.click("Undo")
   expect draft(tab) == [at(384)] and cuts_left(tab) == "1 cut left"
-  expect numbers(tab) == ["1"] and arrows(tab) == 2
+  expect cut_numbers(tab) == ["1"] and arrows(tab) == 2
   slice_down(tab, 620)
   weigh(tab)
   expect scales(tab).sorted() == ["109 g", "126 g", "132 g"] and score(tab) == "102 g off"
@@ -107,14 +108,14 @@ test "a nudge that would miss the bread does nothing, and the page says why" {
   tab = open_tab("/?basket=rye")
   slice_down(tab, 940)
   tab.click("Nudge cut 1 right")
-  expect draft(tab) == [at(942)] and tab.count(css(".advice.warning")) == 0
+  expect draft(tab) == [at(942)] and warning_count(tab) == 0
   tab.click("Nudge cut 1 right")
-  expect draft(tab) == [at(942)] and tab.count(css(".advice.warning")) == 1
+  expect draft(tab) == [at(942)] and warning_count(tab) == 1
   expect advice(tab) == "Cut 1 stays put, since it would have no bread to cut."
   expect tab.is_focused("Nudge cut 1 right")
 
   tab.click("Nudge cut 1 left")
-  expect draft(tab) == [at(940)] and tab.count(css(".advice.warning")) == 0
+  expect draft(tab) == [at(940)] and warning_count(tab) == 0
   expect advice(tab) == "There’s a piece for everyone. Happy with them?"
 }
 
@@ -135,7 +136,7 @@ test "a loaf that was nudged is weighed, corrected and saved like one that was d
   nudge_twice(nudged, "1 left")
   slice(drawn, 496, 10, 536, 470)
   for tab in [nudged, drawn] { weigh(tab) }
-  expect nudged.count(css(".corrections li")) == 1 and nudged.screen() == drawn.screen()
+  expect corrections(nudged).size == 1 and nudged.screen() == drawn.screen()
   expect nudged.stored(:local, "book") == drawn.stored(:local, "book")
 }
 

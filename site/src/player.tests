@@ -5,6 +5,7 @@ import ./rules/baker { Baker, Serving }
 import ./rules/basket { fill_basket }
 import ./rules/book { Book }
 import ./rules/geometry { Point, point }
+import ./screen { score }
 
 // Moves the mouse to a spot on the board.
 pub fn point_to(tab: BrowserTab, x: Int, y: Int) { tab.point_at(css("#bench"), F64(x), F64(y)) }
@@ -51,12 +52,6 @@ fn grams_before(position: Int, x: F64, turn: fn(Point) -> Point) -> F64 {
   F64(loaf.grams) * left / all
 }
 
-pub fn advice(tab: BrowserTab) -> Text { tab.texts(css(".advice")).join("") }
-
-pub fn cuts_left(tab: BrowserTab) -> Text { tab.texts(css(".cuts-left")).join("") }
-
-pub fn scoreboard(tab: BrowserTab) -> List<Text> { tab.texts(css(".scoreboard td")) }
-
 pub fn copy_link(tab: BrowserTab) -> Text {
   tab.click("Copy link")
   link = tab.copied() else panic("nothing was copied")
@@ -95,7 +90,7 @@ pub fn play_basket(tab: BrowserTab, first_cut: Int) -> List<Int> {
   var errors = List<Int>()
   for position in 0..7 {
     serve_from(tab, first_cut)
-    shown = tab.texts(css(".score strong"))[0].replace(" g off", "")
+    shown = score(tab).replace(" g off", "")
     errors.push(shown.to_int() else panic("the score isn't a number"))
     tab.click(if position < 6 { "Next loaf" } else { "See the results" })
   }

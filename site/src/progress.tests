@@ -3,6 +3,10 @@ import ./player { pass_knife, play_basket, save, skip_loaves, slice_down, weigh 
 import ./rules/baker { Serving }
 import ./rules/basket { fill_basket }
 import ./rules/rival { read_rival, sent_cuts }
+import ./screen {
+  cut_edges, habit, loaf_outline, loaf_scores, loaf_title, piece_count, praise, receipt, score,
+  total,
+}
 
 with test_tabs
 
@@ -11,14 +15,14 @@ test "a served loaf outlasts a reload, and can be looked at but not cut again" {
   expect tab.is_disabled("Lopsided club")
   slice_down(tab, 500)
   weigh(tab)
-  receipt = tab.texts(css(".receipt li"))
+  first_receipt = receipt(tab)
 
   tab.reload()
-  expect tab.texts(css(".ticket h2")) == ["Lopsided club"]
+  expect loaf_title(tab) == "Lopsided club"
   tab.click("Poppy-seed braid")
   wait(8s)
   slice_down(tab, 440)
-  expect tab.texts(css(".receipt li")) == receipt and not tab.is_visible("Undo")
+  expect receipt(tab) == first_receipt and not tab.is_visible("Undo")
 }
 
 test "a cut that hasn't been weighed outlasts a look at the last loaf" {
@@ -27,7 +31,7 @@ test "a cut that hasn't been weighed outlasts a look at the last loaf" {
   slice_down(tab, 400)
   tab.click("Poppy-seed braid")
   tab.click("Lopsided club")
-  expect tab.count(css(".shadow")) == 2
+  expect piece_count(tab) == 2
 }
 
 type Detour = reload | new_tab | earlier_loaf | other_basket | other_baker
@@ -37,7 +41,7 @@ test "wherever a baker goes, their own cuts are waiting, and nobody else's" {
   var tab = open_tab("/?basket=rye")
   skip_loaves(tab, 1)
   slice_down(tab, 400)
-  cut = tab.attribute(css(".piece:last-of-type .cut"), "d")
+  cut = cut_edges(tab)
 
   match each(Detour.all) {
     :reload => tab.reload()
@@ -66,10 +70,10 @@ test "wherever a baker goes, their own cuts are waiting, and nobody else's" {
     }
   }
 
-  expect cut is not none and tab.attribute(css(".piece:last-of-type .cut"), "d") == cut
+  expect cut is not none and cut_edges(tab) == cut
   tab.click("Undo")
   tab.reload()
-  expect tab.count(css(".shadow")) == 1
+  expect piece_count(tab) == 1
 }
 
 test "a reload while the pieces are sliding doesn't win another go" {
@@ -77,7 +81,7 @@ test "a reload while the pieces are sliding doesn't win another go" {
   slice_down(tab, 200)
   tab.double_click("Weigh the pieces")
   tab.reload()
-  expect tab.texts(css(".ticket h2")) == ["Lopsided club"]
+  expect loaf_title(tab) == "Lopsided club"
 }
 
 test "two tabs that are cutting the same loaf share its cuts, and weigh it once" {
@@ -88,24 +92,24 @@ test "two tabs that are cutting the same loaf share its cuts, and weigh it once"
   weigh(first)
   expect first.attribute(css(".own-cut"), "d")?.starts_with("M440.0,") == true
   expect first.stored(:local, "drafts") == "\{}"
-  expect second.texts(css(".ticket h2")) == ["Lopsided club"] and second.is_disabled("Undo")
+  expect loaf_title(second) == "Lopsided club" and second.is_disabled("Undo")
 }
 
 test "with no code or a bad one, everyone gets today's basket, which changes overnight" {
   tab = open_tab("/")
-  braid = tab.attribute(css(".shadow"), "d")
-  expect open_tab("/?basket=%3F%3F", browser: "phone").attribute(css(".shadow"), "d") == braid
+  braid = loaf_outline(tab)
+  expect loaf_outline(open_tab("/?basket=%3F%3F", browser: "phone")) == braid
   wait(24h)
   tab.reload()
-  expect tab.attribute(css(".shadow"), "d") != braid
+  expect loaf_outline(tab) != braid
 }
 
 test "a tab that's left open overnight can get to the new day's basket" {
   tab = open_tab("/")
-  braid = tab.attribute(css(".shadow"), "d")
+  braid = loaf_outline(tab)
   wait(24h)
   tab.click("Baskets")
-  expect tab.attribute(css(".shadow"), "d") == braid
+  expect loaf_outline(tab) == braid
   expect not tab.is_disabled("Today’s basket")
 }
 
@@ -117,7 +121,7 @@ test "however long a tab has been open, today's basket is the one that a new tab
     tab.click("Baskets")
     tab.click(if tab.is_disabled("Today’s basket") { "Close" } else { "Today’s basket" })
     friend = open_tab("/", browser: "phone")
-    expect tab.attribute(css(".shadow"), "d") == friend.attribute(css(".shadow"), "d")
+    expect loaf_outline(tab) == loaf_outline(friend)
     friend.close()
   }
 }
@@ -126,14 +130,14 @@ test "the results add up the whole basket" {
   set_time_limit(120s)
   tab = open_tab("/?basket=rye")
   errors = play_basket(tab, 400)
-  expect tab.texts(css(".results h2")) == ["Sold out, and {errors.sum()} g off in all"]
-  expect tab.texts(css(".tray b")) == errors.map(error => "{error} g off")
+  expect total(tab) == "Sold out, and {errors.sum()} g off in all"
+  expect loaf_scores(tab) == errors.map(error => "{error} g off")
   earned = 21 - tab.texts(css(".unearned")).join("").char_count()
-  expect tab.texts(css(".results hgroup p"))[0].starts_with("{earned} of 21 stars.")
+  expect praise(tab).starts_with("{earned} of 21 stars.")
 
   tab.click(css(".tray small", text: "Sesame ring"))
   wait(8s)
-  expect tab.texts(css(".score strong")) == ["{errors[2]} g off"]
+  expect score(tab) == "{errors[2]} g off"
 }
 
 // The solid stars that each rating on the page has, if it's all in one color.
@@ -164,9 +168,8 @@ test "a basket that was saved long ago is weighed by today's rules, and keeps it
   tab = open_tab("/?basket=rye")
   kim = read_rival("Kim", sent_cuts, "rye", fill_basket("rye")) else panic("the link was refused")
   save(tab, "rye", kim.loaves.map(strokes => Serving { strokes, lean: 11 }))
-  expect tab.texts(css(".tray b")) == [10, 52, 106, 84, 56, 34, 70].map(error => "{error} g off")
-  expect tab.texts(css(".habit"))
-    == ["Long thin ends. Over 7 loaves, your thin shares were typically 11% light."]
+  expect loaf_scores(tab) == [10, 52, 106, 84, 56, 34, 70].map(error => "{error} g off")
+  expect habit(tab) == "Long thin ends. Over 7 loaves, your thin shares were typically 11% light."
 }
 
 test "baskets are opened by code or at random, and Back returns to the last" {
@@ -179,10 +182,10 @@ test "baskets are opened by code or at random, and Back returns to the last" {
   tab.click("Open")
   expect tab.address() == "/?basket=rye" and tab.is_visible("879 g, for 2 customers")
 
-  braid = tab.attribute(css(".shadow"), "d")
+  braid = loaf_outline(tab)
   tab.click("Baskets")
   tab.click("Bake a fresh basket")
-  expect tab.attribute(css(".shadow"), "d") != braid
+  expect loaf_outline(tab) != braid
   tab.back()
-  expect tab.attribute(css(".shadow"), "d") == braid
+  expect loaf_outline(tab) == braid
 }

@@ -1,28 +1,29 @@
 import test_tabs { css, open_tab, wait }
 import ./player { grams_left_of, skip_loaves, slice, slice_down, weigh }
 import ./rules/shapes { diced_wheat_ear }
+import ./screen { drawn_count, loaf_outline, orders, receipt, remarks, scales, score, sums }
 
 with test_tabs
 
 test "the pieces are weighed one at a time, and the receipt agrees with the scales" {
   tab = open_tab("/?basket=rye")
   expect tab.is_visible("879 g, for 2 customers") and tab.is_disabled("Weigh the pieces")
-  expect tab.texts(css(".bubble small")) == ["Cleo wants 440 g", "Bruno wants 439 g"]
-  expect tab.texts(css(".bubble strong")) == ["Half, please", "Half, please"]
+  expect orders(tab) == ["Cleo wants 440 g", "Bruno wants 439 g"]
+  expect remarks(tab) == ["Half, please", "Half, please"]
 
   left = grams_left_of(0, 500.0).round().to_int_clamped()
   (right, miss) = (879 - left, left - 440)
   slice_down(tab, 500)
-  expect tab.texts(css(".readout")) == ["0 g", "0 g"]
+  expect scales(tab) == ["0 g", "0 g"]
   tab.click("Weigh the pieces")
   wait(700ms)
-  expect tab.texts(css(".readout")) == ["{left} g", "0 g"] and tab.count(css(".receipt")) == 0
+  expect scales(tab) == ["{left} g", "0 g"] and tab.count(css(".receipt")) == 0
 
   wait(1s)
-  expect tab.texts(css(".readout")) == ["{left} g", "{right} g"]
-  expect tab.texts(css(".bubble strong")) == ["{miss} g extra!", "{miss} g short!"]
-  expect tab.texts(css(".score strong")) == ["{2 * miss} g off"]
-  expect tab.texts(css(".receipt li"))
+  expect scales(tab) == ["{left} g", "{right} g"]
+  expect remarks(tab) == ["{miss} g extra!", "{miss} g short!"]
+  expect score(tab) == "{2 * miss} g off"
+  expect receipt(tab)
     == ["Cleo {miss} g over {left} g", "Bruno {miss} g short {right} g", "Whole loaf 879 g"]
 }
 
@@ -34,7 +35,7 @@ test "each piece comes to rest on the scale that shows its weight" {
   left = grams_left_of(0, 250.0).round().to_int_clamped()
   pieces = tab.bounding_boxes(css(".piece .shadow")).sorted_by(box => box.width)
   for index, grams in [left, 879 - left] {
-    scale = tab.texts(css(".readout")).find("{grams} g") else panic("no scale shows it")
+    scale = scales(tab).find("{grams} g") else panic("no scale shows it")
     expect pieces[index].overlaps(tab.bounding_boxes(css(".pan"))[scale])
   }
 }
@@ -43,10 +44,10 @@ test "knobs that one cut takes off are separate pieces, which share a scale" {
   tab = open_tab("/?basket=rye")
   slice(tab, 60, 140, 520, 140)
   weigh(tab)
-  weights = tab.texts(css(".readout")).filter_map(text => text.replace(" g", "").to_int())
+  weights = scales(tab).filter_map(text => text.replace(" g", "").to_int())
   expect weights.size == 2 and weights.sum() == 879
 
-  [parts] = tab.texts(css(".parts")) else panic("just one share has several pieces")
+  [parts] = sums(tab) else panic("just one share has several pieces")
   knobs = parts.replace(" g", "").split('+').list().filter_map(text => text.trim().to_int())
   expect knobs.size == 3 and knobs.sum() == weights[1]
 }
@@ -56,10 +57,10 @@ test "a ring's two arcs go on one scale, which adds them up" {
   skip_loaves(tab, 2)
   for x in [420, 580] { slice_down(tab, x) }
   weigh(tab)
-  expect tab.texts(css(".readout")) == ["204 g", "200 g", "188 g"]
-  expect tab.texts(css(".bubble strong")) == ["That’ll do.", "Lovely!", "That’ll do."]
-  expect tab.texts(css(".score strong")) == ["18 g off"]
-  expect tab.texts(css(".receipt li")) == [
+  expect scales(tab) == ["204 g", "200 g", "188 g"]
+  expect remarks(tab) == ["That’ll do.", "Lovely!", "That’ll do."]
+  expect score(tab) == "18 g off"
+  expect receipt(tab) == [
     "Femi 6 g over 204 g",
     "Greta 3 g over 200 g 122 + 78 g",
     "Bruno 9 g short 188 g",
@@ -76,13 +77,12 @@ test "over a dozen pieces soon settle on four scales, with none hidden, even on 
   tab.resize(360, 740)
   tab.click("Weigh the pieces")
   wait(3s)
-  weights = tab.texts(css(".readout")).filter_map(text => text.replace(" g", "").to_int())
+  weights = scales(tab).filter_map(text => text.replace(" g", "").to_int())
   expect weights.size == 4 and weights.sum() == 454
-  expect tab.texts(css(".score strong")) == ["156 g off"]
+  expect score(tab) == "156 g off"
 
   // The other two of the 16 pieces are shares by themselves.
-  expect tab.texts(css(".receipt .parts"))
-    == ["43 + 26 + 8 g", "32 + 28 + 9 + 1 + 1 + 0 + 0 + 0 + 0 + 0 + 0 g"]
+  expect sums(tab) == ["43 + 26 + 8 g", "32 + 28 + 9 + 1 + 1 + 0 + 0 + 0 + 0 + 0 + 0 g"]
   expect not tab.overflows_horizontally(css("html"))
     and not tab.overflows_horizontally(css(".receipt"))
 
@@ -105,10 +105,10 @@ test "unequal orders get the pieces that suit them, whichever end the small one 
   // The club's first customer wants 174 g, and its second 523 g.
   miss = (small - 174).abs()
   (first, second) = if small > 174 { ("over", "short") } else { ("short", "over") }
-  expect tab.texts(css(".readout")) == ["{small} g", "{large} g"]
+  expect scales(tab) == ["{small} g", "{large} g"]
   expect tab.texts(css(".receipt b")) == ["{small} g", "{large} g", "697 g"]
   expect tab.texts(css(".receipt small")) == ["{miss} g {first}", "{miss} g {second}"]
-  expect tab.texts(css(".score strong")) == ["{2 * miss} g off"]
+  expect score(tab) == "{2 * miss} g off"
 }
 
 test "the stars follow the error" {
@@ -128,7 +128,7 @@ test "a braid that earns no stars shows none, even without color" {
   (x, error, shown, earned) = each((500, 182, "☆☆☆", 0), (450, 58, "★★☆", 2), (425, 0, "★★★", 3))
   slice_down(tab, x)
   weigh(tab)
-  expect tab.texts(css(".score strong")) == ["{error} g off"]
+  expect score(tab) == "{error} g off"
   expect tab.texts(css(".score .stars")) == [shown]
   expect tab.name_of(css(".score .stars")) == "{earned} of 3 stars"
 }
@@ -136,7 +136,7 @@ test "a braid that earns no stars shows none, even without color" {
 test "a ring is drawn with its hole, since that weighs nothing" {
   tab = open_tab("/?basket=rye")
   skip_loaves(tab, 2)
-  outline = tab.attribute(css(".shadow"), "d") else ""
+  outline = loaf_outline(tab) else ""
   expect outline.bytes.count(byte => byte == 'M') == 2
 }
 
@@ -144,6 +144,6 @@ test "a crumb that's grazed off a knob is a piece, and weighs nothing" {
   tab = open_tab("/?basket=rye")
   slice(tab, 20, 98, 980, 98)
   weigh(tab)
-  expect tab.texts(css(".readout")) == ["879 g", "0 g"]
-  expect tab.texts(css(".score strong")) == ["878 g off"] and tab.count(css(".fair-cut")) == 1
+  expect scales(tab) == ["879 g", "0 g"]
+  expect score(tab) == "878 g off" and drawn_count(tab) == 1
 }
