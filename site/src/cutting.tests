@@ -1,5 +1,5 @@
 import test_tabs { css, open_tab }
-import ./player { point_to, skip_loaves, slice, slice_down, weigh }
+import ./player { drag_knife, point_to, skip_loaves, slice_down, weigh }
 import ./screen {
   advice, corrections, cuts_left, drawn_count, piece_count, preview, red_count, scales, score, sums,
 }
@@ -25,7 +25,7 @@ test "a drag shows where it will cut, cuts there when it ends, and can be undone
 
 test "a click or a miss cuts nothing, and the page says so" {
   tab = open_tab("/?basket=rye")
-  slice(tab, 500, 240, 500, 240)
+  drag_knife(tab, 500, 240, 500, 240)
   slice_down(tab, 20)
   expect advice(tab) == "That cut nothing. Drag the knife right across the bread."
   expect tab.is_disabled("Undo")
@@ -43,16 +43,16 @@ test "opening a ring is free, and Undo gives a cut back" {
   tab = open_tab("/?basket=rye")
   skip_loaves(tab, 2)
   expect cuts_left(tab) == "2 cuts left"
-  slice(tab, 500, 240, 500, 10)
+  drag_knife(tab, 500, 240, 500, 10)
   expect cuts_left(tab) == "2 cuts left"
-  slice(tab, 500, 240, 800, 450)
-  slice(tab, 500, 240, 200, 450)
+  drag_knife(tab, 500, 240, 800, 450)
+  drag_knife(tab, 500, 240, 200, 450)
   slice_down(tab, 300)
   expect cuts_left(tab) == "0 cuts left" and piece_count(tab) == 3
 
   tab.click("Undo")
   expect cuts_left(tab) == "1 cut left"
-  slice(tab, 500, 240, 200, 450)
+  drag_knife(tab, 500, 240, 200, 450)
   weigh(tab)
   expect scales(tab) == ["233 g", "215 g", "144 g"]
   expect score(tab) == "106 g off"

@@ -5,9 +5,8 @@ import ./player {
   copy_link, grams_left_of, pass_knife, play_basket, skip_loaves, slice_down, weigh,
 }
 import ./rules/baker { Baker, Name, Serving }
-import ./rules/basket { fill_basket }
 import ./rules/book { Book }
-import ./rules/rival { Rival, read_rival, sent_cuts }
+import ./rules/rival { Rival, kims_basket, sent_cuts }
 import ./rules/shapes { across_at }
 import ./screen { loaf_outline, reading_count, scoreboard }
 
@@ -170,7 +169,7 @@ test "whatever the names, every score shows in full in any window from 360 pixel
   set_time_limit(180s)
   rival_count = each(1, 8, 30)
   var rng = random.new(rival_count)
-  kim = read_rival("Kim", sent_cuts, "rye", fill_basket("rye")) else panic("the link was refused")
+  kim = kims_basket()
 
   // A crumb off the braid makes for the longest kind of total, which has four digits and "so far".
   var baker = Baker { name: drawn_name(edit rng) }

@@ -1,5 +1,5 @@
 import test_tabs { BrowserTab, css, open_tab }
-import ./player { grams_above, grams_left_of, save, skip_loaves, slice, slice_down, weigh }
+import ./player { drag_knife, grams_above, grams_left_of, save, skip_loaves, slice_down, weigh }
 import ./rules/baker { Serving }
 import ./screen {
   advice, corrections, cut_numbers, drawn_count, habit, reading_count, red_count, scales, score,
@@ -32,7 +32,7 @@ test "an upright cut is sent left or right to the fair one, whichever way it was
   tab = open_tab("/?basket=rye")
   (x, way) = each((380, "to the right"), (470, "to the left"))
   (from, to) = each((10, 470), (470, 10))
-  slice(tab, x, from, x, to)
+  drag_knife(tab, x, from, x, to)
   weigh(tab)
 
   fair_x = fair_ends(tab)[0]
@@ -45,7 +45,7 @@ test "a level cut is sent lower or higher to the fair one, whichever way it was 
   tab = open_tab("/?basket=rye")
   (y, way) = each((200, "lower"), (280, "higher"))
   (from, to) = each((20, 980), (980, 20))
-  slice(tab, from, y, to, y)
+  drag_knife(tab, from, y, to, y)
   weigh(tab)
 
   fair_y = fair_ends(tab)[1]
@@ -61,7 +61,7 @@ test "a cut that's only the fairest is drawn in red, and isn't called fair" {
 
   // A level cut makes three pieces of the crescent only by taking off both horns. Those are owed 92
   // g each, and together weigh far less even at the highest such cut.
-  slice(tab, 20, 280, 980, 280)
+  drag_knife(tab, 20, 280, 980, 280)
   weigh(tab)
   [_, y, _, _, _, _, _, _] = fair_ends(tab) else panic("the cut doesn't cross both horns")
   expect 367.0 - grams_above(3, y) < 150.0
@@ -79,7 +79,7 @@ test "where the search was kept close, the page says only that no cut nearby was
   skip_loaves(tab, 4)
 
   // The wheat ear is nearly fair, but only with the help of the last cut, which clips a tip.
-  for (from, to) in [(117, 413), (361, 150), (40, 123)] { slice(tab, 10, from, 990, to) }
+  for (from, to) in [(117, 413), (361, 150), (40, 123)] { drag_knife(tab, 10, from, 990, to) }
   weigh(tab)
   expect corrections(tab) == [
     "No cut near yours was fair. The fairest, in red, was 10 mm higher.",
@@ -93,9 +93,9 @@ test "where the fairest cuts that are found are worse than the player's, none is
   set_time_limit(120s)
   tab = open_tab("/?basket=r-5754")
   skip_loaves(tab, 4)
-  slice(tab, 14, 482, 838, 22)
-  slice(tab, 9, 86, 990, 397)
-  slice(tab, 291, 328, 358, 471)
+  drag_knife(tab, 14, 482, 838, 22)
+  drag_knife(tab, 9, 86, 990, 397)
+  drag_knife(tab, 291, 328, 358, 471)
   weigh(tab)
   expect score(tab) == "10 g off"
   expect corrections(tab) == [
@@ -110,11 +110,11 @@ test "where the fairest cuts that are found are worse than the player's, none is
 test "a ring can be opened, and then cut into thirds from its hole" {
   tab = open_tab("/?basket=rye")
   skip_loaves(tab, 2)
-  slice(tab, 500, 240, 500, 10)
+  drag_knife(tab, 500, 240, 500, 10)
   expect advice(tab) == "That opened it up, but nothing came away. You need 2 more pieces."
-  slice(tab, 500, 240, 800, 450)
+  drag_knife(tab, 500, 240, 800, 450)
   expect advice(tab) == "You need 1 more piece."
-  slice(tab, 500, 240, 200, 450)
+  drag_knife(tab, 500, 240, 200, 450)
   weigh(tab)
   expect corrections(tab)[0] == "This cut only opened the loaf."
   expect drawn_count(tab) == 2 and red_count(tab) == 0
@@ -124,8 +124,8 @@ test "a ring can be opened, and then cut into thirds from its hole" {
 test "the ring's heaviest piece is handed out, so the cut that made it gets a fair cut" {
   tab = open_tab("/?basket=rye")
   skip_loaves(tab, 2)
-  slice(tab, 800, 240, 0, 400)
-  slice(tab, 400, 400, 700, 480)
+  drag_knife(tab, 800, 240, 0, 400)
+  drag_knife(tab, 400, 400, 700, 480)
   weigh(tab)
   expect scales(tab) == ["404 g", "180 g", "8 g"]
 
@@ -184,7 +184,7 @@ test "two crossing cuts of a ring get the same advice, whichever came first" {
   upright = ([518, 10, 518, 470], "The fair cut was 2 mm to the left.")
   level = ([10, 174, 990, 174], "The fair cut was 2 mm lower.")
   cuts = each([upright, level], [level, upright])
-  for (ends, _) in cuts { slice(tab, ends[0], ends[1], ends[2], ends[3]) }
+  for (ends, _) in cuts { drag_knife(tab, ends[0], ends[1], ends[2], ends[3]) }
   weigh(tab)
   expect score(tab) == "8 g off"
   expect corrections(tab) == cuts.map(cut => "{cut.1}")
@@ -195,7 +195,7 @@ test "a cut that changed nothing is said to have, and no fair cut is drawn for i
   skip_loaves(tab, 3)
 
   // The first cut takes off both of the crescent's horns, and the second halves them.
-  for y in [280, 340] { slice(tab, 20, y, 980, y) }
+  for y in [280, 340] { drag_knife(tab, 20, y, 980, y) }
   weigh(tab)
   expect corrections(tab)[1]
     == "This cut changed nothing, since what it parted went to the same customer."

@@ -1,10 +1,8 @@
 // What's in the window when a loaf is opened for cutting.
 import random
 import test_tabs { BoundingBox, BrowserTab, css, open_tab, wait }
-import ./player { pass_knife, save, slice_down, weigh }
-import ./rules/baker { Serving }
-import ./rules/basket { fill_basket }
-import ./rules/rival { read_rival, sent_cuts }
+import ./player { pass_knife, save_loaves, slice_down, type_code, weigh }
+import ./rules/rival { sent_cuts }
 import ./screen { orders }
 
 with test_tabs
@@ -45,18 +43,6 @@ type Way =
   | forward
   | passed_knife
   | served_elsewhere
-
-// Has the page remember that the first few loaves of the basket "rye" were served.
-fn save_loaves(tab: BrowserTab, count: Int) {
-  kim = read_rival("Kim", sent_cuts, "rye", fill_basket("rye")) else panic("the link was refused")
-  save(tab, "rye", kim.loaves[..count].map(strokes => Serving { strokes, lean: none }))
-}
-
-fn type_code(tab: BrowserTab, code: Str) {
-  tab.click("Baskets")
-  tab.type("Basket code", code)
-  tab.click("Open")
-}
 
 // Scrolls away from a loaf of the basket "rye", and then opens one for cutting.
 fn open_loaf(tab: BrowserTab, way: Way) {

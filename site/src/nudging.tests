@@ -1,6 +1,6 @@
 import json
 import test_tabs { BrowserTab, css, open_tab, wait }
-import ./player { copy_link, skip_loaves, slice, slice_down, weigh }
+import ./player { copy_link, drag_knife, skip_loaves, slice_down, weigh }
 import ./rules/knife { Stroke }
 import ./rules/shapes { stroke }
 import ./screen {
@@ -41,7 +41,7 @@ test "a nudged cut moves on the board at once, and has no weights until it loses
 
 test "a slanted cut is nudged at both ends, however quick the presses" {
   tab = open_tab("/?basket=rye")
-  slice(tab, 400, 10, 440, 470)
+  drag_knife(tab, 400, 10, 440, 470)
   tab.double_click("Nudge cut 1 right")
   expect draft(tab) == [stroke(404, 10, 444, 470)]
   weigh(tab)
@@ -80,7 +80,7 @@ test "an upright cut is nudged sideways, and a level one up and down" {
   tab = open_tab("/?basket=t-26")
   skip_loaves(tab, 2)
   slice_down(tab, 518)
-  slice(tab, 10, 174, 990, 174)
+  drag_knife(tab, 10, 174, 990, 174)
   expect arrows(tab) == 4
   for name in ["1 left", "1 right", "2 up", "2 down"] { expect tab.is_visible("Nudge cut {name}") }
   nudge_twice(tab, "1 left")
@@ -132,9 +132,9 @@ test "a nudge that would spoil a later cut does nothing, and the page names that
 test "a loaf that was nudged is weighed, corrected and saved like one that was drawn there" {
   set_time_limit(120s)
   (nudged, drawn) = (open_tab("/?basket=rye"), open_tab("/?basket=rye", browser: "phone"))
-  slice(nudged, 500, 10, 540, 470)
+  drag_knife(nudged, 500, 10, 540, 470)
   nudge_twice(nudged, "1 left")
-  slice(drawn, 496, 10, 536, 470)
+  drag_knife(drawn, 496, 10, 536, 470)
   for tab in [nudged, drawn] { weigh(tab) }
   expect corrections(nudged).size == 1 and nudged.screen() == drawn.screen()
   expect nudged.stored(:local, "book") == drawn.stored(:local, "book")

@@ -4,20 +4,22 @@ import test_tabs { BrowserTab, css, wait }
 import ./rules/baker { Baker, Serving }
 import ./rules/basket { fill_basket }
 import ./rules/book { Book }
+import ./rules/eye { Lean }
 import ./rules/geometry { Point, point }
+import ./rules/rival { kims_basket }
 import ./screen { score }
 
 // Moves the mouse to a spot on the board.
 pub fn point_to(tab: BrowserTab, x: Int, y: Int) { tab.point_at(css("#bench"), F64(x), F64(y)) }
 
-pub fn slice(tab: BrowserTab, x1: Int, y1: Int, x2: Int, y2: Int) {
+pub fn drag_knife(tab: BrowserTab, x1: Int, y1: Int, x2: Int, y2: Int) {
   point_to(tab, x1, y1)
   tab.pointer_down()
   point_to(tab, x2, y2)
   tab.pointer_up()
 }
 
-pub fn slice_down(tab: BrowserTab, x: Int) { slice(tab, x, 10, x, 470) }
+pub fn slice_down(tab: BrowserTab, x: Int) { drag_knife(tab, x, 10, x, 470) }
 
 pub fn weigh(tab: BrowserTab) {
   tab.click("Weigh the pieces")
@@ -28,6 +30,12 @@ pub fn pass_knife(tab: BrowserTab, name: Str) {
   tab.click("Friends")
   tab.type("Next baker’s name", name)
   tab.click("Pass the knife")
+}
+
+pub fn type_code(tab: BrowserTab, code: Str) {
+  tab.click("Baskets")
+  tab.type("Basket code", code)
+  tab.click("Open")
 }
 
 // The exact weight to the left of x in a loaf of the basket "rye".
@@ -64,6 +72,11 @@ pub fn save(tab: BrowserTab, code: Str, servings: [Serving]) {
   var baker = Baker { name: "Baker" }
   baker.baskets[code] = servings
   tab.store(:local, "book", json.encode(Book { bakers: [baker] }))
+}
+
+// Has the page remember that the first few loaves of the basket "rye" were served with Kim's cuts.
+pub fn save_loaves(tab: BrowserTab, count: Int, lean: Lean? = none) {
+  save(tab, "rye", kims_basket().loaves[..count].map(strokes => Serving { strokes, lean }))
 }
 
 // Cuts the loaf from the left until it has enough pieces, and weighs them.

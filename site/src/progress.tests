@@ -1,8 +1,6 @@
 import test_tabs { BrowserTab, css, open_tab, wait }
-import ./player { pass_knife, play_basket, save, skip_loaves, slice_down, weigh }
-import ./rules/baker { Serving }
+import ./player { pass_knife, play_basket, save_loaves, skip_loaves, slice_down, weigh }
 import ./rules/basket { fill_basket }
-import ./rules/rival { read_rival, sent_cuts }
 import ./screen {
   cut_edges, habit, loaf_outline, loaf_scores, loaf_title, piece_count, praise, receipt, score,
   total,
@@ -150,14 +148,12 @@ fn solid_stars(tab: BrowserTab) -> List<Int> {
 test "wherever stars are shown, just the earned ones are solid" {
   set_time_limit(120s)
   tab = open_tab("/?basket=rye")
-  jobs = fill_basket("rye")
-  kim = read_rival("Kim", sent_cuts, "rye", jobs) else panic("the link was refused")
-  save(tab, "rye", kim.loaves.map(strokes => Serving { strokes, lean: none }))
+  save_loaves(tab, 7)
 
   // These loaves are 1%, 7%, 18%, 23%, 12%, 9% and 7% off, and so earn every number of stars.
   earned = [3, 2, 0, 0, 1, 1, 2]
   expect solid_stars(tab) == earned
-  for position, job in jobs {
+  for position, job in fill_basket("rye") {
     tab.click(job.loaf.bread.title)
     wait(8s)
     expect solid_stars(tab) == [earned[position]]
@@ -166,8 +162,7 @@ test "wherever stars are shown, just the earned ones are solid" {
 
 test "a basket that was saved long ago is weighed by today's rules, and keeps its readings" {
   tab = open_tab("/?basket=rye")
-  kim = read_rival("Kim", sent_cuts, "rye", fill_basket("rye")) else panic("the link was refused")
-  save(tab, "rye", kim.loaves.map(strokes => Serving { strokes, lean: 11 }))
+  save_loaves(tab, 7, lean: 11)
   expect loaf_scores(tab) == [10, 52, 106, 84, 56, 34, 70].map(error => "{error} g off")
   expect habit(tab) == "Long thin ends. Over 7 loaves, your thin shares were typically 11% light."
 }

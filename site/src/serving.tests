@@ -1,5 +1,5 @@
 import test_tabs { css, open_tab, wait }
-import ./player { grams_left_of, skip_loaves, slice, slice_down, weigh }
+import ./player { drag_knife, grams_left_of, skip_loaves, slice_down, weigh }
 import ./rules/shapes { diced_wheat_ear }
 import ./screen { drawn_count, loaf_outline, orders, receipt, remarks, scales, score, sums }
 
@@ -42,7 +42,7 @@ test "each piece comes to rest on the scale that shows its weight" {
 
 test "knobs that one cut takes off are separate pieces, which share a scale" {
   tab = open_tab("/?basket=rye")
-  slice(tab, 60, 140, 520, 140)
+  drag_knife(tab, 60, 140, 520, 140)
   weigh(tab)
   weights = scales(tab).filter_map(text => text.replace(" g", "").to_int())
   expect weights.size == 2 and weights.sum() == 879
@@ -73,7 +73,7 @@ test "over a dozen pieces soon settle on four scales, with none hidden, even on 
   tab = open_tab("/?basket=rye")
   tab.set_reduced_motion(true)
   skip_loaves(tab, 4)
-  for it in diced_wheat_ear() { slice(tab, it.x1, it.y1, it.x2, it.y2) }
+  for it in diced_wheat_ear() { drag_knife(tab, it.x1, it.y1, it.x2, it.y2) }
   tab.resize(360, 740)
   tab.click("Weigh the pieces")
   wait(3s)
@@ -142,7 +142,7 @@ test "a ring is drawn with its hole, since that weighs nothing" {
 
 test "a crumb that's grazed off a knob is a piece, and weighs nothing" {
   tab = open_tab("/?basket=rye")
-  slice(tab, 20, 98, 980, 98)
+  drag_knife(tab, 20, 98, 980, 98)
   weigh(tab)
   expect scales(tab) == ["879 g", "0 g"]
   expect score(tab) == "878 g off" and drawn_count(tab) == 1

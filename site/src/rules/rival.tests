@@ -45,9 +45,13 @@ pub const sent_cuts = "AAEBkAAKAbgB1gABASwB1gEEAAoAAwH0APAB9AAKAfQA8AMgAcIB9ADwA
   + "CgFKAdYCWAAKAooB1gADAV4ACgFoAdYCEgAKAggB1gKyAAoCvAHWAAIBfAAKAXIB1gJY"
   + "AAoCbAHWAAQBIgAKARgB1gGaAAoBpAHWAhwACgISAdYCngAKAqgB1g"
 
+// The friend who sent that link.
+pub fn kims_basket() -> Rival {
+  read_rival("Kim", sent_cuts, "rye", fill_basket("rye")) else panic("the link was refused")
+}
+
 test "a link that was sent long ago still opens, and is weighed by today's rules" {
-  jobs = fill_basket("rye")
-  rival = read_rival("Kim", sent_cuts, "rye", jobs) else panic("the link was refused")
-  expect errors_of(jobs, rival.loaves) == [10, 52, 106, 84, 56, 34, 70]
+  rival = kims_basket()
+  expect errors_of(fill_basket("rye"), rival.loaves) == [10, 52, 106, 84, 56, 34, 70]
   expect write_cuts(rival.loaves) == sent_cuts
 }
