@@ -2,13 +2,13 @@ import json
 import random { Rng }
 import test_tabs { BrowserTab, css, open_tab, wait }
 import ./player {
-  copy_link, grams_left_of, pass_knife, play_basket, skip_loaves, slice_down, weigh,
+  copy_link, grams_left_of, pass_knife, play_basket, save_loaves, skip_loaves, slice_down, weigh,
 }
 import ./rules/baker { Baker, Name, Serving }
 import ./rules/book { Book }
 import ./rules/rival { Rival, kims_basket, sent_cuts }
 import ./rules/shapes { across_at }
-import ./screen { loaf_outline, reading_count, scoreboard }
+import ./screen { loaf_outline, praise, reading_count, scoreboard, total }
 
 with test_tabs
 
@@ -109,6 +109,22 @@ test "the scoreboard has a friend's error on the loaf that's on the board" {
   expect scoreboard(tab)[..3] == ["1. Kim", "10 g", "412 g"]
   skip_loaves(tab, 1)
   expect scoreboard(tab)[..3] == ["1. Kim", "52 g", "412 g"]
+}
+
+test "beside the results, the scoreboard has only totals, and places only those who finished" {
+  set_time_limit(120s)
+  tab = open_tab("/?basket=rye")
+  save_loaves(tab, 7)
+  pass_knife(tab, "Lee")
+  slice_down(tab, 500)
+  weigh(tab)
+  expect tab.texts(css(".scoreboard th")) == ["Lowest wins", "This loaf", "Basket"]
+
+  pass_knife(tab, "Baker")
+  expect total(tab) == "Sold out, and 412 g off in all"
+  expect praise(tab) == "9 of 21 stars. Nobody left hungry, though some left grumbling."
+  expect tab.texts(css(".scoreboard th")) == ["Lowest wins", "Basket"]
+  expect scoreboard(tab) == ["1. Baker (you)", "412 g", "Lee", "182 g so far"]
 }
 
 test "a link to an unfinished basket has no cuts" {

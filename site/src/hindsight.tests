@@ -2,7 +2,8 @@ import test_tabs { BrowserTab, css, open_tab }
 import ./player { drag_knife, grams_above, grams_left_of, save, skip_loaves, slice_down, weigh }
 import ./rules/baker { Serving }
 import ./screen {
-  advice, corrections, cut_numbers, drawn_count, habit, reading_count, red_count, scales, score,
+  advice, corrections, cut_numbers, drawn_count, habit, orders, reading_count, red_count, scales,
+  score,
 }
 
 with test_tabs
@@ -176,6 +177,52 @@ test "four slices made out of order are each told of the fair cut that's drawn b
   }
 
   expect lines.size == 4 and red_count(tab) == 0
+}
+
+test "of two leaning slices, just the one that was off is told to move" {
+  set_time_limit(120s)
+  tab = open_tab("/?basket=t-10")
+  skip_loaves(tab, 3)
+  expect orders(tab) == ["Edith wants 95 g", "Ada wants 95 g", "Dev wants 189 g"]
+  drag_knife(tab, 564, 10, 504, 470)
+  drag_knife(tab, 365, 10, 331, 470)
+  weigh(tab)
+  expect scales(tab) == ["108 g", "95 g", "176 g"] and score(tab) == "26 g off"
+  expect corrections(tab)
+    == ["The fair cut was 11 mm to the left.", "The fair cut was within a hair of yours."]
+}
+
+test "one cut can have a fair cut in green while another has only the fairest, in red" {
+  set_time_limit(120s)
+  tab = open_tab("/?basket=t-17")
+  skip_loaves(tab, 3)
+  expect orders(tab) == ["Dev wants 106 g", "Hugo wants 106 g", "Cleo wants 211 g"]
+  drag_knife(tab, 605, 358, 33, 410)
+  drag_knife(tab, 311, 222, 181, 404)
+  weigh(tab)
+  expect scales(tab) == ["83 g", "57 g", "283 g"] and score(tab) == "144 g off"
+  expect corrections(tab) == [
+    "The fair cut was 7 mm higher.",
+    "No cut near yours was fair. The fairest, in red, was 28 mm to the right.",
+  ]
+  expect drawn_count(tab) == 2 and red_count(tab) == 1
+}
+
+test "an opening that the fair cuts do without is said to be left out, and isn't drawn" {
+  set_time_limit(120s)
+  tab = open_tab("/?basket=rye")
+  skip_loaves(tab, 2)
+  slice_down(tab, 375)
+  drag_knife(tab, 500, 240, 900, 240)
+  drag_knife(tab, 500, 240, 500, 10)
+  weigh(tab)
+  expect scales(tab) == ["306 g", "161 g", "125 g"] and score(tab) == "216 g off"
+  expect corrections(tab) == [
+    "The fair cut was 20 mm to the right.",
+    "This cut opened the loaf, but the fair cuts do without it.",
+    "The fair cut was 36 mm to the right, and crossed another part of the loaf.",
+  ]
+  expect drawn_count(tab) == 2 and red_count(tab) == 0
 }
 
 test "two crossing cuts of a ring get the same advice, whichever came first" {

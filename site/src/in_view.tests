@@ -3,7 +3,7 @@ import random
 import test_tabs { BoundingBox, BrowserTab, css, open_tab, wait }
 import ./player { pass_knife, save_loaves, slice_down, type_code, weigh }
 import ./rules/rival { sent_cuts }
-import ./screen { orders }
+import ./screen { orders, served_count }
 
 with test_tabs
 
@@ -72,7 +72,7 @@ fn open_loaf(tab: BrowserTab, way: Way) {
       if way == :back { tab.back() }
     }
     :passed_knife => pass_knife(tab, "Lee")
-    :served_elsewhere => save_loaves(tab, tab.count(css("nav .served")) - 1)
+    :served_elsewhere => save_loaves(tab, served_count(tab) - 1)
   }
 }
 

@@ -4,8 +4,8 @@ import ./player { copy_link, drag_knife, skip_loaves, slice_down, weigh }
 import ./rules/knife { Stroke }
 import ./rules/shapes { stroke }
 import ./screen {
-  advice, corrections, cut_edges, cut_numbers, cuts_left, scales, score, scoreboard, sums,
-  warning_count,
+  advice, corrections, cut_edges, cut_numbers, cuts_left, orders, piece_count, receipt, scales,
+  score, scoreboard, sums, warning_count,
 }
 
 with test_tabs
@@ -127,6 +127,41 @@ test "a nudge that would spoil a later cut does nothing, and the page names that
   tab.click("Nudge cut 1 right")
   expect draft(tab) == [at(400), at(402)]
   expect advice(tab) == "Cut 1 stays put, since cut 2 would have no bread to cut."
+}
+
+test "a nudge that would use up the cuts too soon does nothing, and the page says before which" {
+  set_time_limit(120s)
+  tab = open_tab("/?basket=rye")
+  skip_loaves(tab, 2)
+  drag_knife(tab, 396, 10, 396, 240)
+  slice_down(tab, 680)
+  drag_knife(tab, 500, 240, 500, 470)
+  tab.click("Nudge cut 1 left")
+  expect draft(tab) == [stroke(396, 10, 396, 240), at(680), stroke(500, 240, 500, 470)]
+  expect advice(tab) == "Cut 1 stays put, since your cuts would be used up before cut 3."
+  weigh(tab)
+  expect scales(tab) == ["335 g", "220 g", "37 g"] and score(tab) == "320 g off"
+}
+
+test "a hairline of bread holds a tip, until a nudge frees it" {
+  set_time_limit(120s)
+  tab = open_tab("/?basket=z-142")
+  skip_loaves(tab, 4)
+  expect orders(tab) == ["Greta wants 69 g", "Edith wants 138 g", "Femi wants 207 g"]
+  drag_knife(tab, 294, 15, 444, 465)
+  drag_knife(tab, 796, 15, 773, 465)
+  expect piece_count(tab) == 4
+
+  if each(true, false) {
+    weigh(tab)
+    expect score(tab) == "40 g off"
+    return
+  }
+
+  tab.click("Nudge cut 1 right")
+  expect piece_count(tab) == 5
+  weigh(tab)
+  expect score(tab) == "18 g off" and receipt(tab)[0] == "Greta 8 g short 61 g 47 + 12 + 2 g"
 }
 
 test "a loaf that was nudged is weighed, corrected and saved like one that was drawn there" {

@@ -1,9 +1,10 @@
 import test_tabs { BrowserTab, css, open_tab, wait }
-import ./player { pass_knife, play_basket, save_loaves, skip_loaves, slice_down, weigh }
+import time
+import ./player { pass_knife, play_basket, save_loaves, skip_loaves, slice_down, type_code, weigh }
 import ./rules/basket { fill_basket }
 import ./screen {
   cut_edges, habit, loaf_outline, loaf_scores, loaf_title, piece_count, praise, receipt, score,
-  total,
+  served_count, total,
 }
 
 with test_tabs
@@ -100,6 +101,24 @@ test "with no code or a bad one, everyone gets today's basket, which changes ove
   wait(24h)
   tab.reload()
   expect loaf_outline(tab) != braid
+}
+
+test "an unfinished basket gives way to the new day's, and is opened again by its date" {
+  set_time_limit(120s)
+  tab = open_tab("/")
+  date = "{time.date(Clock.now())}"
+  braid = loaf_outline(tab)
+  skip_loaves(tab, 2)
+  ring = loaf_outline(tab)
+
+  wait(24h)
+  tab.reload()
+  expect loaf_title(tab) == "Poppy-seed braid" and loaf_outline(tab) != braid
+  expect served_count(tab) == 0
+
+  type_code(tab, date)
+  expect loaf_title(tab) == "Sesame ring" and loaf_outline(tab) == ring
+  expect served_count(tab) == 2
 }
 
 test "a tab that's left open overnight can get to the new day's basket" {

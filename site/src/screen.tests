@@ -3,6 +3,7 @@ import test_tabs { BrowserTab, css }
 
 fn text_of(tab: BrowserTab, selector: Str) -> Text { tab.texts(css(selector)).join("") }
 
+pub fn served_count(tab: BrowserTab) -> Int { tab.count(css("nav .served")) }
 pub fn loaf_title(tab: BrowserTab) -> Text { text_of(tab, ".ticket h2") }
 pub fn advice(tab: BrowserTab) -> Text { text_of(tab, ".advice") }
 pub fn warning_count(tab: BrowserTab) -> Int { tab.count(css(".advice.warning")) }

@@ -27,6 +27,14 @@ test "the pieces are weighed one at a time, and the receipt agrees with the scal
     == ["Cleo {miss} g over {left} g", "Bruno {miss} g short {right} g", "Whole loaf 879 g"]
 }
 
+test "a braid that's halved to the gram is called exact, by the customers and the receipt" {
+  tab = open_tab("/?basket=rye")
+  slice_down(tab, 425)
+  weigh(tab)
+  expect score(tab) == "0 g off" and remarks(tab) == ["To the gram!", "To the gram!"]
+  expect receipt(tab) == ["Cleo exact 440 g", "Bruno exact 439 g", "Whole loaf 879 g"]
+}
+
 test "each piece comes to rest on the scale that shows its weight" {
   tab = open_tab("/?basket=rye")
   tab.set_reduced_motion(true)
