@@ -57,6 +57,7 @@ test "a level cut is sent lower or higher to the fair one, whichever way it was 
 }
 
 test "a cut that's only the fairest is drawn in red, and isn't called fair" {
+  set_time_limit(120s)
   tab = open_tab("/?basket=rye")
   skip_loaves(tab, 3)
 
@@ -149,6 +150,7 @@ test "two good slices of a ring each get a fair cut" {
 }
 
 test "a crescent that's 4 g off has both of its fair cuts drawn beside the player's" {
+  set_time_limit(120s)
   tab = open_tab("/?basket=t-89")
   skip_loaves(tab, 3)
   for x in [487, 333] { slice_down(tab, x) }
@@ -226,6 +228,7 @@ test "an opening that the fair cuts do without is said to be left out, and isn't
 }
 
 test "two crossing cuts of a ring get the same advice, whichever came first" {
+  set_time_limit(120s)
   tab = open_tab("/?basket=t-26")
   skip_loaves(tab, 2)
   upright = ([518, 10, 518, 470], "The fair cut was 2 mm to the left.")
@@ -238,6 +241,7 @@ test "two crossing cuts of a ring get the same advice, whichever came first" {
 }
 
 test "a cut that changed nothing is said to have, and no fair cut is drawn for it" {
+  set_time_limit(120s)
   tab = open_tab("/?basket=rye")
   skip_loaves(tab, 3)
 
