@@ -2,13 +2,14 @@
 import ./basket { Job }
 import ./board { Board, Step }
 import ./knife { Cut }
-import ./nearby { could_be_fair_nearby, crossing_shift, fair_nearby, fair_slices, furthest_shift }
+import ./limits { crossing_shift, furthest_shift }
 import ./piece { Piece }
-import ./sizes { add_up_to }
 import ./roles { Role, roles_of }
+import ./search/nearby { could_be_fair_nearby, fair_nearby, fair_slices }
+import ./search/sweep { Attempt, Neighbor, Sweep }
+import ./search/trial { Trial }
+import ./sizes { add_up_to }
 import ./slices { are_side_by_side, bearing, pairs_in }
-import ./slide { Attempt, Neighbor, Search }
-import ./trial { Trial }
 import ./weighing { Weighing, weigh }
 
 // What became of one of the player's cuts. One that only opened a hole stays where it is, unless
@@ -227,8 +228,8 @@ fn correct(
   match role {
     :divides(targets) => {
       grams_per_area = F64(job.loaf.grams) / job.loaf.whole.area()
-      search = Search { pieces, cut: step.cut, targets, grams_per_area, limit, neighbors }
-      attempt = search.nearest_fair() else return (:hopeless, none)
+      sweep = Sweep { pieces, cut: step.cut, targets, grams_per_area, limit, neighbors }
+      attempt = sweep.nearest_fair() else return (:hopeless, none)
       (:slid(attempt), attempt.cut)
     }
     :opens => {

@@ -1,10 +1,11 @@
 // A loaf as it lies on the board.
 import random { Rng }
+import ./chance { between }
 import ./dough { Lump, Roll, bake }
 import ./geometry { Point, Segment, board_height, board_width, bounds_of, heading, point }
 import ./grams { most_grams }
 import ./piece { Piece }
-import ./recipes { Bread, Dough, between, shape }
+import ./recipes { Bread, Dough, shape }
 
 // The room that's left round a loaf, for a stroke to begin and end in.
 const margin = 38.0

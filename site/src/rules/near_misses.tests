@@ -4,11 +4,12 @@ import math { tau }
 import random { Rng }
 import ./basket { Job, job_for }
 import ./board { Board, replay }
+import ./chance { between }
 import ./geometry { Line, heading, line_through, point }
 import ./grams { apportion }
 import ./knife { Stroke, cut_across }
 import ./piece { Piece }
-import ./recipes { Bread, between }
+import ./recipes { Bread }
 import ./roles { roles_of }
 import ./shapes { cut_up, down_at, job_with, stroke_between }
 import ./sizes { size_of }

@@ -1,6 +1,7 @@
 // How each kind of bread is shaped. A recipe works round the origin, at about the board's scale.
 import math { pi, tau }
 import random { Rng }
+import ./chance { between }
 import ./dough { Lump, Roll }
 import ./geometry { Point, Segment, heading, point }
 
@@ -28,8 +29,6 @@ pub fn shape(bread: Bread, edit rng: Rng) -> Dough {
     :country => country(edit rng)
   }
 }
-
-pub fn between(edit rng: Rng, low: F64, high: F64) -> F64 { low + (high - low) * rng.float() }
 
 fn lump(at: Point, radius: F64) -> Lump { Lump { at, radius } }
 

@@ -2,12 +2,13 @@
 import math { tau }
 import random { Rng }
 import ./basket { Job, job_for }
+import ./chance { between }
 import ./following { expect_worth_following }
 import ./geometry { Point, heading, point }
 import ./knife { Cut, Stroke }
 import ./outcome { Outcome, outcome_of }
 import ./piece { Piece }
-import ./recipes { Bread, between }
+import ./recipes { Bread }
 import ./shapes { box, job_in, job_with, random_stroke, stroke, stroke_between, tin_loaf }
 
 fn at(x: Int) -> Stroke { stroke(i16(x), 10, i16(x), 470) }

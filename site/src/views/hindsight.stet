@@ -5,7 +5,7 @@ import ../rules/fair { Correction, Recut }
 import ../rules/geometry { Point, board_height, board_width, millimeters_per_unit }
 import ../rules/knife { Cut }
 import ../rules/piece { Piece }
-import ../rules/slide { Attempt }
+import ../rules/search/sweep { Attempt }
 
 const tag_radius = 16.0
 

@@ -1,11 +1,11 @@
 // Works out where slices would have to go, for the bread between them to fill the orders.
 import math
-import ./basket { Job }
-import ./board { Step }
-import ./geometry { Line }
-import ./knife { cut_across }
-import ./piece { Piece }
-import ./slices { bearing }
+import ../basket { Job }
+import ../board { Step }
+import ../geometry { Line }
+import ../knife { cut_across }
+import ../piece { Piece }
+import ../slices { bearing }
 
 // A slice is placed by halving its range this many times, which leaves far less than a gram.
 const halvings = 16

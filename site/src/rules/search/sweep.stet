@@ -1,12 +1,12 @@
-// Slides one cut sideways, to find where it would have been fair.
+// Sweeps one cut sideways across the loaf, to find where it would have been fair.
 import math
-import ./geometry { Segment }
-import ./grams { apportion }
-import ./knife { Cut, cut_across }
-import ./piece { Piece }
-import ./sharing { best_handout }
-import ./sizes { size_of }
-import ./slices { Bearing, bearing }
+import ../geometry { Segment }
+import ../grams { apportion }
+import ../knife { Cut, cut_across }
+import ../piece { Piece }
+import ../sharing { best_handout }
+import ../sizes { size_of }
+import ../slices { Bearing, bearing }
 
 // The cut is first tried at this spacing, and then more finely near each promising place.
 const stride = 4.0
@@ -19,7 +19,7 @@ pub data Neighbor { cut: Cut, bearing: Bearing }
 
 // `cut` should leave `pieces` in parts that can be put in heaps that weigh `targets`, which are
 // sorted from heavy to light. It may be slid as far as `limit`, but not onto or past a neighbor.
-pub data Search {
+pub data Sweep {
   pieces: List<Piece>,
   cut: Cut,
   targets: List<Int>,
@@ -37,13 +37,13 @@ pub data Attempt { cut: Cut, shift: F64, misfit: F64, is_fair: Bool, strays: Boo
 // And a fair cut shouldn't stray just to be more exact by a crumb.
 fn Attempt.rank(self) -> (Bool, Bool, F64) { (not @is_fair, @is_fair and @strays, @misfit) }
 
-spec fn Search.is_parallel(self, other: Cut) -> Bool {
+spec fn Sweep.is_parallel(self, other: Cut) -> Bool {
   identical(other.line.direction, @cut.line.direction)
 }
 
 // The nearest fair cut that's parallel to the player's, or else the fairest. It's none if no
 // parallel cut makes enough pieces.
-pub fn Search.nearest_fair(self) -> Attempt? {
+pub fn Sweep.nearest_fair(self) -> Attempt? {
   claim if result is some(best) { @is_parallel(best.cut) }
 
   var found = List<Attempt>()
@@ -68,7 +68,7 @@ fn nearest_of_the_fair(attempts: [Attempt]) -> Attempt? {
 }
 
 // The places within some strides of the cut at which it's fairer than it is to either side.
-fn Search.local_bests(self, strides: Int, roams: Bool) -> List<Attempt> {
+fn Sweep.local_bests(self, strides: Int, roams: Bool) -> List<Attempt> {
   claim every best in result { @is_parallel(best.cut) }
 
   tried = List.filled_by(2 * strides + 1, index => @attempt(F64(index - strides) * stride, roams))
@@ -91,21 +91,21 @@ fn Search.local_bests(self, strides: Int, roams: Bool) -> List<Attempt> {
 
 // The best place is within half a stride. The bread between leaves one heap and joins another, and
 // so counts twice.
-fn Search.most_mended(self, cut: Cut) -> F64 {
+fn Sweep.most_mended(self, cut: Cut) -> F64 {
   length = math.sum_of(cut.chords, chord => chord.exit.along - chord.entry.along)
   stride * length * @grams_per_area
 }
 
-fn Search.refined(self, rough: Attempt, roams: Bool) -> Attempt {
+fn Sweep.refined(self, rough: Attempt, roams: Bool) -> Attempt {
   claim if @is_parallel(rough.cut) { @is_parallel(result.cut) }
 
-  var best = copy rough, nudge = stride / 2.0
-  while nudge > 0.001 {
-    for shift in [best.shift - nudge, best.shift + nudge] {
+  var best = copy rough, gap = stride / 2.0
+  while gap > 0.001 {
+    for shift in [best.shift - gap, best.shift + gap] {
       if @attempt(shift, roams) is some(tried) and tried.rank() < best.rank() { best = tried }
     }
 
-    nudge /= 2.0
+    gap /= 2.0
   }
 
   best
@@ -113,7 +113,7 @@ fn Search.refined(self, rough: Attempt, roams: Bool) -> Attempt {
 
 // The fairest stroke along the shifted line. No stroke is fairer than one right across, since parts
 // can be put together again. So just that is tried, and the one over the player's own stretches.
-fn Search.attempt(self, shift: F64, roams: Bool) -> Attempt? {
+fn Sweep.attempt(self, shift: F64, roams: Bool) -> Attempt? {
   claim if result is some(best) { @is_parallel(best.cut) }
 
   if shift.abs() > @limit { return none }
@@ -125,11 +125,11 @@ fn Search.attempt(self, shift: F64, roams: Bool) -> Attempt? {
 }
 
 // Whether some of a parallel cut lies side by side with the player's.
-fn Search.is_abreast(self, other: Cut) -> Bool { other.chords.any(chord => @cut.is_beside(chord)) }
+fn Sweep.is_abreast(self, other: Cut) -> Bool { other.chords.any(chord => @cut.is_beside(chord)) }
 
 // Judges as much of a cut as it takes to divide the heaps. It's none if that makes too few pieces,
 // or is out of order.
-fn Search.judged(self, cut: Cut, shift: F64) -> Attempt? {
+fn Sweep.judged(self, cut: Cut, shift: F64) -> Attempt? {
   claim if result is some(attempt) { identical(attempt.cut.line, cut.line) }
 
   parts = cut.apply(@pieces)
@@ -165,7 +165,7 @@ fn needed_part(cut: Cut, parts: [Piece], owners: [Int]) -> Cut? {
 
 // The total error, before any rounding. A little is added for the worst miss, so that of several
 // places with the same total, the most even one is best.
-fn Search.misfit(self, parts: [Piece], owners: [Int]) -> F64 {
+fn Sweep.misfit(self, parts: [Piece], owners: [Int]) -> F64 {
   var weights = List.filled(@targets.size, 0.0)
   for index, part in parts { weights[owners[index]] += part.area() * @grams_per_area }
   weights.sort_by(grams => -grams)

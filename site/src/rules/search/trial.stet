@@ -1,11 +1,11 @@
 // Cuts a loaf over again, with each of the player's strokes slid aside, and weighs it.
 import math
-import ./basket { Job }
-import ./board { Board, Step }
-import ./knife { Cut, cut_across }
-import ./piece { Piece }
-import ./slices { Pair }
-import ./weighing { Weighing, weigh }
+import ../basket { Job }
+import ../board { Board, Step }
+import ../knife { Cut, cut_across }
+import ../piece { Piece }
+import ../slices { Pair }
+import ../weighing { Weighing, weigh }
 
 // The pieces that are weighed are the board's, from left to right, so that no tie between them is
 // settled by the order of the cuts.

@@ -2,23 +2,14 @@
 import fnv
 import json
 import random
-import ./basket { Job }
-import ./board { Step }
 import ./forecast { Forecast, are_alike }
 import ./layouts { layouts_of }
-import ./recipes { between }
-import ./slices { Pair, pairs_in }
 import ./trial { Reach, Trial, trial_of }
-
-// Just under 10 mm, so that a cut is within that even as it's drawn.
-pub const furthest_shift = 19.9
-
-// A loaf is nearly fair if slides of 5 mm would do.
-const short_shift = 10.0
-
-// Slices that almost meet can be nearly fair only if their ends cross. So they may, within 6 mm.
-// That's a little over 5, since the most exact fair cut isn't always the very nearest.
-pub const crossing_shift = 12.0
+import ../basket { Job }
+import ../board { Step }
+import ../chance { between }
+import ../limits { crossing_shift, furthest_shift, short_shift }
+import ../slices { Pair, pairs_in }
 
 // A slide can clip a tip or change who's best given a piece, and no forecast sees that coming. So
 // the search starts over from this many other places for each cut, and from more if it has

@@ -1,18 +1,18 @@
 // Foretells what the pieces would weigh if the cuts were slid a little, without cutting them again.
 import math
 import random
-import ./basket { Job }
-import ./geometry { Segment }
-import ./knife { Cut }
 import ./trial { Trial }
+import ../basket { Job }
+import ../geometry { Segment }
+import ../knife { Cut }
 
 // Sliding a cut by a unit counts as missing by this many grams. That's too little to spoil a fair
 // cut, and picks the shortest slides where many would do.
 const reluctance = 0.01
 
-// The search for a fair rounding tries this many nudges, and stops once it has this much to spare.
+// The search for a fair rounding tries this many guesses, and stops once it has this much to spare.
 // It doesn't begin if it would have to make up more grams than any rounding could.
-const nudges = 600
+const guesses = 600
 const enough_slack = 0.2
 const most_rounded = 2.0
 
@@ -122,15 +122,15 @@ fn Forecast.most_exact(self, limits: [F64]) -> List<F64> {
 fn Forecast.best_rounded(self, limits: [F64]) -> List<F64> {
   var best = copy @shifts, most = @slack(best), rng = random.new(0)
   if most < -most_rounded { return best }
-  for _ in 0..nudges {
+  for _ in 0..guesses {
     if most >= enough_slack { break }
     size = 4.0 / F64(1 << rng.below(8))
-    nudged = List.filled_by(best.size, cut => {
+    guess = List.filled_by(best.size, cut => {
       (best[cut] + size * rng.normal()).clamp(-limits[cut], limits[cut])
     })
 
-    slack = @slack(nudged)
-    if slack > most { (best, most) = (nudged, slack) }
+    slack = @slack(guess)
+    if slack > most { (best, most) = (guess, slack) }
   }
 
   best
