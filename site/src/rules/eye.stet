@@ -2,7 +2,7 @@
 // looks like more than it is, so the share that has it comes out light.
 import math
 import ./basket { Job }
-import ./fair { Recut }
+import ./correction { Recut }
 import ./geometry { Point, board_height, board_width, point }
 import ./piece { Piece }
 import ./weighing { Weighing }

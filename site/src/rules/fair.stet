@@ -1,55 +1,21 @@
 // Cuts a loaf over again, with each of the player's cuts slid to where it would have been fair.
 import ./basket { Job }
 import ./board { Board, Step }
+import ./correction { Correction, Recut, SlidCut }
 import ./knife { Cut }
-import ./limits { crossing_shift, furthest_shift }
+import ./limits { furthest_shift }
 import ./piece { Piece }
 import ./roles { Role, roles_of }
 import ./search/nearby { could_be_fair_nearby, fair_nearby, fair_slices }
-import ./search/sweep { Attempt, Neighbor, Sweep }
+import ./search/sweep { Neighbor, Sweep }
 import ./search/trial { Trial }
 import ./sizes { add_up_to }
-import ./slices { are_side_by_side, bearing, pairs_in }
+import ./slices { pairs_in }
 import ./weighing { Weighing, weigh }
-
-// What became of one of the player's cuts. One that only opened a hole stays where it is, unless
-// nearby fair cuts need it to move, and one that changed nothing is idle. An opening is left out
-// if, after the fair cuts before it, it would part the loaf.
-pub type Correction = slid(Attempt) | opening | left_out | idle | hopeless
-
-// There's a correction for each cut. The weighing is of the pieces that they leave together, if
-// there are enough of those. If the search was kept close, it didn't look at cuts over 10 mm away,
-// or at those that would put slices out of order, so one of those may be fair.
-pub data Recut {
-  corrections: List<Correction>,
-  pieces: List<Piece>,
-  weighing: Weighing?,
-  was_kept_close: Bool = false,
-}
-
-pub fn Recut.draws_a_cut(self) -> Bool { @corrections.any(it => it is :slid(_)) }
-
-// Slices that don't cross are never told to trade places. Nor are they told to cross, except that
-// the ends of two may where that makes the loaf fair within 6 mm.
-fn Recut.keeps_order(self, steps: [Step]) -> Bool {
-  every later in 0..steps.size {
-    every earlier in 0..later {
-      if @corrections[earlier] is :slid(one)
-          and @corrections[later] is :slid(other)
-          and are_side_by_side(steps[earlier], steps[later]) {
-        (own, drawn) = (bearing(steps[earlier].cut, steps[later].cut), bearing(one.cut, other.cut))
-        is_close = max(one.shift.abs(), other.shift.abs()) <= crossing_shift
-        drawn.sides == own.sides and (drawn.are_apart or (@weighing?.error == 0 and is_close))
-      } else {
-        true
-      }
-    }
-  }
-}
 
 spec fn finds_fault(correction: Correction) -> Bool {
   match correction {
-    :slid(attempt) => not attempt.is_fair or attempt.shift != 0.0
+    :slid(slid) => not slid.is_fair or slid.shift != 0.0
     :opening | :idle => false
     :left_out | :hopeless => true
   }
@@ -64,7 +30,7 @@ pub fn recut(job: Job, board: Board, weighing: Weighing) -> Recut {
   // Nor is a corrected cut called unfair if following them all would be 0 g off.
   claim if result.weighing is some(ideal) and ideal.error == 0 {
     every correction in result.corrections {
-      if correction is :slid(attempt) { attempt.is_fair }
+      if correction is :slid(slid) { slid.is_fair }
     }
   }
 
@@ -75,7 +41,7 @@ pub fn recut(job: Job, board: Board, weighing: Weighing) -> Recut {
 
   // Unless they're 0 g off, they aren't all called fair.
   claim if result.draws_a_cut() and result.weighing?.error != 0 {
-    result.corrections.any(it => it is :slid(attempt) and not attempt.is_fair)
+    result.corrections.any(it => it is :slid(slid) and not slid.is_fair)
   }
 
   // The cuts that are drawn for slices lie in the same order as the slices.
@@ -93,13 +59,6 @@ pub fn recut(job: Job, board: Board, weighing: Weighing) -> Recut {
   Recut { ..found, corrections: roles.map(uncorrected), pieces: [], weighing: none }
 }
 
-// Cuts that are slid in turn each suit their own shares, and can spoil the others.
-fn Recut.is_worth_following(self, own: Weighing) -> Bool {
-  followed = @weighing else return false
-  admits_a_miss = @corrections.any(it => it is :slid(attempt) and not attempt.is_fair)
-  followed.error <= own.error and (followed.error == 0 or admits_a_miss)
-}
-
 // The fairest cuts that can be found.
 fn searched(job: Job, board: Board, roles: [Role]) -> Recut {
   // A lone cut is first swept right across the loaf, which is the surest way to its nearest place.
@@ -107,24 +66,24 @@ fn searched(job: Job, board: Board, roles: [Role]) -> Recut {
   if not is_lone and all_at_once(job, board, roles) is some(nearby) { return nearby }
   if not is_lone and as_slices(job, board, roles) is some(sliced) { return sliced }
   swept = one_by_one(job, board, roles, F64.infinity())
-  if swept.weighing?.error == 0 and not swept.goes_far() and not swept.strays() { return swept }
+  if swept.weighing?.error == 0 and not goes_far(swept) and not strays(swept) { return swept }
   if is_lone and all_at_once(job, board, roles) is some(nearby) { return nearby }
 
   // The loaf may be nearly fair only with the help of a cut that changed nothing. That one gets no
   // fair cut, so the others can't all be fair close by, but they mustn't be sent far away.
-  if swept.goes_far() and roles.has(:idles) and could_be_fair_nearby(job, board.steps) {
+  if goes_far(swept) and roles.has(:idles) and could_be_fair_nearby(job, board.steps) {
     return one_by_one(job, board, roles, furthest_shift)
   }
 
   swept
 }
 
-fn Recut.goes_far(self) -> Bool {
-  @corrections.any(it => it is :slid(attempt) and attempt.shift.abs() > furthest_shift)
+fn goes_far(found: Recut) -> Bool {
+  found.corrections.any(it => it is :slid(slid) and slid.shift.abs() > furthest_shift)
 }
 
-fn Recut.strays(self) -> Bool {
-  @corrections.any(it => it is :slid(attempt) and attempt.strays)
+fn strays(found: Recut) -> Bool {
+  found.corrections.any(it => it is :slid(slid) and slid.strays)
 }
 
 // Cuts that are nearly fair may only be so together, so they're slid together.
@@ -159,8 +118,7 @@ fn recut_as(trial: Trial, board: Board, used: [Int]) -> Recut {
 
 fn as_slid(own: Step, slid: Step, shift: F64) -> Correction {
   if not own.parts_bread and not slid.parts_bread and shift.abs() < 0.001 { return :opening }
-  strays = not slid.cut.chords.all(chord => own.cut.is_beside(chord))
-  :slid(Attempt { cut: slid.cut, shift, misfit: 0.0, is_fair: true, strays })
+  :slid(SlidCut { cut: slid.cut, shift, is_fair: true, strays: slid.cut.strays_from(own.cut) })
 }
 
 // Each cut goes to its nearest fair place within the limit, on what the earlier ones left. Slices
@@ -170,8 +128,8 @@ fn one_by_one(job: Job, board: Board, roles: [Role], limit: F64) -> Recut {
   var pieces: List<Piece> = [job.loaf.whole], corrections = List<Correction>()
   for index, step in board.steps {
     neighbors = pairs.filter(pair => pair.later == index).filter_map(pair => {
-      :slid(attempt) = corrections[pair.earlier] else return none
-      Neighbor { cut: attempt.cut, bearing: pair.bearing }
+      :slid(slid) = corrections[pair.earlier] else return none
+      Neighbor { cut: slid.cut, bearing: pair.bearing }
     })
 
     (correction, cut) = correct(job, step, roles[index], pieces, limit, neighbors)
@@ -180,30 +138,25 @@ fn one_by_one(job: Job, board: Board, roles: [Role], limit: F64) -> Recut {
   }
 
   if not add_up_to(pieces, board.loaf_size) { panic("a cut loses no bread, and makes none") }
-  was_kept_close = limit < F64.infinity() or not pairs.is_empty()
+  was_restricted = limit < F64.infinity() or not pairs.is_empty()
   if pieces.size < job.orders.size {
-    return Recut { corrections, pieces, weighing: none, was_kept_close }
+    return Recut { corrections, pieces, weighing: none, was_restricted }
   }
 
   // An early cut can be a gram off that the rounding at the end gives back.
   followed = weigh(job, pieces)
   if followed.error == 0 { corrections = corrections.map(called_fair) }
-  Recut { corrections, pieces, weighing: followed, was_kept_close }
+  Recut { corrections, pieces, weighing: followed, was_restricted }
 }
 
 fn called_fair(correction: Correction) -> Correction {
-  if correction is :slid(attempt) {
-    :slid(Attempt { ..attempt, is_fair: true })
-  } else {
-    correction
-  }
+  if correction is :slid(slid) { :slid(SlidCut { ..slid, is_fair: true }) } else { correction }
 }
 
 // What to say of a cut that needs no correction.
 fn as_drawn(step: Step, role: Role) -> Correction {
   match role {
-    :divides(_) =>
-      :slid(Attempt { cut: step.cut, shift: 0.0, misfit: 0.0, is_fair: true, strays: false })
+    :divides(_) => :slid(SlidCut { cut: step.cut, shift: 0.0, is_fair: true, strays: false })
     :opens => :opening
     :idles => :idle
   }
@@ -229,8 +182,8 @@ fn correct(
     :divides(targets) => {
       grams_per_area = F64(job.loaf.grams) / job.loaf.whole.area()
       sweep = Sweep { pieces, cut: step.cut, targets, grams_per_area, limit, neighbors }
-      attempt = sweep.nearest_fair() else return (:hopeless, none)
-      (:slid(attempt), attempt.cut)
+      slid = sweep.nearest_fair() else return (:hopeless, none)
+      (:slid(slid), slid.cut)
     }
     :opens => {
       same = step.cut.repeated_in(pieces) else return (:left_out, none)

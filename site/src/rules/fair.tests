@@ -17,8 +17,8 @@ fn recut_of(job: Job, strokes: [Stroke]) -> Recut {
 // Where each corrected cut begins.
 fn starts(fair: Recut) -> List<Text> {
   fair.corrections.map(correction => match correction {
-    :slid(attempt) => {
-      start = attempt.cut.segments()[0].from
+    :slid(slid) => {
+      start = slid.cut.segments()[0].from
       "{start.x.to_fixed(0)},{start.y.to_fixed(0)}"
     }
     :opening => "opening"
@@ -28,9 +28,7 @@ fn starts(fair: Recut) -> List<Text> {
   })
 }
 
-fn is_called_fair(correction: Correction) -> Bool {
-  correction is :slid(attempt) and attempt.is_fair
-}
+fn is_called_fair(correction: Correction) -> Bool { correction is :slid(slid) and slid.is_fair }
 
 test "of the two places that give a third, the nearer is shown" {
   job = job_with(tin_loaf(), 600, [1, 2])
@@ -73,7 +71,7 @@ test "a fair cut clips a tip that the player's missed only if it needs to" {
   (left, start) = each((210, "310,300"), (225, "310,100"))
   fair = recut_of(job_with(bar, 965, [left, 865 - left, 100]), [down_at(302), down_at(603)])
   expect starts(fair) == [start, "600,300"]
-  expect fair.corrections[0] is :slid(attempt) and attempt.strays == (left == 225)
+  expect fair.corrections[0] is :slid(slid) and slid.strays == (left == 225)
 }
 
 test "a nearer fair cut is shown even if it makes a share of two pieces" {
@@ -163,7 +161,7 @@ test "each cut of a carefully sliced wheat ear gets a fair cut close by, whateve
   })
 
   for correction in recut_of(job, strokes).corrections {
-    expect correction is :slid(attempt) and attempt.is_fair and attempt.shift.abs() < 20.0
+    expect correction is :slid(slid) and slid.is_fair and slid.shift.abs() < 20.0
   }
 }
 
@@ -181,7 +179,7 @@ test "where no parallel cut is fair, the fairest is shown as such" {
   }
 
   fair = recut_of(job_with(boot, 400, [1, 1, 1, 1]), [down_at(220), across_at(240)])
-  expect fair.corrections[1] is :slid(attempt) and not attempt.is_fair
+  expect fair.corrections[1] is :slid(slid) and not slid.is_fair
   expect starts(fair)[1] == "100,250" and fair.weighing?.error == 100
 }
 
@@ -213,9 +211,9 @@ test "corrected cuts are parallel, and if all are called fair, nobody is a gram 
 
   var is_all_fair = not fair.corrections.has(:hopeless)
   for index, correction in fair.corrections {
-    :slid(attempt) = correction else continue
-    expect attempt.cut.line.direction == board.steps[index].cut.line.direction
-    is_all_fair = is_all_fair and attempt.is_fair
+    :slid(slid) = correction else continue
+    expect slid.cut.line.direction == board.steps[index].cut.line.direction
+    is_all_fair = is_all_fair and slid.is_fair
   }
 
   if is_all_fair { expect fair.weighing?.error == 0 }
@@ -225,8 +223,8 @@ test "a cut is called fair just if the scales would find it so" (extra_grams: u8
   // One stroke takes off both arms, so whether they fill their orders is down to the rounding.
   job = job_with(horseshoe(), 600 + Int(extra_grams), [20, 20 + Int(share % 2), 100])
   fair = recut_of(job, [across_at(180)])
-  [:slid(attempt)] = fair.corrections else panic("the cut wasn't slid")
-  expect attempt.is_fair == (fair.weighing?.error == 0)
+  [:slid(slid)] = fair.corrections else panic("the cut wasn't slid")
+  expect slid.is_fair == (fair.weighing?.error == 0)
 }
 
 test "no cut is called unfair if the corrected cuts together are 0 g off" {
@@ -249,7 +247,7 @@ test "a player who keeps their openings and follows the fair cuts is fair to the
   var pieces: List<Piece> = [job.loaf.whole], cuts_left = job.orders.size - 1
   for index, correction in recut(job, board, weigh(job, board.pieces)).corrections {
     cut = match correction {
-      :slid(attempt) if attempt.is_fair => attempt.cut
+      :slid(slid) if slid.is_fair => slid.cut
       :opening => board.steps[index].cut
       :left_out | :idle => continue
       :slid(_) | :hopeless => return

@@ -14,7 +14,7 @@ pub fn error_of_following(job: Job, outcome: Outcome) -> Int? {
   var pieces: List<Piece> = [job.loaf.whole], cuts_left = job.orders.size - 1
   for index, correction in outcome.fair.corrections {
     cut = match correction {
-      :slid(attempt) => attempt.cut
+      :slid(slid) => slid.cut
       :opening => outcome.board.steps[index].cut
       else => continue
     }
@@ -40,13 +40,12 @@ test "a wheat ear that's 10 g off isn't shown cuts that are further off" {
 
 // Checks the drawn cuts against the player's own, by making them.
 pub fn expect_worth_following(job: Job, outcome: Outcome) {
-  drawn =
-    outcome.fair.corrections.filter_map(it => if it is :slid(attempt) { attempt } else { none })
+  drawn = outcome.fair.corrections.filter_map(it => if it is :slid(slid) { slid } else { none })
   if drawn.is_empty() { return }
   error = error_of_following(job, outcome)
   expect error is some(grams) and grams <= outcome.weighing.error
   expect error == outcome.fair.weighing?.error
-  if drawn.all(attempt => attempt.is_fair) { expect error == 0 }
+  if drawn.all(slid => slid.is_fair) { expect error == 0 }
 }
 
 // A careless player is easy to beat. So these strokes get orders that leave them only a few grams

@@ -36,6 +36,11 @@ pub fn Cut.is_beside(self, chord: Chord) -> Bool {
   @chords.any(own => chord.overlap(own.entry.along, own.exit.along) > 0.0)
 }
 
+// Whether this has a stretch that isn't beside any of a parallel cut.
+pub fn Cut.strays_from(self, other: Cut) -> Bool {
+  not @chords.all(chord => other.is_beside(chord))
+}
+
 // The shortest stroke that cuts all the chords that are wanted, and so those between them.
 pub fn Cut.stroke_over(self, is_wanted: fn(Chord) -> Bool) -> Cut? {
   first = try @chords.find_where(is_wanted)

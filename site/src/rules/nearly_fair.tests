@@ -2,7 +2,7 @@
 // could make 0 g off, with the same bread going to the same customers, clipped tips aside.
 import random
 import ./basket { Job, job_for }
-import ./fair { Correction }
+import ./correction { Correction }
 import ./knife { Stroke }
 import ./near_misses { Style, near_miss }
 import ./outcome { Outcome, outcome_of }
@@ -17,9 +17,9 @@ fn played(job: Job, strokes: [Stroke]) -> Outcome {
 
 // The x of an upright fair cut, or the y of a level one.
 fn place_of(correction: Correction) -> F64 {
-  :slid(attempt) = correction else panic("there's no fair cut")
-  if not attempt.is_fair { panic("the cut isn't called fair") }
-  line = attempt.cut.line
+  :slid(slid) = correction else panic("there's no fair cut")
+  if not slid.is_fair { panic("the cut isn't called fair") }
+  line = slid.cut.line
   if line.direction.x == 0.0 { line.origin.x } else { line.origin.y }
 }
 
@@ -58,8 +58,8 @@ test "crossing cuts that are nearly fair get the same fair cuts, whichever came 
 fn fault_in(job: Job, strokes: [Stroke], may_be_unfair: Bool = false) -> Text? {
   outcome = played(job, strokes)
   for index, correction in outcome.fair.corrections {
-    :slid(attempt) = correction else continue
-    (own, line) = (outcome.board.steps[index].cut.line, attempt.cut.line)
+    :slid(slid) = correction else continue
+    (own, line) = (outcome.board.steps[index].cut.line, slid.cut.line)
     if line.direction != own.direction { return "fair cut {index + 1} isn't parallel" }
     if own.aside(line.origin).abs() > 20.0 { return "fair cut {index + 1} is over 10 mm away" }
   }
@@ -67,7 +67,7 @@ fn fault_in(job: Job, strokes: [Stroke], may_be_unfair: Bool = false) -> Text? {
   var pieces: List<Piece> = [job.loaf.whole], cuts_left = job.orders.size - 1
   for index, correction in outcome.fair.corrections {
     cut = match correction {
-      :slid(attempt) if attempt.is_fair => attempt.cut
+      :slid(slid) if slid.is_fair => slid.cut
       :opening => outcome.board.steps[index].cut
       :idle => continue
       _ if may_be_unfair => return none
@@ -145,8 +145,8 @@ test "no cut is sent far from a loaf that's nearly fair only with a cut that cha
   expect fault_in(job, strokes, may_be_unfair: true) == none
   fair = played(job, strokes).fair
   corrections = fair.corrections
-  expect corrections[3] == :idle and corrections[2] is :slid(attempt) and not attempt.is_fair
-  expect fair.was_kept_close
+  expect corrections[3] == :idle and corrections[2] is :slid(slid) and not slid.is_fair
+  expect fair.was_restricted
 }
 
 test "the search goes on for longer if it has come close" {

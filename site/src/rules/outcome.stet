@@ -1,8 +1,9 @@
 // Works out what came of some strokes. Scores are always found this way, and never stored or sent.
 import ./basket { Job }
 import ./board { Board, replay }
+import ./correction { Recut }
 import ./eye { Lean, lean_of }
-import ./fair { Recut, recut }
+import ./fair { recut }
 import ./knife { Stroke }
 import ./weighing { Weighing, weigh }
 

@@ -25,9 +25,9 @@ fn orders_of(strokes: [Stroke]) -> List<List<Stroke>> {
 // How far to the right of a downward stroke its fair cut is, in millimeters.
 fn advice_for(stroke: Stroke, outcome: Outcome) -> F64 {
   index = outcome.board.steps.find_where(step => step.stroke == stroke) else panic("it wasn't made")
-  :slid(attempt) = outcome.fair.corrections[index] else panic("there's no fair cut")
-  expect attempt.is_fair and outcome.fair.weighing?.error == 0
-  -outcome.board.steps[index].cut.line.aside(attempt.cut.line.origin) / 2.0
+  :slid(slid) = outcome.fair.corrections[index] else panic("there's no fair cut")
+  expect slid.is_fair and outcome.fair.weighing?.error == 0
+  -outcome.board.steps[index].cut.line.aside(slid.cut.line.origin) / 2.0
 }
 
 test "plain slices get the fair cuts beside them, in whatever order they were made" {
@@ -122,7 +122,7 @@ fn slices(count: Int, across: Point, lean: F64, edit rng: Rng) -> List<Stroke> {
 fn drawn_for(strokes: [Stroke], outcome: Outcome) -> List<Cut> {
   strokes.filter_map(stroke => {
     index = try outcome.board.steps.find_where(step => step.stroke == stroke)
-    if outcome.fair.corrections[index] is :slid(attempt) { attempt.cut } else { none }
+    if outcome.fair.corrections[index] is :slid(slid) { slid.cut } else { none }
   })
 }
 
@@ -159,7 +159,7 @@ test "slices that don't cross keep their order, however far off, and whatever el
 
   // On a loaf that's nearly fair, two may have to cross at their ends.
   is_close = outcome.fair.weighing?.error == 0
-    and not outcome.fair.corrections.any(it => it is :slid(attempt) and attempt.shift.abs() > 12.0)
+    and not outcome.fair.corrections.any(it => it is :slid(slid) and slid.shift.abs() > 12.0)
   drawn = drawn_for(in_order, outcome)
   for index, cut in drawn {
     ends = cut.segments().flat_map(stretch => [stretch.from, stretch.to])
@@ -170,7 +170,7 @@ test "slices that don't cross keep their order, however far off, and whatever el
   }
 
   expect_worth_following(job, outcome)
-  expect outcome.fair.weighing?.error == 0 or outcome.fair.was_kept_close
+  expect outcome.fair.weighing?.error == 0 or outcome.fair.was_restricted
 }
 
 test "upright slices all get fair cuts however far off they are, and the same ones in any order" (

@@ -1,11 +1,10 @@
 // Shows where the cuts should have gone, on the board and in words.
 import ./paths
 import ../rules/board { Board }
-import ../rules/fair { Correction, Recut }
+import ../rules/correction { Correction, Recut, SlidCut }
 import ../rules/geometry { Point, board_height, board_width, millimeters_per_unit }
 import ../rules/knife { Cut }
 import ../rules/piece { Piece }
-import ../rules/search/sweep { Attempt }
 
 const tag_radius = 16.0
 
@@ -20,7 +19,7 @@ pub view Imprint(whole: Piece, board: Board) {
 
 pub view FairCuts(board: Board, fair: Recut) {
   for index, correction in fair.corrections key index {
-    if correction is :slid(attempt) { <FairCut cut={attempt.cut} is_fair={attempt.is_fair}/> }
+    if correction is :slid(slid) { <FairCut cut={slid.cut} is_fair={slid.is_fair}/> }
   }
   if board.steps.size > 1 { <CutNumbers board={board}/> }
 }
@@ -68,7 +67,7 @@ pub view Corrections(fair: Recut) {
     </p>
     <ol class="corrections" class.single={fair.corrections.size == 1}>
       for index, correction in fair.corrections key index {
-        <li>{describe(correction, fair.was_kept_close)}</li>
+        <li>{describe(correction, fair.was_restricted)}</li>
       }
     </ol>
     if not fair.draws_a_cut() {
@@ -77,16 +76,16 @@ pub view Corrections(fair: Recut) {
   </div>
 }
 
-fn describe(correction: Correction, was_kept_close: Bool) -> Text {
-  none_fair = if was_kept_close {
+fn describe(correction: Correction, was_restricted: Bool) -> Text {
+  none_fair = if was_restricted {
     "No cut near yours was fair."
   } else {
     "No cut at this angle was fair."
   }
 
   match correction {
-    :slid(attempt) if attempt.is_fair => "The fair cut was {whereabouts(attempt)}."
-    :slid(attempt) => "{none_fair} The fairest, in red, was {whereabouts(attempt)}."
+    :slid(slid) if slid.is_fair => "The fair cut was {whereabouts(slid)}."
+    :slid(slid) => "{none_fair} The fairest, in red, was {whereabouts(slid)}."
     :opening => "This cut only opened the loaf."
     :left_out => "This cut opened the loaf, but the fair cuts do without it."
     :idle => "This cut changed nothing, since what it parted went to the same customer."
@@ -94,12 +93,12 @@ fn describe(correction: Correction, was_kept_close: Bool) -> Text {
   }
 }
 
-fn whereabouts(attempt: Attempt) -> Text {
-  millimeters = attempt.shift.abs() * millimeters_per_unit
-  elsewhere = if attempt.strays { ", and crossed another part of the loaf" } else { "" }
+fn whereabouts(slid: SlidCut) -> Text {
+  millimeters = slid.shift.abs() * millimeters_per_unit
+  elsewhere = if slid.strays { ", and crossed another part of the loaf" } else { "" }
   if millimeters < 0.5 { return "within a hair of yours{elsewhere}" }
 
-  move = attempt.cut.line.origin.minus(attempt.cut.line.shifted(-attempt.shift).origin)
+  move = slid.cut.line.origin.minus(slid.cut.line.shifted(-slid.shift).origin)
   direction = match (move.x.abs() >= move.y.abs(), move.x > 0.0, move.y > 0.0) {
     (true, true, _) => "to the right"
     (true, false, _) => "to the left"

@@ -12,7 +12,7 @@ import ../rules/weighing { weigh }
 fn words_for(job: Job, strokes: [Stroke]) -> List<Text> {
   board = cut_up(job, strokes)
   fair = recut(job, board, weigh(job, board.pieces))
-  fair.corrections.map(correction => describe(correction, fair.was_kept_close))
+  fair.corrections.map(correction => describe(correction, fair.was_restricted))
 }
 
 fn after_halving(drawn: Stroke) -> Text { words_for(job_with(tin_loaf(), 600, [1, 1]), [drawn])[0] }

@@ -1,5 +1,6 @@
 // Sweeps one cut sideways across the loaf, to find where it would have been fair.
 import math
+import ../correction { SlidCut }
 import ../geometry { Segment }
 import ../grams { apportion }
 import ../knife { Cut, cut_across }
@@ -28,14 +29,14 @@ pub data Sweep {
   neighbors: List<Neighbor>,
 }
 
-// A cut that has been moved aside by `shift`, and the grams by which it misses. It's fair if the
-// scales, which show only whole grams, would find no miss. It strays if it has a stretch that isn't
-// beside any of the player's.
-pub data Attempt { cut: Cut, shift: F64, misfit: F64, is_fair: Bool, strays: Bool }
+// A place that has been tried, and the grams by which it misses before any rounding.
+type Attempt { slid: SlidCut, misfit: F64 }
 
 // The lower, the better. With several pieces to round, the most exact cut may not be a fair one.
 // And a fair cut shouldn't stray just to be more exact by a crumb.
-fn Attempt.rank(self) -> (Bool, Bool, F64) { (not @is_fair, @is_fair and @strays, @misfit) }
+fn Attempt.rank(self) -> (Bool, Bool, F64) {
+  (not @slid.is_fair, @slid.is_fair and @slid.strays, @misfit)
+}
 
 spec fn Sweep.is_parallel(self, other: Cut) -> Bool {
   identical(other.line.direction, @cut.line.direction)
@@ -43,7 +44,7 @@ spec fn Sweep.is_parallel(self, other: Cut) -> Bool {
 
 // The nearest fair cut that's parallel to the player's, or else the fairest. It's none if no
 // parallel cut makes enough pieces.
-pub fn Sweep.nearest_fair(self) -> Attempt? {
+pub fn Sweep.nearest_fair(self) -> SlidCut? {
   claim if result is some(best) { @is_parallel(best.cut) }
 
   var found = List<Attempt>()
@@ -60,21 +61,21 @@ pub fn Sweep.nearest_fair(self) -> Attempt? {
     return nearest_of_the_fair(found)
   }
 
-  found.min_by(attempt => attempt.misfit)
+  found.min_by(attempt => attempt.misfit)?.slid
 }
 
-fn nearest_of_the_fair(attempts: [Attempt]) -> Attempt? {
-  attempts.filter(attempt => attempt.is_fair).min_by(attempt => attempt.shift.abs())
+fn nearest_of_the_fair(attempts: [Attempt]) -> SlidCut? {
+  attempts.filter(it => it.slid.is_fair).min_by(it => it.slid.shift.abs())?.slid
 }
 
 // The places within some strides of the cut at which it's fairer than it is to either side.
 fn Sweep.local_bests(self, strides: Int, roams: Bool) -> List<Attempt> {
-  claim every best in result { @is_parallel(best.cut) }
+  claim every best in result { @is_parallel(best.slid.cut) }
 
   tried = List.filled_by(2 * strides + 1, index => @attempt(F64(index - strides) * stride, roams))
   var bests = List<Attempt>()
   for index, outcome in tried {
-    invariant every best in bests { @is_parallel(best.cut) }
+    invariant every best in bests { @is_parallel(best.slid.cut) }
 
     attempt = outcome else continue
     neighbors = tried[max(index - 1, 0)..min(index + 2, tried.size)]
@@ -84,7 +85,7 @@ fn Sweep.local_bests(self, strides: Int, roams: Bool) -> List<Attempt> {
 
   // The nearest come first, unless a closer look couldn't make them the fairest.
   least = bests.map(best => best.misfit).min() else return []
-  bests.sort_by(best => (best.misfit - @most_mended(best.cut) > least, best.shift.abs()))
+  bests.sort_by(best => (best.misfit - @most_mended(best.slid.cut) > least, best.slid.shift.abs()))
   bests.truncate(closer_looks)
   bests.map(best => @refined(best, roams))
 }
@@ -97,11 +98,11 @@ fn Sweep.most_mended(self, cut: Cut) -> F64 {
 }
 
 fn Sweep.refined(self, rough: Attempt, roams: Bool) -> Attempt {
-  claim if @is_parallel(rough.cut) { @is_parallel(result.cut) }
+  claim if @is_parallel(rough.slid.cut) { @is_parallel(result.slid.cut) }
 
   var best = copy rough, gap = stride / 2.0
   while gap > 0.001 {
-    for shift in [best.shift - gap, best.shift + gap] {
+    for shift in [best.slid.shift - gap, best.slid.shift + gap] {
       if @attempt(shift, roams) is some(tried) and tried.rank() < best.rank() { best = tried }
     }
 
@@ -114,14 +115,14 @@ fn Sweep.refined(self, rough: Attempt, roams: Bool) -> Attempt {
 // The fairest stroke along the shifted line. No stroke is fairer than one right across, since parts
 // can be put together again. So just that is tried, and the one over the player's own stretches.
 fn Sweep.attempt(self, shift: F64, roams: Bool) -> Attempt? {
-  claim if result is some(best) { @is_parallel(best.cut) }
+  claim if result is some(best) { @is_parallel(best.slid.cut) }
 
   if shift.abs() > @limit { return none }
   across = cut_across(@pieces, @cut.line.shifted(shift))
   own = across.stroke_over(chord => @cut.is_beside(chord)) else return @judged(across, shift)
   if own == across { return @judged(own, shift) }
   tried = [own, across].filter_map(cut => @judged(cut, shift))
-  tried.filter(it => roams or @is_abreast(it.cut)).min_by(it => it.rank())
+  tried.filter(it => roams or @is_abreast(it.slid.cut)).min_by(it => it.rank())
 }
 
 // Whether some of a parallel cut lies side by side with the player's.
@@ -130,7 +131,7 @@ fn Sweep.is_abreast(self, other: Cut) -> Bool { other.chords.any(chord => @cut.i
 // Judges as much of a cut as it takes to divide the heaps. It's none if that makes too few pieces,
 // or is out of order.
 fn Sweep.judged(self, cut: Cut, shift: F64) -> Attempt? {
-  claim if result is some(attempt) { identical(attempt.cut.line, cut.line) }
+  claim if result is some(attempt) { identical(attempt.slid.cut.line, cut.line) }
 
   parts = cut.apply(@pieces)
   if cut.chords.is_empty() or parts.size < @targets.size { return none }
@@ -140,14 +141,8 @@ fn Sweep.judged(self, cut: Cut, shift: F64) -> Attempt? {
   }
 
   if @neighbors.any(it => bearing(it.cut, cut) != it.bearing) { return none }
-  strays = not cut.chords.all(chord => @cut.is_beside(chord))
-  Attempt {
-    cut,
-    shift,
-    misfit: @misfit(parts, handout.owners),
-    is_fair: handout.error == 0,
-    strays,
-  }
+  slid = SlidCut { cut, shift, is_fair: handout.error == 0, strays: cut.strays_from(@cut) }
+  Attempt { slid, misfit: @misfit(parts, handout.owners) }
 }
 
 // Leaves off the ends of a cut, as far as the parts on both sides of it have the same owner.
