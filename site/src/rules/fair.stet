@@ -6,11 +6,11 @@ import ./knife { Cut }
 import ./limits { furthest_shift }
 import ./piece { Piece }
 import ./roles { Role, roles_of }
+import ./search/lineup { Lineup }
 import ./search/nearby { could_be_fair_nearby, fair_nearby, fair_slices }
-import ./search/sweep { Neighbor, Sweep }
+import ./search/sweep { Sweep }
 import ./search/trial { Trial }
 import ./sizes { add_up_to }
-import ./slices { pairs_in }
 import ./weighing { Weighing, weigh }
 
 spec fn finds_fault(correction: Correction) -> Bool {
@@ -96,7 +96,7 @@ fn all_at_once(job: Job, board: Board, roles: [Role]) -> Recut? {
 // however far off they are. They're sorted, so that it doesn't matter which came first.
 fn as_slices(job: Job, board: Board, roles: [Role]) -> Recut? {
   count = board.steps.size
-  are_all_side_by_side = pairs_in(board.steps).size == count * (count - 1) / 2
+  are_all_side_by_side = Lineup(board.steps).pair_count() == count * (count - 1) / 2
   if count != job.orders.size - 1 or roles.has(:idles) or not are_all_side_by_side { return none }
   used = List.filled_by(count, index => index).sorted_by(index => {
     stroke = board.steps[index].stroke
@@ -124,21 +124,17 @@ fn as_slid(own: Step, slid: Step, shift: F64) -> Correction {
 // Each cut goes to its nearest fair place within the limit, on what the earlier ones left. Slices
 // keep their order.
 fn one_by_one(job: Job, board: Board, roles: [Role], limit: F64) -> Recut {
-  pairs = pairs_in(board.steps)
+  lineup = Lineup(board.steps)
   var pieces: List<Piece> = [job.loaf.whole], corrections = List<Correction>()
   for index, step in board.steps {
-    neighbors = pairs.filter(pair => pair.later == index).filter_map(pair => {
-      :slid(slid) = corrections[pair.earlier] else return none
-      Neighbor { cut: slid.cut, bearing: pair.bearing }
-    })
-
-    (correction, cut) = correct(job, step, roles[index], pieces, limit, neighbors)
+    before = corrections.map(it => if it is :slid(slid) { slid.cut } else { none })
+    (correction, cut) = correct(job, step, roles[index], pieces, limit, lineup, before)
     if cut is some(made) { pieces = made.apply(pieces) }
     corrections.push(correction)
   }
 
   if not add_up_to(pieces, board.loaf_size) { panic("a cut loses no bread, and makes none") }
-  was_restricted = limit < F64.infinity() or not pairs.is_empty()
+  was_restricted = limit < F64.infinity() or lineup.pair_count() > 0
   if pieces.size < job.orders.size {
     return Recut { corrections, pieces, weighing: none, was_restricted }
   }
@@ -176,12 +172,13 @@ fn correct(
   role: Role,
   pieces: [Piece],
   limit: F64,
-  neighbors: [Neighbor],
+  lineup: Lineup,
+  before: [Cut?],
 ) -> (Correction, Cut?) {
   match role {
     :divides(targets) => {
       grams_per_area = F64(job.loaf.grams) / job.loaf.whole.area()
-      sweep = Sweep { pieces, cut: step.cut, targets, grams_per_area, limit, neighbors }
+      sweep = Sweep { pieces, cut: step.cut, targets, grams_per_area, limit, lineup, before }
       slid = sweep.nearest_fair() else return (:hopeless, none)
       (:slid(slid), slid.cut)
     }

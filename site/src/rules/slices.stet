@@ -32,32 +32,11 @@ fn straddles(cut: Cut, other: Cut) -> Bool {
 }
 
 // Whether it cuts all the bread that's under its line.
-fn is_slice(step: Step) -> Bool {
+pub fn is_slice(step: Step) -> Bool {
   cut_across(step.before, step.cut.line).chords.size == step.cut.chords.size
 }
 
 // Whether both are slices, and they don't cross.
 pub fn are_side_by_side(one: Step, other: Step) -> Bool {
   is_slice(one) and is_slice(other) and bearing(one.cut, other.cut).are_apart
-}
-
-// The positions of two steps that are side by side, and how they lie.
-pub data Pair { earlier: Int, later: Int, bearing: Bearing }
-
-pub fn pairs_in(steps: [Step]) -> List<Pair> {
-  var pairs = List<Pair>()
-  for later, step in steps {
-    for earlier, other in steps[..later] {
-      if are_side_by_side(other, step) {
-        pairs.push(Pair { earlier, later, bearing: bearing(other.cut, step.cut) })
-      }
-    }
-  }
-
-  pairs
-}
-
-// How the same two lie among some other steps.
-pub fn Pair.bearing_in(self, steps: [Step]) -> Bearing {
-  bearing(steps[@earlier].cut, steps[@later].cut)
 }

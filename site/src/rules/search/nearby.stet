@@ -4,12 +4,12 @@ import json
 import random
 import ./forecast { Forecast, are_alike }
 import ./layouts { layouts_of }
+import ./lineup { Lineup }
 import ./trial { Reach, Trial, trial_of }
 import ../basket { Job }
 import ../board { Step }
 import ../chance { between }
 import ../limits { crossing_shift, furthest_shift, short_shift }
-import ../slices { Pair, pairs_in }
 
 // A slide can clip a tip or change who's best given a piece, and no forecast sees that coming. So
 // the search starts over from this many other places for each cut, and from more if it has
@@ -98,12 +98,13 @@ fn Slider.nearest_from(edit self, starts: [List<F64>]) -> Trial? {
   claim identical(self, Slider { ..old self, visits: @visits })
   claim if result is some(best) { best.is_fair(@job, @steps) }
 
-  pairs = pairs_in(@steps)
+  lineup = Lineup(@steps)
   var found = List<Trial>()
   for start in starts {
     invariant every trial in found { trial.is_fair(@job, @steps) }
 
-    if @settled(start) is some(trial) and trial.keeps_apart(pairs) { found.push(trial) }
+    trial = @settled(start) else continue
+    if lineup.fit_of(trial.board.steps) == :apart { found.push(trial) }
   }
 
   found.min_by(trial => trial.distance())
@@ -115,7 +116,7 @@ fn Slider.nearest_fair(edit self) -> Trial? {
   claim identical(self, Slider { ..old self, visits: @visits })
   claim if result is some(best) { best.is_fair(@job, @steps) }
 
-  pairs = pairs_in(@steps)
+  lineup = Lineup(@steps)
   var found = List<Trial>()
   for turn in 0..most_trials {
     invariant every trial in found { trial.is_fair(@job, @steps) }
@@ -123,21 +124,15 @@ fn Slider.nearest_fair(edit self) -> Trial? {
     if @visits.size >= most_trials { break }
     if turn > fresh_starts * @steps.size and not (found.is_empty() and @has_come_close()) { break }
     trial = @settled(@steps.map(step => @starting_shift(step, turn))) else continue
-    if not (trial.keeps_apart(pairs) or barely_crosses(trial, pairs)) { continue }
+    fit = lineup.fit_of(trial.board.steps)
+    if not (fit == :apart or (fit == :crossing and trial.is_within(crossing_shift))) { continue }
 
     // The first turn keeps closest to the shares that the player was after.
-    is_short = trial.shifts.all(shift => shift.abs() <= short_shift)
-    if turn == 0 and is_short and trial.keeps_apart(pairs) { return trial }
+    if turn == 0 and fit == :apart and trial.is_within(short_shift) { return trial }
     found.push(trial)
   }
 
-  found.min_by(trial => (not trial.keeps_apart(pairs), trial.distance()))
-}
-
-// Whether no slice has gone far, and none has traded places with another.
-fn barely_crosses(trial: Trial, pairs: [Pair]) -> Bool {
-  trial.shifts.all(shift => shift.abs() <= crossing_shift)
-    and pairs.all(pair => pair.bearing_in(trial.board.steps).sides == pair.bearing.sides)
+  found.min_by(trial => (lineup.fit_of(trial.board.steps) != :apart, trial.distance()))
 }
 
 fn Slider.has_come_close(self) -> Bool { @visits.any(visit => visit.error <= close_error) }

@@ -1,5 +1,6 @@
 // Sweeps one cut sideways across the loaf, to find where it would have been fair.
 import math
+import ./lineup { Lineup }
 import ../correction { SlidCut }
 import ../geometry { Segment }
 import ../grams { apportion }
@@ -7,7 +8,6 @@ import ../knife { Cut, cut_across }
 import ../piece { Piece }
 import ../sharing { best_handout }
 import ../sizes { size_of }
-import ../slices { Bearing, bearing }
 
 // The cut is first tried at this spacing, and then more finely near each promising place.
 const stride = 4.0
@@ -15,18 +15,17 @@ const stride = 4.0
 // Many pieces make many promising places, so a sweep looks closely at no more than this many.
 const closer_looks = 12
 
-// The fair cut of an earlier slice, and how that slice lay to the one that's being slid.
-pub data Neighbor { cut: Cut, bearing: Bearing }
-
 // `cut` should leave `pieces` in parts that can be put in heaps that weigh `targets`, which are
-// sorted from heavy to light. It may be slid as far as `limit`, but not onto or past a neighbor.
+// sorted from heavy to light. It may be slid as far as `limit`, and has to keep its place in the
+// lineup. `before` has the cut that's drawn for each earlier step.
 pub data Sweep {
   pieces: List<Piece>,
   cut: Cut,
   targets: List<Int>,
   grams_per_area: F64,
   limit: F64,
-  neighbors: List<Neighbor>,
+  lineup: Lineup,
+  before: List<Cut?>,
 }
 
 // A place that has been tried, and the grams by which it misses before any rounding.
@@ -140,7 +139,7 @@ fn Sweep.judged(self, cut: Cut, shift: F64) -> Attempt? {
     if needed.chords.size < cut.chords.size { return @judged(needed, shift) }
   }
 
-  if @neighbors.any(it => bearing(it.cut, cut) != it.bearing) { return none }
+  if @lineup.fit_of_next(@before, cut) != :apart { return none }
   slid = SlidCut { cut, shift, is_fair: handout.error == 0, strays: cut.strays_from(@cut) }
   Attempt { slid, misfit: @misfit(parts, handout.owners) }
 }

@@ -4,7 +4,6 @@ import ../basket { Job }
 import ../board { Board, Step }
 import ../knife { Cut, cut_across }
 import ../piece { Piece }
-import ../slices { Pair }
 import ../weighing { Weighing, weigh }
 
 // The pieces that are weighed are the board's, from left to right, so that no tie between them is
@@ -27,10 +26,7 @@ pub spec fn Trial.is_fair(self, job: Job, steps: [Step]) -> Bool {
 // How far the cuts have been slid in all, as a sum of squares.
 pub fn Trial.distance(self) -> F64 { math.dot(@shifts, @shifts) }
 
-// Whether these slices are still in the same order, and still don't cross.
-pub fn Trial.keeps_apart(self, pairs: [Pair]) -> Bool {
-  pairs.all(pair => pair.bearing_in(@board.steps) == pair.bearing)
-}
+pub fn Trial.is_within(self, limit: F64) -> Bool { @shifts.all(shift => shift.abs() <= limit) }
 
 // How much a slid stroke cuts. It may stop at the last bread that's beside the player's cut, and
 // clip nothing beyond. Or it may go as far as the player's stroke did, or right across the loaf.
