@@ -7,9 +7,9 @@ import ./limits { furthest_shift }
 import ./piece { Piece }
 import ./roles { Role, roles_of }
 import ./search/lineup { Lineup }
-import ./search/nearby { could_be_fair_nearby, fair_nearby, fair_slices }
+import ./search/nearby { could_be_fair_nearby, slide_nearby }
+import ./search/sliced { is_just_sliced, slide_slices }
 import ./search/sweep { Sweep }
-import ./search/trial { Trial }
 import ./sizes { add_up_to }
 import ./weighing { Weighing, weigh }
 
@@ -63,11 +63,12 @@ pub fn recut(job: Job, board: Board, weighing: Weighing) -> Recut {
 fn searched(job: Job, board: Board, roles: [Role]) -> Recut {
   // A lone cut is first swept right across the loaf, which is the surest way to its nearest place.
   is_lone = roles.count(role => role is :divides(_)) == 1
-  if not is_lone and all_at_once(job, board, roles) is some(nearby) { return nearby }
-  if not is_lone and as_slices(job, board, roles) is some(sliced) { return sliced }
+  if not is_lone and slide_nearby(job, board, roles) is some(nearby) { return nearby }
+  is_sliced = not is_lone and is_just_sliced(job, board, roles)
+  if is_sliced and slide_slices(job, board) is some(sliced) { return sliced }
   swept = one_by_one(job, board, roles, F64.infinity())
   if swept.weighing?.error == 0 and not goes_far(swept) and not strays(swept) { return swept }
-  if is_lone and all_at_once(job, board, roles) is some(nearby) { return nearby }
+  if is_lone and slide_nearby(job, board, roles) is some(nearby) { return nearby }
 
   // The loaf may be nearly fair only with the help of a cut that changed nothing. That one gets no
   // fair cut, so the others can't all be fair close by, but they mustn't be sent far away.
@@ -84,41 +85,6 @@ fn goes_far(found: Recut) -> Bool {
 
 fn strays(found: Recut) -> Bool {
   found.corrections.any(it => it is :slid(slid) and slid.strays)
-}
-
-// Cuts that are nearly fair may only be so together, so they're slid together.
-fn all_at_once(job: Job, board: Board, roles: [Role]) -> Recut? {
-  used = List.filled_by(roles.size, index => index).filter(index => roles[index] != :idles)
-  recut_as(try fair_nearby(job, used.map(index => board.steps[index])), board, used)
-}
-
-// A loaf that's just sliced has a part for each customer, so its slices can be slid together
-// however far off they are. They're sorted, so that it doesn't matter which came first.
-fn as_slices(job: Job, board: Board, roles: [Role]) -> Recut? {
-  count = board.steps.size
-  are_all_side_by_side = Lineup(board.steps).pair_count() == count * (count - 1) / 2
-  if count != job.orders.size - 1 or roles.has(:idles) or not are_all_side_by_side { return none }
-  used = List.filled_by(count, index => index).sorted_by(index => {
-    stroke = board.steps[index].stroke
-    (stroke.x1, stroke.y1, stroke.x2, stroke.y2)
-  })
-
-  recut_as(try fair_slices(job, used.map(index => board.steps[index])), board, used)
-}
-
-// `used` has the position on the board of each of the trial's steps.
-fn recut_as(trial: Trial, board: Board, used: [Int]) -> Recut {
-  corrections = List.filled_by(board.steps.size, index => {
-    position = used.find(index) else return Correction.idle
-    as_slid(board.steps[index], trial.board.steps[position], trial.shifts[position])
-  })
-
-  Recut { corrections, pieces: trial.pieces, weighing: trial.weighing }
-}
-
-fn as_slid(own: Step, slid: Step, shift: F64) -> Correction {
-  if not own.parts_bread and not slid.parts_bread and shift.abs() < 0.001 { return :opening }
-  :slid(SlidCut { cut: slid.cut, shift, is_fair: true, strays: slid.cut.strays_from(own.cut) })
 }
 
 // Each cut goes to its nearest fair place within the limit, on what the earlier ones left. Slices

@@ -2,6 +2,7 @@
 import math
 import ../basket { Job }
 import ../board { Board, Step }
+import ../correction { Correction, Recut, SlidCut }
 import ../knife { Cut, cut_across }
 import ../piece { Piece }
 import ../weighing { Weighing, weigh }
@@ -61,4 +62,20 @@ fn slid_cut(step: Step, pieces: [Piece], shift: F64, reach: Reach) -> Cut? {
     :whole_stroke => step.cut.slid_in(pieces, step.stroke, shift)
     :right_across => cut_across(pieces, step.cut.line.shifted(shift)).stroke_over(_ => true)
   }
+}
+
+// What the page is told of a fair @ `used` has the position on the player's board of each of
+// the trial's steps, and the rest are idle.
+pub fn Trial.as_recut(self, own: Board, used: [Int]) -> Recut {
+  corrections = List.filled_by(own.steps.size, index => {
+    position = used.find(index) else return Correction.idle
+    as_slid(own.steps[index], @board.steps[position], @shifts[position])
+  })
+
+  Recut { corrections, pieces: @pieces, weighing: @weighing }
+}
+
+fn as_slid(own: Step, slid: Step, shift: F64) -> Correction {
+  if not own.parts_bread and not slid.parts_bread and shift.abs() < 0.001 { return :opening }
+  :slid(SlidCut { cut: slid.cut, shift, is_fair: true, strays: slid.cut.strays_from(own.cut) })
 }
