@@ -2,12 +2,14 @@ import math
 import random
 import ./basket { job_for }
 import ./geometry { Line, Point, point }
-import ./knife { Stroke, cut_across }
+import ./knife { Cut, Stroke, cut_across }
+import ./piece { Piece }
 import ./recipes { Bread }
 import ./shapes {
   Hand, across_at, box, cut_at_random, cut_up, down_at, hole, hooked_ring, horseshoe, job_with, rim,
   square_ring, stroke, tin_loaf, traced,
 }
+import ./weighing { weigh }
 
 fn recut_of(job: Job, strokes: [Stroke]) -> Recut {
   board = cut_up(job, strokes)

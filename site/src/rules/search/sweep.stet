@@ -19,13 +19,13 @@ const closer_looks = 12
 // sorted from heavy to light. It may be slid as far as `limit`, and has to keep its place in the
 // lineup. `before` has the cut that's drawn for each earlier step.
 pub data Sweep {
-  pieces: List<Piece>,
+  pieces: [Piece],
   cut: Cut,
-  targets: List<Int>,
+  targets: [Int],
   grams_per_area: F64,
   limit: F64,
-  lineup: Lineup,
-  before: List<Cut?>,
+  lineup: read Lineup,
+  before: [Cut?],
 }
 
 // A place that has been tried, and the grams by which it misses before any rounding.
