@@ -37,9 +37,15 @@ pub fn replay(job: Job, strokes: [Stroke]) -> Board? {
       and board.steps.size == strokes.size
   }
 
+  board = replay_until_refused(job, strokes)
+  if board.steps.size == strokes.size { board } else { none }
+}
+
+// The board as it is when the knife first refuses one of these strokes, or else after them all.
+pub fn replay_until_refused(job: Job, strokes: [Stroke]) -> Board {
   var board = Board(job)
   for stroke in strokes {
-    if not board.cut(stroke) { return none }
+    if not board.cut(stroke) { break }
   }
 
   board

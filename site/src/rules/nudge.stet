@@ -1,6 +1,6 @@
 // Moves a cut by a millimeter, before the loaf is weighed.
 import ./basket { Job }
-import ./board { Board, replay }
+import ./board { replay, replay_until_refused }
 import ./knife { Stroke }
 
 // How far an arrow moves a stroke, in the board's units, which are half a millimeter.
@@ -63,8 +63,10 @@ pub fn nudged(job: Job, strokes: [Stroke], position: Int, arrow: Arrow) -> List<
 
   var after: List<Stroke> = strokes
   after[position] = moved(strokes[position], arrow) else fail Refusal.out_of_range
-  if replay(job, after) is none { fail refusal_of(job, after) }
-  after
+  board = replay_until_refused(job, after)
+  made = board.steps.size
+  if made == after.size { return after }
+  fail if board.can_cut() { Refusal.cuts_nothing(made) } else { Refusal.no_cut_left(made) }
 }
 
 fn moved(stroke: Stroke, arrow: Arrow) -> Stroke? {
@@ -74,14 +76,4 @@ fn moved(stroke: Stroke, arrow: Arrow) -> Stroke? {
     x2: try i16.of(arrow.dx + stroke.x2),
     y2: try i16.of(arrow.dy + stroke.y2),
   }
-}
-
-fn refusal_of(job: Job, strokes: [Stroke]) -> Refusal {
-  var board = Board(job)
-  for position, stroke in strokes {
-    if not board.can_cut() { return :no_cut_left(position) }
-    if not board.cut(stroke) { return :cuts_nothing(position) }
-  }
-
-  panic("strokes that don't replay have one that's refused")
 }
