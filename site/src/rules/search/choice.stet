@@ -27,12 +27,26 @@ fn cutting_of(job: Job, board: Board, roles: [Role]) -> Cutting {
   if is_just_sliced(job, board, roles) { :just_sliced } else { :other }
 }
 
+// There's a correction for each cut, and none is called unfair if together they're 0 g off.
+spec fn is_answer(found: Recut, board: Board) -> Bool {
+  found.corrections.size == board.steps.size
+    and if found.weighing?.error == 0 {
+      every correction in found.corrections {
+        if correction is :slid(slid) { slid.is_fair }
+      }
+    }
+}
+
 // The fairest cuts that can be found. The searches that slide the cuts together answer only if
 // they're 0 g off. Sliding them in turn always answers, so unless that's fair and close, it's kept
 // as a last resort.
 pub fn fairest_cuts(job: Job, board: Board, roles: [Role]) -> Recut {
+  claim is_answer(result, board)
+
   var last_resort: Recut? = none
   for search in searches_for(cutting_of(job, board, roles)) {
+    invariant if last_resort is some(kept) { is_answer(kept, board) }
+
     answer = match search {
       :nearby => slide_nearby(job, board, roles)
       :sliced => slide_slices(job, board)
