@@ -43,7 +43,7 @@ view Page() {
       </div>
     </header>
     <main>
-      <Loaf key={(shop.code, shop.book.current, shop.position)} position={shop.position}/>
+      <Stage key={(shop.code, shop.book.current, shop.position)} position={shop.position}/>
       <Scoreboard/>
       <Gauge leans={shop.baker.leans()}/>
     </main>
@@ -70,7 +70,8 @@ view PanelDialog(panel: Panel) {
   </dialog.Dialog>
 }
 
-view Loaf(position: Int) {
+// Shows the loaf at this position, being cut or served. After the last loaf, it shows the results.
+view Stage(position: Int) {
   // Finding the fair cuts takes a moment, so the outcome that serving worked out is kept.
   var just_served: Outcome? = none
   live outcome = if @just_served is none { shop.outcome_at(position) } else { @just_served }
@@ -78,7 +79,7 @@ view Loaf(position: Int) {
   // Whichever way a loaf is opened for cutting, the page may have been scrolled away from it.
   task bring_into_view {
     run while position == shop.errors.size and not shop.is_finished
-    restart on shop.requests, router.url
+    restart on shop.scroll_requests, router.url
 
     loop {
       _ = await Window.next_frame()

@@ -59,18 +59,19 @@ pub fn code_of_today() -> BasketCode {
   read_code("{today}") else "today"
 }
 
-// How often a loaf has been asked for, even the one that was on the board already.
-pub var requests = 0
+// The page scrolls the loaf that's being cut into view each time this goes up. Watching `position`
+// wouldn't do, since a player can ask for the loaf that's on the board already.
+pub var scroll_requests = 0
 
 pub fn look_at(position: Int) {
   @bookmark = Bookmark { code: @code, baker: @book.current, position }
-  @requests += 1
+  @scroll_requests += 1
 }
 
 // Goes on to the first loaf that hasn't been served.
 pub fn go_on() {
   @bookmark = none
-  @requests += 1
+  @scroll_requests += 1
 }
 
 // It's none unless that loaf has been served.

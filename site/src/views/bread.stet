@@ -24,7 +24,7 @@ table finish_of(bread: Bread) -> Finish {
   :country   => Finish { is_folded: false, sprinkles: 1500, sprinkle_length: 0.8 }
 }
 
-// The whole loaf's crust. Draw it once in an <svg>, and each Slice there shows a part of it.
+// The whole loaf's crust. Draw it once in an <svg>, and each BreadPiece there shows a part of it.
 pub view Crust(loaf: Loaf) {
   <defs>
     <g id="crust" class="crust bread-{loaf.bread.name}">
@@ -74,14 +74,14 @@ fn sprinkles(loaf: Loaf) -> List<Segment> {
   })
 }
 
-// `number` has to differ for each Slice on the page.
-pub view Slice(piece: Piece, number: Int) {
+// `number` has to differ for each BreadPiece on the page.
+pub view BreadPiece(piece: Piece, number: Int) {
   live outline = paths.outline(piece)
   live cut_edges = paths.lines(piece.edges(of_crust: false))
 
-  <clipPath id="slice-{number}"><path d={@outline}/></clipPath>
+  <clipPath id="piece-{number}"><path d={@outline}/></clipPath>
   <path class="shadow" d={@outline}/>
-  <g clip-path="url(#slice-{number})">
+  <g clip-path="url(#piece-{number})">
     <use href="#crust"/>
     <path class="crumb" d={@cut_edges}/>
   </g>

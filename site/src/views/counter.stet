@@ -1,5 +1,5 @@
 // The customers, their scales, and the pieces on their way there.
-import ./bread { Slice }
+import ./bread { BreadPiece }
 import ./customer { Customer }
 import ./pile { pile_up }
 import ../rules/basket { Job, Order }
@@ -73,7 +73,7 @@ pub view Pieces(pieces: [Piece], stations: [Station]) {
     move = place.minus(foot.times(scale))
 
     <g class="piece" style.transform="translate({move.x}px, {move.y}px) scale({scale})">
-      <Slice piece={piece} number={number}/>
+      <BreadPiece piece={piece} number={number}/>
     </g>
   }
 }

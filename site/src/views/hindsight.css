@@ -3,8 +3,6 @@
 .halo { stroke: #fff; stroke-width: 9; stroke-linecap: round; opacity: 0.8; }
 .fair-cut { stroke: #0b8457; stroke-width: 5; stroke-dasharray: 13 7; }
 .fair-cut.inexact { stroke: #c7352b; stroke-dasharray: 5 6; }
-.tag { fill: #3a2012; }
-.tag-number { fill: #fff; font-size: 22px; font-weight: 700; text-anchor: middle; }
 
 .legend { display: flex; gap: 1rem; color: var(--muted-foreground); font-size: 0.8rem; }
 

@@ -1,12 +1,11 @@
 // Shows where the cuts should have gone, on the board and in words.
+import ./cut_numbers { CutNumbers }
 import ./paths
 import ../rules/board { Board }
 import ../rules/correction { Correction, Recut, SlidCut }
-import ../rules/geometry { Point, board_height, board_width, millimeters_per_unit }
+import ../rules/geometry { millimeters_per_unit }
 import ../rules/knife { Cut }
 import ../rules/piece { Piece }
-
-const tag_radius = 16.0
 
 // The pale print that the loaf leaves on the board, with the player's cuts.
 pub view Imprint(whole: Piece, board: Board) {
@@ -22,36 +21,6 @@ pub view FairCuts(board: Board, fair: Recut) {
     if correction is :slid(slid) { <FairCut cut={slid.cut} is_fair={slid.is_fair}/> }
   }
   if board.steps.size > 1 { <CutNumbers board={board}/> }
-}
-
-pub view CutNumbers(board: Board) {
-  for index, place in number_places(board) key index {
-    <circle class="tag" cx={place.x} cy={place.y} r={tag_radius}/>
-    <text class="tag-number" x={place.x} y={place.y + 8.0}>{index + 1}</text>
-  }
-}
-
-// A number goes near the start of its cut. If it would cover an earlier one there, it goes to the
-// nearest free spot on the cut's line, if the board has one.
-fn number_places(board: Board) -> List<Point> {
-  var places = List<Point>()
-  for step in board.steps {
-    first = step.cut.segments()[0]
-    start = first.from.toward(first.to, 0.15)
-    spots = [0, 1, -1, 2, -2, 3, -3, 4, -4, 5, -5, 6, -6].map(strides => {
-      start.plus(step.cut.line.direction.times(F64(strides) * 1.5 * tag_radius))
-    })
-
-    places.push(spots.first_where(spot => is_free(spot, places)) else start)
-  }
-
-  places
-}
-
-fn is_free(spot: Point, taken: [Point]) -> Bool {
-  tag_radius < spot.x < F64(board_width) - tag_radius
-    and tag_radius < spot.y < F64(board_height) - tag_radius
-    and taken.all(other => other.distance(spot) >= 2.0 * tag_radius)
 }
 
 view FairCut(cut: Cut, is_fair: Bool) {

@@ -3,8 +3,9 @@ import icons { Icon }
 import ./bench { Bench }
 import ./bread { Crust }
 import ./counter { Bubbles, Counter, Pieces, Station, empty_stations, stations_at }
+import ./cut_numbers { CutNumbers }
 import ./gauge { describe_lean }
-import ./hindsight { Corrections, CutNumbers, FairCuts, Imprint }
+import ./hindsight { Corrections, FairCuts, Imprint }
 import ./nudges { Nudges, describe_refusal }
 import ./verdict { Verdict }
 import ../rules/basket { Job }
