@@ -6,8 +6,8 @@ import ./player {
 }
 import ./rules/baker { Baker, Name, Serving }
 import ./rules/book { Book }
+import ./rules/helpers/strokes { across_at }
 import ./rules/rival { Rival, kims_basket, sent_cuts }
-import ./rules/shapes { across_at }
 import ./screen { loaf_outline, praise, reading_count, scoreboard, total }
 
 with test_tabs

@@ -1,8 +1,8 @@
 import json
 import test_tabs { BrowserTab, css, open_tab, wait }
 import ./player { copy_link, drag_knife, skip_loaves, slice_down, weigh }
+import ./rules/helpers/strokes { stroke }
 import ./rules/knife { Stroke }
-import ./rules/shapes { stroke }
 import ./screen {
   advice, corrections, cut_edges, cut_numbers, cuts_left, orders, piece_count, receipt, scales,
   score, scoreboard, sums, warning_count,

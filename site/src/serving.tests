@@ -1,6 +1,6 @@
 import test_tabs { css, open_tab, wait }
 import ./player { drag_knife, grams_left_of, skip_loaves, slice_down, weigh }
-import ./rules/shapes { diced_wheat_ear }
+import ./rules/helpers/strokes { diced_wheat_ear }
 import ./screen { drawn_count, loaf_outline, orders, receipt, remarks, scales, score, sums }
 
 with test_tabs

@@ -1,4 +1,6 @@
-import ./shapes { down_at, job_with, tin_loaf }
+import ./helpers/games { job_with }
+import ./helpers/shapes { tin_loaf }
+import ./helpers/strokes { down_at }
 
 fn halves() -> List<Job> { List.filled(2, job_with(tin_loaf(), 600, [1, 1])) }
 fn cut_at(x: i16, lean: Lean? = none) -> Serving { Serving { strokes: [down_at(x)], lean } }

@@ -2,11 +2,10 @@ import math
 import random
 import ./basket { job_for }
 import ./geometry { Point, Segment, line_through, point }
+import ./helpers/games { cut_at_random, job_with }
+import ./helpers/shapes { horseshoe, square_ring, tin_loaf }
+import ./helpers/strokes { Hand, across_at, down_at, random_stroke, stroke }
 import ./recipes { Bread }
-import ./shapes {
-  Hand, across_at, cut_at_random, down_at, horseshoe, job_with, random_stroke, square_ring, stroke,
-  tin_loaf,
-}
 
 test "the knife is put down after one cut fewer than there are customers" {
   job = job_with(tin_loaf(), 600, [1, 1, 1])

@@ -1,6 +1,8 @@
 import ./baker { Serving }
 import ./basket { BasketCode, Job }
-import ./shapes { down_at, job_with, tin_loaf }
+import ./helpers/games { job_with }
+import ./helpers/shapes { tin_loaf }
+import ./helpers/strokes { down_at }
 import ./standings { standings }
 
 fn halves() -> List<Job> { List.filled(2, job_with(tin_loaf(), 600, [1, 1])) }

@@ -1,11 +1,11 @@
 import random
 import ./basket { job_for }
 import ./fair { recut }
+import ./helpers/games { cut_at_random, cut_up, job_in, job_with }
+import ./helpers/shapes { mallet, rim, tin_loaf }
+import ./helpers/strokes { Hand, across_at, down_at, stroke }
 import ./knife { Stroke }
 import ./recipes { Bread }
-import ./shapes {
-  Hand, across_at, cut_at_random, cut_up, down_at, job_in, job_with, mallet, rim, stroke, tin_loaf,
-}
 import ./weighing { weigh }
 
 fn lean_from_halving(whole: Piece, stroke: Stroke) -> Lean? { lean_from(whole, [1, 1], [stroke]) }

@@ -1,14 +1,14 @@
 import math
 import random
 import ./basket { job_for }
+import ./following { traced }
 import ./geometry { Line, Point, point }
+import ./helpers/games { cut_at_random, cut_up, job_with }
+import ./helpers/shapes { box, hole, hooked_ring, horseshoe, rim, square_ring, tin_loaf }
+import ./helpers/strokes { Hand, across_at, down_at, stroke }
 import ./knife { Cut, Stroke, cut_across }
 import ./piece { Piece }
 import ./recipes { Bread }
-import ./shapes {
-  Hand, across_at, box, cut_at_random, cut_up, down_at, hole, hooked_ring, horseshoe, job_with, rim,
-  square_ring, stroke, tin_loaf, traced,
-}
 import ./weighing { weigh }
 
 fn recut_of(job: Job, strokes: [Stroke]) -> Recut {

@@ -1,12 +1,27 @@
 // What comes of following the cuts that the page draws.
+import math
 import random { Rng }
 import ./basket { Job, job_for }
 import ./board { Board }
+import ./helpers/games { cut_at_random, job_in, job_with }
+import ./helpers/strokes { Hand, stroke }
+import ./knife { Cut, cut_across }
 import ./outcome { Outcome, outcome_of }
 import ./piece { Piece }
 import ./recipes { Bread }
-import ./shapes { Hand, cut_at_random, job_in, job_with, stroke, traced }
 import ./weighing { weigh }
+
+// Cuts along the stretches that the page draws for a cut.
+pub fn traced(drawn: Cut, pieces: [Piece]) -> List<Piece> {
+  var cut = cut_across(pieces, drawn.line)
+  cut.chords.retain(chord => {
+    covered =
+      math.sum_of(drawn.chords, own => max(chord.overlap(own.entry.along, own.exit.along), 0.0))
+    2.0 * covered >= chord.exit.along - chord.entry.along
+  })
+
+  cut.apply(pieces)
+}
 
 // The grams that a player would be off who kept their openings, and made the drawn cuts in place of
 // their own. It's none if those are over the allowance, or leave someone without a piece.

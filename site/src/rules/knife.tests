@@ -1,5 +1,6 @@
 import ./basket { job_for }
-import ./shapes { across_at, down_at, horseshoe, square_ring, stroke, tin_loaf }
+import ./helpers/shapes { horseshoe, square_ring, tin_loaf }
+import ./helpers/strokes { across_at, down_at, stroke }
 
 fn areas_after(loaf: Piece, strokes: [Stroke]) -> List<Int> {
   var pieces: List<Piece> = [loaf]

@@ -3,12 +3,14 @@
 import random
 import ./basket { Job, job_for }
 import ./correction { Correction }
+import ./following { traced }
+import ./helpers/games { job_in, job_with }
+import ./helpers/nearly_fair_games { Style, nearly_fair_game }
+import ./helpers/strokes { across_at, down_at, stroke }
 import ./knife { Stroke }
-import ./near_misses { Style, near_miss }
 import ./outcome { Outcome, outcome_of }
 import ./piece { Piece }
 import ./recipes { Bread }
-import ./shapes { across_at, down_at, job_in, job_with, stroke, traced }
 import ./weighing { weigh }
 
 fn played(job: Job, strokes: [Stroke]) -> Outcome {
@@ -90,10 +92,10 @@ test "every cut of a nearly fair loaf has a fair cut within 10 mm, and together 
 ) {
   set_time_limit(120s)
   var rng = random.new(seed)
-  miss = near_miss(bread, style, edit rng)
+  game = nearly_fair_game(bread, style, edit rng)
 
   // A cut that changed nothing gets no fair cut, so where it's needed, the rest can only be close.
-  expect fault_in(miss.job, miss.strokes, may_be_unfair: miss.needs_an_idle_cut()) == none
+  expect fault_in(game.job, game.strokes, may_be_unfair: game.needs_an_idle_cut()) == none
 }
 
 test "the wheat ear of t-6 gets the same fair cuts close by, whichever came first" {

@@ -1,7 +1,9 @@
 import random
 import ./basket { job_for }
+import ./helpers/games { cut_at_random, job_with }
+import ./helpers/shapes { hooked_ring, tin_loaf }
+import ./helpers/strokes { Hand, across_at, down_at, stroke }
 import ./recipes { Bread }
-import ./shapes { Hand, across_at, cut_at_random, down_at, hooked_ring, job_with, stroke, tin_loaf }
 
 test arrows_for {
   down_at(400)                       => [:left, :right]

@@ -1,4 +1,4 @@
-import ./shapes { box, hole, horseshoe, rim, square_ring, tin_loaf }
+import ./helpers/shapes { box, hole, horseshoe, rim, square_ring, tin_loaf }
 
 expect tin_loaf().area() == 60_000.0
 expect horseshoe().area() == 70_000.0

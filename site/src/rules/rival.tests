@@ -1,5 +1,7 @@
 import ./basket { fill_basket }
-import ./shapes { across_at, down_at, horseshoe, job_with, tin_loaf }
+import ./helpers/games { job_with }
+import ./helpers/shapes { horseshoe, tin_loaf }
+import ./helpers/strokes { across_at, down_at }
 
 test "cuts read back as they were written" (loaves: List<List<Stroke>>) {
   expect read_cuts(write_cuts(loaves)) == loaves

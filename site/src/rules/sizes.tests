@@ -1,5 +1,5 @@
+import ./helpers/shapes { box, hole, square_ring }
 import ./piece { Rim }
-import ./shapes { box, hole, square_ring }
 
 fn parts(rims: [Rim]) -> List<Piece> { rims.map(rim => Piece { rims: [rim] }) }
 

@@ -5,11 +5,13 @@ import ./basket { Job, job_for }
 import ./chance { between }
 import ./following { expect_worth_following }
 import ./geometry { Point, heading, point }
+import ./helpers/games { job_in, job_with }
+import ./helpers/shapes { box, tin_loaf }
+import ./helpers/strokes { random_stroke, stroke, stroke_between }
 import ./knife { Cut, Stroke }
 import ./outcome { Outcome, outcome_of }
 import ./piece { Piece }
 import ./recipes { Bread }
-import ./shapes { box, job_in, job_with, random_stroke, stroke, stroke_between, tin_loaf }
 
 fn at(x: Int) -> Stroke { stroke(i16(x), 10, i16(x), 470) }
 

@@ -1,7 +1,7 @@
 import ./basket { fill_basket }
-import ./shapes {
-  across_at, cut_up, diced_wheat_ear, down_at, horseshoe, job_with, square_ring, stroke,
-}
+import ./helpers/games { cut_up, job_with }
+import ./helpers/shapes { horseshoe, square_ring }
+import ./helpers/strokes { across_at, diced_wheat_ear, down_at, stroke }
 
 test "a hole adds nothing to a piece's weight" {
   job = job_with(square_ring(), 800, [2, 1])

@@ -1,7 +1,9 @@
 import random
 import ../rules/basket { job_for }
+import ../rules/helpers/games { cut_at_random, cut_up, job_with }
+import ../rules/helpers/shapes { tin_loaf }
+import ../rules/helpers/strokes { Hand, down_at }
 import ../rules/recipes { Bread }
-import ../rules/shapes { Hand, cut_at_random, cut_up, down_at, job_with, tin_loaf }
 
 test "the numbers of cuts that are side by side are staggered" {
   board =

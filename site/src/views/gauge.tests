@@ -1,5 +1,7 @@
+import ../rules/helpers/games { job_with }
+import ../rules/helpers/shapes { mallet }
+import ../rules/helpers/strokes { down_at }
 import ../rules/outcome { outcome_of }
-import ../rules/shapes { down_at, job_with, mallet }
 
 test describe_lean {
   2  => "You overvalued the thin end: it came out 2% light."

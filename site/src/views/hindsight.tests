@@ -2,11 +2,11 @@ import random
 import ../rules/basket { Job, job_for }
 import ../rules/fair { recut }
 import ../rules/geometry { Point, Segment }
+import ../rules/helpers/games { cut_at_random, cut_up, job_with }
+import ../rules/helpers/shapes { horseshoe, tin_loaf }
+import ../rules/helpers/strokes { across_at, down_at, stroke }
 import ../rules/knife { Stroke }
 import ../rules/recipes { Bread }
-import ../rules/shapes {
-  cut_at_random, across_at, cut_up, down_at, horseshoe, job_with, stroke, tin_loaf,
-}
 import ../rules/weighing { weigh }
 
 fn words_for(job: Job, strokes: [Stroke]) -> List<Text> {

@@ -1,6 +1,8 @@
+import ../helpers/games { cut_up, job_with }
+import ../helpers/shapes { horseshoe, square_ring }
+import ../helpers/strokes { across_at, down_at, stroke }
 import ../knife { Stroke }
 import ../roles { roles_of }
-import ../shapes { across_at, cut_up, down_at, horseshoe, job_with, square_ring, stroke }
 import ../weighing { weigh }
 
 fn cutting_for(job: Job, strokes: [Stroke]) -> Cutting {

@@ -1,9 +1,11 @@
 import random
 import ./trial { trial_of }
 import ../grams { apportion }
+import ../helpers/games { cut_up, job_with }
+import ../helpers/shapes { box, square_ring, tin_loaf }
+import ../helpers/strokes { across_at, down_at, stroke }
 import ../knife { Stroke }
 import ../piece { Piece }
-import ../shapes { across_at, box, cut_up, down_at, job_with, square_ring, stroke, tin_loaf }
 
 fn forecast_for(job: Job, strokes: [Stroke]) -> Forecast {
   trial = trial_of(job, cut_up(job, strokes).steps, strokes.map(_ => 0.0))

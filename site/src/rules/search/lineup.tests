@@ -1,5 +1,7 @@
+import ../helpers/games { cut_up, job_with }
+import ../helpers/shapes { square_ring, tin_loaf }
+import ../helpers/strokes { across_at, down_at, stroke }
 import ../knife { Stroke }
-import ../shapes { across_at, cut_up, down_at, job_with, square_ring, stroke, tin_loaf }
 
 fn steps_of(strokes: [Stroke]) -> List<Step> {
   cut_up(job_with(tin_loaf(), 600, [1, 1, 1]), strokes).steps

@@ -1,19 +1,20 @@
-// Draws loaves that are nearly fair: sliding each stroke sideways by 5 mm or less could make them
+// Makes up games that are nearly fair: sliding each stroke sideways by 5 mm or less could make them
 // 0 g off, with the same bread going to the same customers, clipped tips aside.
 import math { tau }
 import random { Rng }
-import ./basket { Job, job_for }
-import ./board { Board, replay }
-import ./chance { between }
-import ./geometry { Line, heading, line_through, point }
-import ./grams { apportion }
-import ./knife { Stroke, cut_across }
-import ./piece { Piece }
-import ./recipes { Bread }
-import ./roles { roles_of }
-import ./shapes { cut_up, down_at, job_with, stroke_between }
-import ./sizes { size_of }
-import ./weighing { weigh }
+import ./games { cut_up, job_with }
+import ./strokes { down_at, stroke_between }
+import ../basket { Job, job_for }
+import ../board { Board, replay }
+import ../chance { between }
+import ../geometry { Line, heading, line_through, point }
+import ../grams { apportion }
+import ../knife { Stroke, cut_across }
+import ../piece { Piece }
+import ../recipes { Bread }
+import ../roles { roles_of }
+import ../sizes { size_of }
+import ../weighing { weigh }
 
 // 5 mm.
 const furthest_slide = 10.0
@@ -23,20 +24,20 @@ const furthest_slide = 10.0
 pub type Style = slices | right_across | partway
 
 // The loaf is meant to be 0 g off once each stroke has been slid by its shift.
-pub data NearMiss { job: Job, strokes: List<Stroke>, shifts: List<F64> }
+pub data NearlyFairGame { job: Job, strokes: List<Stroke>, shifts: List<F64> }
 
-pub fn near_miss(bread: Bread, style: Style, edit rng: Rng) -> NearMiss {
+pub fn nearly_fair_game(bread: Bread, style: Style, edit rng: Rng) -> NearlyFairGame {
   loop {
     job = job_for(bread, rng.next())
     for _ in 0..20 {
       drawn = if style == :slices { sliced(job, edit rng) } else { slashed(job, style, edit rng) }
-      if drawn is some(miss) and miss.is_nearly_fair() { return miss }
+      if drawn is some(game) and game.is_nearly_fair() { return game }
     }
   }
 }
 
 // The shares lie in any order along the loaf, and the cuts are made in any order.
-fn sliced(job: Job, edit rng: Rng) -> NearMiss? {
+fn sliced(job: Job, edit rng: Rng) -> NearlyFairGame? {
   wanted = rng.sample(job.wanted(), job.orders.size)
   var places = List.filled_by(wanted.size - 1, last => x_with(job, wanted[..last + 1].sum()))
   rng.shuffle(edit places)
@@ -44,7 +45,7 @@ fn sliced(job: Job, edit rng: Rng) -> NearMiss? {
 
   // Aside is to the left of a stroke that runs down the board.
   shifts = List.filled_by(places.size, index => drawn[index] - places[index])
-  NearMiss { job, strokes: drawn.map(x => down_at(i16(x.to_int_clamped(0, 1000)))), shifts }
+  NearlyFairGame { job, strokes: drawn.map(x => down_at(i16(x.to_int_clamped(0, 1000)))), shifts }
 }
 
 // The x that has this many grams to its left.
@@ -62,7 +63,7 @@ fn x_with(job: Job, grams: Int) -> F64 {
   x
 }
 
-fn slashed(job: Job, style: Style, edit rng: Rng) -> NearMiss? {
+fn slashed(job: Job, style: Style, edit rng: Rng) -> NearlyFairGame? {
   var board = Board(job), strokes = List<Stroke>()
   while not board.is_ready() or (board.can_cut() and rng.chance(0.8)) {
     aim = point(between(edit rng, 250.0, 750.0), between(edit rng, 120.0, 360.0))
@@ -73,18 +74,18 @@ fn slashed(job: Job, style: Style, edit rng: Rng) -> NearMiss? {
   }
 
   shifts = strokes.map(_ => between(edit rng, -furthest_slide, furthest_slide))
-  pieces = try NearMiss { job, strokes, shifts }.slid_pieces()
+  pieces = try NearlyFairGame { job, strokes, shifts }.slid_pieces()
   weights = apportion(job.loaf.grams, pieces.map(size_of)).sorted().reversed()
   var wanted = weights[..job.orders.size].map(grams => grams)
   for grams in weights[wanted.size..] { wanted[rng.below(wanted.size)] += grams }
 
   // No basket has an order for less than a sixth.
   if wanted.any(grams => 12 * grams < job.loaf.grams) { return none }
-  NearMiss { job: job_with(job.loaf.whole, job.loaf.grams, wanted), strokes, shifts }
+  NearlyFairGame { job: job_with(job.loaf.whole, job.loaf.grams, wanted), strokes, shifts }
 }
 
 // It's none if the knife would refuse a slid stroke, or they leave too few pieces.
-fn NearMiss.slid_pieces(self) -> List<Piece>? {
+fn NearlyFairGame.slid_pieces(self) -> List<Piece>? {
   var pieces: List<Piece> = [@job.loaf.whole], cuts_left = @job.orders.size - 1
   for index, stroke in @strokes {
     length = stroke.from().distance(stroke.to())
@@ -101,11 +102,11 @@ fn NearMiss.slid_pieces(self) -> List<Piece>? {
 }
 
 // Whether the slid strokes are fair only with one whose cut, as it was drawn, changed nothing.
-pub fn NearMiss.needs_an_idle_cut(self) -> Bool {
+pub fn NearlyFairGame.needs_an_idle_cut(self) -> Bool {
   own = cut_up(@job, @strokes)
   roles = roles_of(@job, own, weigh(@job, own.pieces))
   used = List.filled_by(roles.size, index => index).filter(index => roles[index] != :idles)
-  rest = NearMiss {
+  rest = NearlyFairGame {
     job: @job,
     strokes: used.map(it => @strokes[it]),
     shifts: used.map(it => @shifts[it]),
@@ -115,7 +116,7 @@ pub fn NearMiss.needs_an_idle_cut(self) -> Bool {
   weigh(@job, pieces).error > 0
 }
 
-fn NearMiss.is_nearly_fair(self) -> Bool {
+fn NearlyFairGame.is_nearly_fair(self) -> Bool {
   own = replay(@job, @strokes) else return false
   slid = @slid_pieces() else return false
   if not own.is_ready() or weigh(@job, slid).error > 0 { return false }
@@ -124,7 +125,7 @@ fn NearMiss.is_nearly_fair(self) -> Bool {
 
 // Whether most of each piece has the same owner among the others. A tip needn't, which is any piece
 // under a twentieth of the loaf. Orders that are only a gram apart count as the same.
-fn NearMiss.keeps_its_owners(self, pieces: [Piece], others: [Piece]) -> Bool {
+fn NearlyFairGame.keeps_its_owners(self, pieces: [Piece], others: [Piece]) -> Bool {
   (before, after) = (weigh(@job, pieces), weigh(@job, others))
   for index, piece in pieces {
     if 20 * before.weights[index] < @job.loaf.grams { continue }
