@@ -1,7 +1,7 @@
 import json
 import test_tabs { BrowserTab, css, open_tab, wait }
 import ./player { copy_link, drag_knife, skip_loaves, slice_down, weigh }
-import ./rules/helpers/strokes { stroke }
+import ./rules/helpers/strokes { down_at, stroke }
 import ./rules/knife { Stroke }
 import ./screen {
   advice, corrections, cut_edges, cut_numbers, cuts_left, orders, piece_count, receipt, scales,
@@ -9,8 +9,6 @@ import ./screen {
 }
 
 with test_tabs
-
-fn at(x: i16) -> Stroke { stroke(x, 10, x, 470) }
 
 // The strokes that are saved for the loaf that's being cut.
 fn draft(tab: BrowserTab) -> List<Stroke> {
@@ -30,7 +28,7 @@ test "a nudged cut moves on the board at once, and has no weights until it loses
   slice_down(tab, 430)
   expect arrows(tab) == 2 and cut_numbers(tab) == ["1"]
   nudge_twice(tab, "1 left")
-  expect draft(tab) == [at(426)] and cuts_left(tab) == "0 cuts left"
+  expect draft(tab) == [down_at(426)] and cuts_left(tab) == "0 cuts left"
   expect cut_edges(tab)?.starts_with("M426.0,") == true
   expect scales(tab) == ["0 g", "0 g"] and score(tab) == ""
 
@@ -61,7 +59,7 @@ test "a nudge to one of four cuts outlasts a reload, and goes to a friend in a l
   expect tab.texts(css(".nudges b")) == cut_numbers(tab)
   tab.click("Nudge cut 2 left")
   tab.reload()
-  expect draft(tab) == [at(645), at(398), at(506), at(297)]
+  expect draft(tab) == [down_at(645), down_at(398), down_at(506), down_at(297)]
   for index, x in [645, 398, 506, 297] {
     tag = css("#bench > .tag:nth-of-type({index + 1})")
     expect tab.attribute(tag, "cx")?.to_float()?.round() == F64(x)
@@ -97,7 +95,7 @@ test "Undo takes back the last cut, and not the last nudge" {
   for x in [380, 600] { slice_down(tab, x) }
   nudge_twice(tab, "1 right")
   tab.click("Undo")
-  expect draft(tab) == [at(384)] and cuts_left(tab) == "1 cut left"
+  expect draft(tab) == [down_at(384)] and cuts_left(tab) == "1 cut left"
   expect cut_numbers(tab) == ["1"] and arrows(tab) == 2
   slice_down(tab, 620)
   weigh(tab)
@@ -108,14 +106,14 @@ test "a nudge that would miss the bread does nothing, and the page says why" {
   tab = open_tab("/?basket=rye")
   slice_down(tab, 940)
   tab.click("Nudge cut 1 right")
-  expect draft(tab) == [at(942)] and warning_count(tab) == 0
+  expect draft(tab) == [down_at(942)] and warning_count(tab) == 0
   tab.click("Nudge cut 1 right")
-  expect draft(tab) == [at(942)] and warning_count(tab) == 1
+  expect draft(tab) == [down_at(942)] and warning_count(tab) == 1
   expect advice(tab) == "Cut 1 stays put, since it would have no bread to cut."
   expect tab.is_focused("Nudge cut 1 right")
 
   tab.click("Nudge cut 1 left")
-  expect draft(tab) == [at(940)] and warning_count(tab) == 0
+  expect draft(tab) == [down_at(940)] and warning_count(tab) == 0
   expect advice(tab) == "There’s a piece for everyone. Happy with them?"
 }
 
@@ -125,7 +123,7 @@ test "a nudge that would spoil a later cut does nothing, and the page names that
   skip_loaves(tab, 3)
   for x in [400, 402] { slice_down(tab, x) }
   tab.click("Nudge cut 1 right")
-  expect draft(tab) == [at(400), at(402)]
+  expect draft(tab) == [down_at(400), down_at(402)]
   expect advice(tab) == "Cut 1 stays put, since cut 2 would have no bread to cut."
 }
 
@@ -137,7 +135,7 @@ test "a nudge that would use up the cuts too soon does nothing, and the page say
   slice_down(tab, 680)
   drag_knife(tab, 500, 240, 500, 470)
   tab.click("Nudge cut 1 left")
-  expect draft(tab) == [stroke(396, 10, 396, 240), at(680), stroke(500, 240, 500, 470)]
+  expect draft(tab) == [stroke(396, 10, 396, 240), down_at(680), stroke(500, 240, 500, 470)]
   expect advice(tab) == "Cut 1 stays put, since your cuts would be used up before cut 3."
   weigh(tab)
   expect scales(tab) == ["335 g", "220 g", "37 g"] and score(tab) == "320 g off"
@@ -179,7 +177,7 @@ test "two tabs that nudge the same loaf each go on from where the other left it"
   (first, second) = (open_tab("/?basket=rye"), open_tab("/?basket=rye"))
   slice_down(first, 430)
   for tab in [second, first, second] { tab.click("Nudge cut 1 left") }
-  expect draft(first) == [at(424)]
+  expect draft(first) == [down_at(424)]
   weigh(first)
   expect arrows(second) == 0 and draft(second).is_empty()
 }
@@ -215,6 +213,6 @@ test "on a phone, the arrows suit a finger, and the loaf stays in view while the
     expect tab.bounding_boxes(css(".nudges button")) == buttons
   }
 
-  expect draft(tab) == [at(645), at(398), at(506), at(297)]
+  expect draft(tab) == [down_at(645), down_at(398), down_at(506), down_at(297)]
   expect not tab.overflows_horizontally(css("html"))
 }

@@ -1,7 +1,6 @@
 import random
 import ./basket { job_for }
-import ./fair { recut }
-import ./helpers/games { cut_at_random, cut_up, job_in, job_with }
+import ./helpers/games { cut_up, job_in, job_with, played, played_at_random }
 import ./helpers/shapes { mallet, rim, tin_loaf }
 import ./helpers/strokes { Hand, across_at, down_at, stroke }
 import ./knife { Stroke }
@@ -11,13 +10,7 @@ import ./weighing { weigh }
 fn lean_from_halving(whole: Piece, stroke: Stroke) -> Lean? { lean_from(whole, [1, 1], [stroke]) }
 
 fn lean_from(whole: Piece, shares: [Int], strokes: [Stroke]) -> Lean? {
-  lean_on(job_with(whole, 800, shares), strokes)
-}
-
-fn lean_on(job: Job, strokes: [Stroke]) -> Lean? {
-  board = cut_up(job, strokes)
-  weighing = weigh(job, board.pieces)
-  lean_of(job, board.pieces, weighing, recut(job, board, weighing))
+  played(job_with(whole, 800, shares), strokes).lean
 }
 
 test "a light handle means that thin ends were overvalued, and a light head that middles were" {
@@ -52,8 +45,7 @@ test "a miss says nothing about shapes if the halves are alike" {
 
 test "a crumb counts toward its share, even if it lies right where the share should" {
   job = job_with(mallet(), 800, [1, 1])
-  board = cut_up(job, [down_at(340)])
-  fair = recut(job, board, weigh(job, board.pieces))
+  fair = played(job, [down_at(340)]).fair
 
   // The handle's share is 155 g, 10 g and 195 g, and the fair one balances in the middle of those.
   strokes = [down_at(340), down_at(495), down_at(505)]
@@ -71,18 +63,18 @@ test "two arms on one scale are read as one thin share" {
 test "there's no reading if scattered shares aren't mostly the bread of the fair ones" {
   // Going by where the shares balance, a thin one would be 80% light.
   strokes = [stroke(767, 452, 879, 68), stroke(188, 21, 45, 389)]
-  expect lean_on(job_for(:wheat_ear, 6), strokes) is none
+  expect played(job_for(:wheat_ear, 6), strokes).lean is none
 }
 
 test "scattered shares that are nearly fair are read against the fair ones beside them" {
   // This is 8 g off.
   strokes = [stroke(532, 311, 103, 66), stroke(942, 158, 164, 381)]
-  expect lean_on(job_for(:wheat_ear, 309), strokes) == 0
+  expect played(job_for(:wheat_ear, 309), strokes).lean == 0
 }
 
 test "a wheat ear with no share over 3 g off isn't read as far off" {
   strokes = each([down_at(367), across_at(229)], [across_at(229), down_at(367)])
-  lean = lean_on(job_in("t-6", :wheat_ear), strokes)
+  lean = played(job_in("t-6", :wheat_ear), strokes).lean
   expect lean is none or (lean is some(percent) and percent.abs() <= 5)
 }
 
@@ -94,9 +86,8 @@ test "a reading is the miss of some of the customers, as their receipt shows it"
   set_time_limit(120s)
   var rng = random.new(seed)
   job = job_for(bread, seed)
-  board = cut_at_random(job, hand, edit rng)
-  weighing = weigh(job, board.pieces)
-  lean = lean_of(job, board.pieces, weighing, recut(job, board, weighing)) else return
+  outcome = played_at_random(job, hand, edit rng)
+  (weighing, lean) = (outcome.weighing, outcome.lean else return)
 
   // What each group of customers ordered, and was served.
   var groups: List<(Int, Int)> = [(0, 0)]

@@ -3,10 +3,10 @@ import math
 import random { Rng }
 import ./basket { Job, job_for }
 import ./board { Board }
-import ./helpers/games { cut_at_random, job_in, job_with }
+import ./helpers/games { cut_at_random, job_in, job_with, played }
 import ./helpers/strokes { Hand, stroke }
 import ./knife { Cut, cut_across }
-import ./outcome { Outcome, outcome_of }
+import ./outcome { Outcome }
 import ./piece { Piece }
 import ./recipes { Bread }
 import ./weighing { weigh }
@@ -46,7 +46,7 @@ pub fn error_of_following(job: Job, outcome: Outcome) -> Int? {
 test "a wheat ear that's 10 g off isn't shown cuts that are further off" {
   job = job_in("r-5754", :wheat_ear)
   strokes = [stroke(14, 482, 838, 22), stroke(9, 86, 990, 397), stroke(291, 328, 358, 471)]
-  outcome = outcome_of(job, strokes) else panic("there isn't a piece for everyone")
+  outcome = played(job, strokes)
   expect job.wanted() == [106, 105, 105, 105] and outcome.weighing.error == 10
   expect outcome.fair.corrections[2] == :idle
   expect not outcome.fair.draws_a_cut()
@@ -90,6 +90,5 @@ test "following the drawn cuts is never further off, and is 0 g off if all are c
     (usual, cut_at_random(usual, hand, edit rng))
   }
 
-  outcome = outcome_of(job, board.steps.map(step => step.stroke))
-  expect_worth_following(job, outcome else panic("there's a piece for everyone"))
+  expect_worth_following(job, played(job, board.steps.map(step => step.stroke)))
 }

@@ -4,18 +4,14 @@ import random
 import ./basket { Job, job_for }
 import ./correction { Correction }
 import ./following { traced }
-import ./helpers/games { job_in, job_with }
+import ./helpers/games { job_in, job_with, played }
 import ./helpers/nearly_fair_games { Style, nearly_fair_game }
 import ./helpers/strokes { across_at, down_at, stroke }
 import ./knife { Stroke }
-import ./outcome { Outcome, outcome_of }
+import ./outcome { Outcome }
 import ./piece { Piece }
 import ./recipes { Bread }
 import ./weighing { weigh }
-
-fn played(job: Job, strokes: [Stroke]) -> Outcome {
-  outcome_of(job, strokes) else panic("there isn't a piece for everyone")
-}
 
 // The x of an upright fair cut, or the y of a level one.
 fn place_of(correction: Correction) -> F64 {
@@ -33,7 +29,7 @@ fn is_corrected_to(outcome: Outcome, places: [F64]) -> Bool {
 }
 
 test "upright cuts that are nearly fair get the fair cuts beside them" {
-  (job, drawn, error, places): (Job, List<i16>, Int, List<F64>) = each(
+  (job, drawn, error, places): (Job, List<Int>, Int, List<F64>) = each(
     (job_in("t-89", :crescent), [487, 333], 4, [483.5, 330.9]),
     (job_in("t-24", :pretzel), [524, 655], 4, [524.5, 658.7]),
     (job_in("t-50", :wheat_ear), [483, 321, 670], 8, [480.3, 322.1, 662.1]),
@@ -45,7 +41,7 @@ test "upright cuts that are nearly fair get the fair cuts beside them" {
 }
 
 test "crossing cuts that are nearly fair get the same fair cuts, whichever came first" {
-  (job, x, y, shares, places): (Job, i16, i16, List<Int>, List<F64>) = each(
+  (job, x, y, shares, places): (Job, Int, Int, List<Int>, List<F64>) = each(
     (job_in("t-26", :ring), 518, 174, [177, 174, 169], [512.9, 178.0]),
     (job_in("t-7", :pretzel), 521, 200, [113, 108, 108], [523.8, 195.6]),
   )

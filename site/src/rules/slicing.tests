@@ -5,19 +5,13 @@ import ./basket { Job, job_for }
 import ./chance { between }
 import ./following { expect_worth_following }
 import ./geometry { Point, heading, point }
-import ./helpers/games { job_in, job_with }
+import ./helpers/games { job_in, job_with, played }
 import ./helpers/shapes { box, tin_loaf }
-import ./helpers/strokes { random_stroke, stroke, stroke_between }
+import ./helpers/strokes { down_at, random_stroke, stroke, stroke_between }
 import ./knife { Cut, Stroke }
 import ./outcome { Outcome, outcome_of }
 import ./piece { Piece }
 import ./recipes { Bread }
-
-fn at(x: Int) -> Stroke { stroke(i16(x), 10, i16(x), 470) }
-
-fn played(job: Job, strokes: [Stroke]) -> Outcome {
-  outcome_of(job, strokes) else panic("there isn't a piece for everyone")
-}
 
 fn orders_of(strokes: [Stroke]) -> List<List<Stroke>> {
   if strokes.is_empty() { return [[]] }
@@ -36,9 +30,9 @@ test "plain slices get the fair cuts beside them, in whatever order they were ma
   set_time_limit(120s)
   leaning = [stroke(443, 15, 466, 465), stroke(298, 15, 295, 465)]
   (job, strokes, error, advice): (Job, List<Stroke>, Int, List<F64>) = each(
-    (job_in("r-6028", :country), [289, 507, 389, 659].map(at), 78, [6.5, 11.0, 10.5, 6.0]),
+    (job_in("r-6028", :country), [289, 507, 389, 659].map(down_at), 78, [6.5, 11.0, 10.5, 6.0]),
     (job_in("z-150", :crescent), leaning, 32, [-12.0, 0.0]),
-    (job_in("t-42", :crescent), [508, 371].map(at), 46, [18.0, -3.5]),
+    (job_in("t-42", :crescent), [508, 371].map(down_at), 46, [18.0, -3.5]),
   )
 
   for order in orders_of(strokes) {
@@ -55,7 +49,7 @@ test "the eye reads the crescent of z-150 alike, whichever slice came first" {
 }
 
 test "no slice of a wheat ear that's 6 g off is sent over 30 mm" {
-  for order in orders_of([472, 694, 285].map(at)) {
+  for order in orders_of([472, 694, 285].map(down_at)) {
     outcome = played(job_in("r-3031", :wheat_ear), order)
     expect outcome.weighing.error == 6
     for it in order { expect advice_for(it, outcome).abs() <= 30.0 }
@@ -64,8 +58,8 @@ test "no slice of a wheat ear that's 6 g off is sent over 30 mm" {
 
 test "a slice is sent to a nearer fair cut if that gives a tip to someone else" {
   // With each share in one band of the loaf, the first slice would have to move 18 mm.
-  outcome = played(job_for(:wheat_ear, 22), [324, 540, 744].map(at))
-  expect advice_for(at(324), outcome).abs() < 10.0
+  outcome = played(job_for(:wheat_ear, 22), [324, 540, 744].map(down_at))
+  expect advice_for(down_at(324), outcome).abs() < 10.0
 }
 
 test "slices that take three corners off a loaf are each sent to their own corner" {
@@ -184,7 +178,7 @@ test "upright slices all get fair cuts however far off they are, and the same on
   bounds = job.loaf.whole.bounds()
   places =
     List.filled_by(1000, x => x).filter(x => bounds.low.x + 1.0 < F64(x) < bounds.high.x - 1.0)
-  strokes = rng.sample(places, job.orders.size - 1).map(at)
+  strokes = rng.sample(places, job.orders.size - 1).map(down_at)
   outcomes = [played(job, strokes), played(job, rng.sample(strokes, strokes.size))]
 
   // A slice that changed nothing gets no fair cut, and so doesn't help the others.

@@ -1,7 +1,6 @@
-import ../rules/helpers/games { job_with }
+import ../rules/helpers/games { job_with, played }
 import ../rules/helpers/shapes { mallet }
 import ../rules/helpers/strokes { down_at }
-import ../rules/outcome { outcome_of }
 
 test describe_lean {
   2  => "You overvalued the thin end: it came out 2% light."
@@ -11,8 +10,8 @@ test describe_lean {
 }
 
 // The thin share is the last 100 of the mallet's handle, where each unit weighs a gram.
-fn words_after_cutting_at(x: i16) -> Text {
-  outcome = outcome_of(job_with(mallet(), 800, [7, 1]), [down_at(x)]) else panic("it missed")
+fn words_after_cutting_at(x: Int) -> Text {
+  outcome = played(job_with(mallet(), 800, [7, 1]), [down_at(x)])
   describe_lean(outcome.lean else panic("there's no reading"))
 }
 
@@ -22,7 +21,7 @@ test "a thin end that's three times its order isn't said to be just 100% heavy" 
 
 test "what's said of a heavy thin end is true, however heavy it is" {
   percent = each(2, 50, 99, 100, 101, 150, 220)
-  words = words_after_cutting_at(i16(600 - percent))
+  words = words_after_cutting_at(600 - percent)
   said = words.words().list().filter_map(word => word.strip_suffix("%")?.to_int())[0]
   expect if words.contains("at least") { said <= percent } else { said == percent }
 }

@@ -1,17 +1,15 @@
 import random
 import ../rules/basket { Job, job_for }
-import ../rules/fair { recut }
 import ../rules/geometry { Point, Segment }
-import ../rules/helpers/games { cut_at_random, cut_up, job_with }
+import ../rules/helpers/games { job_with, played, played_at_random }
 import ../rules/helpers/shapes { horseshoe, tin_loaf }
 import ../rules/helpers/strokes { across_at, down_at, stroke }
 import ../rules/knife { Stroke }
+import ../rules/outcome { Outcome }
 import ../rules/recipes { Bread }
-import ../rules/weighing { weigh }
 
 fn words_for(job: Job, strokes: [Stroke]) -> List<Text> {
-  board = cut_up(job, strokes)
-  fair = recut(job, board, weigh(job, board.pieces))
+  fair = played(job, strokes).fair
   fair.corrections.map(correction => describe(correction, fair.was_restricted))
 }
 
@@ -56,7 +54,7 @@ test "a player who is 0 g off is told that their own cuts were fair" {
     (job_for(:braid, 27), [stroke(633, 214, 187, 343)]),
     (job_for(:crescent, 1363), [stroke(620, 413, 200, 143), stroke(486, 330, 819, 183)]),
   )
-  expect weigh(job, cut_up(job, strokes).pieces).error == 0
+  expect played(job, strokes).weighing.error == 0
   expect words_for(job, strokes).all(words => words == "The fair cut was within a hair of yours.")
 }
 
@@ -64,7 +62,7 @@ test "a cut that the scales would find fair isn't called unfair" {
   // The horseshoe's arms are alike, and are owed 101 g and 100 g. At 100.5 g each, they get that.
   job = job_with(horseshoe(), 704, [1, 1, 5])
   expect job.wanted() == [101, 100, 503]
-  expect weigh(job, cut_up(job, [across_at(200)]).pieces).error == 0
+  expect played(job, [across_at(200)]).weighing.error == 0
   expect words_for(job, [across_at(180)]) == ["The fair cut was 10 mm lower."]
 }
 
@@ -88,8 +86,8 @@ test "each stretch of a fair cut is as near as the words say, or they say that i
   set_time_limit(120s)
   var rng = random.new(seed)
   job = job_with(job_for(bread, seed).loaf.whole, 900, [1, 2])
-  board = cut_at_random(job, :free, edit rng)
-  [:slid(shown)] = recut(job, board, weigh(job, board.pieces)).corrections else return
+  Outcome { board, fair, .. } = played_at_random(job, :free, edit rng)
+  [:slid(shown)] = fair.corrections else return
   own = board.steps[0].cut
   said = own.line.aside(shown.cut.line.origin).abs()
   is_further = shown.cut.segments().any(stretch => {

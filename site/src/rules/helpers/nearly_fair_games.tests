@@ -45,7 +45,7 @@ fn sliced(job: Job, edit rng: Rng) -> NearlyFairGame? {
 
   // Aside is to the left of a stroke that runs down the board.
   shifts = List.filled_by(places.size, index => drawn[index] - places[index])
-  NearlyFairGame { job, strokes: drawn.map(x => down_at(i16(x.to_int_clamped(0, 1000)))), shifts }
+  NearlyFairGame { job, strokes: drawn.map(x => down_at(x.to_int_clamped(0, 1000))), shifts }
 }
 
 // The x that has this many grams to its left.

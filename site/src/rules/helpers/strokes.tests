@@ -7,9 +7,9 @@ import ../piece { Piece }
 
 pub fn stroke(x1: i16, y1: i16, x2: i16, y2: i16) -> Stroke { Stroke { x1, y1, x2, y2 } }
 
-// Strokes from one side of the board to the other.
-pub fn down_at(x: i16) -> Stroke { stroke(x, 0, x, 480) }
-pub fn across_at(y: i16) -> Stroke { stroke(0, y, 1000, y) }
+// Strokes right across any loaf.
+pub fn down_at(x: Int) -> Stroke { stroke(i16(x), 10, i16(x), 470) }
+pub fn across_at(y: Int) -> Stroke { stroke(0, i16(y), 1000, i16(y)) }
 
 // These leave the wheat ear of the basket "rye" in over a dozen pieces.
 pub fn diced_wheat_ear() -> List<Stroke> {
