@@ -1,8 +1,8 @@
 import math
 import random
 import ./basket { job_for }
-import ./following { traced }
 import ./geometry { Line, Point, point }
+import ./helpers/drawn_cuts { is_called_fair }
 import ./helpers/games { cut_at_random, job_with, played, played_at_random }
 import ./helpers/shapes { box, hole, hooked_ring, horseshoe, rim, square_ring, tin_loaf }
 import ./helpers/strokes { Hand, across_at, down_at, stroke }
@@ -25,8 +25,6 @@ fn starts(fair: Recut) -> List<Text> {
     :hopeless => "hopeless"
   })
 }
-
-fn is_called_fair(correction: Correction) -> Bool { correction is :slid(slid) and slid.is_fair }
 
 test "of the two places that give a third, the nearer is shown" {
   job = job_with(tin_loaf(), 600, [1, 2])
@@ -197,27 +195,6 @@ test "of the unfair cuts that have the same total, the most even is shown" {
   expect outcome.weighing.error == 94 and starts(outcome.fair) == ["hopeless", "hopeless"]
 }
 
-test "corrected cuts are parallel, and if all are called fair, nobody is a gram off" (
-  bread: Bread,
-  hand: Hand,
-  seed: u64,
-) {
-  set_time_limit(120s)
-  var rng = random.new(seed)
-  job = job_for(bread, seed)
-  board = cut_at_random(job, hand, edit rng)
-  fair = recut(job, board, weigh(job, board.pieces))
-
-  var is_all_fair = not fair.corrections.has(:hopeless)
-  for index, correction in fair.corrections {
-    :slid(slid) = correction else continue
-    expect slid.cut.line.direction == board.steps[index].cut.line.direction
-    is_all_fair = is_all_fair and slid.is_fair
-  }
-
-  if is_all_fair { expect fair.weighing?.error == 0 }
-}
-
 test "a cut is called fair just if the scales would find it so" (extra_grams: u8, share: u8) {
   // One stroke takes off both arms, so whether they fill their orders is down to the rounding.
   job = job_with(horseshoe(), 600 + Int(extra_grams), [20, 20 + Int(share % 2), 100])
@@ -232,33 +209,6 @@ test "no cut is called unfair if the corrected cuts together are 0 g off" {
     played(job_for(:wheat_ear, 3345), [stroke(690, 169, 891, 136), stroke(934, 269, 552, 88)]).fair
   expect fair.weighing?.error == 0
   expect fair.corrections.all(is_called_fair)
-}
-
-test "a player who keeps their openings and follows the fair cuts is fair to the gram" (
-  hand: Hand,
-  seed: u64,
-) {
-  set_time_limit(120s)
-  var rng = random.new(seed)
-  job = job_for([Bread.ring, :pretzel, :wheat_ear][rng.below(3)], seed)
-  board = cut_at_random(job, hand, edit rng)
-
-  var pieces: List<Piece> = [job.loaf.whole], cuts_left = job.orders.size - 1
-  for index, correction in recut(job, board, weigh(job, board.pieces)).corrections {
-    cut = match correction {
-      :slid(slid) if slid.is_fair => slid.cut
-      :opening => board.steps[index].cut
-      :left_out | :idle => continue
-      :slid(_) | :hopeless => return
-    }
-
-    expect cuts_left > 0
-    before = pieces.size
-    pieces = traced(cut, pieces)
-    if pieces.size > before { cuts_left -= 1 }
-  }
-
-  expect weigh(job, pieces).error == 0
 }
 
 test "a plain sweep finds no fair third that's nearer than the one shown" (

@@ -3,15 +3,13 @@
 import random
 import ./basket { Job, job_for }
 import ./correction { Correction }
-import ./following { traced }
+import ./helpers/drawn_cuts { expect_worth_following, is_called_fair }
 import ./helpers/games { job_in, job_with, played }
 import ./helpers/nearly_fair_games { Style, nearly_fair_game }
 import ./helpers/strokes { across_at, down_at, stroke }
 import ./knife { Stroke }
 import ./outcome { Outcome }
-import ./piece { Piece }
 import ./recipes { Bread }
-import ./weighing { weigh }
 
 // The x of an upright fair cut, or the y of a level one.
 fn place_of(correction: Correction) -> F64 {
@@ -52,33 +50,15 @@ test "crossing cuts that are nearly fair get the same fair cuts, whichever came 
   expect is_corrected_to(outcome, if is_upright_first { places } else { places.reversed() })
 }
 
-// The first thing that's wrong with what a nearly fair loaf is told.
-fn fault_in(job: Job, strokes: [Stroke], may_be_unfair: Bool = false) -> Text? {
+// Each cut that changed something gets a fair cut within 10 mm, and following them is 0 g off.
+fn expect_fair_close_by(job: Job, strokes: [Stroke], may_be_unfair: Bool = false) {
   outcome = played(job, strokes)
+  expect_worth_following(job, outcome)
   for index, correction in outcome.fair.corrections {
+    expect may_be_unfair or is_called_fair(correction) or correction is :opening | :idle
     :slid(slid) = correction else continue
-    (own, line) = (outcome.board.steps[index].cut.line, slid.cut.line)
-    if line.direction != own.direction { return "fair cut {index + 1} isn't parallel" }
-    if own.aside(line.origin).abs() > 20.0 { return "fair cut {index + 1} is over 10 mm away" }
+    expect outcome.board.steps[index].cut.line.aside(slid.cut.line.origin).abs() <= 20.0
   }
-
-  var pieces: List<Piece> = [job.loaf.whole], cuts_left = job.orders.size - 1
-  for index, correction in outcome.fair.corrections {
-    cut = match correction {
-      :slid(slid) if slid.is_fair => slid.cut
-      :opening => outcome.board.steps[index].cut
-      :idle => continue
-      _ if may_be_unfair => return none
-      :slid(_) | :left_out | :hopeless => return "cut {index + 1} isn't called fair"
-    }
-
-    if cuts_left == 0 { return "fair cut {index + 1} is over the allowance" }
-    before = pieces.size
-    pieces = traced(cut, pieces)
-    if pieces.size > before { cuts_left -= 1 }
-  }
-
-  if weigh(job, pieces).error > 0 { "the fair cuts aren't 0 g off" } else { none }
 }
 
 test "every cut of a nearly fair loaf has a fair cut within 10 mm, and together they're 0 g off" (
@@ -91,14 +71,15 @@ test "every cut of a nearly fair loaf has a fair cut within 10 mm, and together 
   game = nearly_fair_game(bread, style, edit rng)
 
   // A cut that changed nothing gets no fair cut, so where it's needed, the rest can only be close.
-  expect fault_in(game.job, game.strokes, may_be_unfair: game.needs_an_idle_cut()) == none
+  expect_fair_close_by(game.job, game.strokes, may_be_unfair: game.needs_an_idle_cut())
 }
 
 test "the wheat ear of t-6 gets the same fair cuts close by, whichever came first" {
   (job, upright, level) = (job_in("t-6", :wheat_ear), down_at(367), across_at(229))
   outcome = played(job, [upright, level])
   expect outcome.weighing.shares == [78, 146, 223]
-  expect fault_in(job, [upright, level]) == none and fault_in(job, [level, upright]) == none
+  expect_fair_close_by(job, [upright, level])
+  expect_fair_close_by(job, [level, upright])
 
   // The shares as they were handed out are fair only with the upright cut almost 10 mm away.
   places = outcome.fair.corrections.map(place_of)
@@ -112,25 +93,25 @@ fn job_wanting(bread: Bread, seed: u64, grams: [Int]) -> Job {
 
 test "fair cuts are found close by even if a tip has to go to someone else" {
   strokes = [stroke(-323, 134, 1077, 124), stroke(945, -329, -47, 659)]
-  expect fault_in(job_wanting(:pretzel, 222, [220, 97, 52]), strokes) == none
+  expect_fair_close_by(job_wanting(:pretzel, 222, [220, 97, 52]), strokes)
 }
 
 test "fair cuts are found close by even if only the rounding makes them fair" {
   // Three cuts can't make five shares exact, and the most exact ones here round the wrong way.
   strokes = [stroke(22, 114, 1395, 387), stroke(596, 820, 649, -579), stroke(-22, 645, 1170, -88)]
-  expect fault_in(job_wanting(:country, 467, [348, 297, 182, 119, 198]), strokes) == none
+  expect_fair_close_by(job_wanting(:country, 467, [348, 297, 182, 119, 198]), strokes)
 }
 
 test "fair cuts are found close by even if a piece joins up again just past them" {
   // Before the shares are exact, two pieces of 47 g and 48 g become one.
   strokes = [stroke(1119, 140, -281, 171), stroke(1346, 162, -46, 315)]
-  expect fault_in(job_wanting(:pretzel, 19, [133, 161, 48]), strokes) == none
+  expect_fair_close_by(job_wanting(:pretzel, 19, [133, 161, 48]), strokes)
 }
 
 test "fair cuts are found close by even if the scales give a crumb to the wrong customer" {
   // The 6 g piece suits another customer, until the cuts are almost in place.
   strokes = [stroke(448, 835, 122, -526), stroke(1, 31, 1343, 431), stroke(267, 933, 699, -399)]
-  expect fault_in(job_wanting(:country, 234, [298, 291, 246, 222, 146]), strokes) == none
+  expect_fair_close_by(job_wanting(:country, 234, [298, 291, 246, 222, 146]), strokes)
 }
 
 test "no cut is sent far from a loaf that's nearly fair only with a cut that changed nothing" {
@@ -140,14 +121,13 @@ test "no cut is sent far from a loaf that's nearly fair only with a cut that cha
     stroke(606, 292, 936, -325), stroke(1001, 258, -393, 129), stroke(622, 261, 1014, 841),
     stroke(277, 322, -282, -100),
   ]
-  expect fault_in(job, strokes, may_be_unfair: true) == none
+  expect_fair_close_by(job, strokes, may_be_unfair: true)
   fair = played(job, strokes).fair
-  corrections = fair.corrections
-  expect corrections[3] == :idle and corrections[2] is :slid(slid) and not slid.is_fair
+  expect fair.corrections[3] == :idle and fair.corrections[2] is :slid(slid) and not slid.is_fair
   expect fair.was_restricted
 }
 
 test "the search goes on for longer if it has come close" {
   strokes = [stroke(1334, 495, -13, 112), stroke(723, -220, -185, 845)]
-  expect fault_in(job_wanting(:pretzel, 165, [177, 121, 75]), strokes) == none
+  expect_fair_close_by(job_wanting(:pretzel, 165, [177, 121, 75]), strokes)
 }

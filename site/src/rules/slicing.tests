@@ -3,8 +3,8 @@ import math { tau }
 import random { Rng }
 import ./basket { Job, job_for }
 import ./chance { between }
-import ./following { expect_worth_following }
 import ./geometry { Point, heading, point }
+import ./helpers/drawn_cuts { expect_worth_following }
 import ./helpers/games { job_in, job_with, played }
 import ./helpers/shapes { box, tin_loaf }
 import ./helpers/strokes { down_at, random_stroke, stroke, stroke_between }
