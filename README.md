@@ -1,224 +1,205 @@
 # Fair Shares of Bread
 
-Slice seven knobbly loaves by eye, and have every piece weighed in front of the customers.
+This is a game of cutting knobbly loaves into fair shares by eye. Every piece is weighed in front of
+the customers, and the fewest grams off over a basket of seven loaves wins. The page shows where
+your cuts would have been fair, and learns whether you overvalue long thin ends or round middles.
 
-Drag across a loaf, with one cut fewer than there are customers, and press **Weigh the pieces**. A
-finger or the keyboard works too, and until you weigh, the arrows by a cut's number nudge it by 1 mm.
-Every piece is handed out, so a share may be several. The page draws the nearest parallel cuts that
-would have been fair, and tracks whether you overvalue long thin ends or round middles. The fewest
-grams off in all wins.
+## Play a loaf
 
-There's a new basket each day, and any word in the letters a to z is the code of another. Under
-**Friends**, pass the knife to someone beside you, or copy a link that has the same loaves and your
-score to beat. There's no server, and progress is kept in the browser, even cuts not yet weighed.
-
-It's written in Stet, whose pages are experimental. It has been tried only in Chromium.
+The page is written in Stet, has no server, and has been tried only in Chromium.
 
     stet run --watch    # serves the page, and needs Node 22.15 or later
+
+You cut by dragging a mouse or a finger across the loaf. This example uses the keyboard, so that it
+comes out exactly.
+
+1. Open <http://127.0.0.1:8080/?basket=rye>. Cleo and Bruno each want half of an 879 g braid.
+2. Press Tab until the board has the focus. Press ← four times, and then Enter to begin a cut.
+3. Hold ↓ until the knife is below the loaf, and press Enter to end the cut.
+4. Press the right arrow beside the number 1, under Undo, to nudge the cut by 1 mm.
+5. Press **Weigh the pieces**. The scales read 443 g and 436 g, which is "6 g off", and the page
+   says "The fair cut was 1 mm to the right."
+
+## The rules
+
+### Cutting
+
+- The knife goes right through each stretch of bread that a stroke covers at least half of. So it
+  can cut just one piece, or open a ring from its hole, but it can't stop inside the bread.
+- A loaf for N customers allows N − 1 cuts that part bread, however many pieces they make. Then the
+  knife is put down. Until then, a cut that only opens a hole is free. Undo gives back the last cut.
+- A nudge moves both ends of one stroke by 1 mm, even once the cuts are used up, and the loaf is
+  then as if it had been drawn that way. The arrows are left and right unless the stroke is nearer
+  level than upright.
+- A nudge is refused, with a reason, if the strokes couldn't have been drawn that way. That's when
+  some cut would have no bread to cut, as when it lands on another, or the cuts would run out early.
+
+### Weighing
+
+- A loaf is weighed once, at any time after there's a piece for everyone.
+- Weight goes by area, and the pieces' whole grams add up to the loaf's. Holes weigh nothing, and
+  parts that don't touch are separate pieces. A hairline of under 0.2 mm still holds a part on, and
+  until the weighing, only the count of pieces shows that.
+- The error is the grams by which each customer's share is over or short, added up.
+- Every piece goes to exactly one customer, even one of 0 g, and everyone gets at least one. The way
+  with the smallest error is chosen. A larger order never gets a lighter share than a smaller one,
+  and of two equal orders, the one on the left gets the heavier.
+
+### Fair cuts
+
+Cuts are *fair* if the scales would find them 0 g off. A *slice* is a cut through all the bread on
+its line.
+
+- The page draws the nearest parallel fair cuts that it finds. It prefers one beside yours to a
+  nearer one on another stretch of bread, and says if the cut crosses another part of the loaf.
+- If it finds no fair cut at your angle, it says so, and draws the fairest in red. If it had to pass
+  over some cuts to keep the next two rules, it says only "No cut near yours was fair".
+- A loaf is *nearly fair* if sliding each stroke by 5 mm or less could make it fair, with the same
+  bread going to the same customers, clipped tips aside. Each cut then gets a fair cut within 10 mm,
+  whichever came first.
+- Slices that don't cross keep their order, whichever came first and whatever else was cut. Fair
+  cuts that cross count as out of order, except that their ends may cross if that's fair within
+  6 mm.
+- The drawn cuts are never further off than your own, and are 0 g off if they're all called fair. If
+  the search finds none as good, the page draws none, and says that it found nothing fairer.
+- A cut changed nothing if each piece that it parted went to one customer all the same. It gets no
+  fair cut, so if a loaf is nearly fair only with its help, the other cuts stay close but can't all
+  be fair.
+- A cut that only opens a hole stays put, unless moving it brings the fair cuts within 10 mm. If the
+  fair cuts before it would make it part the loaf, they do without it, and the page says so.
+
+### Your eye
+
+- A part is overvalued if the share that has it comes out lighter than the order that it went to. A
+  loaf's reading stops at 100%, and is saved as it was when the loaf was served.
+- There's no reading if no cuts are drawn, or the shares are alike in shape. Nor is there one if
+  there are more pieces than customers, unless each share is mostly the same bread as a fair one.
+- Your habit is the median of your readings, once there are three. Under 2% counts as neither.
+
+### Baskets and friends
+
+- The plain address opens today's basket, and any word in the letters a to z is the code of another.
+  An earlier day's is kept, and opens if you type its date as the code. The page doesn't point to
+  it.
+- Progress is kept in the browser, even cuts that haven't been weighed. A saved loaf that no longer
+  replays is cut again, and the loaves after it then come back.
+- Under **Friends**, you can pass the knife to someone beside you, or copy a link with the same
+  loaves and your score to beat. Friends are trusted not to practice, or to copy the strokes out of
+  a link.
+- Links and saved loaves hold strokes, which are weighed again by today's rules. So changing a
+  recipe would change old scores. A link with the same strokes as a known rival's renames that
+  rival.
+- The scoreboard goes by loaves served, and then by error. Only those who finished have a place, and
+  ties share one.
+
+### The screen
+
+- A loaf opens for cutting with every order in view, and all of the loaf too if both fit. The page
+  scrolls only if it has to. On a phone that's held sideways, reaching the arrows may hide the loaf.
+- A customer's pieces slide onto one scale, and all have settled after three seconds.
+- Each cut has its number on the board, and no number covers another.
+- Earned stars are solid, and the rest are hollow.
+- Every score on the scoreboard shows in full from 360 pixels wide, and a long name wraps.
+
+## Known faults
+
+- A weighed loaf that had a cut left over still shows the knife when it's dragged on.
+- Escape in one tab's "Your name" field undoes a rename from another tab.
+
+## What's proved, and what's only tested
+
+The proofs are about calls that return, and trust that some of Stet's library works as it says.
+
+- **Weighing.** Given the pieces' areas, to a hundredth of a square unit, it's proved that the
+  weights and the shares add up, that each piece is within a gram of its part of the loaf, and that
+  no larger piece is lighter. The handing out is proved too, apart from the tie between equal
+  orders. Weighing always ends, and can't panic unless it runs out of stack. The orders add up to
+  the loaf, each within a gram of its fraction.
+- **Cutting.** It's proved that no loaf gets more cuts than it's allowed, even from a link or a
+  saved game, and that a stroke cuts just if a cut is left and the knife finds bread. It's proved
+  how a nudge moves, and that it's refused just if the strokes wouldn't replay. No outline is lost
+  or used twice when a cut's outlines are sorted into pieces.
+- **Fair cuts.** It's proved that a player who is 0 g off is never told to move a cut, and that
+  drawn cuts that weigh 0 g off are all called fair. A cut that's swept or slid is proved to stay
+  parallel, and cuts that are slid together keep to the allowance.
+- **The rest.** It's proved that serving records only a baker's next loaf, and that renaming,
+  passing the knife or opening a link changes no served loaf, and no other baker's name. A name of
+  the right length is refused only if another baker has it, and a link replaces only a rival with
+  the same strokes. The ranking is proved, and so is that at least half of the readings bear out a
+  habit, and that "Neither" isn't said if most lean 2% or more one way. Reading a link's strokes
+  ends, and doesn't panic.
+
+**Some rules are checked on every call,** and the proof shows only that the check is made. No cuts
+are drawn unless they keep the rule for slices, leave a piece for everyone, weigh no further off
+than the player's, and are 0 g off if they're all called fair. After each cut, the areas have to be
+sound and add up to the loaf's, each hole needs a piece round it, and a fair cut needs bread on both
+sides. A stroke that failed one of those would panic, and none is known to.
+
+**Everything else is only tested,** on shapes that were worked out by hand and on generated loaves:
+
+- All the geometry is only tested. That includes finding the pieces, their holes and their areas,
+  replaying strokes, and telling which cuts are slices and how they lie.
+- So is finding the fair cuts: that one is found, that it's the nearest, that it's really fair, and
+  that a nearly fair loaf gets them close by. So is pairing them with the player's cuts, and that
+  the pieces that are checked are those that they make. Tests make the drawn cuts and weigh them
+  again, and compare a lone cut's with a plain sweep.
+- So are reading the eye, gathering the scores, working out whose turn and which loaf it is, and all
+  that the page draws, says and saves. One old link is pinned with its scores.
+
+A few things were measured by hand. The slowest strokes that were found take under half a second to
+weigh and correct in Chromium, and the limit is two seconds. Of 100,000 nearly fair loaves, the
+search missed 4, all cut partway and 30 g or more off. High contrast, and Back from another page,
+were looked at.
+
+## The code
+
     stet test           # the page tests need Chromium
     stet prove
     stet release        # writes the site to site/dist
 
-## The rules
+| In site/src | What's there |
+|-|-|
+| app.stet, views/ | These draw the page. |
+| shop.stet, links.stet | These have the state, and the links to friends. |
+| rules/ | These have no vars or views. Start at outcome.stet, which turns strokes into a result. |
+| rules/board.stet, knife.stet, weighing.stet | These cut and weigh a loaf. |
+| rules/fair.stet, correction.stet, limits.stet | These have the promises about fair cuts, their checks, and the millimeters. |
+| rules/search/ | These find the fair cuts. Start at choice.stet. |
+| player.tests, screen.tests | Page tests act through the first, and read the page through the second. |
+| rules/helpers/ | These have the shapes, strokes and games that the rules' tests share. |
 
-**Proved of the weighing,** which also always ends, and can't panic unless it runs out of stack:
+On the board, which is 1000 by 480, two units are 1 mm.
 
-- The pieces' whole-gram weights add up to the loaf's weight, and none is negative.
-- Each piece is less than a gram from its part of the loaf by area, and no larger piece is lighter
-  than a smaller one. Areas are first rounded to a hundredth of a square unit.
-- Every piece goes to exactly one customer, and everyone gets at least one. A share weighs the sum of
-  its pieces, and the shares add up to the loaf's weight.
-- No other such way of handing out the pieces has a smaller total error.
-- A larger order never gets a lighter share than a smaller one.
+The page uses Stet's look, icons, dialog, toasts and data_table. It leaves out widgets/shortcuts,
+which is for commands across a page, since the only keys here steer the knife while the board has
+the focus.
 
-These start from each piece's area. Finding the pieces and working out their areas is only tested.
-The proofs take it on trust that some of Stet's library code works as its authors say.
+### Which search a loaf gets
 
-**Proved of the rest,** for calls that return:
+A loaf that's 0 g off needs no search. For any other, search/choice.stet tries these in order.
+Nearby and sliced give up unless their cuts are 0 g off.
 
-- A loaf's orders add up to its weight, and each is less than a gram from the fraction asked for.
-- No loaf for N customers gets more than N − 1 cuts that add pieces, whether its strokes come from a
-  hand, a saved game or a link. A stroke cuts just if a cut is left and the knife finds a stretch of
-  bread to cut. It uses up a cut just if it adds pieces.
-- A nudge moves both ends of the chosen stroke 1 mm the way of its arrow, and leaves the other strokes
-  and their order alone. A stroke's arrows are left and right unless it's nearer level than upright.
-- A nudge is refused just if the strokes can't then be replayed on the whole loaf. So every stroke
-  still cuts, though a later one may now cut more or fewer pieces than it did.
-- When the outlines that a cut leaves are sorted into pieces and their holes, none is lost or used
-  twice, and each piece has one outer edge.
-- The searches for fair cuts give only cuts that are parallel to those that they start from. Those
-  that slide them all at once also keep to the allowance.
-- A player who is 0 g off is never told that a cut was unfair, or should have been elsewhere. Nor is
-  a corrected cut called unfair if the corrected loaf weighs 0 g off.
-- The cuts that are drawn leave a piece for everyone, and weigh no further off than the player's own.
-  They aren't all called fair unless they weigh 0 g off. This is checked on every call, and if the
-  check fails, none is drawn. That the pieces weighed are those that the drawn cuts make is only tested.
-- The cuts that are drawn for two slices that don't cross lie in the slices' order. They don't cross
-  either, unless the loaf is then fair and both are within 6 mm. This too is checked on every call.
-  Telling which cuts are such slices, and which side of one another they're on, is only tested.
-- Serving records only a baker's next loaf, and leaves every other loaf and basket alone.
-- Renaming a baker, passing the knife or opening a link changes no served loaf, and no other baker's
-  name. A name of the right length is refused only if another baker has it. A link adds no rival but
-  its own, and replaces only one who made the same strokes.
-- Ranking keeps everyone that it's given, and orders them by loaves served and then by error. Just
-  those who finished have a place, and ties share one.
-- A habit is named only from three readings or more. If it's given as 7%, at least half of them lean
-  7% or more that way. "Neither" is never said if most of them lean 2% or more one way.
-- Turning any text into a link's strokes ends, and doesn't panic.
+| The loaf | Its searches |
+|-|-|
+| Just one cut divides it, and any others opened a hole or changed nothing. | in turn, nearby |
+| Every cut was used on a slice that changed something, and no two cross. | nearby, sliced, in turn |
+| It was cut in any other way. | nearby, in turn |
 
-**Where those proofs stop.** These jobs are only tested:
+- **Nearby** slides all the cuts at once, by up to 10 mm. The shares stay as they were handed out if
+  5 mm is enough, and otherwise the nearest fair cuts are taken, whoever gets which piece.
+- **Sliced** slides the slices together as far as it takes, and gives the same cuts whichever came
+  first.
+- **In turn** sweeps each cut across what the earlier fair cuts left, until it sets some customers'
+  bread apart from the rest, and usually takes the most exact place. Its answer is the last resort
+  unless it's fair, beside the player's cuts and within 10 mm. If it would go further on a loaf
+  that's nearly fair only with a cut that changed nothing, it's run again within 10 mm.
 
-- Finding the bread under a stroke, giving each hole to the right piece, and replaying strokes.
-- Finding the fair cuts. It isn't proved that a cut that's called fair is so, or that it's the
-  nearest, or that one is found. "What the search can miss" is below. Cuts that are slid all at once
-  are checked on every call, and are given up unless they weigh 0 g off.
-- Working out which loaf is next and whose turn it is, gathering the scores, and reading the eye.
-- All that the page draws and says, and that each button does its own job.
+The searches take samples, so what the page says is only what they found. They can miss these:
 
-**Checked as the page runs,** since the geometry isn't proved. No stroke is known to fail one:
-
-- After each cut, no piece has a negative area, and the areas add up to the loaf's. A stroke that
-  failed this would be a panic. It's proved that every board has passed the check, and that no
-  pieces are weighed unless their areas are sound.
-- Every hole has a piece round it, and every stretch that a fair cut crosses has a piece on each
-  side. One that didn't would be a panic.
-
-**Tested, but not proved:**
-
-- Holes weigh nothing, and parts that a cut leaves disconnected are separate pieces. This is tried on
-  shapes that were worked out by hand, and on generated loaves. Their random strokes lie on a grid or
-  off it, graze the crust and earlier cuts, or reach as far as a link's 16 bits allow.
-- Once the cuts are used up, there's a piece for everyone. No more cuts are free than there are holes.
-- If all the corrected cuts are called fair, following them stays within the allowance and fills
-  every order to the gram. Carefully sliced wheat ears get a fair cut close to each of their own.
-- Making the drawn cuts in place of the player's is never further off, even after lucky strokes.
-- Slices keep their order at any angle, however far off they are and whatever else is cut. If a loaf
-  is just sliced upright, with every cut used and none that changed nothing, they all get fair cuts.
-- Each cut of a nearly fair loaf gets a fair cut within 10 mm. This is tried on generated loaves that
-  are sliced upright, crossed at any angle or cut partway, with the cuts in any order.
-- For a single cut, a plain sweep right across the loaf finds no nearer fair cut that leaves two
-  pieces. If the fair cut isn't beside the player's, a sweep of every stretch of a crescent or wheat
-  ear finds none that's over 4 mm nearer. The search itself is a sampled one, so it could miss one.
-- A cut is said to have changed nothing only if the same customer has the bread on both sides of it.
-- The eye's reading is a miss that's on the receipt: what some of the shares were over or short.
-- The pieces on a scale don't overlap.
-- Cuts that haven't been weighed outlast a reload, a closed tab, and a visit to another loaf, basket
-  or baker.
-- Nudges outlast a reload, and a nudged loaf is weighed, corrected, saved and sent as if it had been
-  drawn that way. The arrows work by mouse, finger and keyboard, and fit an upright phone.
-- No cut's number covers another's.
-- A loaf's orders are in view when it's opened, and so is the loaf if both fit. This is tried on a
-  dozen ways of opening one, in windows from 320 pixels wide.
-- No name pushes a score off the scoreboard.
-- Links read back as they were written, and one whole link is pinned with its scores.
-- What the page shows. Page tests read back the scales, the receipt, the stars, the fair cut with its
-  color and its words, the cuts that are left and their numbers, the gauge and the scoreboard.
-
-**Measured by hand:** a search for the slowest strokes found none that take over half a second to
-weigh and correct, in Chromium. The limit is two seconds. No test times this. Of 100,000 generated
-loaves that were nearly fair, the search for fair cuts missed 4. Those were wheat ears and country
-loaves that were cut partway, and were 30 g or more off. The stars were looked at in high
-contrast, and the orders after Back from another page, which no test can do.
-
-## How it plays
-
-- **A loaf opens for cutting with every order in view,** in any window and however it was opened.
-  So is the whole loaf, if both fit. The page scrolls only if it has to.
-- **Weight goes by area.** The shading, seeds and slashes are for show.
-- **The knife** goes right through each stretch of bread that a stroke covers at least half of. So a
-  stroke can cut just one piece, or open a ring from its hole, but it can't stop inside the bread.
-- **A loaf for N customers allows N − 1 cuts that part bread,** however many pieces they make. Then
-  the knife is put down. A cut that only opens a hole is free, and Undo gives a cut back. The pieces
-  can be weighed as soon as there are N.
-- **A nudge moves both ends of one stroke by 1 mm,** even once the cuts are used up. Until the loaf
-  is weighed, each cut has its number on the board and a pair of arrows near Undo. They're left and
-  right, unless the stroke is nearer level than upright. The other strokes and the order stay, and
-  the loaf is then just as if it had been drawn that way. So Undo takes back the whole of the last cut.
-- **A nudge does nothing if the strokes couldn't have been drawn that way,** and the page says why.
-  That's when this cut or a later one would have no bread to cut, as when one lies right on another,
-  or when the cuts would be used up before the last stroke, as when an opening would part the loaf.
-  So an upright cut can't be nudged through another that's a whole number of millimeters away.
-- **Every piece goes to exactly one customer,** even one of 0 g, and everyone gets at least one. The
-  way with the smallest error is chosen. A larger order never gets a lighter share than a smaller
-  one, and of two equal orders, the one on the left gets the heavier.
-- **The error** is the grams by which each customer's share is over or short, added up.
-- **Earned stars are solid and the rest are hollow,** so they're told apart without color.
-- **Each customer has one scale,** and their pieces slide onto it together. All have settled after
-  three seconds.
-- **A cut is fair** if the scales would find it 0 g off. The one that's drawn is usually the most
-  exact of its neighbors. The page says if it crosses another part of the loaf than the player's did.
-- **A fair cut beside the player's is preferred** to a nearer one on another stretch of bread, such
-  as the far side of a ring.
-- **A loaf is nearly fair** if sliding each stroke sideways by 5 mm or less could make it 0 g off,
-  with the same bread going to the same customers, clipped tips aside. Every cut that changed
-  something then gets a fair cut within 10 mm, whichever came first.
-- **Slices keep their order.** A slice is a cut through all the bread on its line. The cuts that are
-  drawn for two that don't cross lie in the same order as they do, whichever came first, however far
-  off the loaf is, and whatever else was cut. If no fair cuts in that order are found, the page says
-  "No cut near yours was fair".
-- **Nor are those slices told to cross,** except as a nearly fair loaf needs. So the ends of two that
-  almost meet may cross, if that's fair within 6 mm. Their middles still keep their order.
-- **The cuts are first slid all at once,** by up to 10 mm. The shares stay as they were handed out
-  if 5 mm is then enough. Otherwise the nearest fair cuts that are found are drawn, whoever gets
-  which piece. A lone cut is first swept right across the loaf.
-- **A loaf that's just sliced then has its slices slid together,** as far as it takes. That needs
-  every cut to be used, and to have changed something. The nearest fair cuts that are found are
-  drawn, and they're the same whichever came first.
-- **If that finds nothing,** each cut is slid in turn, on the loaf as the earlier fair cuts left it,
-  until it sets some customers' bread apart from the rest.
-- **Sometimes no cut at that angle is fair,** mostly when a cut was unused or changed nothing, so that
-  one stroke has to get two shares right. The page then says so, and draws the fairest in red.
-- **The cuts that are drawn are never further off than the player's own,** and are 0 g off if they're
-  all called fair. If the search finds none as good, the page draws none, and says that it found
-  nothing fairer. With no fair shares to go by, that loaf gives no reading of the eye.
-- **A cut that only opens a hole** stays as it was drawn, unless moving it too is what brings the
-  fair cuts within 10 mm. Then it gets a fair cut of its own. If cuts that were slid in turn have
-  moved so that it would now part the loaf, they do without it, and the page says so.
-- **A cut whose parts all went to one customer changed nothing.** So did one that parted several
-  pieces, if each of those went to one customer. The page says so, and it gets no fair cut.
-- **If a loaf is nearly fair only with such a cut's help,** the others are still kept within 10 mm,
-  so they can't all be fair. Where that stopped the search, a far cut may be fair, so the page says
-  "No cut near yours was fair", and not that none at that angle was.
-- **A part is overvalued** if the share that has it comes out light. Each whole share is compared
-  with the order that it went to, and a loaf whose shares are alike in shape gives no reading. Nor
-  does one with more pieces than customers, unless each share is mostly the same bread as a fair one.
-  The habit is the median of a baker's readings, once there are three. A reading stops at 100%, and
-  is saved as it was when the loaf was served.
-- **A saved loaf that no longer replays** is cut again, and the loaves after it then come back.
-- **A link holds strokes and not a score,** and the friend's page weighs them again. Changing a recipe
-  would change old links' scores. Saved loaves and old links are all weighed by today's rules.
-- **The plain address opens today's basket,** even if yesterday's is unfinished. That one is kept.
-- **Every score on the scoreboard shows in full,** in any window from 360 pixels wide. A long name
-  wraps to make room.
-- **Friends are trusted not to cheat.** They could practice under another name, or copy the strokes
-  out of a link. A link with the same strokes as a known rival's renames that rival.
-
-## Limits
-
-- **A hairline of bread holds.** A part can look cut off, and yet hang on by under 0.2 mm. Until the
-  loaf is weighed, only the count of pieces shows it.
-- **A cut that changed nothing doesn't help the others to be fair.** It gets no fair cut, so the page
-  may find none where sliding it too would have done.
-- **Yesterday's basket is opened by its date,** typed as its code. Nothing on the page points to it.
-- **A phone that's held sideways may hide the loaf during a nudge,** since the arrows are below it.
-
-**What the search can miss:**
-
-- It's a sampled one, so it can miss cuts that are fair only in a narrow band, as where a piece is
-  about to split off. For slices, it can miss nearer ones that would give a tip to someone else.
-- Cuts that are slid in turn can miss nearer fair cuts. Those that cross or stop partway may be sent
-  a long way, or past each other, by amounts that depend on which came first. So may a cut that
-  stops short of a tip on its line, which isn't a slice.
-- A slice that's slid in turn can take the room that a later one needs. So on a loaf that has other
-  cuts too, or a cut left over, fair cuts in the right order can be missed.
-- Fair cuts within 10 mm can differ by a millimeter or two with the order of the cuts, where it
-  takes the rounding to make them fair.
-- "No cut at this angle was fair" and "nothing fairer" say only what the search found.
-
-## The code
-
-site/src/rules has the rules, with no vars or views. shop.stet has the state, links.stet the links,
-and app.stet and views/ draw the page.
-
-It uses Stet's look, icons, dialog, toasts and data_table. It leaves out widgets/shortcuts, which is
-for named commands across a page: the only keys here steer the knife while the board has the focus.
+- They can miss cuts that are fair only in a narrow band, as where a piece is about to split off, or
+  nearer slices that would give a tip to someone else.
+- Cuts that are slid in turn can miss nearer fair ones. Those that aren't slices, or that cross, may
+  be sent a long way or past each other, by amounts that depend on which came first.
+- A slice that's slid in turn can take the room that a later one needs.
+- Where only the rounding makes cuts fair, they can differ by a millimeter or two with the cuts'
+  order.

@@ -106,6 +106,21 @@ test "a loaf can be cut with the keyboard alone" {
   expect tab.is_focused(css("#bench"))
 }
 
+test "the example in the README comes out as it says" {
+  tab = open_tab("/?basket=rye")
+  for _ in 0..10 {
+    if not tab.is_focused(css("#bench")) { tab.press("tab") }
+  }
+
+  for key in ["left", "left", "left", "left", "enter"] { tab.press(key) }
+  for _ in 0..20 { tab.press("down") }
+  tab.press("enter")
+  tab.click("Nudge cut 1 right")
+  weigh(tab)
+  expect scales(tab) == ["443 g", "436 g"] and score(tab) == "6 g off"
+  expect corrections(tab) == ["The fair cut was 1 mm to the right."]
+}
+
 test "on a phone, the page fits, and a second finger doesn't disturb a cut" {
   tab = open_tab("/?basket=rye")
   tab.resize(360, 740)

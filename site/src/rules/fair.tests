@@ -6,7 +6,7 @@ import ./helpers/drawn_cuts { is_called_fair }
 import ./helpers/games { cut_at_random, job_with, played, played_at_random }
 import ./helpers/shapes { box, hole, hooked_ring, horseshoe, rim, square_ring, tin_loaf }
 import ./helpers/strokes { Hand, across_at, down_at, stroke }
-import ./knife { Cut, Stroke, cut_across }
+import ./knife { Cut, cut_across }
 import ./outcome { Outcome }
 import ./piece { Piece }
 import ./recipes { Bread }
