@@ -8,21 +8,21 @@ import ./in_turn { slide_in_turn }
 import ./nearby { could_be_fair_nearby, slide_nearby }
 import ./sliced { is_just_sliced, slide_slices }
 
-// A cut is lone if no other divides the bread. Any others opened a hole or changed nothing.
-type Cutting = lone_cut | just_sliced | other
+// How a loaf was cut. A cut is lone if any others only opened a hole or changed nothing.
+type Pattern = lone_cut | just_sliced | other
 
 // Each of these has the file of that name.
 type Search = nearby | sliced | in_turn
 
 // They're tried from left to right. A lone cut is first swept right across the loaf, which is the
 // surest way to its nearest place.
-table searches_for(cutting: Cutting) -> List<Search> {
+table searches_for(pattern: Pattern) -> List<Search> {
   :lone_cut    => [:in_turn, :nearby]
   :just_sliced => [:nearby, :sliced, :in_turn]
   :other       => [:nearby, :in_turn]
 }
 
-fn cutting_of(job: Job, board: Board, roles: [Role]) -> Cutting {
+fn pattern_of(job: Job, board: Board, roles: [Role]) -> Pattern {
   if roles.count(role => role is :divides(_)) == 1 { return :lone_cut }
   if is_just_sliced(job, board, roles) { :just_sliced } else { :other }
 }
@@ -44,7 +44,7 @@ pub fn fairest_cuts(job: Job, board: Board, roles: [Role]) -> Recut {
   claim is_answer(result, board)
 
   var last_resort: Recut? = none
-  for search in searches_for(cutting_of(job, board, roles)) {
+  for search in searches_for(pattern_of(job, board, roles)) {
     invariant if last_resort is some(kept) { is_answer(kept, board) }
 
     answer = match search {

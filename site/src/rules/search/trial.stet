@@ -64,7 +64,7 @@ fn slid_cut(step: Step, pieces: [Piece], shift: F64, reach: Reach) -> Cut? {
   }
 }
 
-// What the page is told of a fair @ `used` has the position on the player's board of each of
+// What the page is told of a fair trial. `used` has the position on the player's board of each of
 // the trial's steps, and the rest are idle.
 pub fn Trial.as_recut(self, own: Board, used: [Int]) -> Recut {
   corrections = List.filled_by(own.steps.size, index => {
